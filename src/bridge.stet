@@ -1,0 +1,101 @@
+// What the designer enters, and the checks on it.
+//
+// The ranges are far wider than any footbridge needs. They keep every later calculation finite.
+import json { Json }
+
+// Lengths are exact to the millimetre, so that two positions are either the same or apart.
+pub type Metres = Decimal(3)
+pub type Kilograms = Decimal(3)
+pub type Acceleration = Decimal(3)
+
+pub type Length = Metres where 0 < it <= 100_000
+pub type Position = Metres where 0 <= it <= 100_000
+pub type Stiffness = F64 where 1.0 <= it <= 1e18, "must be 1 to 1e18"
+pub type DeckMass = F64 where 0.001 <= it <= 1e9, "must be 0.001 to 1e9"
+pub type SnowMass = F64 where 0.0 <= it <= 1e9, "must be 0 to 1e9"
+pub type DampingPercent = F64 where 0.1 <= it <= 50.0, "must be 0.1 to 50"
+pub type Rate = F64 where 0.1 <= it <= 10.0, "must be 0.1 to 10"
+pub type Force = F64 where 0.0 <= it <= 1e9, "must be 0 to 1e9"
+pub type Limit = Acceleration where 0 < it <= 1_000_000
+pub type PlateMass = Kilograms where 0 < it <= 1_000_000
+pub type PlateCount = Int where 0 <= it <= 1_000_000_000
+
+pub type Rates = List<Rate> where it.size > 0, "must list at least one rate"
+pub type Forces = List<Force> where it.any(force => force > 0.0), "must have a force above 0"
+
+pub type SupportKind = pinned | clamped
+pub data Support { at_m: Position, kind: SupportKind }
+
+// A straight beam with the same section all along, which bends vertically.
+pub data Deck {
+  length_m: Length,
+  stiffness_n_m2: Stiffness,
+  mass_kg_per_m: DeckMass,
+  snow_kg_per_m: SnowMass,
+  damping_percent: DampingPercent,
+  supports: List<Support>,
+}
+
+pub data Walking {
+  rates_hz: Rates,
+  // The force at the walking rate, at twice that rate, and so on. The default is 40% and 10% of a
+  // 700 N walker's weight.
+  harmonics_n: Forces = [280.0, 70.0],
+}
+
+pub data Hardware { mounting_points_m: List<Position>, plate_kg: PlateMass, max_plates: PlateCount }
+
+pub data Bridge { deck: Deck, walking: Walking, limit_m_per_s2: Limit, hardware: Hardware }
+pub Bridge is Json
+
+// A fault that no single value shows.
+pub type Mistake =
+  | support_off_deck(Position)
+  | repeated_support(Position)
+  | not_held
+  | point_off_deck(Position)
+  | repeated_point(Position)
+
+pub fn Mistake.message(self) -> Text {
+  match self {
+    :support_off_deck(at) => "the support at {at} m is beyond the end of the deck"
+    :repeated_support(at) => "there are two supports at {at} m"
+    :not_held => "the deck needs two supports, or one that's clamped"
+    :point_off_deck(at) => "the mounting point at {at} m is beyond the end of the deck"
+    :repeated_point(at) => "the mounting point at {at} m is listed twice"
+  }
+}
+
+pub fn metres(length: Metres) -> F64 { F64.from_decimal(length.units, -3) }
+
+// A misspelled field is refused, since it could otherwise leave a default in force.
+pub fn parse(source: [u8]) -> Bridge {
+  bridge = json.decode_strict<Bridge>(source)
+  check_supports(bridge.deck)
+  check_points(bridge.hardware.mounting_points_m, bridge.deck.length_m)
+  bridge
+}
+
+fn check_supports(deck: Deck) {
+  positions = deck.supports.map(support => support.at_m)
+  if positions.first_where(at => at > deck.length_m) is some(at) {
+    fail Mistake.support_off_deck(at)
+  }
+
+  if first_repeat(positions) is some(at) { fail Mistake.repeated_support(at) }
+  is_held = deck.supports.size >= 2 or deck.supports.any(support => support.kind is :clamped)
+  if not is_held { fail Mistake.not_held }
+}
+
+fn check_points(points: [Position], length: Length) {
+  if points.first_where(at => at > length) is some(at) { fail Mistake.point_off_deck(at) }
+  if first_repeat(points) is some(at) { fail Mistake.repeated_point(at) }
+}
+
+fn first_repeat(positions: [Position]) -> Position? {
+  for index, at in positions {
+    if positions[..index].has(at) { return at }
+  }
+
+  none
+}
