@@ -1,0 +1,135 @@
+// The shapes in which a deck vibrates, by cubic Euler-Bernoulli finite elements.
+//
+// A uniform beam's shapes depend only on its supports. Each has a wavenumber β, in radians per
+// metre, and its angular frequency is β² √(EI / m), so one solution serves with and without snow.
+import math { pi }
+import ./bridge { Deck, metres }
+import ./eigen { Matrix }
+
+// Time and memory grow with the cube and the square of this. It's enough for over 20 spans.
+const max_elements = 400
+
+// Each bay keeps its first five shapes or so, however stiff it is, since those give its response
+// to a force that's slower than any of them.
+const min_half_waves = 5.4
+
+pub data TooManyModes {}
+
+// Each node has a deflection and then a slope in `values`. The integral of a shape's square is 1.
+pub data Shape { wavenumber: F64, values: List<F64> }
+
+pub data Beam { nodes: List<F64>, shapes: List<Shape> }
+
+// Finds the shapes up to at least this wavenumber, lowest first.
+pub fn Beam.new(deck: Deck, wavenumber: F64) -> Beam {
+  corners = corners_of(deck)
+  var longest_bay = 0.0
+  for end in 1..corners.size {
+    longest_bay = max(longest_bay, corners[end] - corners[end - 1])
+  }
+
+  highest = max(wavenumber, min_half_waves * pi / longest_bay)
+
+  nodes = mesh(corners, highest)
+  free = free_values(deck, nodes)
+  stiffness = restricted(assemble(nodes, element_stiffness), free)
+  mass = restricted(assemble(nodes, element_mass), free)
+  shapes = eigen.solve(stiffness, mass, highest.powi(4)).map(solution => {
+    var values = List.filled(2 * nodes.size, 0.0)
+    for index, place in free { values[place] = solution.vector[index] }
+    Shape { wavenumber: solution.value.sqrt().sqrt(), values }
+  })
+
+  Beam { nodes, shapes }
+}
+
+// Each shape's deflection at a position on the deck.
+pub fn Beam.deflections(self, at: F64) -> List<F64> {
+  element = @nodes[1..@nodes.size - 1].partition_point(node => node <= at)
+  length = @nodes[element + 1] - @nodes[element]
+  t = (at - @nodes[element]) / length
+  u = 1.0 - t
+  weights = [
+    u * u * (1.0 + 2.0 * t),
+    length * t * u * u,
+    t * t * (1.0 + 2.0 * u),
+    -length * t * t * u,
+  ]
+  @shapes.map(shape => math.dot(shape.values[2 * element..2 * element + 4], weights))
+}
+
+// The places where the deck is loaded and measured: every node, and the middle of every element.
+pub fn Beam.stations(self) -> List<F64> {
+  List.filled_by(2 * @nodes.size - 1, i => (@nodes[i / 2] + @nodes[(i + 1) / 2]) / 2.0)
+}
+
+// The ends and the supports, in order. A bay runs from one of these to the next.
+fn corners_of(deck: Deck) -> List<F64> {
+  var corners = deck.supports.map(support => metres(support.at_m))
+  corners.extend([0.0, metres(deck.length_m)])
+  corners.sort()
+  corners.dedup()
+  corners
+}
+
+// No element spans more than a radian of the shortest wave, which puts that wave's frequency within
+// 0.1%, and the lower ones far closer.
+fn mesh(corners: [F64], wavenumber: F64) -> List<F64> {
+  var nodes: List<F64> = [corners[0]]
+  for end in 1..corners.size {
+    (start, length) = (corners[end - 1], corners[end] - corners[end - 1])
+    count = (length * wavenumber).ceil().to_int(1, max_elements) else fail TooManyModes {}
+    for step in 1..count { nodes.push(start + length * F64(step) / F64(count)) }
+    nodes.push(corners[end])
+    if nodes.size - 1 > max_elements { fail TooManyModes {} }
+  }
+
+  nodes
+}
+
+// The places in a Shape's values that no support holds at zero.
+fn free_values(deck: Deck, nodes: [F64]) -> List<Int> {
+  var free = List<Int>()
+  for index, node in nodes {
+    support = deck.supports.first_where(each => metres(each.at_m) == node)
+    if support is none { free.push(2 * index) }
+    if support?.kind != :clamped { free.push(2 * index + 1) }
+  }
+
+  free
+}
+
+fn assemble(nodes: [F64], element_matrix: fn(F64) -> Matrix) -> Matrix {
+  var whole = eigen.zeros(2 * nodes.size)
+  for element in 0..nodes.size - 1 {
+    for i, row in element_matrix(nodes[element + 1] - nodes[element]) {
+      for j, entry in row { whole[2 * element + i][2 * element + j] += entry }
+    }
+  }
+
+  whole
+}
+
+fn restricted(matrix: Matrix, places: [Int]) -> Matrix {
+  places.map(i => places.map(j => matrix[i][j]))
+}
+
+fn element_stiffness(h: F64) -> Matrix {
+  pattern: Matrix = [
+    [12.0, 6.0 * h, -12.0, 6.0 * h],
+    [6.0 * h, 4.0 * h * h, -6.0 * h, 2.0 * h * h],
+    [-12.0, -6.0 * h, 12.0, -6.0 * h],
+    [6.0 * h, 2.0 * h * h, -6.0 * h, 4.0 * h * h],
+  ]
+  pattern.map(row => row.map(entry => entry / h.powi(3)))
+}
+
+fn element_mass(h: F64) -> Matrix {
+  pattern: Matrix = [
+    [156.0, 22.0 * h, 54.0, -13.0 * h],
+    [22.0 * h, 4.0 * h * h, 13.0 * h, -3.0 * h * h],
+    [54.0, 13.0 * h, 156.0, -22.0 * h],
+    [-13.0 * h, -3.0 * h * h, -22.0 * h, 4.0 * h * h],
+  ]
+  pattern.map(row => row.map(entry => entry * h / 420.0))
+}
