@@ -68,6 +68,9 @@ pub fn Mistake.message(self) -> Text {
 
 pub fn metres(length: Metres) -> F64 { F64.from_decimal(length.units, -3) }
 
+pub fn Walking.slowest(self) -> Rate { @rates_hz.min() else panic("there's at least one rate") }
+pub fn Walking.fastest(self) -> Rate { @rates_hz.max() else panic("there's at least one rate") }
+
 // A misspelled field is refused, since it could otherwise leave a default in force.
 pub fn parse(source: [u8]) -> Bridge {
   bridge = json.decode_strict<Bridge>(source)

@@ -1,0 +1,91 @@
+// The deck as a set of modes, bare and under snow.
+import math { tau }
+import ./beam { Beam }
+import ./bridge { Bridge, metres }
+
+// Modes are kept up to this many times the fastest force. One that's left out would add at most
+// about 1% of that force over its modal mass to an acceleration.
+const headroom = 10.0
+
+pub table Condition | label: Str {
+  bare              | "bare"
+  snow              | "snow-laden"
+}
+
+// A place on the deck, with each mode's deflection there.
+pub data Place { at: F64, deflections: List<F64> }
+
+// The part of the walking force that acts at a multiple of the walking rate.
+pub data Harmonic { multiple: Int, newtons: F64 }
+
+pub data Model {
+  deck: bridge.Deck,
+  wavenumbers: List<F64>,  // one for each mode, lowest first
+  stations: List<Place>,
+  mounts: List<Place>,  // the mounting points, in the order that they were listed
+  harmonics: List<Harmonic>,
+}
+
+pub fn Model.new(bridge: Bridge) -> Model {
+  harmonics = harmonics_of(bridge.walking)
+  fastest_force = tau * bridge.walking.fastest() * F64(harmonics[harmonics.size - 1].multiple)
+
+  // Snow lowers every frequency, so it brings the most modes within reach.
+  beam = Beam(bridge.deck, (headroom * fastest_force / wave_constant(bridge.deck, :snow)).sqrt())
+  Model {
+    deck: bridge.deck,
+    wavenumbers: beam.shapes.map(shape => shape.wavenumber),
+    stations: beam.stations().map(at => place_on(beam, at)),
+    mounts: bridge.hardware.mounting_points_m.map(at => place_on(beam, metres(at))),
+    harmonics,
+  }
+}
+
+pub fn Model.kg_per_m(self, condition: Condition) -> F64 { mass_of(@deck, condition) }
+
+pub fn Model.damping_ratio(self) -> F64 { @deck.damping_percent / 100.0 }
+
+pub fn Model.natural_hz(self, condition: Condition, mode: Size) -> F64 {
+  @wavenumbers[mode].powi(2) * wave_constant(@deck, condition) / tau
+}
+
+// The station at which a mode moves most. Of several that tie, as in a symmetric deck, the first.
+pub fn Model.crest(self, mode: Size) -> Size {
+  var best = 0
+  for index, station in @stations {
+    if station.deflections[mode].abs() > @stations[best].deflections[mode].abs() * (1.0 + 1e-6) {
+      best = index
+    }
+  }
+
+  best
+}
+
+// The mass that would have the mode's energy if it moved with the mode's crest.
+pub fn Model.modal_kg(self, condition: Condition, mode: Size) -> F64 {
+  @kg_per_m(condition) / @stations[@crest(mode)].deflections[mode].powi(2)
+}
+
+fn harmonics_of(walking: bridge.Walking) -> List<Harmonic> {
+  var harmonics = List<Harmonic>()
+  for index, newtons in walking.harmonics_n {
+    if newtons > 0.0 { harmonics.push(Harmonic { multiple: index + 1, newtons }) }
+  }
+
+  harmonics
+}
+
+fn place_on(beam: Beam, at: F64) -> Place { Place { at, deflections: beam.deflections(at) } }
+
+// Snow lies evenly, and adds mass but no stiffness.
+fn mass_of(deck: bridge.Deck, condition: Condition) -> F64 {
+  match condition {
+    :bare => deck.mass_kg_per_m
+    :snow => deck.mass_kg_per_m + deck.snow_kg_per_m
+  }
+}
+
+// A mode's angular frequency over the square of its wavenumber.
+fn wave_constant(deck: bridge.Deck, condition: Condition) -> F64 {
+  (deck.stiffness_n_m2 / mass_of(deck, condition)).sqrt()
+}

@@ -1,0 +1,27 @@
+import math { pi }
+import ./samples { gorge }
+
+test "a simple span has the textbook's frequencies and modal masses" {
+  model = Model(gorge())
+  (condition, mass) = each((Condition.bare, 320.0), (Condition.snow, 460.0))
+  first_hz = pi / (2.0 * 28.0 * 28.0) * (4.2e8 / mass).sqrt()
+  expect model.natural_hz(condition, 0).is_near(first_hz, 1e-5)
+  expect model.natural_hz(condition, 1).is_near(4.0 * first_hz, 1e-3)
+  expect model.modal_kg(condition, 0).is_near(mass * 28.0 / 2.0, 0.1)
+  expect model.stations[model.crest(0)].at.is_near(14.0, 1e-9)
+}
+
+test "a softer deck keeps more modes" {
+  var soft = gorge()
+  soft.deck.stiffness_n_m2 = 4.2e6
+
+  // Under snow, mode n is at 0.1915 n² Hz, and ten times the fastest force is 48 Hz.
+  expect Model(soft).wavenumbers.size == 15
+  expect Model(gorge()).wavenumbers.size == 5
+}
+
+test "a harmonic with no force is left out, and the others keep their multiples" {
+  var design = gorge()
+  design.walking.harmonics_n = [0.0, 70.0, 0.0]
+  expect Model(design).harmonics == [Harmonic { multiple: 2, newtons: 70.0 }]
+}
