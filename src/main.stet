@@ -3,7 +3,10 @@ import cli
 import io
 import json
 import system
+import ./beam
 import ./bridge
+import ./model { Model }
+import ./report
 
 // Finds a footbridge's lively modes, and designs tuned dampers that keep it comfortable.
 data Options {
@@ -16,8 +19,8 @@ const exit_bad_input: u8 = 2
 const exit_output_lost: u8 = 3
 
 fn run(source: [u8]) -> Text {
-  deck = bridge.parse(source).deck
-  "A {deck.length_m} m deck on {deck.supports.size.with_noun("support", "supports")}\n"
+  entered = bridge.parse(source)
+  report.modes(Model(entered), entered.walking)
 }
 
 fn complain(exit_code: u8, message: Str) -> u8 {
@@ -31,6 +34,7 @@ fn main() -> u8 {
       io.Error(unread) => "{unread}"
       json.Error(invalid) => "{invalid}"
       bridge.Mistake(mistake) => mistake.message()
+      beam.TooManyModes(_) => "the deck has too many spans, or is too soft, to analyze: check that its stiffness is in N·m²"
     })
   }
 

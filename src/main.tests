@@ -13,7 +13,7 @@ fn refusal(message: Str) -> CommandResult {
 
 test "reads a file or standard input" with scenarios {
   with_tool(() => {
-    expect run_command("gorge.json") == CommandResult { stdout: "A 28.000 m deck on 2 supports\n" }
+    expect run_command("gorge.json").stdout.contains("2.295      4480        14.0       3.146  yes")
     expect run_command("-", input: gorge) == run_command("gorge.json")
   })
 }
@@ -25,6 +25,9 @@ test "says what's wrong with its input" with scenarios {
       == refusal(`"deck.damping_percent": must be 0.1 to 50`)
     expect run_command("-", input: gorge.replace("21]", "7]"))
       == refusal("the mounting point at 7.000 m is listed twice")
+    expect run_command("-", input: gorge.replace("4.2e8", "4.2")) == refusal(
+      "the deck has too many spans, or is too soft, to analyze: check that its stiffness is in N·m²"
+    )
   })
 }
 

@@ -1,0 +1,58 @@
+// Which modes walkers can excite, and how hard each would shake the deck by itself.
+import ./bridge { Walking }
+import ./model { Condition, Model }
+
+// At this walking rate, this harmonic of the force is at a mode's own frequency.
+pub data Resonance { multiple: Int, rate: F64 }
+
+pub data Finding {
+  mode: Size,
+  hz: F64,
+  modal_kg: F64,
+  crest_at: F64,
+  resonances: List<Resonance>,  // Walkers can excite the mode if there are any.
+  acceleration: F64,
+}
+
+// Describes the modes as far as the first that's too high for any harmonic to reach.
+pub fn findings(model: Model, walking: Walking, condition: Condition) -> List<Finding> {
+  var found = List<Finding>()
+  for mode in 0..model.wavenumbers.size {
+    hz = model.natural_hz(condition, mode)
+    modal_kg = model.modal_kg(condition, mode)
+    found.push(Finding {
+      mode,
+      hz,
+      modal_kg,
+      crest_at: model.stations[model.crest(mode)].at,
+      resonances: resonances(model, walking, hz),
+      acceleration: steady_force(model, walking, hz) / modal_kg,
+    })
+
+    if model.harmonics.all(harmonic => hz / F64(harmonic.multiple) > walking.fastest()) { break }
+  }
+
+  found
+}
+
+fn resonances(model: Model, walking: Walking, hz: F64) -> List<Resonance> {
+  model.harmonics
+    .map(harmonic => Resonance { multiple: harmonic.multiple, rate: hz / F64(harmonic.multiple) })
+    .filter(resonance => walking.slowest() <= resonance.rate <= walking.fastest())
+}
+
+// The walking force as magnified by a mode at this frequency, at whichever rate comes nearest to a
+// resonance. It shows the modes that are just out of reach, but still shake the deck.
+fn steady_force(model: Model, walking: Walking, hz: F64) -> F64 {
+  var largest = 0.0
+  for nearest in model.harmonics {
+    rate = (hz / F64(nearest.multiple)).clamp(walking.slowest(), walking.fastest())
+    largest = max(largest, model.harmonics.sum(harmonic => {
+      ratio = F64(harmonic.multiple) * rate / hz
+      harmonic.newtons * ratio * ratio
+        / (1.0 - ratio * ratio).hypot(2.0 * model.damping_ratio() * ratio)
+    }))
+  }
+
+  largest
+}
