@@ -58,9 +58,33 @@ pub fn Beam.deflections(self, at: F64) -> List<F64> {
   @shapes.map(shape => math.dot(shape.values[2 * element..2 * element + 4], weights))
 }
 
-// The places where the deck is loaded and measured: every node, and the middle of every element.
+// The places where the deck is loaded and measured, in order: every node, the middle of every
+// element, and the crest of every shape.
 pub fn Beam.stations(self) -> List<F64> {
-  List.filled_by(2 * @nodes.size - 1, i => (@nodes[i / 2] + @nodes[(i + 1) / 2]) / 2.0)
+  grid = List.filled_by(2 * @nodes.size - 1, i => (@nodes[i / 2] + @nodes[(i + 1) / 2]) / 2.0)
+  var stations = grid + List.filled_by(@shapes.size, shape => @crest(shape, grid))
+  stations.sort()
+  stations.dedup()
+  stations
+}
+
+// Where a shape moves most, to the nearest centimetre, by a ternary search around the
+// best point of the grid. Of two that tie, as in a symmetric deck, it's the first.
+fn Beam.crest(self, shape: Size, grid: [F64]) -> F64 {
+  heights = grid.map(at => @deflections(at)[shape].abs())
+  highest = heights.max() else panic("the grid has both ends of the deck")
+  best = heights.find_where(height => height >= highest * (1.0 - 1e-6)) else panic("one is highest")
+  var low = grid[max(best - 1, 0)], high = grid[min(best + 1, grid.size - 1)]
+  while high - low > 0.01 {
+    (left, right) = (low + (high - low) / 3.0, high - (high - low) / 3.0)
+    if @deflections(left)[shape].abs() < @deflections(right)[shape].abs() {
+      low = left
+    } else {
+      high = right
+    }
+  }
+
+  (low + high) / 2.0
 }
 
 // The ends and the supports, in order. A bay runs from one of these to the next.

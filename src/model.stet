@@ -49,16 +49,9 @@ pub fn Model.natural_hz(self, condition: Condition, mode: Size) -> F64 {
   @wavenumbers[mode].powi(2) * wave_constant(@deck, condition) / tau
 }
 
-// The station at which a mode moves most. Of several that tie, as in a symmetric deck, the first.
+// The station at which a mode moves most.
 pub fn Model.crest(self, mode: Size) -> Size {
-  var best = 0
-  for index, station in @stations {
-    if station.deflections[mode].abs() > @stations[best].deflections[mode].abs() * (1.0 + 1e-6) {
-      best = index
-    }
-  }
-
-  best
+  @stations.find_max_by(station => station.deflections[mode].abs()) else panic("a deck has ends")
 }
 
 // The mass that would have the mode's energy if it moved with the mode's crest.

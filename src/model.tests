@@ -11,6 +11,12 @@ test "a simple span has the textbook's frequencies and modal masses" {
   expect model.stations[model.crest(0)].at.is_near(14.0, 1e-9)
 }
 
+test "a crest is found even if it's between the nodes" {
+  model = Model(gorge())
+  expect model.stations[model.crest(1)].at.is_near(7.0, 0.01)
+  expect model.modal_kg(:bare, 1).is_near(320.0 * 28.0 / 2.0, 0.5)
+}
+
 test "a softer deck keeps more modes" {
   var soft = gorge()
   soft.deck.stiffness_n_m2 = 4.2e6
