@@ -1,7 +1,7 @@
 // The deck as a set of modes, bare and under snow.
 import math { tau }
 import ./beam { Beam }
-import ./bridge { Bridge, metres }
+import ./bridge { Bridge }
 
 // Modes are kept up to this many times the fastest force. One that's left out would add at most
 // about 1% of that force over its modal mass to an acceleration.
@@ -18,13 +18,7 @@ pub data Place { at: F64, deflections: List<F64> }
 // The part of the walking force that acts at a multiple of the walking rate.
 pub data Harmonic { multiple: Int, newtons: F64 }
 
-pub data Model {
-  deck: bridge.Deck,
-  wavenumbers: List<F64>,  // one for each mode, lowest first
-  stations: List<Place>,
-  mounts: List<Place>,  // the mounting points, in the order that they were listed
-  harmonics: List<Harmonic>,
-}
+pub data Model { deck: bridge.Deck, beam: Beam, stations: List<Place>, harmonics: List<Harmonic> }
 
 pub fn Model.new(bridge: Bridge) -> Model {
   harmonics = harmonics_of(bridge.walking)
@@ -32,21 +26,20 @@ pub fn Model.new(bridge: Bridge) -> Model {
 
   // Snow lowers every frequency, so it brings the most modes within reach.
   beam = Beam(bridge.deck, (headroom * fastest_force / wave_constant(bridge.deck, :snow)).sqrt())
-  Model {
-    deck: bridge.deck,
-    wavenumbers: beam.shapes.map(shape => shape.wavenumber),
-    stations: beam.stations().map(at => place_on(beam, at)),
-    mounts: bridge.hardware.mounting_points_m.map(at => place_on(beam, metres(at))),
-    harmonics,
-  }
+  stations = beam.stations().map(at => place_on(beam, at))
+  Model { deck: bridge.deck, beam, stations, harmonics }
 }
+
+pub fn Model.mode_count(self) -> Size { @beam.shapes.size }
+
+pub fn Model.place(self, at: F64) -> Place { place_on(@beam, at) }
 
 pub fn Model.kg_per_m(self, condition: Condition) -> F64 { mass_of(@deck, condition) }
 
 pub fn Model.damping_ratio(self) -> F64 { @deck.damping_percent / 100.0 }
 
 pub fn Model.natural_hz(self, condition: Condition, mode: Size) -> F64 {
-  @wavenumbers[mode].powi(2) * wave_constant(@deck, condition) / tau
+  @beam.shapes[mode].wavenumber.powi(2) * wave_constant(@deck, condition) / tau
 }
 
 // The station at which a mode moves most.

@@ -22,8 +22,8 @@ test "a softer deck keeps more modes" {
   soft.deck.stiffness_n_m2 = 4.2e6
 
   // Under snow, mode n is at 0.1915 n² Hz, and ten times the fastest force is 48 Hz.
-  expect Model(soft).wavenumbers.size == 15
-  expect Model(gorge()).wavenumbers.size == 5
+  expect Model(soft).mode_count() == 15
+  expect Model(gorge()).mode_count() == 5
 }
 
 test "a harmonic with no force is left out, and the others keep their multiples" {

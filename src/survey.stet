@@ -17,7 +17,7 @@ pub data Finding {
 // Describes the modes as far as the first that's too high for any harmonic to reach.
 pub fn findings(model: Model, walking: Walking, condition: Condition) -> List<Finding> {
   var found = List<Finding>()
-  for mode in 0..model.wavenumbers.size {
+  for mode in 0..model.mode_count() {
     hz = model.natural_hz(condition, mode)
     modal_kg = model.modal_kg(condition, mode)
     found.push(Finding {

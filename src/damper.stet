@@ -1,0 +1,31 @@
+// A tuned damper: a stack of plates that hangs from the deck on a spring and a dashpot.
+import ./bridge { Kilograms, Position }
+import ./complex { Complex }
+
+pub data Oscillator { kg: F64, spring_n_per_m: F64, dashpot_n_s_per_m: F64 }
+
+pub data Damper {
+  at_m: Position,
+  plates: Int,
+  kg: Kilograms,
+  spring_n_per_m: F64,
+  dashpot_n_s_per_m: F64,
+}
+
+pub fn Damper.oscillator(self) -> Oscillator {
+  Oscillator {
+    kg: F64.from_decimal(@kg.units, -3),
+    spring_n_per_m: @spring_n_per_m,
+    dashpot_n_s_per_m: @dashpot_n_s_per_m,
+  }
+}
+
+// How far the spring and dashpot stretch for each newton, at an angular frequency.
+pub fn Oscillator.stretch(self, omega: F64) -> Complex {
+  Complex { re: @spring_n_per_m, im: omega * @dashpot_n_s_per_m }.inverse()
+}
+
+// How far the top of the spring moves for each newton on it: the stretch plus the mass's motion.
+pub fn Oscillator.flexibility(self, omega: F64) -> Complex {
+  @stretch(omega) - Complex { re: 1.0 / (@kg * omega * omega), im: 0.0 }
+}

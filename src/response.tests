@@ -1,0 +1,36 @@
+import random
+import ./bridge { Position }
+import ./plain
+import ./samples { gorge, hung }
+
+test "an undamped span at resonance shakes most in the middle, by the textbook's amount" {
+  var design = gorge()
+  design.walking.harmonics_n = [280.0]
+  model = Model(design)
+  found = peak(model, [], :bare, model.natural_hz(:bare, 0))
+  expect found.acceleration.is_near(280.0 / (2.0 * 0.01 * 4480.0), 1e-3)
+  expect model.stations[found.spot.walker].at.is_near(14.0, 0.01)
+  expect model.stations[found.spot.listener].at.is_near(14.0, 0.01)
+}
+
+test "a damper over a support does nothing" {
+  model = Model(gorge())
+  with_damper = peak(model, [hung(28, 10, 2.2, 0.1)], :bare, 2.3)
+  expect with_damper.acceleration.is_near(peak(model, [], :bare, 2.3).acceleration, 1e-12)
+}
+
+test "matches the plain model, with any dampers" (seed: u32, has_snow: Bool) {
+  var rng = random.new(seed), design = gorge()
+  design.deck.stiffness_n_m2 = 3e7 * (4.0 * rng.float()).exp()
+  design.deck.damping_percent = 0.5 + 3.0 * rng.float()
+  dampers = List.filled_by(rng.below(4), _ => {
+    at = Position.units(rng.below(28_001))
+    hung(at, rng.between(1, 30), 1.5 + 3.0 * rng.float(), 0.02 + 0.2 * rng.float())
+  })
+
+  rate = 1.6 + 0.8 * rng.float()
+
+  found = peak(Model(design), dampers, if has_snow { :snow } else { :bare }, rate).acceleration
+  expected = plain.acceleration(design, dampers, has_snow, rate)
+  expect found.is_near(expected, 0.02 * expected)
+}
