@@ -2,6 +2,9 @@
 import ./bridge { Kilograms, Position }
 import ./complex { Complex }
 
+// The lightest damping that a designed damper has, as a fraction of critical.
+pub const min_damping_ratio = 0.02
+
 pub data Oscillator { kg: F64, spring_n_per_m: F64, dashpot_n_s_per_m: F64 }
 
 pub data Damper {

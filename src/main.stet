@@ -18,10 +18,7 @@ Options is cli.Cli { file as "FILE" }
 const exit_bad_input: u8 = 2
 const exit_output_lost: u8 = 3
 
-fn run(source: [u8]) -> Text {
-  entered = bridge.parse(source)
-  report.modes(Model(entered), entered.walking)
-}
+fn run(source: [u8]) -> Text { report.modes(Model(bridge.parse(source))) }
 
 fn complain(exit_code: u8, message: Str) -> u8 {
   io.report(exit_code, "footbridge: {system.unquoted_line(message)}")

@@ -1,7 +1,7 @@
 // The deck as a set of modes, bare and under snow.
 import math { tau }
 import ./beam { Beam }
-import ./bridge { Bridge }
+import ./bridge { Bridge, Deck, Walking }
 
 // Modes are kept up to this many times the fastest force. One that's left out would add at most
 // about 1% of that force over its modal mass to an acceleration.
@@ -18,7 +18,7 @@ pub data Place { at: F64, deflections: List<F64> }
 // The part of the walking force that acts at a multiple of the walking rate.
 pub data Harmonic { multiple: Int, newtons: F64 }
 
-pub data Model { deck: bridge.Deck, beam: Beam, stations: List<Place>, harmonics: List<Harmonic> }
+pub data Model { bridge: Bridge, beam: Beam, stations: List<Place>, harmonics: List<Harmonic> }
 
 pub fn Model.new(bridge: Bridge) -> Model {
   harmonics = harmonics_of(bridge.walking)
@@ -27,19 +27,19 @@ pub fn Model.new(bridge: Bridge) -> Model {
   // Snow lowers every frequency, so it brings the most modes within reach.
   beam = Beam(bridge.deck, (headroom * fastest_force / wave_constant(bridge.deck, :snow)).sqrt())
   stations = beam.stations().map(at => place_on(beam, at))
-  Model { deck: bridge.deck, beam, stations, harmonics }
+  Model { bridge, beam, stations, harmonics }
 }
 
 pub fn Model.mode_count(self) -> Size { @beam.shapes.size }
 
 pub fn Model.place(self, at: F64) -> Place { place_on(@beam, at) }
 
-pub fn Model.kg_per_m(self, condition: Condition) -> F64 { mass_of(@deck, condition) }
+pub fn Model.kg_per_m(self, condition: Condition) -> F64 { mass_of(@bridge.deck, condition) }
 
-pub fn Model.damping_ratio(self) -> F64 { @deck.damping_percent / 100.0 }
+pub fn Model.damping_ratio(self) -> F64 { @bridge.deck.damping_percent / 100.0 }
 
 pub fn Model.natural_hz(self, condition: Condition, mode: Size) -> F64 {
-  @beam.shapes[mode].wavenumber.powi(2) * wave_constant(@deck, condition) / tau
+  @beam.shapes[mode].wavenumber.powi(2) * wave_constant(@bridge.deck, condition) / tau
 }
 
 // The station at which a mode moves most.
@@ -52,7 +52,7 @@ pub fn Model.modal_kg(self, condition: Condition, mode: Size) -> F64 {
   @kg_per_m(condition) / @stations[@crest(mode)].deflections[mode].powi(2)
 }
 
-fn harmonics_of(walking: bridge.Walking) -> List<Harmonic> {
+fn harmonics_of(walking: Walking) -> List<Harmonic> {
   var harmonics = List<Harmonic>()
   for index, newtons in walking.harmonics_n {
     if newtons > 0.0 { harmonics.push(Harmonic { multiple: index + 1, newtons }) }
@@ -64,7 +64,7 @@ fn harmonics_of(walking: bridge.Walking) -> List<Harmonic> {
 fn place_on(beam: Beam, at: F64) -> Place { Place { at, deflections: beam.deflections(at) } }
 
 // Snow lies evenly, and adds mass but no stiffness.
-fn mass_of(deck: bridge.Deck, condition: Condition) -> F64 {
+fn mass_of(deck: Deck, condition: Condition) -> F64 {
   match condition {
     :bare => deck.mass_kg_per_m
     :snow => deck.mass_kg_per_m + deck.snow_kg_per_m
@@ -72,6 +72,6 @@ fn mass_of(deck: bridge.Deck, condition: Condition) -> F64 {
 }
 
 // A mode's angular frequency over the square of its wavenumber.
-fn wave_constant(deck: bridge.Deck, condition: Condition) -> F64 {
+fn wave_constant(deck: Deck, condition: Condition) -> F64 {
   (deck.stiffness_n_m2 / mass_of(deck, condition)).sqrt()
 }

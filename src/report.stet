@@ -1,17 +1,14 @@
 // The text that the command prints.
 import unicode
-import ./bridge { Walking }
 import ./model { Condition, Model }
 import ./survey { Finding, Resonance }
 
-pub fn modes(model: Model, walking: Walking) -> Text {
+pub fn modes(model: Model) -> Text {
   var rows: List<List<Text>> = [
     ["deck", "mode", "Hz", "modal kg", "crest at m", "m/s² alone", "can walkers excite it?"],
   ]
   for condition in Condition.all {
-    for found in survey.findings(model, walking, condition) {
-      rows.push(mode_row(condition, found))
-    }
+    for found in survey.findings(model, condition) { rows.push(mode_row(condition, found)) }
   }
 
   "Natural modes, without dampers\n"

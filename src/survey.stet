@@ -1,5 +1,4 @@
 // Which modes walkers can excite, and how hard each would shake the deck by itself.
-import ./bridge { Walking }
 import ./model { Condition, Model }
 
 // At this walking rate, this harmonic of the force is at a mode's own frequency.
@@ -15,7 +14,8 @@ pub data Finding {
 }
 
 // Describes the modes as far as the first that's too high for any harmonic to reach.
-pub fn findings(model: Model, walking: Walking, condition: Condition) -> List<Finding> {
+pub fn findings(model: Model, condition: Condition) -> List<Finding> {
+  walking = model.bridge.walking
   var found = List<Finding>()
   for mode in 0..model.mode_count() {
     hz = model.natural_hz(condition, mode)
@@ -25,8 +25,8 @@ pub fn findings(model: Model, walking: Walking, condition: Condition) -> List<Fi
       hz,
       modal_kg,
       crest_at: model.stations[model.crest(mode)].at,
-      resonances: resonances(model, walking, hz),
-      acceleration: steady_force(model, walking, hz) / modal_kg,
+      resonances: resonances(model, hz),
+      acceleration: steady_force(model, hz) / modal_kg,
     })
 
     if model.harmonics.all(harmonic => hz / F64(harmonic.multiple) > walking.fastest()) { break }
@@ -35,7 +35,8 @@ pub fn findings(model: Model, walking: Walking, condition: Condition) -> List<Fi
   found
 }
 
-fn resonances(model: Model, walking: Walking, hz: F64) -> List<Resonance> {
+pub fn resonances(model: Model, hz: F64) -> List<Resonance> {
+  walking = model.bridge.walking
   model.harmonics
     .map(harmonic => Resonance { multiple: harmonic.multiple, rate: hz / F64(harmonic.multiple) })
     .filter(resonance => walking.slowest() <= resonance.rate <= walking.fastest())
@@ -43,7 +44,8 @@ fn resonances(model: Model, walking: Walking, hz: F64) -> List<Resonance> {
 
 // The walking force as magnified by a mode at this frequency, at whichever rate comes nearest to a
 // resonance. It shows the modes that are just out of reach, but still shake the deck.
-fn steady_force(model: Model, walking: Walking, hz: F64) -> F64 {
+fn steady_force(model: Model, hz: F64) -> F64 {
+  walking = model.bridge.walking
   var largest = 0.0
   for nearest in model.harmonics {
     rate = (hz / F64(nearest.multiple)).clamp(walking.slowest(), walking.fastest())

@@ -4,7 +4,7 @@ import ./samples { gorge }
 fn survey_at(rates: Rates, condition: Condition) -> List<Finding> {
   var design = gorge()
   design.walking.rates_hz = rates
-  findings(Model(design), design.walking, condition)
+  findings(Model(design), condition)
 }
 
 // For each mode that's listed, the harmonics that excite it.
