@@ -73,6 +73,8 @@ pub fn Walking.fastest(self) -> Rate { @rates_hz.max() else panic("there's at le
 
 // A misspelled field is refused, since it could otherwise leave a default in force.
 pub fn parse(source: [u8]) -> Bridge {
+  claim if succeeds { are_distinct(result.hardware.mounting_points_m) }
+
   bridge = json.decode_strict<Bridge>(source)
   check_supports(bridge.deck)
   check_points(bridge.hardware.mounting_points_m, bridge.deck.length_m)
@@ -95,7 +97,15 @@ fn check_points(points: [Position], length: Length) {
   if first_repeat(points) is some(at) { fail Mistake.repeated_point(at) }
 }
 
+pub spec fn are_distinct(positions: [Position]) -> Bool {
+  every i in 0..positions.size {
+    every j in 0..i { positions[j] != positions[i] }
+  }
+}
+
 fn first_repeat(positions: [Position]) -> Position? {
+  claim if result is none { are_distinct(positions) }
+
   for index, at in positions {
     if positions[..index].has(at) { return at }
   }

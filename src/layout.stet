@@ -1,0 +1,121 @@
+// How the plates are shared among the mounting points. The search can only change that through this
+// module, so it can't break the rules about the hardware.
+import math { tau }
+import ./bridge { Hardware, Kilograms, Position }
+import ./damper { Damper, Oscillator }
+
+// A damper's own frequency, and its damping as a fraction of critical.
+pub data Tuning { hz: F64, ratio: F64 }
+
+// A point with no plates has no damper, and its tuning is ignored.
+pub type Layout {
+  pub readonly hardware: Hardware,
+  pub readonly plates: List<Int>,
+  pub readonly tunings: List<Tuning>,
+}
+  claim @plates.size == @hardware.mounting_points_m.size and @tunings.size == @plates.size
+  claim every count in @plates { count >= 0 }
+  claim @plates.sum() <= @hardware.max_plates
+
+pub fn Layout.new(hardware: Hardware) -> Layout {
+  size = hardware.mounting_points_m.size
+  Layout {
+    hardware,
+    plates: List.filled(size, 0),
+    tunings: List.filled(size, Tuning { hz: 1.0, ratio: 0.1 }),
+  }
+}
+
+pub fn Layout.total(self) -> Int { @plates.sum() }
+
+pub fn Layout.spare(self) -> Int { @hardware.max_plates - @total() }
+
+pub fn Layout.used_points(self) -> List<Int> {
+  List.filled_by(@plates.size, point => point).filter(point => @plates[point] > 0)
+}
+
+pub fn Layout.free_points(self) -> List<Int> {
+  List.filled_by(@plates.size, point => point).filter(point => @plates[point] == 0)
+}
+
+// Adds this many plates, or as many as the allowance has left.
+pub fn Layout.add_up_to(edit self, point: Size, count: Size) {
+  @plates[point] += min(count, @spare())
+}
+
+// Removes this many plates, or as many as the point has, and returns how many that was.
+pub fn Layout.remove_up_to(edit self, point: Size, count: Size) -> Size {
+  removed = min(count, @plates[point])
+  @plates[point] -= removed
+  removed
+}
+
+pub fn Layout.tune(edit self, point: Size, tuning: Tuning) { @tunings[point] = tuning }
+
+pub fn Layout.kg_at(self, point: Size) -> F64 {
+  F64(@plates[point]) * F64.from_decimal(@hardware.plate_kg.units, -3)
+}
+
+pub fn Tuning.oscillator(self, kg: F64) -> Oscillator {
+  omega = tau * @hz
+  Oscillator {
+    kg,
+    spring_n_per_m: kg * omega * omega,
+    dashpot_n_s_per_m: 2.0 * @ratio * kg * omega,
+  }
+}
+
+pub spec fn obeys(dampers: [Damper], hardware: Hardware) -> Bool {
+  are_at(dampers, hardware.mounting_points_m)
+    and are_apart(dampers)
+    and are_whole_plates(dampers, hardware)
+    and dampers.sum(damper => damper.plates) <= hardware.max_plates
+}
+
+spec fn are_at(dampers: [Damper], points: [Position]) -> Bool {
+  every damper in dampers { points.has(damper.at_m) }
+}
+
+spec fn are_apart(dampers: [Damper]) -> Bool {
+  every i in 0..dampers.size {
+    every j in 0..i { dampers[j].at_m != dampers[i].at_m }
+  }
+}
+
+spec fn are_whole_plates(dampers: [Damper], hardware: Hardware) -> Bool {
+  every damper in dampers {
+    damper.plates >= 1 and damper.kg.units == damper.plates * hardware.plate_kg.units
+  }
+}
+
+// The dampers as they'll be printed. Their springs and dashpots are rounded here, before they're
+// checked, so that the verdict is about the numbers that the designer sees.
+pub fn Layout.dampers(self) -> List<Damper> {
+  claim if bridge.are_distinct(@hardware.mounting_points_m) { obeys(result, @hardware) }
+
+  var dampers = List<Damper>()
+  for point, plates in @plates {
+    invariant are_at(dampers, @hardware.mounting_points_m[..point])
+    invariant if bridge.are_distinct(@hardware.mounting_points_m) { are_apart(dampers) }
+    invariant are_whole_plates(dampers, @hardware)
+    invariant dampers.sum(damper => damper.plates) == @plates[..point].sum()
+
+    if plates == 0 { continue }
+    exact = @tunings[point].oscillator(@kg_at(point))
+    dampers.push(Damper {
+      at_m: @hardware.mounting_points_m[point],
+      plates,
+      kg: Kilograms.units(plates * @hardware.plate_kg.units),
+      spring_n_per_m: to_four_digits(exact.spring_n_per_m),
+      dashpot_n_s_per_m: to_four_digits(exact.dashpot_n_s_per_m),
+    })
+  }
+
+  dampers
+}
+
+fn to_four_digits(value: F64) -> F64 {
+  exponent = (value.log10().floor().to_int(-300, 300) else panic("it's positive and finite")) - 3
+  digits = (value / F64.from_decimal(1, exponent)).round().to_int() else panic("it's four digits")
+  F64.from_decimal(digits, exponent)
+}
