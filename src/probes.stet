@@ -15,6 +15,8 @@ pub data Probe { condition: Condition, rate: F64, tones: List<Tone> }
 pub data Probes {
   mounts: List<Place>,
   stations: List<Place>,
+  slowest_hz: F64,  // the range of the forces' frequencies
+  fastest_hz: F64,
   watched: List<Probe> = [],
   spots: List<Spot> = [],
 }
@@ -22,7 +24,13 @@ pub data Probes {
 // Starts with a coarse sweep and the resonances, at the crest of each mode that's within reach.
 pub fn Probes.new(model: Model) -> Probes {
   mounts = model.bridge.hardware.mounting_points_m.map(at => model.place(metres(at)))
-  var probes = Probes { mounts, stations: model.stations }
+  var probes = Probes {
+    mounts,
+    stations: model.stations,
+    slowest_hz: model.bridge.walking.slowest(),
+    fastest_hz: model.bridge.walking.fastest() * F64(model.bridge.walking.harmonics_n.size),
+  }
+
   for condition in Condition.all {
     for rate in rates.sweep(model.bridge.walking, first_spacing) {
       probes.watch(model, condition, rate)

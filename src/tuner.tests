@@ -1,0 +1,34 @@
+import ./bridge
+import ./comfort
+import ./model { Model }
+import ./samples { gorge }
+
+// For one mode and a mass ratio μ, the textbook's best frequency ratio is 1 / √(1 + μ). The least
+// accelerations are from a separate grid search on that one mode, with its 0.1% of damping.
+test "one damper on one mode reaches the textbook's optimum" {
+  var design = gorge()
+  design.deck.snow_kg_per_m = 0.0
+  design.deck.damping_percent = 0.1
+  design.walking = bridge.Walking { rates_hz: [1.6, 3.0], harmonics_n: [280.0] }
+  model = Model(design)
+  (plates, least) = each((5, 0.5777), (12, 0.3711))
+  var layout = Layout(design.hardware)
+  layout.add_up_to(2, plates)
+  layout.tune(2, Tuning { hz: each(1.8, 2.6), ratio: 0.2 })
+
+  var probes = Probes(model), trial = tuned(probes, layout, 16, 50)
+  for _ in 0..3 {
+    _ = probes.learn(model, comfort.assess(model, trial.layout.dampers()), 0.0)
+    trial = tuned(probes, trial.layout, 512, 50)
+  }
+
+  best_hz = model.natural_hz(:bare, 0) / (1.0 + 20.0 * F64(plates) / 4480.0).sqrt()
+  expect trial.layout.tunings[2].hz.is_near(best_hz, 0.005 * best_hz)
+  expect comfort.assess(model, trial.layout.dampers()).worst().is_near(least, 0.005 * least)
+  expect trial.layout.plates == layout.plates
+}
+
+test "a layout with no dampers scores the deck alone" {
+  trial = tuned(Probes(Model(gorge())), Layout(gorge().hardware), 16, 50)
+  expect trial.score.peak.is_near(3.145, 1e-3)
+}
