@@ -50,6 +50,11 @@ pub fn Layout.remove_up_to(edit self, point: Size, count: Size) -> Size {
   removed
 }
 
+pub fn Layout.exchange(edit self, a: Size, b: Size) {
+  @plates.swap(a, b)
+  @tunings.swap(a, b)
+}
+
 pub fn Layout.tune(edit self, point: Size, tuning: Tuning) { @tunings[point] = tuning }
 
 pub fn Layout.kg_at(self, point: Size) -> F64 {
