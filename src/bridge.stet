@@ -3,6 +3,8 @@
 // The ranges are far wider than any footbridge needs. They keep every later calculation finite.
 import json { Json }
 
+pub const most_plates = 1_000_000_000
+
 // Lengths are exact to the millimetre, so that two positions are either the same or apart.
 pub type Metres = Decimal(3)
 pub type Kilograms = Decimal(3)
@@ -18,7 +20,7 @@ pub type Rate = F64 where 0.1 <= it <= 10.0, "must be 0.1 to 10"
 pub type Force = F64 where 0.0 <= it <= 1e9, "must be 0 to 1e9"
 pub type Limit = Acceleration where 0 < it <= 1_000_000
 pub type PlateMass = Kilograms where 0 < it <= 1_000_000
-pub type PlateCount = Int where 0 <= it <= 1_000_000_000
+pub type PlateCount = Int where 0 <= it <= most_plates
 
 pub type Rates = List<Rate> where it.size > 0, "must list at least one rate"
 pub type Forces = List<Force> where it.any(force => force > 0.0), "must have a force above 0"

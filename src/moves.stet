@@ -14,6 +14,7 @@ pub type Move =
   | transfer(from: Size, to: Size, count: Size, hz: F64)
   | split(from: Size, to: Size, spread: F64)
   | exchange(a: Size, b: Size)
+  | retune(point: Size, hz: F64)
 
 pub fn additions(layout: Layout, count: Size, peak_hz: F64) -> List<Move> {
   List.filled_by(layout.plates.size, to => :add(to, count, peak_hz))
@@ -41,6 +42,7 @@ pub fn merges(layout: Layout) -> List<Move> {
 pub fn rearrangements(layout: Layout, peak_hz: F64) -> List<Move> {
   var found = List<Move>()
   for from in layout.used_points() {
+    found.push(:retune(from, peak_hz))
     share = layout.plates[from].ceil_div(8)
     for to in layout.used_points() {
       if to != from { found.push(:transfer(from, to, share, peak_hz)) }
@@ -60,8 +62,6 @@ pub fn rearrangements(layout: Layout, peak_hz: F64) -> List<Move> {
 }
 
 pub fn Move.applied_to(self, layout: Layout) -> Layout {
-  claim identical(result.hardware, layout.hardware)
-
   var changed = copy layout
   match self {
     :add(to, count, hz) => hang(edit changed, to, count, hz)
@@ -77,6 +77,7 @@ pub fn Move.applied_to(self, layout: Layout) -> Layout {
       hang(edit changed, to, taken, tuning.hz * (1.0 + spread))
     }
     :exchange(a, b) => changed.exchange(a, b)
+    :retune(point, hz) => changed.tune(point, Tuning { hz, ratio: first_ratio })
   }
 
   changed

@@ -37,3 +37,9 @@ test "a rearrangement loses no plate, even with none to spare" (counts: [u8; 5])
     expect plates.sum() == layout.total()
   }
 }
+
+test "a damper can start again at the peak's frequency" {
+  layout = layout_of([5])
+  expect rearrangements(layout, 4.1).has(:retune(0, 4.1))
+  expect Move.retune(0, 4.1).applied_to(layout).tunings[0].hz == 4.1
+}

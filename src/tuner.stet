@@ -14,8 +14,6 @@ const hz_step = 0.1
 pub data Trial { layout: Layout, score: Score }
 
 pub fn tuned(probes: Probes, layout: Layout, power: Int, max_steps: Size) -> Trial {
-  claim identical(result.layout.hardware, layout.hardware)
-
   points = layout.used_points()
   rig = Rig(probes, points)
   masses = points.map(point => layout.kg_at(point))

@@ -1,0 +1,189 @@
+// Looks for the fewest plates, and then the fewest dampers, that meet the limit.
+//
+// It's a local search: add plates until the limit is met, take plates away for as long as some
+// rearrangement still meets it, and then merge dampers in the same way. The good light layouts are
+// found from heavier ones, so on the way it may borrow more plates than are allowed.
+import parallel
+import ./bridge { Hardware }
+import ./comfort
+import ./layout { Layout }
+import ./model { Model }
+import ./moves { Move }
+import ./probes { Probes }
+import ./tuner { Trial }
+
+// The powers of the score's norm. A low one is easy to descend, and a high one is near the peak.
+const broad = 16
+const medium = 96
+const sharp = 1024
+
+// Moves are sifted in rounds. Each tunes them for longer, and keeps fewer.
+table Round | steps: Size | kept: Size {
+  glance    | 0           | 64
+  rough     | 6           | 6
+  careful   | 40          | 1
+}
+
+// A rearrangement has to lower the score by this much, which is about 0.2% of the acceleration.
+const least_gain = 0.002
+
+// If the limit is out of reach, plates that gain less than this factor are left off.
+const worthwhile = 1.01
+
+type Search { model: Model, probes: Probes }
+
+// If it finds no layout that meets the limit, it returns the quietest one that it found.
+pub fn best_layout(model: Model) -> Layout {
+  claim identical(result.hardware, model.bridge.hardware)
+
+  hardware = model.bridge.hardware
+  limit = comfort.limit(model.bridge)
+  var search = Search { model, probes: Probes(model) }
+  var (layout, worst) = search.grow(Layout(with_loan(hardware)), limit)
+  if worst <= limit { layout = search.trim(layout, limit) }
+  if layout.total() > hardware.max_plates {
+    (layout, worst) = search.shed(layout, hardware.max_plates, limit)
+  }
+
+  if worst > limit { layout = search.trim(layout, worst * worthwhile) }
+  rebuilt(search.merge(layout, if worst <= limit { limit } else { worst * worthwhile }), hardware)
+}
+
+fn with_loan(hardware: Hardware) -> Hardware {
+  Hardware { ..hardware, max_plates: min(3 * hardware.max_plates, bridge.most_plates) }
+}
+
+// Hangs the same dampers from the real allowance, so the proof needs nothing from the search.
+fn rebuilt(found: Layout, hardware: Hardware) -> Layout {
+  require found.total() <= hardware.max_plates
+  claim identical(result.hardware, hardware)
+
+  var layout = Layout(hardware)
+  for point in found.used_points() {
+    layout.add_up_to(point, found.plates[point])
+    layout.tune(point, found.tunings[point])
+  }
+
+  layout
+}
+
+// Adds plates until the limit is met or they run out. Returns the quietest layout on the way, and
+// its worst acceleration.
+fn Search.grow(edit self, empty: Layout, limit: F64) -> (Layout, F64) {
+  var (best, least) = @confirm(empty)
+  var layout = copy empty
+  while least > limit and layout.spare() > 0 {
+    peak_hz = tuner.tuned(@probes, layout, broad, 0).score.peak_hz
+    count = max(@first_batch(), layout.total() / 4)
+    added = @best_after(layout, moves.additions(layout, count, peak_hz), broad) else break
+    layout = added.layout
+    if layout.spare() == 0 { _ = @rearrange(edit layout, limit) }
+    (confirmed, worst) = @confirm(layout)
+    if worst < least { (best, least) = (confirmed, worst) }
+  }
+
+  (best, least)
+}
+
+// Enough plates to be felt, which is a quarter of a percent of the first mode's mass.
+fn Search.first_batch(self) -> Size {
+  plate_kg = F64.from_decimal(@model.bridge.hardware.plate_kg.units, -3)
+  (0.0025 * @model.modal_kg(:bare, 0) / plate_kg).to_int_clamped(1, bridge.most_plates)
+}
+
+// Takes plates away while the target is met, down to the last plate or half a percent of them.
+fn Search.trim(edit self, start: Layout, target: F64) -> Layout {
+  var layout = copy start, count = start.total().ceil_div(8)
+  while count > layout.total() / 200 {
+    if @reaching(layout, moves.removals(layout, count), target) is some(lighter) {
+      layout = lighter
+      count = min(count, layout.total().ceil_div(8))
+    } else {
+      count /= 2
+    }
+  }
+
+  layout
+}
+
+// Takes plates away until only those allowed are left, whatever that costs. Returns the layout and
+// its worst acceleration.
+fn Search.shed(edit self, start: Layout, allowed: Int, limit: F64) -> (Layout, F64) {
+  var layout = copy start
+  while layout.total() > allowed {
+    count = min(layout.total() - allowed, layout.total().ceil_div(8))
+    lighter = @best_after(layout, moves.removals(layout, count), broad) else panic("it has plates")
+    layout = lighter.layout
+  }
+
+  _ = @rearrange(edit layout, limit)
+  @confirm(layout)
+}
+
+// Joins dampers while the target is met.
+fn Search.merge(edit self, start: Layout, target: F64) -> Layout {
+  var layout = copy start
+  while @reaching(layout, moves.merges(layout), target) is some(merged)
+      and merged.used_points().size < layout.used_points().size {
+    layout = merged
+  }
+
+  layout
+}
+
+// Makes the best of these moves, and returns the result if it can be rearranged to meet the target.
+fn Search.reaching(edit self, start: Layout, options: [Move], target: F64) -> Layout? {
+  var layout = (try @best_after(start, options, medium)).layout
+  if @rearrange(edit layout, target) { layout } else { none }
+}
+
+// Shifts plates and dampers about until the target is met or nothing helps. Returns whether it's
+// met.
+fn Search.rearrange(edit self, edit layout: Layout, target: F64) -> Bool {
+  loop {
+    if @sharpened(layout).score.peak <= target {
+      (confirmed, worst) = @confirm(layout)
+      layout = confirmed
+      if worst <= target { return true }
+    }
+
+    here = tuner.tuned(@probes, layout, medium, Round.careful.steps)
+    options = moves.rearrangements(layout, here.score.peak_hz)
+    next = @best_after(here.layout, options, medium) else return false
+    if not next.score.value < here.score.value - least_gain { return false }
+    layout = next.layout
+  }
+}
+
+// The move that leads to the best score once it's tuned, or none if there are no moves.
+fn Search.best_after(self, layout: Layout, options: [Move], power: Int) -> Trial? {
+  var layouts = options.map(move => move.applied_to(layout))
+  var trials = List<Trial>()
+  for round in Round.all {
+    if layouts.size <= round.kept and round is not :careful { continue }
+    round_power = if round is :careful { power } else { broad }
+    trials = parallel.map(layouts, each => tuner.tuned(@probes, each, round_power, round.steps))
+    trials.sort_by(trial => trial.score.value)
+    layouts = trials.first_items(round.kept).map(trial => trial.layout)
+  }
+
+  trials.first()
+}
+
+fn Search.sharpened(self, layout: Layout) -> Trial {
+  tuner.tuned(@probes, tuner.tuned(@probes, layout, medium, 60).layout, sharp, 100)
+}
+
+// Tunes a layout until the probes miss nothing that a full check finds. Returns the best tuning,
+// and its worst acceleration in that check.
+fn Search.confirm(edit self, start: Layout) -> (Layout, F64) {
+  var best = copy start, least = F64.infinity()
+  var layout = copy start
+  loop {
+    trial = @sharpened(layout)
+    layout = trial.layout
+    check = comfort.assess(@model, layout.dampers())
+    if check.worst() < least { (best, least) = (layout, check.worst()) }
+    if not @probes.learn(@model, check, trial.score.peak * 1.001) { return (best, least) }
+  }
+}

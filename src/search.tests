@@ -1,0 +1,48 @@
+import ./bridge { PlateCount, Position }
+import ./layout { Tuning }
+import ./samples { gorge }
+
+fn gorge_with(points: List<Position>, max_plates: PlateCount) -> Model {
+  var design = gorge()
+  design.hardware = Hardware { ..design.hardware, mounting_points_m: points, max_plates }
+  Model(design)
+}
+
+fn worst_of(model: Model, found: Layout) -> F64 { comfort.assess(model, found.dampers()).worst() }
+
+test "one damper goes where the mode moves, and no tuning on a grid passes with a plate fewer" {
+  model = gorge_with([0, 14], 24)
+  found = best_layout(model)
+  expect found.plates == [0, 8] and worst_of(model, found) <= 0.7
+
+  var lighter = copy found
+  _ = lighter.remove_up_to(1, 1)
+  for hz_step in -3..=3 {
+    for ratio in [0.11, 0.14, 0.17, 0.2] {
+      lighter.tune(1, Tuning { hz: 2.08 + 0.02 * F64(hz_step), ratio })
+      expect worst_of(model, lighter) > 0.7
+    }
+  }
+}
+
+test "with two points, the bare deck and the snow-laden one get a damper each" {
+  model = gorge_with([12, 16], 24)
+  found = best_layout(model)
+  expect found.total() == 4 and worst_of(model, found) <= 0.7
+  hz = found.tunings.map(tuning => tuning.hz).sorted()
+  expect hz[0].is_near(1.91, 0.05) and hz[1].is_near(2.30, 0.05)
+}
+
+test "an allowance that's just enough passes, and one plate fewer comes close" {
+  enough = gorge_with([14], 8)
+  expect worst_of(enough, best_layout(enough)) <= 0.7
+  short = gorge_with([14], 7)
+  found = best_layout(short)
+  expect found.plates == [7] and 0.7 < worst_of(short, found) < 0.71
+}
+
+test "hangs nothing with no points, no plates, or only points over the supports" {
+  expect best_layout(gorge_with([], 24)).total() == 0
+  expect best_layout(gorge_with([14], 0)).total() == 0
+  expect best_layout(gorge_with([0, 28], 24)).total() == 0
+}
