@@ -1,0 +1,65 @@
+import random
+import ./bridge { Hardware, Kilograms, Limit, Position }
+import ./plain
+import ./samples { clamped, deck_on, gorge, pinned }
+
+test "a stiff deck passes as it is" {
+  var stiff = gorge()
+  stiff.deck.stiffness_n_m2 = 4.2e9
+  found = design(Model(stiff))
+  expect found.after.passes and found.after.dampers.is_empty()
+}
+
+test "a deck that's only lively under snow gets dampers" {
+  var entered = gorge()
+  entered.walking.rates_hz = [1.6, 2.0]
+  found = design(Model(entered))
+  expect found.before.worst_under(:bare) < 0.7 and not found.before.passes
+  expect found.after.passes and found.after.dampers.size == 1
+}
+
+test "twin spans that a clamp separates need a damper each" {
+  var twins = gorge()
+  twins.deck = deck_on(70, [pinned(0), clamped(35), pinned(70)])
+  twins.walking.rates_hz = [2.2, 2.4]
+  twins.hardware.mounting_points_m = [15, 55]
+  found = design(Model(twins))
+  expect found.after.passes and found.after.dampers.map(damper => damper.at_m) == [15, 55]
+
+  twins.hardware.mounting_points_m = [15]
+  one_sided = design(Model(twins))
+  expect not one_sided.after.passes and one_sided.after.dampers.is_empty()
+}
+
+test "a cantilever's damper goes at its tip" {
+  var lookout = gorge()
+  lookout.deck = deck_on(17, [clamped(0)])
+  lookout.walking.rates_hz = [2.1, 2.4]
+  lookout.hardware.mounting_points_m = [4, 17]
+  found = design(Model(lookout))
+  expect found.after.passes and found.after.dampers.map(damper => damper.at_m) == [17]
+}
+
+test "the plain model agrees with the verdict on any simple span" (seed: u32) {
+  set_time_limit(120s)
+  var rng = random.new(seed), entered = gorge()
+  entered.deck.stiffness_n_m2 = 8e7 + 4e8 * rng.float()
+  entered.deck.snow_kg_per_m = 200.0 * rng.float()
+  slowest = 1.6 + 0.6 * rng.float()
+  entered.walking.rates_hz = [slowest + 0.2, slowest]
+  entered.limit_m_per_s2 = Limit.units(rng.between(200, 700))
+  entered.hardware = Hardware {
+    mounting_points_m: List.filled_by(
+      rng.below(3),
+      half => Position.units(14_000 * half + rng.below(14_000)),
+    ),
+    plate_kg: Kilograms.units(rng.between(10_000, 50_000)),
+    max_plates: rng.below(6),
+  }
+
+  after = design(Model(entered)).after
+  bare = plain.acceleration(entered, after.dampers, false, after.worst_reading(:bare).rate)
+  snow = plain.acceleration(entered, after.dampers, true, after.worst_reading(:snow).rate)
+  expect after.worst().is_near(max(bare, snow), 0.02 * max(bare, snow))
+  expect after.passes == (after.worst() <= F64(entered.limit_m_per_s2.units) / 1000.0)
+}
