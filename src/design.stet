@@ -9,14 +9,14 @@ import ./search
 pub data Design { before: Assessment, after: Assessment }
 
 pub fn design(model: Model) -> Design {
+  proved require bridge.are_distinct(model.bridge.hardware.mounting_points_m)
+
   claim result.before.dampers.is_empty()
   claim result.after.passes == every rate in rates.checked(model) {
     comfort.is_comfortable(model, result.after.dampers, rate)
   }
 
-  claim if bridge.are_distinct(model.bridge.hardware.mounting_points_m) {
-    layout.obeys(result.after.dampers, model.bridge.hardware)
-  }
+  claim layout.obeys(result.after.dampers, model.bridge.hardware)
 
   // A pass covers each rate that the designer asked about.
   claim if result.after.passes {

@@ -5,6 +5,7 @@ import json
 import system
 import ./beam
 import ./bridge
+import ./design
 import ./model { Model }
 import ./report
 
@@ -15,10 +16,17 @@ data Options {
 
 Options is cli.Cli { file as "FILE" }
 
+const exit_too_lively: u8 = 1
 const exit_bad_input: u8 = 2
 const exit_output_lost: u8 = 3
 
-fn run(source: [u8]) -> Text { report.modes(Model(bridge.parse(source))) }
+data Outcome { text: Text, passes: Bool }
+
+fn run(source: [u8]) -> Outcome {
+  model = Model(bridge.parse(source))
+  found = design.design(model)
+  Outcome { text: report.whole(model, found), passes: found.after.passes }
+}
 
 fn complain(exit_code: u8, message: Str) -> u8 {
   io.report(exit_code, "footbridge: {system.unquoted_line(message)}")
@@ -26,7 +34,7 @@ fn complain(exit_code: u8, message: Str) -> u8 {
 
 fn main() -> u8 {
   options = cli.read<Options>("footbridge") catch e { return cli.report(e) }
-  output = run(io.reader_or_stdin(options.file.path()).read_all()) catch e {
+  outcome = run(io.reader_or_stdin(options.file.path()).read_all()) catch e {
     return complain(exit_bad_input, match e {
       io.Error(unread) => "{unread}"
       json.Error(invalid) => "{invalid}"
@@ -35,6 +43,9 @@ fn main() -> u8 {
     })
   }
 
-  io.write_stdout(output) catch e { return complain(exit_output_lost, "output was lost: {e}") }
-  0
+  io.write_stdout(outcome.text) catch e {
+    return complain(exit_output_lost, "output was lost: {e}")
+  }
+
+  if outcome.passes { 0 } else { exit_too_lively }
 }

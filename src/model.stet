@@ -21,6 +21,8 @@ pub data Harmonic { multiple: Int, newtons: F64 }
 pub data Model { bridge: Bridge, beam: Beam, stations: List<Place>, harmonics: List<Harmonic> }
 
 pub fn Model.new(bridge: Bridge) -> Model {
+  claim if succeeds { identical(result.bridge, bridge) }
+
   harmonics = harmonics_of(bridge.walking)
   fastest_force = tau * bridge.walking.fastest() * F64(harmonics[harmonics.size - 1].multiple)
 

@@ -1,9 +1,24 @@
 // The text that the command prints.
+import math { tau }
 import unicode
+import ./bridge { Hardware }
+import ./comfort { Assessment }
+import ./damper { Damper }
+import ./design { Design }
 import ./model { Condition, Model }
 import ./survey { Finding, Resonance }
 
-pub fn modes(model: Model) -> Text {
+pub fn whole(model: Model, design: Design) -> Text {
+  sections: List<Text> = [
+    modes(model),
+    dampers(model.bridge.hardware, design),
+    accelerations(model, design),
+    verdict(model, design.after),
+  ]
+  sections.join("\n")
+}
+
+fn modes(model: Model) -> Text {
   var rows: List<List<Text>> = [
     ["deck", "mode", "Hz", "modal kg", "crest at m", "m/s² alone", "can walkers excite it?"],
   ]
@@ -31,6 +46,96 @@ fn mode_row(condition: Condition, found: Finding) -> List<Text> {
 fn cause(resonance: Resonance) -> Text {
   steps = "at {resonance.rate.to_fixed(3)} Hz"
   if resonance.multiple == 1 { steps } else { "by harmonic {resonance.multiple} {steps}" }
+}
+
+fn dampers(hardware: Hardware, design: Design) -> Text {
+  hung = design.after.dampers.sorted_by(damper => damper.at_m)
+  if hung.is_empty() { return "No dampers: {why_no_dampers(hardware, design)}.\n" }
+
+  plates = hung.sum(damper => damper.plates).with_noun("plate", "plates")
+  kg = hung.sum(damper => damper.kg).text().without_trailing_zeros()
+  var rows: List<List<Text>> = [
+    ["at m", "plates", "kg", "spring N/m", "dashpot N·s/m", "tuned to Hz", "damping %"],
+  ]
+  rows.append(hung.map(damper_row))
+  "Dampers: {plates} of the {hardware.max_plates} allowed, {kg} kg in all\n"
+    + columns(rows, [unicode.Align.right; 7])
+}
+
+fn why_no_dampers(hardware: Hardware, design: Design) -> Str {
+  if design.before.passes { return "the deck doesn't need any" }
+  if hardware.mounting_points_m.is_empty() { return "no mounting points are listed" }
+  if hardware.max_plates == 0 { return "no plates are allowed" }
+  "none that were tried at the mounting points lower the worst acceleration by 1%"
+}
+
+fn damper_row(damper: Damper) -> List<Text> {
+  kg = damper.oscillator().kg
+  omega = (damper.spring_n_per_m / kg).sqrt()
+  [
+    damper.at_m.text().without_trailing_zeros(),
+    "{damper.plates}",
+    damper.kg.text().without_trailing_zeros(),
+    damper.spring_n_per_m.without_exponent(),
+    damper.dashpot_n_s_per_m.without_exponent(),
+    (omega / tau).to_fixed(3),
+    (100.0 * damper.dashpot_n_s_per_m / (2.0 * kg * omega)).to_fixed(1),
+  ]
+}
+
+// There's a row for each listed rate, and for the worst rate of each column.
+fn accelerations(model: Model, design: Design) -> Text {
+  var shown: List<F64> = model.bridge.walking.rates_hz.map(rate => F64(rate))
+  for condition in Condition.all {
+    shown.push(design.before.worst_reading(condition).rate)
+    shown.push(design.after.worst_reading(condition).rate)
+  }
+
+  limit = comfort.limit(model.bridge)
+  var rows: List<List<Text>> = [
+    ["rate Hz", "bare before", "bare after", "snow before", "snow after"],
+  ]
+  for index, before in design.before.readings {
+    if not shown.has(before.rate) { continue }
+    after = design.after.readings[index]
+    values = [before.bare, after.bare, before.snow, after.snow].map(peak => peak.acceleration)
+    rows.push(acceleration_row(before.rate.to_fixed(3), values, limit))
+  }
+
+  worst = Condition.all.flat_map(condition => {
+    [design.before.worst_under(condition), design.after.worst_under(condition)].list()
+  })
+
+  rows.push(acceleration_row("worst", worst, limit))
+  "Peak acceleration in m/s², with * where it's over the limit\n"
+    + columns(rows, [unicode.Align.right; 5])
+}
+
+fn acceleration_row(title: Str, values: [F64], limit: F64) -> List<Text> {
+  var row: List<Text> = [title]
+  for value in values {
+    row.push("{if value <= limit { "" } else { "* " }}{acceleration(value)}")
+  }
+
+  row
+}
+
+fn verdict(model: Model, after: Assessment) -> Text {
+  condition = Condition.all.max_by(each => after.worst_under(each)) else panic("there are two")
+  reading = after.worst_reading(condition)
+  peak = reading.under(condition)
+  rates = after.readings.size.with_noun("walking rate", "walking rates")
+  outcome = if after.passes {
+    "PASS: this design meets"
+  } else {
+    "FAIL: no design was found that meets"
+  }
+
+  """
+    {outcome} the limit of {model.bridge.limit_m_per_s2} m/s², bare and snow-laden.
+    The worst is {acceleration(peak.acceleration)} m/s², {condition.label}, at {reading.rate.to_fixed(3)} Hz and {model.stations[peak.spot.listener].at.to_fixed(1)} m along the deck ({rates} checked).
+
+    """
 }
 
 // Rounds up, so that a value that's over the limit never prints as the limit itself.

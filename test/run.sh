@@ -21,7 +21,7 @@ expect_text() {
 examples=$(dirname "$0")/../examples
 
 expect_exit 0 "$PROGRAM" "$examples/gorge.json"
-expect_text out 'yes, at 2.295 Hz'
+diff "$examples/gorge.txt" out
 
 expect_exit 2 "$PROGRAM" missing
 expect_text err 'no such file or folder'
