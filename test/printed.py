@@ -1,0 +1,111 @@
+#!/usr/bin/env python3
+"""Builds the dampers that $PROGRAM prints, in a separate model, and checks what it says of them.
+
+The decks have one span or two equal ones, whose modes are known exactly. This model keeps more of
+them than the program does, and sweeps the rates on a grid of its own.
+"""
+import json
+import math
+import os
+import subprocess
+
+
+def exact_modes(span, span_count):
+    """Returns (wavenumber, shape) pairs. Each shape's square integrates to 1."""
+    length = span * span_count
+    modes = [(n * math.pi / span, lambda x, n=n: math.sin(n * math.pi * x / span)) for n in range(1, 9)]
+    if span_count == 2:
+        # In the symmetric modes, each span acts as if it were clamped at the middle pier.
+        for n in range(1, 9):
+            root = (n + 0.25) * math.pi
+            for _ in range(20):
+                root = n * math.pi + math.atan(math.tanh(root))
+
+            def shape(x, root=root):
+                t = root * min(x, length - x) / span
+                return math.sin(t) - math.sin(root) / math.sinh(root) * math.sinh(t)
+
+            modes.append((root / span, shape))
+
+    def normalized(shape):
+        norm = math.sqrt(sum(shape((i + 0.5) * length / 2000) ** 2 for i in range(2000)) * length / 2000)
+        return lambda x: shape(x) / norm
+
+    return [(wavenumber, normalized(shape)) for wavenumber, shape in modes]
+
+
+def flexibilities(bridge, kg_per_m, wavenumbers, places, dampers, omega):
+    """The motion at each place for a newton at each. The dampers hang from the first places."""
+    deck = bridge["deck"]
+    gains = []
+    for wavenumber in wavenumbers:
+        natural = wavenumber**2 * math.sqrt(deck["stiffness_n_m2"] / kg_per_m)
+        friction = 2j * deck["damping_percent"] / 100 * natural * omega
+        gains.append(1 / (kg_per_m * (natural**2 - omega**2 + friction)))
+
+    motions = [[g * a for g, a in zip(gains, place)] for place in places]
+    table = [[sum(q * b for q, b in zip(motion, place)) for place in places] for motion in motions]
+    for d, (_, _, kg, spring, dashpot) in enumerate(dampers):
+        link = spring + 1j * omega * dashpot
+        stiffness = -(omega**2) * kg * link / (link - omega**2 * kg)
+        factor = stiffness / (1 + stiffness * table[d][d])
+        table = [[h - row[d] * factor * to for h, to in zip(row, table[d])] for row in table]
+
+    return table
+
+
+def worst(bridge, kg_per_m, modes, dampers):
+    length = bridge["deck"]["length_m"]
+    positions = [damper[0] for damper in dampers] + [length * i / 24 for i in range(25)]
+    places = [[shape(x) for _, shape in modes] for x in positions]
+    wavenumbers = [wavenumber for wavenumber, _ in modes]
+    largest = 0
+    for step in range(201):
+        omega = 2 * math.pi * (1.6 + 0.004 * step)
+        first, second = (flexibilities(bridge, kg_per_m, wavenumbers, places, dampers, n * omega) for n in (1, 2))
+        for a, b in zip(sum(first, []), sum(second, [])):
+            largest = max(largest, 280 * omega**2 * abs(a) + 70 * (2 * omega) ** 2 * abs(b))
+
+    return largest
+
+
+def check(span, span_count, stiffness, points, limit, max_plates, passes):
+    bridge = {
+        "deck": {
+            "length_m": span * span_count,
+            "stiffness_n_m2": stiffness,
+            "mass_kg_per_m": 250,
+            "snow_kg_per_m": 120,
+            "damping_percent": 1.2,
+            "supports": [{"at_m": span * i, "kind": "pinned"} for i in range(span_count + 1)],
+        },
+        "walking": {"rates_hz": [1.6, 2.4]},
+        "limit_m_per_s2": limit,
+        "hardware": {"mounting_points_m": points, "plate_kg": 12.5, "max_plates": max_plates},
+    }
+    run = subprocess.run([os.environ["PROGRAM"], "-"], input=json.dumps(bridge), capture_output=True, encoding="utf-8")
+    print(run.stdout, run.stderr)
+    _, damper_table, readings, verdict = run.stdout.split("\n\n")
+    assert run.returncode == (0 if passes else 1)
+    assert verdict.startswith("PASS" if passes else "FAIL")
+
+    dampers = [[float(cell) for cell in line.split()[:5]] for line in damper_table.splitlines()[2:]]
+    used = [damper[0] for damper in dampers]
+    assert used and set(used) <= set(points) and len(set(used)) == len(used)
+    assert all(plates.is_integer() and kg == 12.5 * plates > 0 for _, plates, kg, _, _ in dampers)
+    assert sum(damper[1] for damper in dampers) <= max_plates
+
+    printed = [float(cell) for cell in readings.splitlines()[-1].replace("*", "").split()[1:]]
+    modes = exact_modes(span, span_count)
+    expected = [worst(bridge, kg_per_m, modes, hung) for kg_per_m in (250, 370) for hung in ([], dampers)]
+    print("expected", expected)
+    assert all(abs(a - b) <= 0.01 * b + 0.001 for a, b in zip(printed, expected, strict=True))
+    assert (max(printed[1], printed[3]) <= limit) == passes
+
+
+check(26, 1, 2.3e8, [6.5, 13, 17.25], limit=0.5, max_plates=40, passes=True)
+check(26, 1, 2.3e8, [6.5, 13, 17.25], limit=0.5, max_plates=3, passes=False)
+
+# Walkers excite this soft deck's second mode, and their second harmonic excites its third.
+check(40, 1, 7e7, [10, 20, 30, 35], limit=0.6, max_plates=40, passes=True)
+check(24, 2, 1.3e8, [8, 12, 16, 36, 40], limit=0.5, max_plates=40, passes=True)
