@@ -5,6 +5,10 @@ import ./complex { Complex, Factors }
 import ./damper { Damper }
 import ./model { Condition, Model, Place }
 
+// This many stations are measured side by side.
+const lanes = 16
+type Lanes = [F64; lanes]
+
 // Where the walker is, and where the motion is felt, as indexes of the model's stations.
 pub data Spot { walker: Size, listener: Size }
 
@@ -45,53 +49,80 @@ pub fn Tone.flexibility(self, a: Place, b: Place) -> Complex {
 // aren't known, so their amplitudes are added.
 pub fn peak(model: Model, dampers: [Damper], condition: Condition, rate: F64) -> Peak {
   mounts = dampers.map(damper => model.place(metres(damper.at_m)))
-  count = model.stations.size
-  var totals = List.filled(count * count, 0.0)
-  for tone in tones(model, condition, rate) {
-    joints = Factors(dampers.size, (i, j) => {
-      deck = tone.flexibility(mounts[i], mounts[j])
-      if i == j { deck + dampers[i].oscillator().flexibility(tone.omega) } else { deck }
-    })
+  harmonics = tones(model, condition, rate)
+  joints = harmonics.map(tone => Factors(dampers.size, (i, j) => {
+    deck = tone.flexibility(mounts[i], mounts[j])
+    if i == j { deck + dampers[i].oscillator().flexibility(tone.omega) } else { deck }
+  }))
 
-    for walker, station in model.stations {
-      (re, im) = modal_motion(tone, mounts, joints, station)
+  blocks = in_blocks(model)
+  var worst = Peak { acceleration: 0.0, spot: Spot { walker: 0, listener: 0 } }
+  for walker, station in model.stations {
+    // Swapping the walker and the listener gives the same motion, so half of the pairs will do.
+    var totals = List.filled(walker / lanes + 1, [0.0; lanes])
+    for index, tone in harmonics {
+      add_amplitudes(
+        edit totals,
+        blocks,
+        modal_motion(tone, mounts, joints[index], station),
+        tone.scale,
+      )
+    }
 
-      // Swapping the walker and the listener gives the same motion, so half of the pairs will do.
-      for listener in 0..=walker {
-        shape = model.stations[listener].deflections
-        motion = Complex { re: math.dot(shape, re), im: math.dot(shape, im) }
-        totals[walker * count + listener] += tone.scale * motion.abs()
+    for listener in 0..=walker {
+      acceleration = totals[listener / lanes][listener % lanes]
+      if not acceleration.is_finite() { panic("the input's ranges keep this finite") }
+      if acceleration > worst.acceleration {
+        worst = Peak { acceleration, spot: Spot { walker, listener } }
       }
     }
   }
 
-  if not totals.all(total => total.is_finite()) { panic("the input's ranges keep this finite") }
-  worst = totals.find_max_by(total => total) else panic("a deck has stations")
-  Peak {
-    acceleration: totals[worst],
-    spot: Spot { walker: worst / count, listener: worst % count },
+  worst
+}
+
+// Each block holds every mode's deflection at a run of stations. The last is padded with zeros.
+fn in_blocks(model: Model) -> List<List<Lanes>> {
+  var blocks =
+    List.filled(model.stations.size.ceil_div(lanes), List.filled(model.mode_count(), [0.0; lanes]))
+  for index, station in model.stations {
+    for mode, deflection in station.deflections {
+      blocks[index / lanes][mode][index % lanes] = deflection
+    }
+  }
+
+  blocks
+}
+
+// On a deck with many modes, nearly all of the program's time is spent here.
+simd fn add_amplitudes(
+  edit totals: [Lanes],
+  blocks: [List<Lanes>],
+  motions: [Complex],
+  scale: F64,
+) {
+  for index, edit total in totals {
+    var re = [0.0; lanes], im = [0.0; lanes]
+    for mode, deflections in blocks[index] {
+      motion = motions[mode]
+      for k in 0..lanes {
+        re[k] += motion.re * deflections[k]
+        im[k] += motion.im * deflections[k]
+      }
+    }
+
+    for k in 0..lanes { total[k] += scale * (re[k] * re[k] + im[k] * im[k]).sqrt() }
   }
 }
 
-// Each mode's motion, as real and imaginary parts, for one newton at `walker`. The dampers pull
-// back with whatever forces keep the tops of their springs on the deck.
-fn modal_motion(
-  tone: Tone,
-  mounts: [Place],
-  joints: Factors,
-  walker: Place,
-) -> (List<F64>, List<F64>) {
+// Each mode's motion for one newton at `walker`. The dampers pull back with whatever forces keep
+// the tops of their springs on the deck.
+fn modal_motion(tone: Tone, mounts: [Place], joints: Factors, walker: Place) -> List<Complex> {
   var pulls = mounts.map(mount => tone.flexibility(mount, walker))
   joints.solve(edit pulls)
-
-  var re = List<F64>(), im = List<F64>()
-  for mode, gain in tone.gains {
+  List.filled_by(tone.gains.size, mode => {
     var force = Complex { re: walker.deflections[mode], im: 0.0 }
     for index, mount in mounts { force -= pulls[index] * mount.deflections[mode] }
-    motion = gain * force
-    re.push(motion.re)
-    im.push(motion.im)
-  }
-
-  (re, im)
+    tone.gains[mode] * force
+  })
 }
