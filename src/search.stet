@@ -77,8 +77,12 @@ fn Search.grow(edit self, empty: Layout, limit: F64) -> (Layout, F64) {
     count = max(@first_batch(), layout.total() / 4)
     added = @best_after(layout, moves.additions(layout, count, peak_hz), broad) else break
     layout = added.layout
-    if layout.spare() == 0 { _ = @rearrange(edit layout, limit) }
-    (confirmed, worst) = @confirm(layout)
+    (confirmed, worst) = if layout.spare() == 0 {
+      @last_try(layout, limit)
+    } else {
+      @confirm(layout)
+    }
+
     if worst < least { (best, least) = (confirmed, worst) }
   }
 
@@ -116,8 +120,14 @@ fn Search.shed(edit self, start: Layout, allowed: Int, limit: F64) -> (Layout, F
     layout = lighter.layout
   }
 
-  _ = @rearrange(edit layout, limit)
-  @confirm(layout)
+  @last_try(layout, limit)
+}
+
+// Does what it can with the plates that a layout has. Returns the result and its worst
+// acceleration.
+fn Search.last_try(edit self, start: Layout, limit: F64) -> (Layout, F64) {
+  var layout = copy start
+  if @rearrange(edit layout, limit) is some(worst) { (layout, worst) } else { @confirm(layout) }
 }
 
 // Joins dampers while the target is met.
@@ -134,23 +144,26 @@ fn Search.merge(edit self, start: Layout, target: F64) -> Layout {
 // Makes the best of these moves, and returns the result if it can be rearranged to meet the target.
 fn Search.reaching(edit self, start: Layout, options: [Move], target: F64) -> Layout? {
   var layout = (try @best_after(start, options, medium)).layout
-  if @rearrange(edit layout, target) { layout } else { none }
+  if @rearrange(edit layout, target) is not none { layout } else { none }
 }
 
-// Shifts plates and dampers about until the target is met or nothing helps. Returns whether it's
-// met.
-fn Search.rearrange(edit self, edit layout: Layout, target: F64) -> Bool {
+// Shifts plates and dampers about until the target is met or nothing helps. If it's met, returns
+// the worst acceleration, and the layout mustn't be tuned again, since rounding could undo a close
+// pass. It ends because each turn lowers the score, except when the probes learn something.
+fn Search.rearrange(edit self, edit layout: Layout, target: F64) -> F64? {
   loop {
     if @sharpened(layout).score.peak <= target {
       (confirmed, worst) = @confirm(layout)
-      layout = confirmed
-      if worst <= target { return true }
+      if worst <= target {
+        layout = confirmed
+        return worst
+      }
     }
 
     here = tuner.tuned(@probes, layout, medium, Round.careful.steps)
     options = moves.rearrangements(layout, here.score.peak_hz)
-    next = @best_after(here.layout, options, medium) else return false
-    if not next.score.value < here.score.value - least_gain { return false }
+    next = try @best_after(here.layout, options, medium)
+    if not next.score.value < here.score.value - least_gain { return none }
     layout = next.layout
   }
 }
