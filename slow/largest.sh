@@ -1,0 +1,8 @@
+#!/bin/sh
+# Designs dampers for the longest deck that $PROGRAM takes. It needs several minutes on four cores.
+set -eu
+. "$(dirname "$0")/../test/viaduct.sh"
+
+report=$(viaduct 22 0.25 300 | "$PROGRAM" -)
+echo "$report" | grep '^Dampers'
+echo "$report" | grep '^PASS'
