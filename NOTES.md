@@ -21,3 +21,25 @@
    accelerations that are printed.
 6. The frequencies and accelerations are those of the deck that I entered.
 7. A deck that's already comfortable gets no dampers, and dampers never make its worst case worse.
+
+## Other rules
+- A mode is excitable if a harmonic of some rate from the slowest to the fastest is at its frequency.
+  One that's just outside is marked "no", but still counts in every acceleration.
+- The modes are listed as far as the first that's too high for any harmonic. "m/s² alone" is a
+  mode's own steady response, at the rate nearest to its resonance.
+- The checked rates are the listed ones, each resonance among them, and a sweep whose step is a
+  quarter of the deck's damping ratio, or 0.5% if that's less.
+- The table of accelerations has the listed rates, and the worst rate of each column.
+- An acceleration equal to the limit passes. Printed accelerations are rounded up.
+- Snow lies evenly on the whole deck, and adds only mass. Its field is required, and may be 0.
+- A damper's mass is just its plates. Its damping is 2 to 40% of critical. Its travel, and the
+  deck's strength under its weight, aren't checked.
+- Springs and dashpots are rounded to four digits before the design is checked.
+- With hundreds of plates, the search stops trimming at half a percent of them.
+- If nothing passes, the quietest design that was found is printed, less any plates that gain under
+  1%.
+- Lengths, the plate's mass and the limit have at most three decimal places. Other ranges are in
+  src/bridge.stet, and are far wider than a real bridge needs.
+- An unknown field, a repeated support or mounting point, and a deck that isn't held are refused.
+- A deck that needs over 400 beam elements is refused, since its time grows with their cube. That's
+  over about 22 spans, or a stiffness that's in the wrong units.
