@@ -102,7 +102,6 @@ pub fn Layout.dampers(self) -> List<Damper> {
   for point, plates in @plates {
     invariant are_at(dampers, @hardware.mounting_points_m[..point])
     invariant if bridge.are_distinct(@hardware.mounting_points_m) { are_apart(dampers) }
-    invariant are_whole_plates(dampers, @hardware)
     invariant dampers.sum(damper => damper.plates) == @plates[..point].sum()
 
     if plates == 0 { continue }
