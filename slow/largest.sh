@@ -6,3 +6,6 @@ set -eu
 report=$(viaduct 22 0.25 300 | "$PROGRAM" -)
 echo "$report" | grep '^Dampers'
 echo "$report" | grep '^PASS'
+
+# However many equal spans there are, the first mode is that of one of them.
+echo "$report" | grep -E '^  bare +1 +1\.901 '

@@ -1,5 +1,5 @@
 #!/bin/sh
-# Runs $PROGRAM on decks with many modes. slow/largest.sh designs dampers for the largest.
+# Runs $PROGRAM on decks with many modes. slow/largest.sh has the largest.
 set -eu
 . "$(dirname "$0")/viaduct.sh"
 
@@ -8,10 +8,6 @@ viaduct 5 0.4 200 | "$PROGRAM" - > roomy
 plates=$(sed -n 's/^Dampers: \([0-9]*\) plates.*/\1/p' roomy)
 viaduct 5 0.4 "$plates" | "$PROGRAM" - > tight
 grep -q '^PASS' tight
-
-# However many equal spans there are, the first mode is that of one of them.
-viaduct 22 5 0 | "$PROGRAM" - > longest
-grep -Eq '^  bare +1 +1\.901 ' longest
 
 code=0
 viaduct 23 5 0 | "$PROGRAM" - 2> refusal || code=$?
