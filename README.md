@@ -46,8 +46,8 @@ fastest force.
 
 A design can sit right at the limit, and has no margin for a deck that's stiffer or softer than the
 one entered. The search is local, so a lighter design may exist, and FAIL doesn't prove that none
-can pass. On four cores, up to three spans take a few seconds at most, eight take half a minute, and
-22, which is about the most that it takes, need eight minutes.
+can pass. On four cores, a typical deck of up to three spans needs under five seconds, one of eight
+half a minute, and one of 22, which is about the most that's accepted, eight minutes.
 
 ## What's proved, and what's tested
 
@@ -61,7 +61,7 @@ Proved, for every design that the program returns:
 Only tested:
 - The frequencies and accelerations themselves, and picking the worst of them. They're compared with
   textbook values, and with two separate models of one and two spans, to within 2%.
-- That no peak between the checked rates is more than 1% above them.
+- That the worst case between the checked rates is within 1% of the worst one at them.
 - That the search finds a passing design, and a light one.
 - Reading the input, the printed report and the exit code. One test rebuilds the printed dampers in
   a separate model, and checks the printed accelerations against it.
