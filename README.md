@@ -47,7 +47,7 @@ fastest force.
 A design can sit right at the limit, and has no margin for a deck that's stiffer or softer than the
 one entered. The search is local, so a lighter design may exist, and FAIL doesn't prove that none
 can pass. On four cores, a typical deck of up to three spans needs under five seconds, one of eight
-half a minute, and one of 22, which is about the most that's accepted, eight minutes.
+half a minute, and one of 22, which is about the most that's accepted, ten minutes.
 
 ## What's proved, and what's tested
 
