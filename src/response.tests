@@ -1,5 +1,6 @@
 import random
 import ./bridge { Position }
+import ./exact { Exact }
 import ./plain
 import ./samples { gorge, hung }
 
@@ -33,4 +34,28 @@ test "matches the plain model, with any dampers" (seed: u32, has_snow: Bool) {
   found = peak(Model(design), dampers, if has_snow { :snow } else { :bare }, rate).acceleration
   expected = plain.acceleration(design, dampers, has_snow, rate)
   expect found.is_near(expected, 0.02 * expected)
+}
+
+// The program's peak over the exact model's, which looks at a grid of its own too.
+fn ratio_to_exact(
+  model: Model,
+  reference: Exact,
+  dampers: [Damper],
+  condition: Condition,
+  rate: F64,
+) -> F64 {
+  found = peak(model, dampers, condition, rate)
+  spot = [found.spot.walker, found.spot.listener].map(station => model.stations[station].at)
+  found.acceleration
+    / reference.acceleration(dampers, condition is :snow, rate, reference.grid(16) + spot)
+}
+
+test "matches the exact model on any supports, without dampers" (seed: u32, condition: Condition) {
+  set_time_limit(120s)
+  var rng = random.new(seed)
+  entered = samples.any_bridge(edit rng)
+  (model, reference) = (Model(entered), Exact(entered))
+  for rate in [1.6, 2.4, model.natural_hz(condition, 0).clamp(1.6, 2.4)] {
+    expect ratio_to_exact(model, reference, [], condition, rate).is_near(1.0, 0.02)
+  }
 }

@@ -1,5 +1,6 @@
 // Bridges that several modules' tests share.
-import math { tau }
+import math { pi, tau }
+import random
 import ./bridge { Bridge, Deck, Length, Position, Support }
 import ./damper { Damper }
 
@@ -28,4 +29,44 @@ pub fn hung(at: Position, plates: Int, hz: F64, ratio: F64) -> Damper {
     spring_n_per_m: kg * (tau * hz).powi(2),
     dashpot_n_s_per_m: 2.0 * ratio * kg * tau * hz,
   }
+}
+
+// A number in this range, which is as likely to be in one tenfold part of it as in another.
+pub fn scattered(edit rng: random.Rng, low: F64, high: F64) -> F64 {
+  low * (high / low).pow(rng.float())
+}
+
+// A cantilever or up to three unequal spans, with pins and clamps, and perhaps with overhangs. Its
+// first mode may be below the walking rates, among them or far above them.
+pub fn any_bridge(edit rng: random.Rng) -> Bridge {
+  span_count = rng.below(4)
+  var supports = List<Support>(), longest_mm = 6000
+  var mm = if rng.chance(0.5) { 0 } else { rng.between(100, 6000) }
+  for index in 0..=span_count {
+    if index > 0 {
+      span_mm = rng.between(4000, 30_000)
+      longest_mm = max(longest_mm, span_mm)
+      mm += span_mm
+    }
+
+    at = Position.units(mm)
+    supports.push(if span_count == 0 or rng.chance(0.3) { clamped(at) } else { pinned(at) })
+  }
+
+  if span_count == 0 or rng.chance(0.5) { mm += rng.between(100, 6000) }
+
+  mass = scattered(edit rng, 60.0, 600.0)
+  span_hz = scattered(edit rng, 0.7, 12.0)
+  deck = Deck {
+    length_m: Length.units(mm),
+    stiffness_n_m2: mass * (span_hz * 2.0 / pi * (F64(longest_mm) / 1000.0).powi(2)).powi(2),
+    mass_kg_per_m: mass,
+    snow_kg_per_m: mass * rng.float(),
+    damping_percent: scattered(edit rng, 0.1, 50.0),
+    supports,
+  }
+
+  var entered = Bridge { ..gorge(), deck }
+  entered.hardware.mounting_points_m = []
+  entered
 }

@@ -1,4 +1,6 @@
+import random
 import ./bridge { Rates }
+import ./exact { Exact }
 import ./samples { gorge }
 
 fn survey_at(rates: Rates, condition: Condition) -> List<Finding> {
@@ -32,4 +34,25 @@ test "at resonance, a mode's acceleration is the force over twice its damping an
 test "a mode that's just out of reach still responds" {
   first = survey_at([1.6, 2.25], :bare)[0]
   expect first.resonances.is_empty() and 1.3 < first.acceleration < 1.4
+}
+
+test "lists the exact model's modes, on any supports" (seed: u32) {
+  var rng = random.new(seed)
+  entered = samples.any_bridge(edit rng)
+  (model, reference) = (Model(entered), Exact(entered, half_waves: 20))
+  for condition in Condition.all {
+    has_snow = condition is :snow
+    listed = findings(model, condition)
+    expect listed.count(found => found.hz > 4.8) == 1
+    for mode, found in listed {
+      hz = reference.natural_hz(has_snow, mode)
+      expect found.mode == mode and found.hz.is_near(hz, 1e-4 * hz)
+      expect found.resonances.is_empty() == not (1.6 <= found.hz <= 2.4 or 3.2 <= found.hz <= 4.8)
+
+      // A mode's mass is least where it moves most.
+      kg = reference.modal_kg(has_snow, mode, found.crest_at)
+      expect found.modal_kg.is_near(kg, 1e-3 * kg)
+      expect reference.grid(40).all(at => reference.modal_kg(has_snow, mode, at) > 0.99 * kg)
+    }
+  }
 }
