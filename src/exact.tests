@@ -178,11 +178,16 @@ fn modes_between(joints: [Joint], highest: F64) -> List<Mode> {
 }
 
 // So close to a mode, the solution for nearly any right-hand side is that mode, hugely magnified.
+// It has to be an irregular one, since equal entries can cancel.
 fn mode_at(joints: [Joint], wavenumber: F64) -> Mode {
   var rows = equations(joints, wavenumber)
   _ = triangulate(edit rows)
   var weights = List.filled(rows.size, 0.0)
-  for i, row in reverse rows { weights[i] = (1.0 - math.dot(row, weights)) / row[i] }
+  for i, row in reverse rows {
+    weights[i] = (F64(i + 2).ln() - math.dot(row, weights)) / row[i]
+  }
+
+  if weights.all(weight => weight.abs() < 1e5) { panic("the right-hand side missed the mode") }
 
   // This is the integral of the shape's square, less the terms that cancel at the joints.
   var square = 0.0
@@ -291,6 +296,13 @@ test "every exact mode of a cantilever has a quarter of its mass at the tip" {
   lookout = Exact(Bridge { ..gorge(), deck: deck_on(10, [clamped(0)]) })
   for mode in 0..100 {
     expect lookout.modal_kg(false, mode, 10.0).is_near(800.0, 0.01)
+  }
+}
+
+test "every exact mode of a simple span is a sine" {
+  for index, mode in Exact(gorge()).modes {
+    sine = (F64(index + 1) * pi * 0.3 / 28.0).sin() / (14.0).sqrt()
+    expect mode.deflection(0.3).abs().is_near(sine.abs(), 1e-6)
   }
 }
 
