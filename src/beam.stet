@@ -2,6 +2,10 @@
 //
 // A uniform beam's shapes depend only on its supports. Each has a wavenumber β, in radians per
 // metre, and its angular frequency is β² √(EI / m), so one solution serves with and without snow.
+//
+// The shapes that are too fast to resonate are left out, but they still give way like a spring.
+// That's their residual flexibility, which is called a sag here. Near a support it can be most of
+// the deck's flexibility, and it detunes a heavy damper.
 import math { pi }
 import ./bridge { Deck, metres }
 import ./eigen { Matrix }
@@ -18,7 +22,15 @@ pub data TooManyModes {}
 // Each node has a deflection and then a slope in `values`. The integral of a shape's square is 1.
 pub data Shape { wavenumber: F64, values: List<F64> }
 
-pub data Beam { nodes: List<F64>, shapes: List<Shape> }
+// `residual` has a row and a column for each of a shape's values.
+pub data Beam { nodes: List<F64>, shapes: List<Shape>, residual: Matrix }
+
+// A position, as a fraction of the way along an element.
+data Point { element: Size, length: F64, fraction: F64 }
+
+// How the shapes that are left out bend under a unit load, if EI is 1. Its values are like a
+// Shape's.
+pub type Sag { load: Point, values: List<F64> }
 
 // Finds the shapes up to at least this wavenumber, lowest first.
 pub fn Beam.new(deck: Deck, wavenumber: F64) -> Beam {
@@ -34,28 +46,57 @@ pub fn Beam.new(deck: Deck, wavenumber: F64) -> Beam {
   free = free_values(deck, nodes)
   stiffness = restricted(assemble(nodes, element_stiffness), free)
   mass = restricted(assemble(nodes, element_mass), free)
-  shapes = eigen.solve(stiffness, mass, highest.powi(4)).map(solution => {
-    var values = List.filled(2 * nodes.size, 0.0)
-    for index, place in free { values[place] = solution.vector[index] }
-    Shape { wavenumber: solution.value.sqrt().sqrt(), values }
+  solutions = eigen.solve(stiffness, mass, highest.powi(4))
+  shapes = solutions.map(solution => Shape {
+    wavenumber: solution.value.sqrt().sqrt(),
+    values: spread(solution.vector, free, 2 * nodes.size),
   })
 
-  Beam { nodes, shapes }
+  var residual = eigen.zeros(2 * nodes.size)
+  for index, row in eigen.residual(stiffness, solutions) {
+    residual[free[index]] = spread(row, free, 2 * nodes.size)
+  }
+
+  Beam { nodes, shapes, residual }
 }
 
 // Each shape's deflection at a position on the deck.
 pub fn Beam.deflections(self, at: F64) -> List<F64> {
+  point = @point(at)
+  @shapes.map(shape => point.deflection(shape.values))
+}
+
+pub fn Beam.sag(self, at: F64) -> Sag {
+  load = @point(at)
+  Sag { load, values: @residual.map(row => load.deflection(row)) }
+}
+
+// The deflection at the place where the other's load is.
+pub fn Sag.under(self, other: Sag) -> F64 {
+  from_nodes = other.load.deflection(@values)
+  if other.load.element != @load.element { return from_nodes }
+
+  // The loaded element also bends between its nodes, as a beam does between two clamps.
+  (s, t) = (min(@load.fraction, other.load.fraction), max(@load.fraction, other.load.fraction))
+  from_nodes + @load.length.powi(3) * (s * (1.0 - t)).powi(2) * (3.0 * t - s - 2.0 * s * t) / 6.0
+}
+
+fn Beam.point(self, at: F64) -> Point {
   element = @nodes[1..@nodes.size - 1].partition_point(node => node <= at)
   length = @nodes[element + 1] - @nodes[element]
-  t = (at - @nodes[element]) / length
-  u = 1.0 - t
+  Point { element, length, fraction: (at - @nodes[element]) / length }
+}
+
+// Interpolates between the values at the element's two nodes.
+inline fn Point.deflection(self, values: [F64]) -> F64 {
+  (t, u) = (@fraction, 1.0 - @fraction)
   weights = [
     u * u * (1.0 + 2.0 * t),
-    length * t * u * u,
+    @length * t * u * u,
     t * t * (1.0 + 2.0 * u),
-    -length * t * t * u,
+    -@length * t * t * u,
   ]
-  @shapes.map(shape => math.dot(shape.values[2 * element..2 * element + 4], weights))
+  math.dot(values[2 * @element..2 * @element + 4], weights)
 }
 
 // The places where the deck is loaded and measured, in order: every node, the middle of every
@@ -136,6 +177,13 @@ fn assemble(nodes: [F64], element_matrix: fn(F64) -> Matrix) -> Matrix {
 
 fn restricted(matrix: Matrix, places: [Int]) -> Matrix {
   places.map(i => places.map(j => matrix[i][j]))
+}
+
+// Puts the entries at these places, with zeros at the others.
+fn spread(entries: [F64], places: [Int], size: Size) -> List<F64> {
+  var values = List.filled(size, 0.0)
+  for index, place in places { values[place] = entries[index] }
+  values
 }
 
 fn element_stiffness(h: F64) -> Matrix {

@@ -58,3 +58,27 @@ test "refuses a deck with too many waves along it" {
   expect Beam(deck_on(10, [pinned(0), pinned(10)]), 41.0) fails TooManyModes {}
   expect Beam(deck_on(10, [pinned(0), pinned(5), pinned(10)]), 41.0) fails TooManyModes {}
 }
+
+// The whole deflection at one place for a unit load at another, if EI is 1.
+fn Beam.static_deflection(self, load_at: F64, at: F64) -> F64 {
+  (loaded, felt) = (@deflections(load_at), @deflections(at))
+  var total = @sag(load_at).under(@sag(at))
+  for index, shape in @shapes {
+    total += loaded[index] * felt[index] / shape.wavenumber.powi(4)
+  }
+
+  total
+}
+
+test "the shapes and the sag add up to the textbook's deflection, even beside a support" {
+  (near, far) = each((0.1, 0.1), (0.1, 0.4), (0.3, 7.0), (5.1, 5.2), (6.0, 9.9))
+  cantilever = Beam(deck_on(10, [clamped(0)]), 0.0)
+  span = Beam(deck_on(10, [pinned(0), pinned(10)]), 0.0)
+  rest = 10.0 - far
+  for (load_at, at) in [(near, far), (far, near)] {
+    expect cantilever.static_deflection(load_at, at)
+      .is_near(near * near * (3.0 * far - near) / 6.0, 1e-8)
+    expect span.static_deflection(load_at, at)
+      .is_near(near * rest * (100.0 - near * near - rest * rest) / 60.0, 1e-8)
+  }
+}

@@ -42,6 +42,21 @@ pub fn solve(stiffness: Matrix, mass: Matrix, highest: F64) -> List<Solution> {
   solutions
 }
 
+// The part of K⁻¹ that these solutions don't account for. All of K⁻¹ is the sum of x xᵀ / λ over
+// every solution.
+pub fn residual(stiffness: Matrix, kept: [Solution]) -> Matrix {
+  lower = cholesky(stiffness)
+  var rest = identity(stiffness.size).map(row => solve_upper(lower, solve_lower(lower, row)))
+  for solution in kept {
+    for i, edit row in rest {
+      share = solution.vector[i] / solution.value
+      for j, x in solution.vector { row[j] -= share * x }
+    }
+  }
+
+  rest
+}
+
 fn transposed(matrix: Matrix) -> Matrix {
   List.filled_by(matrix.size, column => matrix.map(row => row[column]))
 }

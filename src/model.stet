@@ -1,10 +1,10 @@
 // The deck as a set of modes, bare and under snow.
 import math { tau }
-import ./beam { Beam }
+import ./beam { Beam, Sag }
 import ./bridge { Bridge, Deck, Walking }
 
-// Modes are kept up to this many times the fastest force. One that's left out would add at most
-// about 1% of that force over its modal mass to an acceleration.
+// Modes are kept up to this many times the fastest force. Those that are left out count as a
+// plain spring, since their inertia is at most 1% of their stiffness.
 const headroom = 10.0
 
 pub table Condition | label: Str {
@@ -12,13 +12,19 @@ pub table Condition | label: Str {
   snow              | "snow-laden"
 }
 
-// A place on the deck, with each mode's deflection there.
-pub data Place { at: F64, deflections: List<F64> }
+// A place on the deck, with each mode's deflection there, and the sag for a load there.
+pub data Place { at: F64, deflections: List<F64>, sag: Sag }
 
 // The part of the walking force that acts at a multiple of the walking rate.
 pub data Harmonic { multiple: Int, newtons: F64 }
 
-pub data Model { bridge: Bridge, beam: Beam, stations: List<Place>, harmonics: List<Harmonic> }
+pub data Model {
+  bridge: Bridge,
+  beam: Beam,
+  stations: List<Place>,
+  station_sags: List<List<F64>>,  // for a load at each station, the sag at those up to it
+  harmonics: List<Harmonic>,
+}
 
 pub fn Model.new(bridge: Bridge) -> Model {
   claim if succeeds { identical(result.bridge, bridge) }
@@ -29,7 +35,11 @@ pub fn Model.new(bridge: Bridge) -> Model {
   // Snow lowers every frequency, so it brings the most modes within reach.
   beam = Beam(bridge.deck, (headroom * fastest_force / wave_constant(bridge.deck, :snow)).sqrt())
   stations = beam.stations().map(at => place_on(beam, at))
-  Model { bridge, beam, stations, harmonics }
+  station_sags = List.filled_by(stations.size, loaded => {
+    stations[..loaded + 1].map(station => stations[loaded].sag.under(station.sag))
+  })
+
+  Model { bridge, beam, stations, station_sags, harmonics }
 }
 
 pub fn Model.mode_count(self) -> Size { @beam.shapes.size }
@@ -63,7 +73,9 @@ fn harmonics_of(walking: Walking) -> List<Harmonic> {
   harmonics
 }
 
-fn place_on(beam: Beam, at: F64) -> Place { Place { at, deflections: beam.deflections(at) } }
+fn place_on(beam: Beam, at: F64) -> Place {
+  Place { at, deflections: beam.deflections(at), sag: beam.sag(at) }
+}
 
 // Snow lies evenly, and adds mass but no stiffness.
 fn mass_of(deck: Deck, condition: Condition) -> F64 {

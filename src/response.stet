@@ -19,6 +19,7 @@ pub data Tone {
   omega: F64,
   scale: F64,            // turns a flexibility into an acceleration
   gains: List<Complex>,  // each mode's motion for a unit of force on it
+  sag_gain: F64,         // the same for a sag
 }
 
 pub fn tones(model: Model, condition: Condition, rate: F64) -> List<Tone> {
@@ -34,13 +35,18 @@ pub fn tones(model: Model, condition: Condition, rate: F64) -> List<Tone> {
       resistance.inverse() / model.kg_per_m(condition)
     })
 
-    Tone { omega, scale: harmonic.newtons * omega * omega, gains }
+    Tone {
+      omega,
+      scale: harmonic.newtons * omega * omega,
+      gains,
+      sag_gain: 1.0 / model.bridge.deck.stiffness_n_m2,
+    }
   })
 }
 
 // How far one place moves for each newton at another.
 pub fn Tone.flexibility(self, a: Place, b: Place) -> Complex {
-  var total = complex.zero
+  var total = Complex { re: @sag_gain * a.sag.under(b.sag), im: 0.0 }
   for mode, gain in @gains { total += gain * (a.deflections[mode] * b.deflections[mode]) }
   total
 }
@@ -55,39 +61,49 @@ pub fn peak(model: Model, dampers: [Damper], condition: Condition, rate: F64) ->
     if i == j { deck + dampers[i].oscillator().flexibility(tone.omega) } else { deck }
   }))
 
-  blocks = in_blocks(model)
+  // The deck's motion is a sum of shapes: the modes, each damper's sag, and the walker's sag.
+  walker_shape = model.mode_count() + mounts.size
+  var blocks = in_blocks(model, mounts)
   var worst = Peak { acceleration: 0.0, spot: Spot { walker: 0, listener: 0 } }
   for walker, station in model.stations {
     // Swapping the walker and the listener gives the same motion, so half of the pairs will do.
     var totals = List.filled(walker / lanes + 1, [0.0; lanes])
+    sags = model.station_sags[walker]
+    for index in 0..totals.size {
+      run = sags[index * lanes..].first_items(lanes)
+      blocks[index][walker_shape][..run.size].copy_from(run)
+    }
+
     for index, tone in harmonics {
       add_amplitudes(
         edit totals,
         blocks,
-        modal_motion(tone, mounts, joints[index], station),
+        shape_motions(tone, mounts, joints[index], station),
         tone.scale,
       )
     }
 
     for listener in 0..=walker {
       acceleration = totals[listener / lanes][listener % lanes]
+      if acceleration <= worst.acceleration { continue }
       if not acceleration.is_finite() { panic("the input's ranges keep this finite") }
-      if acceleration > worst.acceleration {
-        worst = Peak { acceleration, spot: Spot { walker, listener } }
-      }
+      worst = Peak { acceleration, spot: Spot { walker, listener } }
     }
   }
 
   worst
 }
 
-// Each block holds every mode's deflection at a run of stations. The last is padded with zeros.
-fn in_blocks(model: Model) -> List<List<Lanes>> {
-  var blocks =
-    List.filled(model.stations.size.ceil_div(lanes), List.filled(model.mode_count(), [0.0; lanes]))
+// Each block holds every shape's deflection at a run of stations. The last is padded with zeros,
+// and the walker's sag is left for the caller to fill in.
+fn in_blocks(model: Model, mounts: [Place]) -> List<List<Lanes>> {
+  empty = List.filled(model.mode_count() + mounts.size + 1, [0.0; lanes])
+  var blocks = List.filled(model.stations.size.ceil_div(lanes), empty)
   for index, station in model.stations {
-    for mode, deflection in station.deflections {
-      blocks[index / lanes][mode][index % lanes] = deflection
+    edit block = blocks[index / lanes]
+    for mode, deflection in station.deflections { block[mode][index % lanes] = deflection }
+    for damper, mount in mounts {
+      block[model.mode_count() + damper][index % lanes] = mount.sag.under(station.sag)
     }
   }
 
@@ -103,8 +119,8 @@ simd fn add_amplitudes(
 ) {
   for index, edit total in totals {
     var re = [0.0; lanes], im = [0.0; lanes]
-    for mode, deflections in blocks[index] {
-      motion = motions[mode]
+    for shape, deflections in blocks[index] {
+      motion = motions[shape]
       for k in 0..lanes {
         re[k] += motion.re * deflections[k]
         im[k] += motion.im * deflections[k]
@@ -115,14 +131,20 @@ simd fn add_amplitudes(
   }
 }
 
-// Each mode's motion for one newton at `walker`. The dampers pull back with whatever forces keep
+// Each shape's motion for one newton at `walker`. The dampers pull back with whatever forces keep
 // the tops of their springs on the deck.
-fn modal_motion(tone: Tone, mounts: [Place], joints: Factors, walker: Place) -> List<Complex> {
+fn shape_motions(tone: Tone, mounts: [Place], joints: Factors, walker: Place) -> List<Complex> {
   var pulls = mounts.map(mount => tone.flexibility(mount, walker))
   joints.solve(edit pulls)
-  List.filled_by(tone.gains.size, mode => {
+  var motions = List<Complex>()
+  motions.reserve(tone.gains.size + pulls.size + 1)
+  for mode, gain in tone.gains {
     var force = Complex { re: walker.deflections[mode], im: 0.0 }
     for index, mount in mounts { force -= pulls[index] * mount.deflections[mode] }
-    tone.gains[mode] * force
-  })
+    motions.push(gain * force)
+  }
+
+  for pull in pulls { motions.push(-pull * tone.sag_gain) }
+  motions.push(Complex { re: tone.sag_gain, im: 0.0 })
+  motions
 }

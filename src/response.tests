@@ -2,7 +2,7 @@ import random
 import ./bridge { Position }
 import ./exact { Exact }
 import ./plain
-import ./samples { gorge, hung }
+import ./samples { gorge, hung, overhung }
 
 test "an undamped span at resonance shakes most in the middle, by the textbook's amount" {
   var design = gorge()
@@ -56,6 +56,44 @@ test "matches the exact model on any supports, without dampers" (seed: u32, cond
   entered = samples.any_bridge(edit rng)
   (model, reference) = (Model(entered), Exact(entered))
   for rate in [1.6, 2.4, model.natural_hz(condition, 0).clamp(1.6, 2.4)] {
-    expect ratio_to_exact(model, reference, [], condition, rate).is_near(1.0, 0.02)
+    expect ratio_to_exact(model, reference, [], condition, rate).is_near(1.0, 0.01)
   }
+}
+
+test "matches the exact model with heavy dampers near the supports" (
+  seed: u32,
+  condition: Condition,
+) {
+  set_time_limit(120s)
+  var rng = random.new(seed)
+  entered = samples.any_bridge(edit rng)
+  dampers = List.filled_by(rng.between(1, 3), _ => samples.any_damper(edit rng, entered.deck))
+  (model, reference) = (Model(entered), Exact(entered, half_waves: 200))
+
+  // A damper pulls hardest at its own frequency.
+  own_hz = (dampers[0].spring_n_per_m / dampers[0].oscillator().kg).sqrt() / tau
+  for rate in [own_hz, own_hz / 2.0] {
+    expect ratio_to_exact(model, reference, dampers, condition, rate.clamp(1.6, 2.4))
+      .is_near(1.0, 0.01)
+  }
+}
+
+// With only the modes that are kept, these dampers seem to meet the limit of 0.310.
+test "the modes that are left out detune a heavy damper" {
+  rows: List<(Position, Int, F64, F64)> = [
+    (0.6, 21, 390_300.0, 1440.0),
+    (0.8, 27, 2_423_000.0, 2288.0),
+    (13.5, 11, 286_800.0, 4146.0),
+  ]
+  dampers = rows.map(((at_m, plates, spring_n_per_m, dashpot_n_s_per_m)) => Damper {
+    at_m,
+    plates,
+    kg: bridge.Kilograms.units(50_000 * plates),
+    spring_n_per_m,
+    dashpot_n_s_per_m,
+  })
+
+  model = Model(overhung())
+  expect peak(model, dampers, :bare, 3.2).acceleration.is_near(0.324, 0.0005)
+  expect ratio_to_exact(model, Exact(overhung()), dampers, :bare, 3.2).is_near(1.0, 0.002)
 }

@@ -11,6 +11,17 @@ pub fn gorge() -> Bridge {
   bridge.parse(gorge_json) catch _ { panic("the example is valid") }
 }
 
+// A light, soft span whose quietest designs hang tonnes beside a support.
+pub const overhung_json = `{"deck":{"length_m":25,"stiffness_n_m2":1.94e7,"mass_kg_per_m":129,`
+  + `"snow_kg_per_m":0,"damping_percent":3,`
+  + `"supports":[{"at_m":0,"kind":"pinned"},{"at_m":23.4,"kind":"pinned"}]},`
+  + `"walking":{"rates_hz":[1.8,2.87,3.2]},"limit_m_per_s2":0.31,`
+  + `"hardware":{"mounting_points_m":[0.8,0.6,13.5],"plate_kg":50,"max_plates":60}}`
+
+pub fn overhung() -> Bridge {
+  bridge.parse(overhung_json) catch _ { panic("the sample is valid") }
+}
+
 pub fn pinned(at: Position) -> Support { Support { at_m: at, kind: :pinned } }
 pub fn clamped(at: Position) -> Support { Support { at_m: at, kind: :clamped } }
 
@@ -69,4 +80,17 @@ pub fn any_bridge(edit rng: random.Rng) -> Bridge {
   var entered = Bridge { ..gorge(), deck }
   entered.hardware.mounting_points_m = []
   entered
+}
+
+// A damper of 20 kg to 10 tonnes, which is usually within 2 m of a support.
+pub fn any_damper(edit rng: random.Rng, deck: Deck) -> Damper {
+  near = deck.supports[rng.below(deck.supports.size)].at_m.units + rng.between(-2000, 2000)
+  mm = if rng.chance(0.8) and 0 <= near <= deck.length_m.units {
+    near
+  } else {
+    rng.between(0, deck.length_m.units)
+  }
+
+  plates = scattered(edit rng, 1.0, 500.0).to_int_clamped(1, 500)
+  hung(Position.units(mm), plates, scattered(edit rng, 0.8, 9.6), scattered(edit rng, 0.02, 0.4))
 }
