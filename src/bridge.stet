@@ -70,8 +70,22 @@ pub fn Mistake.message(self) -> Text {
 
 pub fn metres(length: Metres) -> F64 { F64.from_decimal(length.units, -3) }
 
-pub fn Walking.slowest(self) -> Rate { @rates_hz.min() else panic("there's at least one rate") }
-pub fn Walking.fastest(self) -> Rate { @rates_hz.max() else panic("there's at least one rate") }
+pub fn Walking.slowest(self) -> Rate {
+  claim @rates_hz.has(result) and every rate in @rates_hz { result <= rate }
+
+  @rates_hz.min() else panic("there's at least one rate")
+}
+
+pub fn Walking.fastest(self) -> Rate {
+  claim @rates_hz.has(result) and every rate in @rates_hz { rate <= result }
+
+  @rates_hz.max() else panic("there's at least one rate")
+}
+
+// Whether a rate is listed, or is between two that are.
+pub spec fn Walking.spans(self, rate: F64) -> Bool {
+  (any slower in @rates_hz { slower <= rate }) and (any faster in @rates_hz { rate <= faster })
+}
 
 // A misspelled field is refused, since it could otherwise leave a default in force.
 pub fn parse(source: [u8]) -> Bridge {

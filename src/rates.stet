@@ -8,13 +8,70 @@ import ./survey
 // them comes within 1% of the top of any peak.
 const rates_per_damping_ratio = 4.0
 
+// The widest gap that NOTES.md allows: a quarter of the deck's damping ratio, or of 2%.
+spec fn widest_step(damping_percent: F64) -> F64 { min(damping_percent / 100.0, 0.02) / 4.0 }
+
+// Whether one of the rates is at this pace, or at most a step below it.
+spec fn covers(rates: [F64], pace: F64, step: F64) -> Bool {
+  any rate in rates { rate == pace or 0.0 < rate < pace < rate * (1.0 + step) }
+}
+
+// Whether they have every walking rate that puts a harmonic at this frequency.
+spec fn has_resonances(rates: [F64], model: Model, hz: F64) -> Bool {
+  every harmonic in model.harmonics {
+    rate = hz / F64(harmonic.multiple)
+    if model.bridge.walking.spans(rate) { rates.has(rate) }
+  }
+}
+
 // The listed rates, each resonance between them, and a fine sweep, in order.
 pub fn checked(model: Model) -> List<F64> {
   claim every rate in model.bridge.walking.rates_hz { result.has(rate) }
 
+  // No resonance hides between two rates. The deck's own are checked, and there's no wide gap for
+  // those that dampers make.
+  claim every condition: Condition {
+    every mode in 0..model.mode_count() {
+      has_resonances(result, model, model.natural_hz(condition, mode))
+    }
+  }
+
+  claim every pace: F64 {
+    if model.bridge.walking.spans(pace) {
+      covers(result, pace, widest_step(model.bridge.deck.damping_percent))
+    }
+  }
+
   spacing = min(model.damping_ratio(), damper.min_damping_ratio) / rates_per_damping_ratio
-  var rates = sweep(model.bridge.walking, spacing) + resonant(model)
-  for rate in model.bridge.walking.rates_hz { rates.push(rate) }
+  listed = model.bridge.walking.rates_hz.map(rate => F64(rate))
+  swept = sweep(model.bridge.walking, spacing)
+  rates = merged(swept, merged(listed, resonant(model)))
+  prove identical(spacing, widest_step(model.bridge.deck.damping_percent))
+  proof more_rates_cover_more(swept, rates, spacing)
+  rates
+}
+
+proof fn more_rates_cover_more(fewer: [F64], more: [F64], step: F64) {
+  require every rate: F64 {
+    if fewer.has(rate) { more.has(rate) }
+  }
+
+  claim every pace: F64 {
+    if covers(fewer, pace, step) { covers(more, pace, step) }
+  }
+
+  prove every rate in fewer {
+    if rate == rate { more.has(rate) }
+  }
+}
+
+fn merged(first: [F64], second: [F64]) -> List<F64> {
+  claim every rate: F64 {
+    if first.has(rate) or second.has(rate) { result.has(rate) }
+  }
+
+  var rates = copy first
+  rates.extend(second)
   rates.sort()
   rates.dedup()
   rates
@@ -22,9 +79,19 @@ pub fn checked(model: Model) -> List<F64> {
 
 // Rates from the slowest to the fastest, each at most this fraction above the one before.
 pub fn sweep(walking: Walking, spacing: F64) -> List<F64> {
+  require 0.0001 <= spacing <= 1.0
+  claim every pace: F64 {
+    if walking.spans(pace) { covers(result, pace, spacing) }
+  }
+
   var rates = List<F64>(), rate: F64 = walking.slowest()
   fastest = walking.fastest()
   while rate < fastest {
+    invariant rate >= 0.1
+    invariant every pace: F64 {
+      if walking.slowest() <= pace < rate { covers(rates, pace, spacing) }
+    }
+
     rates.push(rate)
     rate *= 1.0 + spacing
   }
@@ -35,13 +102,29 @@ pub fn sweep(walking: Walking, spacing: F64) -> List<F64> {
 
 // The rates that excite a mode of the deck without dampers, bare or under snow.
 pub fn resonant(model: Model) -> List<F64> {
-  var rates = List<F64>()
-  for condition in Condition.all {
-    for mode in 0..model.mode_count() {
-      for resonance in survey.resonances(model, model.natural_hz(condition, mode)) {
-        rates.push(resonance.rate)
-      }
+  claim every condition: Condition {
+    every mode in 0..model.mode_count() {
+      has_resonances(result, model, model.natural_hz(condition, mode))
     }
+  }
+
+  merged(resonant_under(model, :bare), resonant_under(model, :snow))
+}
+
+fn resonant_under(model: Model, condition: Condition) -> List<F64> {
+  claim every mode in 0..model.mode_count() {
+    has_resonances(result, model, model.natural_hz(condition, mode))
+  }
+
+  var rates = List<F64>()
+  for mode in 0..model.mode_count() {
+    invariant every done in 0..mode {
+      has_resonances(rates, model, model.natural_hz(condition, done))
+    }
+
+    rates.append(
+      survey.resonances(model, model.natural_hz(condition, mode)).map(resonance => resonance.rate)
+    )
   }
 
   rates

@@ -36,6 +36,13 @@ pub fn findings(model: Model, condition: Condition) -> List<Finding> {
 }
 
 pub fn resonances(model: Model, hz: F64) -> List<Resonance> {
+  claim every harmonic in model.harmonics {
+    rate = hz / F64(harmonic.multiple)
+    if model.bridge.walking.spans(rate) {
+      any found in result { found.rate == rate }
+    }
+  }
+
   walking = model.bridge.walking
   model.harmonics
     .map(harmonic => Resonance { multiple: harmonic.multiple, rate: hz / F64(harmonic.multiple) })
