@@ -1,3 +1,4 @@
+import math
 import random
 import ./bridge { Hardware, Kilograms, Limit, Position }
 import ./plain
@@ -16,6 +17,18 @@ test "a deck that's only lively under snow gets dampers" {
   found = design(Model(entered))
   expect found.before.worst_under(:bare) < 0.7 and not found.before.passes
   expect found.after.passes and found.after.dampers.size == 1
+}
+
+test "a deck that only a third harmonic excites gets a damper at that frequency" {
+  var stiff = gorge()
+  stiff.deck.stiffness_n_m2 = 3e9  // This puts the first mode at 6.13 Hz.
+  stiff.deck.snow_kg_per_m = 0.0
+  stiff.walking.harmonics_n = [280.0, 70.0, 100.0]
+  found = design(Model(stiff))
+  expect not found.before.passes and found.before.worst_reading(:bare).rate.is_near(2.045, 1e-3)
+  expect found.after.passes and found.after.dampers.size == 1
+  hung = found.after.dampers[0].oscillator()
+  expect ((hung.spring_n_per_m / hung.kg).sqrt() / math.tau).is_near(6.13, 0.05)
 }
 
 test "twin spans that a clamp separates need a damper each" {

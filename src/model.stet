@@ -26,8 +26,25 @@ pub data Model {
   harmonics: List<Harmonic>,
 }
 
+// The nth force that's entered acts at n times the walking rate, once, and there are no others.
+spec fn are_harmonics_of(harmonics: [Harmonic], forces: [bridge.Force]) -> Bool {
+  are_entered = every each in harmonics {
+    1 <= each.multiple <= forces.size and each.newtons == forces[each.multiple - 1]
+  }
+
+  are_complete = every index, force in forces {
+    force == 0.0 or any each in harmonics { each.multiple == index + 1 }
+  }
+
+  are_rising = every i in 1..harmonics.size { harmonics[i - 1].multiple < harmonics[i].multiple }
+  are_entered and are_complete and are_rising
+}
+
 pub fn Model.new(bridge: Bridge) -> Model {
   claim if succeeds { identical(result.bridge, bridge) }
+  claim if succeeds {
+    are_harmonics_of(result.harmonics, bridge.walking.harmonics_n)
+  }
 
   harmonics = harmonics_of(bridge.walking)
   fastest_force = tau * bridge.walking.fastest() * F64(harmonics[harmonics.size - 1].multiple)
@@ -65,8 +82,12 @@ pub fn Model.modal_kg(self, condition: Condition, mode: Size) -> F64 {
 }
 
 fn harmonics_of(walking: Walking) -> List<Harmonic> {
+  claim are_harmonics_of(result, walking.harmonics_n)
+
   var harmonics = List<Harmonic>()
   for index, newtons in walking.harmonics_n {
+    invariant are_harmonics_of(harmonics, walking.harmonics_n[..index])
+
     if newtons > 0.0 { harmonics.push(Harmonic { multiple: index + 1, newtons }) }
   }
 

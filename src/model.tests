@@ -31,3 +31,12 @@ test "a harmonic with no force is left out, and the others keep their multiples"
   design.walking.harmonics_n = [0.0, 70.0, 0.0]
   expect Model(design).harmonics == [Harmonic { multiple: 2, newtons: 70.0 }]
 }
+
+test "the highest harmonic decides how many modes are kept" {
+  var soft = gorge()
+  soft.deck.stiffness_n_m2 = 4.2e6
+  soft.walking.harmonics_n = [280.0, 70.0, 0.0, 35.0]
+
+  // Under snow, mode n is at 0.1915 n² Hz, and ten times the fastest force is 96 Hz.
+  expect Model(soft).mode_count() == 22
+}

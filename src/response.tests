@@ -97,3 +97,14 @@ test "the modes that are left out detune a heavy damper" {
   expect peak(model, dampers, :bare, 3.2).acceleration.is_near(0.324, 0.0005)
   expect ratio_to_exact(model, Exact(overhung()), dampers, :bare, 3.2).is_near(1.0, 0.002)
 }
+
+test "matches the exact model with up to six harmonics" (seed: u32, condition: Condition) {
+  set_time_limit(120s)
+  var rng = random.new(seed)
+  var entered = samples.any_bridge(edit rng)
+  lower = List.filled_by(rng.between(2, 5), _ => bridge.Force(100.0 * F64(rng.below(3))))
+  entered.walking.harmonics_n = lower + [70.0]
+  dampers = List.filled_by(rng.below(2), _ => samples.any_damper(edit rng, entered.deck))
+  rate = 1.6 + 0.8 * rng.float()
+  expect ratio_to_exact(Model(entered), Exact(entered), dampers, condition, rate).is_near(1.0, 0.01)
+}

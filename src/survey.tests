@@ -56,3 +56,15 @@ test "lists the exact model's modes, on any supports" (seed: u32) {
     }
   }
 }
+
+test "a third or fourth harmonic excites a higher mode" {
+  var design = gorge()
+  design.walking = bridge.Walking { rates_hz: [1.6, 2.6], harmonics_n: [0.0, 0.0, 70.0, 35.0] }
+  model = Model(design)
+  (bare, snow) = (findings(model, :bare), findings(model, :snow))
+  expect bare.map(found => found.resonances.map(each => each.multiple)) == [[], [4], []]
+  expect snow.map(found => found.resonances.map(each => each.multiple)) == [[], [3, 4], []]
+
+  // The third harmonic is then at 3/4 of the mode's frequency, where the magnification is 9/7.
+  expect bare[1].acceleration.is_near((35.0 / 0.02 + 70.0 * 9.0 / 7.0) / 4480.0, 1e-3)
+}
