@@ -14,6 +14,10 @@ pub type Assessment {
   pub readonly readings: List<Reading>,
   pub readonly passes: Bool,
 }
+  // This rules out a NaN, which the search for the worst reading would skip.
+  claim every each in @readings {
+    each.bare.acceleration >= 0.0 and each.snow.acceleration >= 0.0
+  }
 
 pub fn limit(bridge: Bridge) -> F64 { F64.from_decimal(bridge.limit_m_per_s2.units, -3) }
 
@@ -22,8 +26,28 @@ pub spec fn is_comfortable(model: Model, dampers: [Damper], rate: F64) -> Bool {
     and response.peak(model, dampers, :snow, rate).acceleration <= limit(model.bridge)
 }
 
+// Whether there's a reading for each checked rate, in order, with the deck's response at that rate.
+pub spec fn are_readings_of(readings: [Reading], model: Model, dampers: [Damper]) -> Bool {
+  readings.size == rates.checked(model).size and every index, rate in rates.checked(model) {
+    identical(readings[index].rate, rate)
+      and identical(readings[index].bare, response.peak(model, dampers, :bare, rate))
+      and identical(readings[index].snow, response.peak(model, dampers, :snow, rate))
+  }
+}
+
+// Whether this is the largest of the readings' accelerations, bare or snow-laden.
+pub spec fn is_largest(value: F64, readings: [Reading]) -> Bool {
+  (every each in readings {
+    each.bare.acceleration <= value and each.snow.acceleration <= value
+  })
+    and any each in readings {
+      each.bare.acceleration == value or each.snow.acceleration == value
+    }
+}
+
 pub fn assess(model: Model, dampers: List<Damper>) -> Assessment {
   claim identical(result.dampers, dampers)
+  claim are_readings_of(result.readings, model, dampers)
   claim result.passes == every rate in rates.checked(model) { is_comfortable(model, dampers, rate) }
 
   // Nobody is told that it passes while a reading in the report is over the limit.
@@ -53,6 +77,11 @@ pub fn Reading.under(self, condition: Condition) -> Peak {
 }
 
 pub fn Assessment.worst_reading(self, condition: Condition) -> Reading {
+  claim any each in @readings { identical(each, result) }
+  claim every each in @readings {
+    each.under(condition).acceleration <= result.under(condition).acceleration
+  }
+
   @readings.max_by(reading => reading.under(condition).acceleration)
     else panic("at least one rate is checked")
 }
@@ -61,4 +90,8 @@ pub fn Assessment.worst_under(self, condition: Condition) -> F64 {
   @worst_reading(condition).under(condition).acceleration
 }
 
-pub fn Assessment.worst(self) -> F64 { max(@worst_under(:bare), @worst_under(:snow)) }
+pub fn Assessment.worst(self) -> F64 {
+  claim is_largest(result, @readings)
+
+  max(@worst_under(:bare), @worst_under(:snow))
+}

@@ -54,6 +54,8 @@ pub fn Tone.flexibility(self, a: Place, b: Place) -> Complex {
 // The largest acceleration at any station, with the walker at any station. The harmonics' phases
 // aren't known, so their amplitudes are added.
 pub fn peak(model: Model, dampers: [Damper], condition: Condition, rate: F64) -> Peak {
+  claim result.acceleration >= 0.0
+
   mounts = dampers.map(damper => model.place(metres(damper.at_m)))
   harmonics = tones(model, condition, rate)
   joints = harmonics.map(tone => Factors(dampers.size, (i, j) => {
