@@ -33,6 +33,25 @@ fn complain(exit_code: u8, message: Str) -> u8 {
 }
 
 fn main() -> u8 {
+  // It designs for the bridge that it read, once.
+  claim design.design.calls.size <= 1
+  claim before design.design(model) {
+    any bridge.parse(_) returned entered { identical(model.bridge, entered) }
+  }
+
+  // Unless the output is lost, it's that design's report, and the exit code is its verdict.
+  claim every design.design(model) returned found {
+    if io.write_stdout failed _ {
+      result == 3
+    } else {
+      io.printed() == report.whole(model, found).bytes
+        and result == if found.after.passes { 0 } else { 1 }
+    }
+  }
+
+  // Bad input is never mistaken for a verdict.
+  claim design.design returned _ or cli.report called or result == 2
+
   options = cli.read<Options>("footbridge") catch e { return cli.report(e) }
   outcome = run(io.reader_or_stdin(options.file.path()).read_all()) catch e {
     return complain(exit_bad_input, match e {

@@ -9,6 +9,8 @@ import ./model { Condition, Model }
 import ./survey { Finding, Resonance }
 
 pub fn whole(model: Model, design: Design) -> Text {
+  claim result.ends_with(verdict(model, design.after))
+
   sections: List<Text> = [
     modes(model),
     dampers(model.bridge.hardware, design),
@@ -121,6 +123,8 @@ fn acceleration_row(title: Str, values: [F64], limit: F64) -> List<Text> {
 }
 
 fn verdict(model: Model, after: Assessment) -> Text {
+  claim result.starts_with(if after.passes { "PASS" } else { "FAIL" })
+
   condition = Condition.all.max_by(each => after.worst_under(each)) else panic("there are two")
   reading = after.worst_reading(condition)
   peak = reading.under(condition)
