@@ -1,0 +1,128 @@
+// These tests read a report as its designer would, and check what it tells them.
+import random
+import ./bridge { Bridge, Kilograms, Limit, Position }
+import ./exact { Exact }
+import ./response
+import ./samples { gorge, overhung }
+
+// The cells of one of a report's tables, without its title and headings. A * stays with its number.
+fn table_in(report: Str, section: Size) -> List<List<Text>> {
+  lines = report.split_text("\n\n").list()[section].lines()
+  lines[min(2, lines.size)..].map(line => line.replace("* ", "*").words().map(word => "{word}"))
+}
+
+fn number(cell: Str) -> F64 { cell.trim_prefix("*").to_float() else panic("it's a number") }
+
+fn thousandths(cell: Str) -> Int {
+  (1000.0 * number(cell)).round().to_int() else panic("it's small")
+}
+
+fn printed_dampers(report: Str) -> List<Damper> {
+  table_in(report, 1).map(row => Damper {
+    at_m: Position.units(thousandths(row[0])),
+    plates: row[1].to_int() else panic("plates are whole"),
+    kg: Kilograms.units(thousandths(row[2])),
+    spring_n_per_m: number(row[3]),
+    dashpot_n_s_per_m: number(row[4]),
+  })
+}
+
+// Any deck, with a limit near what it does without dampers, and plates that may be far too heavy.
+fn any_job(seed: u32) -> Bridge {
+  var rng = random.new(seed)
+  var entered = samples.any_bridge(edit rng)
+  resonance = (Model(entered).natural_hz(:bare, 0) / F64(rng.between(1, 2))).clamp(1.0, 3.2)
+  entered.walking.rates_hz = [resonance * 1.04, resonance * (0.9 + 0.09 * rng.float())]
+  undamped = comfort.assess(Model(entered), []).worst()
+  limit = undamped * samples.scattered(edit rng, 0.1, 1.2)
+  entered.limit_m_per_s2 = Limit.units((1000.0 * limit).to_int_clamped(1, 1_000_000_000))
+
+  var points = List<Position>()
+  points.push(Position.units(rng.between(0, entered.deck.length_m.units)))
+  points.push_unique(samples.any_damper(edit rng, entered.deck).at_m)
+  grams = samples.scattered(edit rng, 5e3, 2e6).to_int_clamped(5000, 2_000_000)
+  entered.hardware = Hardware {
+    mounting_points_m: points,
+    plate_kg: Kilograms.units(grams),
+    max_plates: rng.between(1, 4),
+  }
+
+  entered
+}
+
+fn check_report(entered: Bridge) {
+  model = Model(entered)
+  found = design.design(model)
+  report = whole(model, found)
+  expect printed_dampers(report) == found.after.dampers.sorted_by(damper => damper.at_m)
+  expect table_in(report, 1).all(row => 2.0 <= number(row[6]) <= 40.0)
+  check_readings(entered, found, report)
+  check_when_built(model, found.after, report)
+  check_between_rates(model, found.after)
+}
+
+// Every listed rate has a row, and each row has its own readings, rounded up.
+fn check_readings(entered: Bridge, found: Design, report: Str) {
+  rows = table_in(report, 2)
+  shows = List.filled_by(found.before.readings.size, index => {
+    (before, after) = (found.before.readings[index], found.after.readings[index])
+    values = [before.bare, after.bare, before.snow, after.snow].map(peak => peak.acceleration)
+    rows.map(row => row[0] == before.rate.to_fixed(3) and are_rounded_up(row[1..], values))
+  })
+
+  for row in 0..rows.size - 1 { expect shows.any(matches => matches[row]) }
+  for index, reading in found.before.readings {
+    if entered.walking.rates_hz.any(rate => rate == reading.rate) { expect shows[index].has(true) }
+  }
+
+  limit = entered.limit_m_per_s2.units
+  worst = rows[rows.size - 1][1..].map(thousandths)
+  for column in 1..=4 {
+    expect rows[..rows.size - 1].map(row => thousandths(row[column])).max() == worst[column - 1]
+    expect rows.all(row => row[column].starts_with("*") == (thousandths(row[column]) > limit))
+  }
+
+  worst_after = max(worst[1], worst[3])
+  expect report.contains("The worst is {bridge.Acceleration.units(worst_after)} m/s²")
+  expect report.contains("PASS") == (worst_after <= limit)
+  expect report.contains("FAIL") == (worst_after > limit)
+}
+
+fn are_rounded_up(cells: [Text], values: [F64]) -> Bool {
+  every index, value in values { value <= number(cells[index]) < value + 0.001 }
+}
+
+// On an exact beam, the printed dampers give the worst accelerations that are printed.
+fn check_when_built(model: Model, after: Assessment, report: Str) {
+  reference = Exact(model.bridge)
+  worst = table_in(report, 2).last() else panic("the table has rows")
+  for (condition, cell) in [(Condition.bare, worst[2]), (Condition.snow, worst[4])] {
+    rate = after.worst_reading(condition).rate
+    built =
+      reference.acceleration(printed_dampers(report), condition is :snow, rate, reference.grid(40))
+    expect 0.99 * built <= number(cell) <= 1.01 * built + 0.001
+  }
+}
+
+// The search hasn't hidden a peak between two of the checked rates.
+fn check_between_rates(model: Model, after: Assessment) {
+  for condition in Condition.all {
+    worst = after.worst_under(condition)
+    for index in 1..after.readings.size {
+      rate = (after.readings[index - 1].rate + after.readings[index].rate) / 2.0
+      expect response.peak(model, after.dampers, condition, rate).acceleration <= 1.01 * worst
+    }
+  }
+}
+
+test "the example's report is true" { check_report(gorge()) }
+
+test "the report is true when tonnes hang beside a support" {
+  set_time_limit(120s)
+  check_report(overhung())
+}
+
+test "the report is true on any supports" (seed: u32) {
+  set_time_limit(120s)
+  check_report(any_job(seed))
+}
