@@ -311,6 +311,6 @@ test "the exact model and the plain one agree about dampers on a simple span" {
   dampers = [hung(9, 3, 1.9, 0.05), hung(14, 8, 2.3, 0.1)]
   (has_snow, rate) = (each(false, true), each(1.8, 2.3))
   expected = plain.acceleration(gorge(), dampers, has_snow, rate)
-  expect span.acceleration(dampers, has_snow, rate, span.grid(24))
+  expect span.acceleration(dampers, has_snow, rate, span.grid(48))
     .is_near(expected, 1e-3 * expected)
 }

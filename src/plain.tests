@@ -5,7 +5,7 @@ import ./bridge { Bridge }
 import ./damper { Damper }
 
 const mode_count = 10
-const intervals = 24
+const intervals = 48
 
 // Solves the equations for each right-hand side that follows them in `rows`, by Gauss-Jordan
 // elimination.

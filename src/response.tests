@@ -20,7 +20,7 @@ test "a damper over a support does nothing" {
   expect with_damper.acceleration.is_near(peak(model, [], :bare, 2.3).acceleration, 1e-12)
 }
 
-test "matches the plain model, with any dampers" (seed: u32, has_snow: Bool) {
+fn check_against_plain(seed: u32, has_snow: Bool) {
   var rng = random.new(seed), design = gorge()
   design.deck.stiffness_n_m2 = 3e7 * (4.0 * rng.float()).exp()
   design.deck.damping_percent = 0.5 + 3.0 * rng.float()
@@ -33,7 +33,15 @@ test "matches the plain model, with any dampers" (seed: u32, has_snow: Bool) {
 
   found = peak(Model(design), dampers, if has_snow { :snow } else { :bare }, rate).acceleration
   expected = plain.acceleration(design, dampers, has_snow, rate)
-  expect found.is_near(expected, 0.02 * expected)
+  expect found.is_near(expected, 0.01 * expected)
+}
+
+test "matches the plain model, with any dampers" (seed: u32, has_snow: Bool) {
+  check_against_plain(seed, has_snow)
+}
+
+test "finds a crest that a grid of 24 parts misses by 2%" {
+  check_against_plain(3_420_020_865, true)
 }
 
 // The program's peak over the exact model's, which looks at a grid of its own too.
