@@ -143,7 +143,11 @@ fn verdict(model: Model, after: Assessment) -> Text {
 }
 
 // Rounds up, so that a value that's over the limit never prints as the limit itself.
-fn acceleration(value: F64) -> Text { ((value * 1000.0).ceil() / 1000.0).to_fixed(3) }
+fn acceleration(value: F64) -> Text {
+  // The product's own rounding could put `ceil` on the wrong side of a whole number.
+  nearest = (value * 1000.0).round() / 1000.0
+  (if nearest < value { nearest + 0.001 } else { nearest }).to_fixed(3)
+}
 
 fn columns(rows: [List<Text>], alignments: [unicode.Align]) -> Text {
   unicode.format_table(rows, alignments).lines().map(line => "  {line}\n").join("")

@@ -126,3 +126,11 @@ test "the report is true on any supports" (seed: u32) {
   set_time_limit(120s)
   check_report(any_job(seed))
 }
+
+test "a limit prints as itself, and the next number up doesn't" {
+  for units in 1..5000 {
+    limit = F64.from_decimal(units, -3)
+    expect acceleration(limit) == "{bridge.Acceleration.units(units)}"
+    expect acceleration(F64.from_bits(limit.bits() + 1)) == "{bridge.Acceleration.units(units + 1)}"
+  }
+}
