@@ -8,6 +8,8 @@ fn assess_gorge(rates: Rates, limit: Limit, dampers: List<Damper>) -> Assessment
   assess(Model(design), dampers)
 }
 
+expect limit(gorge()) == 0.7
+
 // By hand, the first mode gives 3.1458, and at the second harmonic the third and fifth move against
 // it and take off 0.0009.
 test "the verdict turns at the limit" {

@@ -20,3 +20,10 @@ test "learns a peak that's above what was seen, once" {
   expect probes.spots.has(worst.snow.spot)
   expect not probes.learn(model, check, 0.0)
 }
+
+test "the forces' frequencies reach the highest harmonic" {
+  var design = gorge()
+  design.walking.harmonics_n = [280.0, 70.0, 0.0, 35.0]
+  probes = Probes(Model(design))
+  expect probes.slowest_hz == 1.6 and probes.fastest_hz == 9.6
+}

@@ -134,3 +134,19 @@ test "a limit prints as itself, and the next number up doesn't" {
     expect acceleration(F64.from_bits(limit.bits() + 1)) == "{bridge.Acceleration.units(units + 1)}"
   }
 }
+
+test "only an acceleration that's over the limit has a star" {
+  expect acceleration_row("worst", [0.7, 0.700001], 0.7) == ["worst", "0.700", "* 0.701"]
+}
+
+test "a damper's row has every digit that was checked" {
+  tiny = Damper {
+    at_m: 10.125,
+    plates: 3,
+    kg: 0.015,
+    spring_n_per_m: 2.369,
+    dashpot_n_s_per_m: 0.01885,
+  }
+
+  expect damper_row(tiny) == ["10.125", "3", "0.015", "2.369", "0.01885", "2.000", "5.0"]
+}

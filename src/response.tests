@@ -2,7 +2,7 @@ import random
 import ./bridge { Position }
 import ./exact { Exact }
 import ./plain
-import ./samples { gorge, hung, overhung }
+import ./samples { clamped, deck_on, gorge, hung, overhung }
 
 test "an undamped span at resonance shakes most in the middle, by the textbook's amount" {
   var design = gorge()
@@ -12,6 +12,15 @@ test "an undamped span at resonance shakes most in the middle, by the textbook's
   expect found.acceleration.is_near(280.0 / (2.0 * 0.01 * 4480.0), 1e-3)
   expect model.stations[found.spot.walker].at.is_near(14.0, 0.01)
   expect model.stations[found.spot.listener].at.is_near(14.0, 0.01)
+}
+
+test "a cantilever shakes most at its very tip, whichever end that is" {
+  (support, tip) = each((clamped(0), 17.0), (clamped(17), 0.0))
+  var lookout = gorge()
+  lookout.deck = deck_on(17, [support])
+  model = Model(lookout)
+  spot = peak(model, [], :bare, 2.2).spot
+  expect model.stations[spot.walker].at == tip and model.stations[spot.listener].at == tip
 }
 
 test "a damper over a support does nothing" {

@@ -32,3 +32,20 @@ test "a layout with no dampers scores the deck alone" {
   trial = tuned(Probes(Model(gorge())), Layout(gorge().hardware), 16, 50)
   expect trial.score.peak.is_near(3.145, 1e-3)
 }
+
+fn best_damping(rates_hz: bridge.Rates, at: bridge.Position, plates: bridge.PlateCount) -> F64 {
+  var design = gorge()
+  design.deck.snow_kg_per_m = 0.0
+  design.walking.rates_hz = rates_hz
+  design.hardware.mounting_points_m = [at]
+  design.hardware.max_plates = plates
+  var layout = Layout(design.hardware)
+  layout.add_up_to(0, plates)
+  layout.tune(0, Tuning { hz: 2.3, ratio: 0.2 })
+  tuned(Probes(Model(design)), layout, 96, 100).layout.tunings[0].ratio
+}
+
+test "damping stops at 2% for one rate, and at 40% for a huge mass beside a support" {
+  expect best_damping([2.3], 14, 1).is_near(0.02, 1e-9)
+  expect best_damping([2.2, 3.3], 26.7, 6000).is_near(0.4, 1e-9)
+}
