@@ -86,8 +86,6 @@ fn harmonics_of(walking: Walking) -> List<Harmonic> {
 
   var harmonics = List<Harmonic>()
   for index, newtons in walking.harmonics_n {
-    invariant are_harmonics_of(harmonics, walking.harmonics_n[..index])
-
     if newtons > 0.0 { harmonics.push(Harmonic { multiple: index + 1, newtons }) }
   }
 

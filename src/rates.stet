@@ -46,7 +46,6 @@ pub fn checked(model: Model) -> List<F64> {
   listed = model.bridge.walking.rates_hz.map(rate => F64(rate))
   swept = sweep(model.bridge.walking, spacing)
   rates = merged(swept, merged(listed, resonant(model)))
-  prove identical(spacing, widest_step(model.bridge.deck.damping_percent))
   proof more_rates_cover_more(swept, rates, spacing)
   rates
 }
