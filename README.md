@@ -9,13 +9,13 @@ and under snow.
 
 That prints [examples/gorge.txt](examples/gorge.txt): the modes, the dampers, the acceleration
 before and after at each walking rate, and a verdict. Here 80 kg takes the deck from 3.145 m/s² to
-0.648:
+0.649:
 
     Dampers: 4 plates of the 24 allowed, 80 kg in all
       at m  plates  kg  spring N/m  dashpot N·s/m  tuned to Hz  damping %
-      10.5       2  40        5667          52.58        1.894        5.5
-        14       1  20        4410          16.54        2.363        2.8
-      17.5       1  20        3947          17.98        2.236        3.2
+      10.5       2  40        5660          53.18        1.893        5.6
+        14       1  20        4410          16.55        2.363        2.8
+      17.5       1  20        3946          17.98        2.236        3.2
 
 It exits with 0 if the design passes, 1 if it found none that does, 2 for bad input and 3 if its
 output was lost. `-` in place of the file reads standard input.
@@ -42,7 +42,7 @@ Start from [examples/gorge.json](examples/gorge.json). Positions are measured fr
 The deck is a uniform beam that bends vertically. An acceleration is the steady peak at the worst
 place on the deck, with the walker at the worst place, and with the harmonics' amplitudes added. The
 dampers are coupled to every mode that's kept, which is all of them up to at least ten times the
-fastest force.
+fastest force. The faster modes count as a spring, which matters to a heavy damper near a support.
 
 A design can sit right at the limit, and has no margin for a deck that's stiffer or softer than the
 one entered. The search is local, so a lighter design may exist, and FAIL doesn't prove that none
@@ -53,17 +53,35 @@ half a minute, and one of 22, which is about the most that's accepted, ten minut
 
 Proved, for every design that the program returns:
 - It passes exactly when the computed acceleration is within the limit at every checked walking
-  rate, both bare and snow-laden. Every rate that you list is checked.
+  rate, both bare and snow-laden.
+- Every rate that you list is checked. So is every rate between them that puts a harmonic on one of
+  the deck's computed frequencies. No gap between checked rates is wider than a quarter of the
+  deck's damping ratio, or than 0.5%.
+- The model has each force that you list, once, at its own multiple of the walking rate.
 - Dampers are only at your mounting points, one per point. Each is a whole number of plates, and
   together they have no more than you allow.
-- A deck that passes as it is gets no dampers. Any dampers lower the worst computed acceleration.
+- The accelerations before and after are those computed without the dampers and with them, and the
+  design's worst is the largest of them.
+- A deck that's within the limit at every checked rate gets no dampers. Any dampers lower its worst
+  computed acceleration.
+- The report ends with a verdict that says PASS if the design passes, and FAIL if it doesn't. The
+  exit code is then 0 or 1 to match, or 3 if the report couldn't be written. A bridge that's refused
+  gives 2.
+
+The proofs stop at the physics: they don't say that a computed frequency or acceleration is right.
+They begin with the bridge as it was read, and of the printed text they cover only PASS and FAIL.
 
 Only tested:
-- The frequencies and accelerations themselves, and picking the worst of them. They're compared with
-  textbook values, and with two separate models of one and two spans, to within 2%.
-- That the worst case between the checked rates is within 1% of the worst one at them.
-- That the search finds a passing design, and a light one.
-- Reading the input, the printed report and the exit code. One test rebuilds the printed dampers in
-  a separate model, and checks the printed accelerations against it.
+- The frequencies, modal masses and accelerations, and finding the worst place on the deck. They're
+  compared with textbook values, and with an exact beam on generated decks: cantilevers, and up to
+  three unequal spans with pins, clamps and overhangs. With up to six harmonics, or with dampers of
+  up to ten tonnes beside a support, the accelerations agree to within 1%. No test compares those of
+  a deck with more spans.
+- That the worst case between the checked rates is within 1% of the worst one at them. That's tried
+  on designs for generated decks. The gap alone doesn't ensure it, since a damper that outweighs the
+  deck can make a resonance that's sharper than the deck's own.
+- That the search finds a passing design, and a light one, with damping of 2 to 40%.
+- Reading the input, and the numbers in the report. Tests read generated reports back, compare their
+  dampers and accelerations with those that were checked, and build the dampers on the exact beam.
 
 Checked on every run: the input's ranges, and that every acceleration is a finite number.

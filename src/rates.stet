@@ -5,7 +5,7 @@ import ./model { Condition, Model }
 import ./survey
 
 // A resonance is about twice its damping ratio wide. With this many rates to each ratio, one of
-// them comes within 1% of the top of any peak.
+// them comes within 1% of the top of any peak that's as damped as the deck or a damper.
 const rates_per_damping_ratio = 4.0
 
 // The widest gap that NOTES.md allows: a quarter of the deck's damping ratio, or of 2%.
