@@ -1,5 +1,6 @@
 import ./bridge { Limit, Rates }
-import ./samples { gorge, hung }
+import ./exact { Exact }
+import ./samples { gorge, hung, outweighed }
 
 fn assess_gorge(rates: Rates, limit: Limit, dampers: List<Damper>) -> Assessment {
   var design = gorge()
@@ -42,4 +43,29 @@ test "a lightly damped damper hides no peak between the checked rates" {
       expect finer.acceleration < 1.01 * found.worst_under(condition)
     }
   }
+}
+
+test "a sharp resonance that heavy dampers make between two rates of the sweep fails" {
+  dampers: List<Damper> = [
+    Damper {
+      at_m: 16.9,
+      plates: 1,
+      kg: 10_000,
+      spring_n_per_m: 3.578e7,
+      dashpot_n_s_per_m: 23_930.0,
+    },
+    Damper {
+      at_m: 19,
+      plates: 2,
+      kg: 20_000,
+      spring_n_per_m: 9.957e6,
+      dashpot_n_s_per_m: 40_060.0,
+    },
+  ]
+  reference = Exact(outweighed())
+  built = reference.acceleration(dampers, false, 1.215, reference.grid(40))
+  expect built.is_near(0.655, 0.001)
+
+  found = assess(Model(outweighed()), dampers)
+  expect found.worst().is_near(built, 0.001) and not found.passes
 }

@@ -3,7 +3,7 @@ import random
 import ./bridge { Bridge, Kilograms, Limit, Position }
 import ./exact { Exact }
 import ./response
-import ./samples { gorge, overhung }
+import ./samples { gorge, outweighed, overhung }
 
 // The cells of one of a report's tables, without its title and headings. A * stays with its number.
 fn table_in(report: Str, section: Size) -> List<List<Text>> {
@@ -120,6 +120,11 @@ test "the example's report is true" { check_report(gorge()) }
 test "the report is true when tonnes hang beside a support" {
   set_time_limit(120s)
   check_report(overhung())
+}
+
+test "the report is true when the dampers outweigh the deck" {
+  set_time_limit(120s)
+  check_report(outweighed())
 }
 
 test "the report is true on any supports" (seed: u32) {

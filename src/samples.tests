@@ -1,7 +1,7 @@
 // Bridges that several modules' tests share.
 import math { pi, tau }
 import random
-import ./bridge { Bridge, Deck, Length, Position, Support }
+import ./bridge { Bridge, Deck, Hardware, Length, Position, Support, Walking }
 import ./damper { Damper }
 
 const gorge_json: [u8] = embed "../examples/gorge.json"
@@ -20,6 +20,23 @@ pub const overhung_json = `{"deck":{"length_m":25,"stiffness_n_m2":1.94e7,"mass_
 
 pub fn overhung() -> Bridge {
   bridge.parse(overhung_json) catch _ { panic("the sample is valid") }
+}
+
+// Two spans and an overhang, with plates that each outweigh the whole deck.
+pub fn outweighed() -> Bridge {
+  Bridge {
+    deck: Deck {
+      length_m: 27.3,
+      stiffness_n_m2: 4.38e7,
+      mass_kg_per_m: 346.0,
+      snow_kg_per_m: 0.0,
+      damping_percent: 2.0,
+      supports: [pinned(4.8), pinned(11.8), clamped(26.8)],
+    },
+    walking: Walking { rates_hz: [1.2, 2.38] },
+    limit_m_per_s2: 0.605,
+    hardware: Hardware { mounting_points_m: [16.9, 19, 22.6], plate_kg: 10_000, max_plates: 3 },
+  }
 }
 
 pub fn pinned(at: Position) -> Support { Support { at_m: at, kind: :pinned } }
