@@ -1,4 +1,5 @@
-import ./bridge { Limit, Rates }
+import random
+import ./bridge { Limit, Position, Rates }
 import ./exact { Exact }
 import ./samples { gorge, hung, outweighed }
 
@@ -68,4 +69,46 @@ test "a sharp resonance that heavy dampers make between two rates of the sweep f
 
   found = assess(Model(outweighed()), dampers)
   expect found.worst().is_near(built, 0.001) and not found.passes
+}
+
+// The largest acceleration at this many rates, evenly spread from the slowest to the fastest.
+fn worst_of_many(model: Model, dampers: [Damper], condition: Condition, count: Size) -> F64 {
+  (slowest, fastest) = (model.bridge.walking.slowest(), model.bridge.walking.fastest())
+  var worst = 0.0
+  for step in 0..count {
+    rate = slowest + (fastest - slowest) * F64(step) / F64(count - 1)
+    worst = max(worst, response.peak(model, dampers, condition, rate).acceleration)
+  }
+
+  worst
+}
+
+// A heavy mass on a stiff spring lowers a mode's frequency, and its damping ratio falls with it.
+test "no rate between the checked ones is worse, however heavy the dampers are" (
+  seed: u32,
+  condition: Condition,
+) {
+  set_time_limit(120s)
+  var rng = random.new(seed)
+  var entered = samples.any_bridge(edit rng)
+  entered.deck.damping_percent = samples.scattered(edit rng, 0.5, 4.0)
+  entered.walking.rates_hz = [1.2, 2.4]
+  dampers = List.filled_by(
+    rng.between(1, 2),
+    _ => hung(
+      Position.units(rng.between(0, entered.deck.length_m.units)),
+      samples.scattered(edit rng, 10.0, 2500.0).to_int_clamped(10, 2500),
+      samples.scattered(edit rng, 2.0, 9.6),
+      0.02,
+    ),
+  )
+
+  // Narrow the rates to the worst peak, which may then be at either end or between two listed ones.
+  near = assess(Model(entered), dampers).worst_reading(condition).rate
+  (slowest, fastest) = (near * (1.0 - 0.01 * rng.float()), near * (1.0 + 0.01 * rng.float()))
+  entered.walking.rates_hz = [slowest, fastest, slowest + (fastest - slowest) * rng.float()]
+  model = Model(entered)
+  found = assess(model, dampers)
+  expect worst_of_many(model, dampers, condition, 100) <= 1.001 * found.worst_under(condition)
+  expect found.readings.all(reading => slowest <= reading.rate <= fastest)
 }
