@@ -27,8 +27,9 @@
   One that's just outside is marked "no", but still counts in every acceleration.
 - The modes are listed as far as the first that's too high for any harmonic. "m/s² alone" is a
   mode's own steady response, at the rate nearest to its resonance.
-- The checked rates are the listed ones, each resonance among them, and a sweep whose step is a
-  quarter of the deck's damping ratio, or 0.5% if that's less.
+- The checked rates are the listed ones, each resonance among them, a sweep whose step is a quarter
+  of the deck's damping ratio, or 0.5% if that's less, and the top of each peak that those show,
+  with the dampers and without.
 - The table of accelerations has the listed rates, and the worst rate of each column.
 - An acceleration equal to the limit passes. Printed accelerations are rounded up.
 - Snow lies evenly on the whole deck, and adds only mass. Its field is required, and may be 0.

@@ -8,14 +8,14 @@ and under snow.
     tmp/footbridge examples/gorge.json
 
 That prints [examples/gorge.txt](examples/gorge.txt): the modes, the dampers, the acceleration
-before and after at each walking rate, and a verdict. Here 80 kg takes the deck from 3.145 m/s² to
-0.649:
+before and after at each walking rate, and a verdict. Here 80 kg takes the deck from 3.146 m/s² to
+0.648:
 
     Dampers: 4 plates of the 24 allowed, 80 kg in all
       at m  plates  kg  spring N/m  dashpot N·s/m  tuned to Hz  damping %
-      10.5       2  40        5660          53.18        1.893        5.6
-        14       1  20        4410          16.55        2.363        2.8
-      17.5       1  20        3946          17.98        2.236        3.2
+      10.5       2  40        5661           53.1        1.893        5.6
+        14       1  20        4410           16.7        2.363        2.8
+      17.5       1  20        3947          17.93        2.236        3.2
 
 It exits with 0 if the design passes, 1 if it found none that does, 2 for bad input and 3 if its
 output was lost. `-` in place of the file reads standard input.
@@ -56,7 +56,7 @@ Proved, for every design that the program returns:
   rate, both bare and snow-laden.
 - Every rate that you list is checked. So is every rate between them that puts a harmonic on one of
   the deck's computed frequencies. No gap between checked rates is wider than a quarter of the
-  deck's damping ratio, or than 0.5%.
+  deck's damping ratio, or than 0.5%. No rate outside your range is checked.
 - The model has each force that you list, once, at its own multiple of the walking rate.
 - Dampers are only at your mounting points, one per point. Each is a whole number of plates, and
   together they have no more than you allow.
@@ -77,9 +77,9 @@ Only tested:
   three unequal spans with pins, clamps and overhangs. With up to six harmonics, or with dampers of
   up to ten tonnes beside a support, the accelerations agree to within 1%. No test compares those of
   a deck with more spans.
-- That the worst case between the checked rates is within 1% of the worst one at them. That's tried
-  on designs for generated decks. The gap alone doesn't ensure it, since a damper that outweighs the
-  deck can make a resonance that's sharper than the deck's own.
+- That no rate between the checked ones is worse. The program looks for the top of each peak, since
+  heavy dampers can make a very sharp one. With dampers of up to 50 tonnes on generated decks, a far
+  finer sweep finds nothing over 0.1% higher.
 - That the search finds a passing design, and a light one, with damping of 2 to 40%.
 - Reading the input, and the numbers in the report. Tests read generated reports back, compare their
   dampers and accelerations with those that were checked, and build the dampers on the exact beam.

@@ -87,6 +87,12 @@ pub spec fn Walking.spans(self, rate: F64) -> Bool {
   (any slower in @rates_hz { slower <= rate }) and (any faster in @rates_hz { rate <= faster })
 }
 
+pub fn Walking.includes(self, rate: F64) -> Bool {
+  claim result == @spans(rate)
+
+  @slowest() <= rate <= @fastest()
+}
+
 // A misspelled field is refused, since it could otherwise leave a default in force.
 pub fn parse(source: [u8]) -> Bridge {
   claim if succeeds { are_distinct(result.hardware.mounting_points_m) }

@@ -6,18 +6,20 @@ import ./model { Condition, Model }
 import ./rates
 import ./response { Peak }
 
-pub data Reading { rate: F64, bare: Peak, snow: Peak }
+// Looking for a peak's top halves the sweep's step this many times. That comes within 0.1% of the
+// top, even of a peak that's five times as sharp as the sweep allows for.
+const halvings = 5
 
-// Only `assess` makes one, so the verdict always belongs to the dampers beside it.
+pub type Reading { pub readonly rate: F64, pub readonly bare: Peak, pub readonly snow: Peak }
+  // This rules out a NaN, which the search for the worst reading would skip.
+  claim @bare.acceleration >= 0.0 and @snow.acceleration >= 0.0
+
+// Only this module makes one, so the verdict always belongs to the dampers beside it.
 pub type Assessment {
   pub readonly dampers: List<Damper>,
   pub readonly readings: List<Reading>,
   pub readonly passes: Bool,
 }
-  // This rules out a NaN, which the search for the worst reading would skip.
-  claim every each in @readings {
-    each.bare.acceleration >= 0.0 and each.snow.acceleration >= 0.0
-  }
 
 pub fn limit(bridge: Bridge) -> F64 { F64.from_decimal(bridge.limit_m_per_s2.units, -3) }
 
@@ -26,12 +28,23 @@ pub spec fn is_comfortable(model: Model, dampers: [Damper], rate: F64) -> Bool {
     and response.peak(model, dampers, :snow, rate).acceleration <= limit(model.bridge)
 }
 
-// Whether there's a reading for each checked rate, in order, with the deck's response at that rate.
+// Whether each has the deck's response at its rate, which is one that the designer asked about.
+spec fn are_true(readings: [Reading], model: Model, dampers: [Damper]) -> Bool {
+  every each in readings {
+    model.bridge.walking.spans(each.rate)
+      and identical(each.bare, response.peak(model, dampers, :bare, each.rate))
+      and identical(each.snow, response.peak(model, dampers, :snow, each.rate))
+  }
+}
+
+// Whether they're true, and leave out none of the rates at which every design is checked.
 pub spec fn are_readings_of(readings: [Reading], model: Model, dampers: [Damper]) -> Bool {
-  readings.size == rates.checked(model).size and every index, rate in rates.checked(model) {
-    identical(readings[index].rate, rate)
-      and identical(readings[index].bare, response.peak(model, dampers, :bare, rate))
-      and identical(readings[index].snow, response.peak(model, dampers, :snow, rate))
+  are_true(readings, model, dampers) and are_at_all(readings, rates.checked(model))
+}
+
+pub spec fn are_at_all(readings: [Reading], paces: [F64]) -> Bool {
+  every rate in paces {
+    any each in readings { identical(each.rate, rate) }
   }
 }
 
@@ -45,10 +58,47 @@ pub spec fn is_largest(value: F64, readings: [Reading]) -> Bool {
     }
 }
 
+// Checks the rates that every design gets, and then the top of each peak that they show. Heavy
+// dampers can make a resonance that's much sharper than the deck's own.
 pub fn assess(model: Model, dampers: List<Damper>) -> Assessment {
   claim identical(result.dampers, dampers)
   claim are_readings_of(result.readings, model, dampers)
-  claim result.passes == every rate in rates.checked(model) { is_comfortable(model, dampers, rate) }
+  claim result.passes == every each in result.readings { is_comfortable(model, dampers, each.rate) }
+
+  swept = assess_at(model, dampers, rates.checked(model), known: [])
+  peaks = Condition.all.flat_map(condition => {
+    swept.peaks(condition).map(reading => (condition, reading))
+  })
+
+  tops = parallel.map(peaks, ((condition, reading)) => top_near(model, dampers, condition, reading))
+  paces = rates.merged(swept.rates(), tops)
+  prove every rate in rates.checked(model) {
+    any each in swept.rates() { identical(each, rate) }
+  }
+
+  prove every rate in rates.checked(model) {
+    any each in paces { identical(each, rate) }
+  }
+
+  assess_at(model, dampers, paces, known: swept.readings)
+}
+
+// Checks the dampers at just these rates, without working out a reading that's already known.
+pub fn assess_at(
+  model: Model,
+  dampers: List<Damper>,
+  paces: [F64],
+  known: [Reading],
+) -> Assessment {
+  proved require are_true(known, model, dampers)
+  proved require every rate in paces { model.bridge.walking.spans(rate) }
+
+  claim identical(result.dampers, dampers)
+  claim are_true(result.readings, model, dampers)
+  claim result.readings.size == paces.size
+  claim every index, rate in paces { identical(result.readings[index].rate, rate) }
+  claim are_at_all(result.readings, paces)
+  claim result.passes == every each in result.readings { is_comfortable(model, dampers, each.rate) }
 
   // Nobody is told that it passes while a reading in the report is over the limit.
   claim if result.passes {
@@ -57,7 +107,7 @@ pub fn assess(model: Model, dampers: List<Damper>) -> Assessment {
     }
   }
 
-  readings = parallel.map(rates.checked(model), rate => Reading {
+  readings = parallel.map(paces, rate => known.first_where(each => each.rate == rate) else Reading {
     rate,
     bare: response.peak(model, dampers, :bare, rate),
     snow: response.peak(model, dampers, :snow, rate),
@@ -67,6 +117,42 @@ pub fn assess(model: Model, dampers: List<Damper>) -> Assessment {
   passes =
     readings.all(each => each.bare.acceleration <= allowed and each.snow.acceleration <= allowed)
   Assessment { dampers, readings, passes }
+}
+
+// The rate within a step of this reading's at which the deck shakes most.
+fn top_near(model: Model, dampers: [Damper], condition: Condition, start: Reading) -> F64 {
+  claim if model.bridge.walking.spans(start.rate) { model.bridge.walking.spans(result) }
+
+  var top = start.rate, height = start.under(condition).acceleration, step = rates.step_of(model)
+  for _ in 0..halvings {
+    step /= 2.0
+    either_side = [top / (1.0 + step), top * (1.0 + step)]
+    for rate in either_side {
+      if not model.bridge.walking.includes(rate) { continue }
+      found = response.peak(model, dampers, condition, rate).acceleration
+      if found > height { (top, height) = (rate, found) }
+    }
+  }
+
+  top
+}
+
+pub fn Assessment.rates(self) -> List<F64> { @readings.map(reading => reading.rate) }
+
+// The readings that are at least as high as those on either side.
+pub fn Assessment.peaks(self, condition: Condition) -> List<Reading> {
+  claim every peak in result {
+    any each in @readings { identical(each, peak) }
+  }
+
+  heights = @readings.map(reading => reading.under(condition).acceleration)
+  var found = List<Reading>()
+  for index, reading in @readings {
+    nearby = heights[max(index - 1, 0)..min(index + 2, heights.size)]
+    if nearby.all(height => height <= heights[index]) { found.push(reading) }
+  }
+
+  found
 }
 
 pub fn Reading.under(self, condition: Condition) -> Peak {

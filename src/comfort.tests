@@ -13,10 +13,10 @@ fn assess_gorge(rates: Rates, limit: Limit, dampers: List<Damper>) -> Assessment
 expect limit(gorge()) == 0.7
 
 // By hand, the first mode gives 3.1458, and at the second harmonic the third and fifth move against
-// it and take off 0.0009.
+// it and take off 0.0009. The top of the peak is just above the mode's frequency, and adds 0.0002.
 test "the verdict turns at the limit" {
-  expect assess_gorge([1.6, 2.4], 3.145, []).passes
-  expect not assess_gorge([1.6, 2.4], 3.144, []).passes
+  expect assess_gorge([1.6, 2.4], 3.146, []).passes
+  expect not assess_gorge([1.6, 2.4], 3.145, []).passes
 }
 
 test "a resonance between two comfortable rates fails" {
@@ -68,7 +68,8 @@ test "a sharp resonance that heavy dampers make between two rates of the sweep f
   expect built.is_near(0.655, 0.001)
 
   found = assess(Model(outweighed()), dampers)
-  expect found.worst().is_near(built, 0.001) and not found.passes
+  expect found.worst().is_near(built, 0.01 * built) and not found.passes
+  expect found.worst_reading(:bare).rate.is_near(1.2151, 1e-4)
 }
 
 // The largest acceleration at this many rates, evenly spread from the slowest to the fastest.

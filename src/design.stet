@@ -10,9 +10,10 @@ import ./search
 pub data Design { before: Assessment, after: Assessment }
 
 spec fn exceeds_without_dampers(model: Model, acceleration: F64) -> Bool {
-  any rate in rates.checked(model) {
-    response.peak(model, [], :bare, rate).acceleration > acceleration
-      or response.peak(model, [], :snow, rate).acceleration > acceleration
+  any rate: F64 {
+    model.bridge.walking.spans(rate)
+      and (response.peak(model, [], :bare, rate).acceleration > acceleration
+        or response.peak(model, [], :snow, rate).acceleration > acceleration)
   }
 }
 
@@ -22,11 +23,12 @@ pub fn design(model: Model) -> Design {
   claim result.before.dampers.is_empty()
   claim comfort.are_readings_of(result.before.readings, model, [])
   claim comfort.are_readings_of(result.after.readings, model, result.after.dampers)
+  claim result.before.rates() == result.after.rates()
   claim result.before.passes
-    == every rate in rates.checked(model) { comfort.is_comfortable(model, [], rate) }
+    == every each in result.before.readings { comfort.is_comfortable(model, [], each.rate) }
 
-  claim result.after.passes == every rate in rates.checked(model) {
-    comfort.is_comfortable(model, result.after.dampers, rate)
+  claim result.after.passes == every each in result.after.readings {
+    comfort.is_comfortable(model, result.after.dampers, each.rate)
   }
 
   claim layout.obeys(result.after.dampers, model.bridge.hardware)
@@ -43,22 +45,47 @@ pub fn design(model: Model) -> Design {
   claim result.after.dampers.is_empty() or result.after.worst() < result.before.worst()
 
   // However hard the deck shakes with its dampers, it shook harder at some rate without them.
-  claim result.after.dampers.is_empty() or every rate in rates.checked(model) {
+  claim result.after.dampers.is_empty() or every each in result.after.readings {
     exceeds_without_dampers(
       model,
-      response.peak(model, result.after.dampers, :bare, rate).acceleration,
+      response.peak(model, result.after.dampers, :bare, each.rate).acceleration,
     )
       and exceeds_without_dampers(
         model,
-        response.peak(model, result.after.dampers, :snow, rate).acceleration,
+        response.peak(model, result.after.dampers, :snow, each.rate).acceleration,
       )
   }
 
   // The verdict never contradicts the worst acceleration.
   claim result.after.passes == (result.after.worst() <= comfort.limit(model.bridge))
 
-  before = comfort.assess(model, [])
-  if before.passes { return Design { before, after: before } }
-  after = comfort.assess(model, search.best_layout(model).dampers())
+  undamped = comfort.assess(model, [])
+  if undamped.passes { return Design { before: undamped, after: undamped } }
+  damped = comfort.assess(model, search.best_layout(model).dampers())
+
+  // The two have different peaks, and the report compares them rate by rate.
+  both = rates.merged(undamped.rates(), damped.rates())
+  before = comfort.assess_at(model, [], both, known: undamped.readings)
+  after = comfort.assess_at(model, damped.dampers, both, known: damped.readings)
+  prove every each in undamped.readings {
+    any rate in both { identical(each.rate, rate) }
+  }
+
+  prove every rate in rates.checked(model) {
+    any each in both { identical(each, rate) }
+  }
+
+  prove comfort.are_at_all(before.readings, rates.checked(model))
+  prove comfort.are_at_all(after.readings, rates.checked(model))
+  prove not before.passes
+  prove every rate in model.bridge.walking.rates_hz {
+    any each in rates.checked(model) { identical(each, F64(rate)) }
+  }
+
+  prove every rate in model.bridge.walking.rates_hz {
+    any each in after.readings { identical(each.rate, F64(rate)) }
+  }
+
+  prove exceeds_without_dampers(model, after.worst()) or not (after.worst() < before.worst())
   Design { before, after: if after.worst() < before.worst() { after } else { before } }
 }

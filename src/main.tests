@@ -29,7 +29,7 @@ test "exits with 1 and shows its best try when the plates run out" with scenario
 
 test "says why there are no dampers" with scenarios {
   (from, to, exit_code, why) = each(
-    ("0.7", "3.145", 0, "the deck doesn't need any"),
+    ("0.7", "3.146", 0, "the deck doesn't need any"),
     ("24\n", "0\n", 1, "no plates are allowed"),
     ("7, 10.5, 14, 17.5, 21", "", 1, "no mounting points are listed"),
     ("7, 10.5, 14, 17.5, 21", "28", 1, "none that were tried"),

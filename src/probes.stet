@@ -50,10 +50,8 @@ pub fn Probes.new(model: Model) -> Probes {
 pub fn Probes.learn(edit self, model: Model, check: Assessment, seen: F64) -> Bool {
   size_before = @watched.size + @spots.size
   for condition in Condition.all {
-    heights = check.readings.map(reading => reading.under(condition).acceleration)
-    for index, reading in check.readings {
-      nearby = heights[max(index - 1, 0)..min(index + 2, heights.size)]
-      if heights[index] > seen and nearby.all(height => height <= heights[index]) {
+    for reading in check.peaks(condition) {
+      if reading.under(condition).acceleration > seen {
         @watch(model, condition, reading.rate)
         @spots.push_unique(reading.under(condition).spot)
       }

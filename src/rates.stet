@@ -1,11 +1,12 @@
-// The walking rates at which a design is checked.
+// The walking rates at which every design is checked. `comfort.assess` adds the tops of its peaks.
 import ./bridge { Walking }
 import ./damper
 import ./model { Condition, Model }
 import ./survey
 
 // A resonance is about twice its damping ratio wide. With this many rates to each ratio, one of
-// them comes within 1% of the top of any peak that's as damped as the deck or a damper.
+// them comes within 1% of the top of any peak that's as damped as the deck or a damper, and a
+// sharper peak still stands out.
 const rates_per_damping_ratio = 4.0
 
 // The widest gap that NOTES.md allows: a quarter of the deck's damping ratio, or of 2%.
@@ -27,6 +28,7 @@ spec fn has_resonances(rates: [F64], model: Model, hz: F64) -> Bool {
 // The listed rates, each resonance between them, and a fine sweep, in order.
 pub fn checked(model: Model) -> List<F64> {
   claim every rate in model.bridge.walking.rates_hz { result.has(rate) }
+  claim every rate in result { model.bridge.walking.spans(rate) }
 
   // No resonance hides between two rates. The deck's own are checked, and there's no wide gap for
   // those that dampers make.
@@ -42,12 +44,17 @@ pub fn checked(model: Model) -> List<F64> {
     }
   }
 
-  spacing = min(model.damping_ratio(), damper.min_damping_ratio) / rates_per_damping_ratio
+  spacing = step_of(model)
   listed = model.bridge.walking.rates_hz.map(rate => F64(rate))
   swept = sweep(model.bridge.walking, spacing)
   rates = merged(swept, merged(listed, resonant(model)))
   proof more_rates_cover_more(swept, rates, spacing)
   rates
+}
+
+// Each rate of the sweep is this fraction above the one before.
+pub fn step_of(model: Model) -> F64 {
+  min(model.damping_ratio(), damper.min_damping_ratio) / rates_per_damping_ratio
 }
 
 proof fn more_rates_cover_more(fewer: [F64], more: [F64], step: F64) {
@@ -64,9 +71,14 @@ proof fn more_rates_cover_more(fewer: [F64], more: [F64], step: F64) {
   }
 }
 
-fn merged(first: [F64], second: [F64]) -> List<F64> {
+// The rates that are in either, once each and in order.
+pub fn merged(first: [F64], second: [F64]) -> List<F64> {
   claim every rate: F64 {
     if first.has(rate) or second.has(rate) { result.has(rate) }
+  }
+
+  claim every rate in result {
+    (any each in first { identical(each, rate) }) or any each in second { identical(each, rate) }
   }
 
   var rates = copy first
@@ -79,6 +91,7 @@ fn merged(first: [F64], second: [F64]) -> List<F64> {
 // Rates from the slowest to the fastest, each at most this fraction above the one before.
 pub fn sweep(walking: Walking, spacing: F64) -> List<F64> {
   require 0.0001 <= spacing <= 1.0
+  claim every rate in result { walking.spans(rate) }
   claim every pace: F64 {
     if walking.spans(pace) { covers(result, pace, spacing) }
   }
@@ -86,7 +99,8 @@ pub fn sweep(walking: Walking, spacing: F64) -> List<F64> {
   var rates = List<F64>(), rate: F64 = walking.slowest()
   fastest = walking.fastest()
   while rate < fastest {
-    invariant rate >= 0.1
+    invariant rate >= walking.slowest()
+    invariant every each in rates { walking.spans(each) }
     invariant every pace: F64 {
       if walking.slowest() <= pace < rate { covers(rates, pace, spacing) }
     }
@@ -101,6 +115,7 @@ pub fn sweep(walking: Walking, spacing: F64) -> List<F64> {
 
 // The rates that excite a mode of the deck without dampers, bare or under snow.
 pub fn resonant(model: Model) -> List<F64> {
+  claim every rate in result { model.bridge.walking.spans(rate) }
   claim every condition: Condition {
     every mode in 0..model.mode_count() {
       has_resonances(result, model, model.natural_hz(condition, mode))
@@ -111,6 +126,7 @@ pub fn resonant(model: Model) -> List<F64> {
 }
 
 fn resonant_under(model: Model, condition: Condition) -> List<F64> {
+  claim every rate in result { model.bridge.walking.spans(rate) }
   claim every mode in 0..model.mode_count() {
     has_resonances(result, model, model.natural_hz(condition, mode))
   }

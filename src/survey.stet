@@ -43,10 +43,11 @@ pub fn resonances(model: Model, hz: F64) -> List<Resonance> {
     }
   }
 
-  walking = model.bridge.walking
+  claim every found in result { model.bridge.walking.spans(found.rate) }
+
   model.harmonics
     .map(harmonic => Resonance { multiple: harmonic.multiple, rate: hz / F64(harmonic.multiple) })
-    .filter(resonance => walking.slowest() <= resonance.rate <= walking.fastest())
+    .filter(resonance => model.bridge.walking.includes(resonance.rate))
 }
 
 // The walking force as magnified by a mode at this frequency, at whichever rate comes nearest to a
