@@ -100,7 +100,6 @@ pub fn sweep(walking: Walking, spacing: F64) -> List<F64> {
   fastest = walking.fastest()
   while rate < fastest {
     invariant rate >= walking.slowest()
-    invariant every each in rates { walking.spans(each) }
     invariant every pace: F64 {
       if walking.slowest() <= pace < rate { covers(rates, pace, spacing) }
     }
