@@ -1,6 +1,6 @@
-import ./bridge { PlateCount, Position }
+import ./bridge { Deck, Limit, PlateCount, Position }
 import ./layout { Tuning }
-import ./samples { gorge }
+import ./samples { gorge, pinned }
 
 fn gorge_with(points: List<Position>, max_plates: PlateCount) -> Model {
   var design = gorge()
@@ -45,4 +45,32 @@ test "hangs nothing with no points, no plates, or only points over the supports"
   expect best_layout(gorge_with([], 24)).total() == 0
   expect best_layout(gorge_with([14], 0)).total() == 0
   expect best_layout(gorge_with([0, 28], 24)).total() == 0
+}
+
+// On the way to its answer, the search checks two dampers that take this deck to 0.3614.
+fn short_span(limit: Limit) -> Model {
+  var entered = gorge()
+  entered.deck = Deck {
+    length_m: 16.5,
+    stiffness_n_m2: 4.58e7,
+    mass_kg_per_m: 160.0,
+    snow_kg_per_m: 96.0,
+    damping_percent: 1.5,
+    supports: [pinned(0), pinned(16)],
+  }
+
+  entered.walking.rates_hz = [1.8, 2.2]
+  entered.limit_m_per_s2 = limit
+  entered.hardware = Hardware { mounting_points_m: [4.5, 14.8], plate_kg: 10, max_plates: 10 }
+  Model(entered)
+}
+
+test "a design that passed on the way isn't given up for one that fails" {
+  model = short_span(0.362)
+  expect worst_of(model, best_layout(model)) <= 0.362
+}
+
+test "if nothing passes, the quietest design on the way isn't given up for a louder one" {
+  model = short_span(0.3)
+  expect worst_of(model, best_layout(model)) <= 1.01 * 0.3614
 }
