@@ -10,6 +10,7 @@ import ./layout { Layout }
 import ./model { Model }
 import ./moves { Move }
 import ./probes { Probes }
+import ./shortlist { Shortlist }
 import ./tuner { Trial }
 
 // The powers of the score's norm. A low one is easy to descend, and a high one is near the peak.
@@ -30,23 +31,29 @@ const least_gain = 0.002
 // If the limit is out of reach, plates that gain less than this factor are left off.
 const worthwhile = 1.01
 
-type Search { model: Model, probes: Probes }
+type Search { model: Model, probes: Probes, shortlist: Shortlist }
 
 // If it finds no layout that meets the limit, it returns the quietest one that it found.
 pub fn best_layout(model: Model) -> Layout {
   claim identical(result.hardware, model.bridge.hardware)
 
-  hardware = model.bridge.hardware
-  limit = comfort.limit(model.bridge)
-  var search = Search { model, probes: Probes(model) }
-  var (layout, worst) = search.grow(Layout(with_loan(hardware)), limit)
-  if worst <= limit { layout = search.trim(layout, limit) }
+  var search = Search { model, probes: Probes(model), shortlist: Shortlist(model) }
+  rebuilt(search.run(), model.bridge.hardware)
+}
+
+fn Search.run(edit self) -> Layout {
+  claim @shortlist.is_best(result)
+
+  hardware = @model.bridge.hardware
+  limit = comfort.limit(@model.bridge)
+  var (layout, worst) = @grow(Layout(with_loan(hardware)), limit)
+  if worst <= limit { layout = @trim(layout, limit) }
   if layout.total() > hardware.max_plates {
-    (layout, worst) = search.shed(layout, hardware.max_plates, limit)
+    (layout, worst) = @shed(layout, hardware.max_plates, limit)
   }
 
-  if worst > limit { layout = search.trim(layout, worst * worthwhile) }
-  rebuilt(search.merge(layout, if worst <= limit { limit } else { worst * worthwhile }), hardware)
+  if worst > limit { layout = @trim(layout, worst * worthwhile) }
+  @merge(layout, if worst <= limit { limit } else { worst * worthwhile })
 }
 
 fn with_loan(hardware: Hardware) -> Hardware {
@@ -195,7 +202,7 @@ fn Search.confirm(edit self, start: Layout) -> (Layout, F64) {
   loop {
     trial = @sharpened(layout)
     layout = trial.layout
-    check = comfort.assess(@model, layout.dampers())
+    check = @shortlist.check(@model, layout)
     if check.worst() < least { (best, least) = (layout, check.worst()) }
     if not @probes.learn(@model, check, trial.score.peak * 1.001) { return (best, least) }
   }
