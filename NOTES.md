@@ -21,6 +21,7 @@
    accelerations that are printed.
 6. The frequencies and accelerations are those of the deck that I entered.
 7. A deck that's already comfortable gets no dampers, and dampers never make its worst case worse.
+8. If the search has checked a design that passes within my allowance, I'm given one that passes.
 
 ## Other rules
 - A mode is excitable if a harmonic of some rate from the slowest to the fastest is at its frequency.
@@ -37,8 +38,7 @@
   deck's strength under its weight, aren't checked.
 - Springs and dashpots are rounded to four digits before the design is checked.
 - With hundreds of plates, the search stops trimming at half a percent of them.
-- If nothing passes, the quietest design that was found is printed, less any plates that gain under
-  1%.
+- If nothing passes, the lightest design that's within 1% of the quietest one found is printed.
 - Lengths, the plate's mass and the limit have at most three decimal places. Other ranges are in
   src/bridge.stet, and are far wider than a real bridge needs.
 - An unknown field, a repeated support or mounting point, and a deck that isn't held are refused.

@@ -13,9 +13,9 @@ before and after at each walking rate, and a verdict. Here 80 kg takes the deck 
 
     Dampers: 4 plates of the 24 allowed, 80 kg in all
       at m  plates  kg  spring N/m  dashpot N·s/m  tuned to Hz  damping %
-      10.5       2  40        5661           53.1        1.893        5.6
-        14       1  20        4410           16.7        2.363        2.8
-      17.5       1  20        3947          17.93        2.236        3.2
+      10.5       2  40        5661          53.16        1.893        5.6
+        14       1  20        4411          16.72        2.364        2.8
+      17.5       1  20        3947           17.9        2.236        3.2
 
 It exits with 0 if the design passes, 1 if it found none that does, 2 for bad input and 3 if its
 output was lost. `-` in place of the file reads standard input.
@@ -64,6 +64,9 @@ Proved, for every design that the program returns:
   design's worst is the largest of them.
 - A deck that's within the limit at every checked rate gets no dampers. Any dampers lower its worst
   computed acceleration.
+- The search chooses the best design that it has checked in full within your allowance. If any of
+  them passes, that's the one with the fewest plates, and then the fewest dampers. Otherwise it's
+  within 1% of the quietest.
 - The report ends with a verdict that says PASS if the design passes, and FAIL if it doesn't. The
   exit code is then 0 or 1 to match, or 3 if the report couldn't be written. A bridge that's refused
   gives 2.
@@ -80,7 +83,8 @@ Only tested:
 - That no rate between the checked ones is worse. The program looks for the top of each peak, since
   heavy dampers can make a very sharp one. With dampers of up to 50 tonnes on generated decks, a far
   finer sweep finds nothing over 0.1% higher.
-- That the search finds a passing design, and a light one, with damping of 2 to 40%.
+- That the search finds a passing design, and a light one, with damping of 2 to 40%, and that the
+  design that it chose is the one that's reported.
 - Reading the input, and the numbers in the report. Tests read generated reports back, compare their
   dampers and accelerations with those that were checked, and build the dampers on the exact beam.
 

@@ -2,7 +2,8 @@
 //
 // It's a local search: add plates until the limit is met, take plates away for as long as some
 // rearrangement still meets it, and then merge dampers in the same way. The good light layouts are
-// found from heavier ones, so on the way it may borrow more plates than are allowed.
+// found from heavier ones, so on the way it may borrow more plates than are allowed. Each
+// layout that it checks goes on a shortlist, and the answer is the best of those.
 import parallel
 import ./bridge { Hardware }
 import ./comfort
@@ -28,9 +29,6 @@ table Round | steps: Size | kept: Size {
 // A rearrangement has to lower the score by this much, which is about 0.2% of the acceleration.
 const least_gain = 0.002
 
-// If the limit is out of reach, plates that gain less than this factor are left off.
-const worthwhile = 1.01
-
 type Search { model: Model, probes: Probes, shortlist: Shortlist }
 
 // If it finds no layout that meets the limit, it returns the quietest one that it found.
@@ -46,14 +44,13 @@ fn Search.run(edit self) -> Layout {
 
   hardware = @model.bridge.hardware
   limit = comfort.limit(@model.bridge)
-  var (layout, worst) = @grow(Layout(with_loan(hardware)), limit)
-  if worst <= limit { layout = @trim(layout, limit) }
-  if layout.total() > hardware.max_plates {
-    (layout, worst) = @shed(layout, hardware.max_plates, limit)
-  }
+  (grown, worst) = @grow(Layout(with_loan(hardware)), limit)
+  layout = if worst <= limit { @trim(grown, limit) } else { grown }
+  if layout.total() > hardware.max_plates { @shed(layout, hardware.max_plates, limit) }
 
-  if worst > limit { layout = @trim(layout, worst * worthwhile) }
-  @merge(layout, if worst <= limit { limit } else { worst * worthwhile })
+  if not @shortlist.has_pass() { _ = @trim(@shortlist.best(), @shortlist.target()) }
+  @merge(@shortlist.best(), @shortlist.target())
+  @shortlist.best()
 }
 
 fn with_loan(hardware: Hardware) -> Hardware {
@@ -117,9 +114,8 @@ fn Search.trim(edit self, start: Layout, target: F64) -> Layout {
   layout
 }
 
-// Takes plates away until only those allowed are left, whatever that costs. Returns the layout and
-// its worst acceleration.
-fn Search.shed(edit self, start: Layout, allowed: Int, limit: F64) -> (Layout, F64) {
+// Takes plates away until only those allowed are left, whatever that costs, and checks the result.
+fn Search.shed(edit self, start: Layout, allowed: Int, limit: F64) {
   var layout = copy start
   while layout.total() > allowed {
     count = min(layout.total() - allowed, layout.total().ceil_div(8))
@@ -127,7 +123,7 @@ fn Search.shed(edit self, start: Layout, allowed: Int, limit: F64) -> (Layout, F
     layout = lighter.layout
   }
 
-  @last_try(layout, limit)
+  _ = @last_try(layout, limit)
 }
 
 // Does what it can with the plates that a layout has. Returns the result and its worst
@@ -138,14 +134,12 @@ fn Search.last_try(edit self, start: Layout, limit: F64) -> (Layout, F64) {
 }
 
 // Joins dampers while the target is met.
-fn Search.merge(edit self, start: Layout, target: F64) -> Layout {
+fn Search.merge(edit self, start: Layout, target: F64) {
   var layout = copy start
   while @reaching(layout, moves.merges(layout), target) is some(merged)
       and merged.used_points().size < layout.used_points().size {
     layout = merged
   }
-
-  layout
 }
 
 // Makes the best of these moves, and returns the result if it can be rearranged to meet the target.

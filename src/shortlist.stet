@@ -4,6 +4,9 @@ import ./comfort { Assessment }
 import ./layout { Layout }
 import ./model { Model }
 
+// If the limit is out of reach, plates that gain less than this factor are left off.
+const worthwhile = 1.01
+
 type Worst = F64 where it >= 0.0
 data Candidate { layout: Layout, plates: Int, dampers: Int, worst: Worst }
 
@@ -32,6 +35,45 @@ pub fn Shortlist.check(edit self, model: Model, layout: Layout) -> Assessment {
   }
 
   found
+}
+
+pub fn Shortlist.has_pass(self) -> Bool { @candidates.any(each => each.worst <= @limit) }
+
+// The acceleration that's good enough: the limit, or if nothing meets it, nearly the quietest.
+pub fn Shortlist.target(self) -> F64 {
+  claim every each in @candidates {
+    if each.worst <= @limit {
+      result == @limit
+    } else {
+      result == @limit or result <= each.worst * 1.01
+    }
+  }
+
+  if @has_pass() { return @limit }
+  quietest =
+    @candidates.min_by(each => each.worst) else panic("the deck is first checked without dampers")
+  quietest.worst * worthwhile
+}
+
+// Of those that are good enough, it has the fewest plates, and then the fewest dampers.
+pub fn Shortlist.best(self) -> Layout {
+  claim @is_best(result)
+
+  target = @target()
+  chosen = @candidates
+      .filter(each => each.worst <= target)
+      .min_by(each => (each.plates, each.dampers, each.worst))
+    else panic("the quietest is good enough")
+  prove any each in @candidates { identical(each, chosen) }
+  prove chosen.worst <= target
+  prove every other in @candidates {
+    if other.worst <= target {
+      (chosen.plates, chosen.dampers) <= (other.plates, other.dampers)
+    }
+  }
+
+  prove every other in @candidates { is_no_worse(chosen, other, @limit) }
+  chosen.layout
 }
 
 // Whether it was checked, and the designer wouldn't rather have had any other that was.

@@ -1,0 +1,30 @@
+import ./bridge { Hardware, Limit }
+import ./layout { Tuning }
+import ./samples { gorge }
+
+// Checks these numbers of plates at the gorge's midspan in turn, and returns the best of them.
+fn best_of(counts: [Size], limit: Limit) -> Int {
+  var entered = gorge()
+  entered.limit_m_per_s2 = limit
+  entered.hardware = Hardware { mounting_points_m: [14], plate_kg: 1, max_plates: 300 }
+  model = Model(entered)
+  var shortlist = Shortlist(model)
+  for count in counts {
+    var layout = Layout(Hardware { ..entered.hardware, max_plates: 900 })
+    layout.add_up_to(0, count)
+    layout.tune(0, Tuning { hz: 2.05, ratio: 0.2 })
+    _ = shortlist.check(model, layout)
+  }
+
+  shortlist.best().total()
+}
+
+test "the lightest pass is best, whenever it was checked" {
+  expect best_of([0, 300, 200, 250, 50], 0.7) == 200
+}
+
+test "a pass with borrowed plates doesn't count" { expect best_of([0, 50, 301], 0.7) == 50 }
+
+test "if nothing passes, plates that gain under 1% are left off" {
+  expect best_of([0, 300, 299, 280], 0.1) == 299
+}
