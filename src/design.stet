@@ -67,17 +67,21 @@ pub fn design(model: Model) -> Design {
   both = rates.merged(undamped.rates(), damped.rates())
   before = comfort.assess_at(model, [], both, known: undamped.readings)
   after = comfort.assess_at(model, damped.dampers, both, known: damped.readings)
+
+  // The deck still fails at the rate where it did.
   prove every each in undamped.readings {
     any rate in both { identical(each.rate, rate) }
   }
 
+  prove not before.passes
+
+  // Neither has lost a rate that every design gets, such as a listed one.
   prove every rate in rates.checked(model) {
     any each in both { identical(each, rate) }
   }
 
   prove comfort.are_at_all(before.readings, rates.checked(model))
   prove comfort.are_at_all(after.readings, rates.checked(model))
-  prove not before.passes
   prove every rate in model.bridge.walking.rates_hz {
     any each in rates.checked(model) { identical(each, F64(rate)) }
   }
@@ -86,6 +90,6 @@ pub fn design(model: Model) -> Design {
     any each in after.readings { identical(each.rate, F64(rate)) }
   }
 
-  prove exceeds_without_dampers(model, after.worst()) or not (after.worst() < before.worst())
+  prove if after.worst() < before.worst() { exceeds_without_dampers(model, after.worst()) }
   Design { before, after: if after.worst() < before.worst() { after } else { before } }
 }

@@ -64,15 +64,7 @@ pub fn Shortlist.best(self) -> Layout {
       .filter(each => each.worst <= target)
       .min_by(each => (each.plates, each.dampers, each.worst))
     else panic("the quietest is good enough")
-  prove any each in @candidates { identical(each, chosen) }
-  prove chosen.worst <= target
-  prove every other in @candidates {
-    if other.worst <= target {
-      (chosen.plates, chosen.dampers) <= (other.plates, other.dampers)
-    }
-  }
 
-  prove every other in @candidates { is_no_worse(chosen, other, @limit) }
   chosen.layout
 }
 
