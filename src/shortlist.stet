@@ -23,6 +23,20 @@ pub fn Shortlist.new(model: Model) -> Shortlist {
 
 // Checks a layout in full, and remembers it unless it has borrowed plates.
 pub fn Shortlist.check(edit self, model: Model, layout: Layout) -> Assessment {
+  claim identical(result, comfort.assess(model, layout.dampers()))
+  claim every earlier in old @candidates {
+    any each in @candidates { identical(each, earlier) }
+  }
+
+  claim if layout.total() <= @max_plates {
+    any each in @candidates {
+      identical(each.layout, layout)
+        and each.plates == layout.total()
+        and each.dampers == result.dampers.size
+        and each.worst == result.worst()
+    }
+  }
+
   found = comfort.assess(model, layout.dampers())
   plates = layout.total()
   if plates <= @max_plates {
