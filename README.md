@@ -78,8 +78,8 @@ Only tested:
 - The frequencies, modal masses and accelerations, and finding the worst place on the deck. They're
   compared with textbook values, and with an exact beam on generated decks: cantilevers, and up to
   three unequal spans with pins, clamps and overhangs. With up to six harmonics, or with dampers of
-  up to ten tonnes beside a support, the accelerations agree to within 1%. No test compares those of
-  a deck with more spans.
+  up to ten tonnes beside a support, the accelerations agree to within 1%. One deck of eight spans is
+  compared too, and none with more.
 - That no rate between the checked ones is worse. The program looks for the top of each peak, since
   heavy dampers can make a very sharp one. With dampers of up to 50 tonnes on generated decks, a far
   finer sweep finds nothing over 0.1% higher.

@@ -2,7 +2,7 @@ import random
 import ./bridge { Position }
 import ./exact { Exact }
 import ./plain
-import ./samples { clamped, deck_on, gorge, hung, overhung }
+import ./samples { clamped, deck_on, gorge, hung, overhung, pinned }
 
 test "an undamped span at resonance shakes most in the middle, by the textbook's amount" {
   var design = gorge()
@@ -92,6 +92,21 @@ test "matches the exact model with heavy dampers near the supports" (
   for rate in [own_hz, own_hz / 2.0] {
     expect ratio_to_exact(model, reference, dampers, condition, rate.clamp(1.6, 2.4))
       .is_near(1.0, 0.01)
+  }
+}
+
+test "matches the exact model on eight unequal spans" {
+  set_time_limit(120s)
+  piers: List<Position> = [0, 14, 37, 55, 80, 91, 112, 129, 149]
+  var viaduct = gorge()
+  viaduct.deck = deck_on(149, piers.map(pinned))
+  viaduct.deck.stiffness_n_m2 = 1.2e8
+  dampers = [hung(25, 6, 2.3, 0.08), hung(67, 10, 1.8, 0.1), hung(111, 100, 4.0, 0.02)]
+  (model, reference) = (Model(viaduct), Exact(viaduct, half_waves: 200))
+  for condition in Condition.all {
+    for rate in [1.6, 2.4, model.natural_hz(condition, 0).clamp(1.6, 2.4)] {
+      expect ratio_to_exact(model, reference, dampers, condition, rate).is_near(1.0, 0.01)
+    }
   }
 }
 
