@@ -1,6 +1,16 @@
 # Notes
 
 ## Open questions
+- **Should a pass cover partial snow?** The spec names bare and snow-laden, so only those two are
+  checked, and the search tunes dampers to each. The example passes its limit of 0.7 m/s², yet
+  reaches 1.14 under 60 of its 140 kg/m of snow. Checking the loads between would cost more plates.
+- **Should a pass allow for a deck that isn't quite as entered?** It doesn't. The example reaches
+  0.87 m/s² if its deck is 5% softer, and 0.78 if it's 5% stiffer.
+- **Should the dampers' weight be limited?** Only the allowance limits it, so with a large one and a
+  limit of 0.01, the example's 9 tonne deck passes with over 28 tonnes hung from it.
+- **Does snow lower the damping ratio?** The program keeps the ratio that's entered. If snow added
+  mass and no friction, the example's snow-laden peak would be 20% higher before dampers, and 5%
+  after.
 - **How many people are walking?** The spec gives walking rates but no load. The program takes one
   harmonic force, which stays on the worst spot until the motion is steady. It's one 700 N walker
   unless the designer gives other forces. There's no model of a crowd, or of sideways sway.
@@ -9,7 +19,6 @@
   are checked too, which can fail a design that meets the limit at the listed ones.
 - **What is optimized?** The program looks for the fewest plates that pass, and then for the fewest
   dampers. It doesn't spend the rest of the allowance on a margin: for that, lower the limit.
-- **Is partial snow a case?** The spec names bare and snow-laden, so only those two are checked.
 
 ## Rules that must always hold
 1. A design passes only if it meets the limit at every checked walking rate, both bare and
@@ -33,7 +42,8 @@
   with the dampers and without.
 - The table of accelerations has the listed rates, and the worst rate of each column.
 - An acceleration equal to the limit passes. Printed accelerations are rounded up.
-- Snow lies evenly on the whole deck, and adds only mass. Its field is required, and may be 0.
+- Snow lies evenly on the whole deck, and adds mass but no stiffness. Its field is required, and may
+  be 0.
 - A damper's mass is just its plates. Its damping is 2 to 40% of critical. Its travel, and the
   deck's strength under its weight, aren't checked.
 - Springs and dashpots are rounded to four digits before the design is checked.
@@ -43,4 +53,4 @@
   src/bridge.stet, and are far wider than a real bridge needs.
 - An unknown field, a repeated support or mounting point, and a deck that isn't held are refused.
 - A deck that needs over 400 beam elements is refused, since its time grows with their cube. That's
-  over about 22 spans, or a stiffness that's in the wrong units.
+  over about 22 spans, however short and stiff they are, or a stiffness that's in the wrong units.

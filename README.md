@@ -47,7 +47,8 @@ fastest force. The faster modes count as a spring, which matters to a heavy damp
 A design can sit right at the limit, and has no margin for a deck that's stiffer or softer than the
 one entered. The search is local, so a lighter design may exist, and FAIL doesn't prove that none
 can pass. On four cores, a typical deck of up to three spans needs under five seconds, one of eight
-half a minute, and one of 22, which is about the most that's accepted, ten minutes.
+half a minute, and one of 22, which is about the most that's accepted, twelve minutes. A strict
+limit with dozens of mounting points, or a very wide range of rates, can take minutes on any deck.
 
 ## What's proved, and what's tested
 
@@ -85,7 +86,8 @@ Only tested:
   finer sweep finds nothing over 0.1% higher.
 - That the search finds a passing design, and a light one, with damping of 2 to 40%, and that the
   design that it chose is the one that's reported.
-- Reading the input, and the numbers in the report. Tests read generated reports back, compare their
-  dampers and accelerations with those that were checked, and build the dampers on the exact beam.
+- Reading the input and its limit, that a valid bridge isn't refused, and the numbers in the report.
+  Tests read generated reports back, compare their dampers and accelerations with those that were
+  checked, and build the dampers on the exact beam.
 
 Checked on every run: the input's ranges, and that every acceleration is a finite number.
