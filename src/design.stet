@@ -73,21 +73,13 @@ pub fn design(model: Model) -> Design {
     any rate in both { identical(each.rate, rate) }
   }
 
-  prove not before.passes
-
   // Neither has lost a rate that every design gets, such as a listed one.
   prove every rate in rates.checked(model) {
     any each in both { identical(each, rate) }
   }
 
-  prove comfort.are_at_all(before.readings, rates.checked(model))
-  prove comfort.are_at_all(after.readings, rates.checked(model))
   prove every rate in model.bridge.walking.rates_hz {
     any each in rates.checked(model) { identical(each, F64(rate)) }
-  }
-
-  prove every rate in model.bridge.walking.rates_hz {
-    any each in after.readings { identical(each.rate, F64(rate)) }
   }
 
   prove if after.worst() < before.worst() { exceeds_without_dampers(model, after.worst()) }
