@@ -4,21 +4,6 @@
 - **Should a pass cover partial snow?** The spec names bare and snow-laden, so only those two are
   checked, and the search tunes dampers to each. The example passes its limit of 0.7 m/s², yet
   reaches 1.14 under 60 of its 140 kg/m of snow. Checking the loads between would cost more plates.
-- **Should a pass allow for a deck that isn't quite as entered?** It doesn't. The example reaches
-  0.87 m/s² if its deck is 5% softer, and 0.78 if it's 5% stiffer.
-- **Should the dampers' weight be limited?** Only the allowance limits it, so with a large one and a
-  limit of 0.01, the example's 9 tonne deck passes with over 28 tonnes hung from it.
-- **Does snow lower the damping ratio?** The program keeps the ratio that's entered. If snow added
-  mass and no friction, the example's snow-laden peak would be 20% higher before dampers, and 5%
-  after.
-- **How many people are walking?** The spec gives walking rates but no load. The program takes one
-  harmonic force, which stays on the worst spot until the motion is steady. It's one 700 N walker
-  unless the designer gives other forces. There's no model of a crowd, or of sideways sway.
-- **Are the listed rates the only ones to check?** A sharp resonance can hide between two of them,
-  and an optimizer would learn to hide it there. So the rates between the slowest and the fastest
-  are checked too, which can fail a design that meets the limit at the listed ones.
-- **What is optimized?** The program looks for the fewest plates that pass, and then for the fewest
-  dampers. It doesn't spend the rest of the allowance on a margin: for that, lower the limit.
 
 ## Rules that must always hold
 1. A design passes only if it meets the limit at every checked walking rate, both bare and
@@ -33,6 +18,14 @@
 8. If the search has checked a design that passes within my allowance, I'm given one that passes.
 
 ## Other rules
+- The deck is checked as entered, with no margin on its stiffness.
+- The load is one walker of 700 N, unless I give other forces. It stays on the worst spot until the
+  motion is steady. There's no crowd, and no sideways sway.
+- The rates between the listed ones count, so a design that meets the limit at those alone fails.
+- The aim is the fewest plates, and then the fewest dampers. The rest of the allowance isn't spent
+  on a margin: for that, lower the limit.
+- Only the allowance limits the dampers' weight.
+- The entered damping ratio holds under any snow.
 - A mode is excitable if a harmonic of some rate from the slowest to the fastest is at its frequency.
   One that's just outside is marked "no", but still counts in every acceleration.
 - The modes are listed as far as the first that's too high for any harmonic. "m/s² alone" is a
