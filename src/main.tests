@@ -18,6 +18,41 @@ test "prints the example's report" with scenarios {
   })
 }
 
+test "reports the very design that passed, when a plate fewer wouldn't" with scenarios {
+  input = `{"deck":{"length_m":28,"stiffness_n_m2":4.2e8,"mass_kg_per_m":320,`
+    + `"snow_kg_per_m":0,"damping_percent":1,`
+    + `"supports":[{"at_m":0,"kind":"pinned"},{"at_m":28,"kind":"pinned"}]},`
+    + `"walking":{"rates_hz":[1.6,2.4]},"limit_m_per_s2":0.7,`
+    + `"hardware":{"mounting_points_m":[14],"plate_kg":0.5,"max_plates":100}}`
+  with_tool(() => {
+    stdout = """
+      Natural modes, without dampers
+        deck        mode     Hz  modal kg  crest at m  m/s² alone  can walkers excite it?
+        bare           1  2.295      4480        14.0       3.146  yes, at 2.295 Hz
+        bare           2  9.182      4480         7.0       0.011  no
+        snow-laden     1  2.295      4480        14.0       3.146  yes, at 2.295 Hz
+        snow-laden     2  9.182      4480         7.0       0.011  no
+
+      Dampers: 99 plates of the 100 allowed, 49.5 kg in all
+        at m  plates    kg  spring N/m  dashpot N·s/m  tuned to Hz  damping %
+          14      99  49.5       10190          94.39        2.284        6.6
+
+      Peak acceleration in m/s², with * where it's over the limit
+        rate Hz  bare before  bare after  snow before  snow after
+          1.600        0.092       0.094        0.092       0.094
+          2.296      * 3.146       0.626      * 3.146       0.626
+          2.384      * 0.848       0.700      * 0.848       0.700
+          2.400      * 0.734       0.693      * 0.734       0.693
+          worst      * 3.146       0.700      * 3.146       0.700
+
+      PASS: this design meets the limit of 0.700 m/s², bare and snow-laden.
+      The worst is 0.700 m/s², bare, at 2.384 Hz and 14.0 m along the deck (168 walking rates checked).
+
+      """
+    expect run_command("-", input) == CommandResult { stdout }
+  })
+}
+
 test "exits with 1 and shows its best try when the plates run out" with scenarios {
   with_tool(() => {
     run = run_command("-", input: gorge.replace("24\n", "1\n"))
