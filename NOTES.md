@@ -15,7 +15,8 @@
    accelerations that are printed.
 6. The frequencies and accelerations are those of the deck that I entered.
 7. A deck that's already comfortable gets no dampers, and dampers never make its worst case worse.
-8. If the search has checked a design that passes within my allowance, I'm given one that passes.
+8. The dampers that I'm given are those of the best design that the search checked. So if it has
+   checked one that passes within my allowance, I'm given one that passes.
 
 ## Other rules
 - The deck is checked as entered, with no margin on its stiffness.

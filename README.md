@@ -68,6 +68,8 @@ Proved, for every design that the program returns:
 - The search chooses the best design that it has checked in full within your allowance. If any of
   them passes, that's the one with the fewest plates, and then the fewest dampers. Otherwise it's
   within 1% of the quietest.
+- The design has the very plates and tunings that the search chose, at the same points. They're left
+  off only if they don't lower the worst acceleration.
 - The report ends with a verdict that says PASS if the design passes, and FAIL if it doesn't. The
   exit code is then 0 or 1 to match, or 3 if the report couldn't be written. A bridge that's refused
   gives 2.
@@ -84,10 +86,10 @@ Only tested:
 - That no rate between the checked ones is worse. The program looks for the top of each peak, since
   heavy dampers can make a very sharp one. With dampers of up to 50 tonnes on generated decks, a far
   finer sweep finds nothing over 0.1% higher.
-- That the search finds a passing design, and a light one, with damping of 2 to 40%, and that the
-  design that it chose is the one that's reported.
+- That the search finds a passing design, and a light one, with damping of 2 to 40%.
 - Reading the input and its limit, that a valid bridge isn't refused, and the numbers in the report.
   Tests read generated reports back, compare their dampers and accelerations with those that were
-  checked, and build the dampers on the exact beam.
+  checked, and build the dampers on the exact beam. Dampers of up to 100 million plates are read
+  back too.
 
 Checked on every run: the input's ranges, and that every acceleration is a finite number.

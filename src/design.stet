@@ -1,6 +1,7 @@
 // The whole job: check the deck as it is, and if it fails, design its dampers and check it again.
 import ./bridge
 import ./comfort { Assessment }
+import ./damper { Damper }
 import ./layout
 import ./model { Model }
 import ./rates
@@ -14,6 +15,14 @@ spec fn exceeds_without_dampers(model: Model, acceleration: F64) -> Bool {
     model.bridge.walking.spans(rate)
       and (response.peak(model, [], :bare, rate).acceleration > acceleration
         or response.peak(model, [], :snow, rate).acceleration > acceleration)
+  }
+}
+
+spec fn reaches(model: Model, dampers: [Damper], acceleration: F64) -> Bool {
+  any rate: F64 {
+    model.bridge.walking.spans(rate)
+      and (response.peak(model, dampers, :bare, rate).acceleration >= acceleration
+        or response.peak(model, dampers, :snow, rate).acceleration >= acceleration)
   }
 }
 
@@ -32,6 +41,15 @@ pub fn design(model: Model) -> Design {
   }
 
   claim layout.obeys(result.after.dampers, model.bridge.hardware)
+
+  // The dampers are the ones that the search chose. They're only left off if they don't help.
+  claim search.best_layout.calls.size <= 1
+  claim result.before.passes or any search.best_layout(searched) returned chosen {
+    identical(searched, model)
+      and (identical(result.after.dampers, chosen.dampers())
+        or (result.after.dampers.is_empty()
+          and reaches(model, chosen.dampers(), result.before.worst())))
+  }
 
   // A pass covers each rate that the designer asked about.
   claim if result.after.passes {

@@ -70,6 +70,14 @@ pub fn Tuning.oscillator(self, kg: F64) -> Oscillator {
   }
 }
 
+// Whether the two have the same plates and tunings at the same points, whatever their allowances.
+pub spec fn Layout.is_hung_like(self, other: Layout) -> Bool {
+  @hardware.mounting_points_m == other.hardware.mounting_points_m
+    and @hardware.plate_kg == other.hardware.plate_kg
+    and @plates == other.plates
+    and identical(@tunings, other.tunings)
+}
+
 pub spec fn obeys(dampers: [Damper], hardware: Hardware) -> Bool {
   are_at(dampers, hardware.mounting_points_m)
     and are_apart(dampers)
@@ -93,10 +101,23 @@ spec fn are_whole_plates(dampers: [Damper], hardware: Hardware) -> Bool {
   }
 }
 
+// Whether this is the damper that a point's plates and tuning make.
+spec fn Layout.has_at(self, point: Size, damper: Damper) -> Bool {
+  exact = @tunings[point].oscillator(@kg_at(point))
+  damper.at_m == @hardware.mounting_points_m[point]
+    and damper.plates == @plates[point]
+    and identical(damper.spring_n_per_m, to_four_digits(exact.spring_n_per_m))
+    and identical(damper.dashpot_n_s_per_m, to_four_digits(exact.dashpot_n_s_per_m))
+}
+
 // The dampers as they'll be printed. Their springs and dashpots are rounded here, before they're
 // checked, so that the verdict is about the numbers that the designer sees.
 pub fn Layout.dampers(self) -> List<Damper> {
   claim if bridge.are_distinct(@hardware.mounting_points_m) { obeys(result, @hardware) }
+  claim result.sum(damper => damper.plates) == @total()
+  claim every damper in result {
+    any point in 0..@plates.size { @has_at(point, damper) }
+  }
 
   var dampers = List<Damper>()
   for point, plates in @plates {

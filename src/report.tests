@@ -2,6 +2,7 @@
 import random
 import ./bridge { Bridge, Kilograms, Limit, Position }
 import ./exact { Exact }
+import ./layout
 import ./response
 import ./samples { gorge, outweighed, overhung }
 
@@ -130,6 +131,28 @@ test "the report is true when the dampers outweigh the deck" {
 test "the report is true on any supports" (seed: u32) {
   set_time_limit(120s)
   check_report(any_job(seed))
+}
+
+test "any design's dampers are printed as they are, however many plates they have" (seed: u32) {
+  var rng = random.new(seed), entered = gorge()
+  entered.walking.rates_hz = [2.0]
+  entered.hardware.plate_kg = Kilograms.units(rng.between(1, 20_000))
+  entered.hardware.max_plates = bridge.most_plates
+  var hung = layout.Layout(entered.hardware)
+  for _ in 0..rng.between(1, 8) {
+    point = rng.below(5)
+    hung.add_up_to(point, samples.scattered(edit rng, 1.0, 1e8).to_int_clamped(1, 100_000_000))
+    hung.tune(point, layout.Tuning {
+      hz: samples.scattered(edit rng, 0.05, 40.0),
+      ratio: samples.scattered(edit rng, 0.02, 0.4),
+    })
+  }
+
+  model = Model(entered)
+  (before, after) = (comfort.assess(model, []), comfort.assess(model, hung.dampers()))
+  report = whole(model, Design { before, after })
+  expect printed_dampers(report) == hung.dampers()
+  expect report.contains("Dampers: {hung.total().with_noun("plate", "plates")} of")
 }
 
 test "a limit prints as itself, and the next number up doesn't" {

@@ -35,6 +35,10 @@ type Search { model: Model, probes: Probes, shortlist: Shortlist }
 pub fn best_layout(model: Model) -> Layout {
   claim identical(result.hardware, model.bridge.hardware)
 
+  // It's the very design that the search chose.
+  claim Search.run.calls.size == 1
+  claim any Search.run(_) returned chosen { result.is_hung_like(chosen) }
+
   var search = Search { model, probes: Probes(model), shortlist: Shortlist(model) }
   rebuilt(search.run(), model.bridge.hardware)
 }
@@ -60,11 +64,17 @@ fn with_loan(hardware: Hardware) -> Hardware {
 // Hangs the same dampers from the real allowance, so the proof needs nothing from the search.
 fn rebuilt(found: Layout, hardware: Hardware) -> Layout {
   require found.total() <= hardware.max_plates
+  require found.hardware.mounting_points_m == hardware.mounting_points_m
+  require found.hardware.plate_kg == hardware.plate_kg
   claim identical(result.hardware, hardware)
+  claim result.is_hung_like(found)
 
   var layout = Layout(hardware)
-  for point in found.used_points() {
-    layout.add_up_to(point, found.plates[point])
+  for point, plates in found.plates {
+    invariant layout.plates == found.plates[..point] + List.filled(found.plates.size - point, 0)
+    invariant every done in 0..point { identical(layout.tunings[done], found.tunings[done]) }
+
+    layout.add_up_to(point, plates)
     layout.tune(point, found.tunings[point])
   }
 
