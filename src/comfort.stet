@@ -2,7 +2,7 @@
 import parallel
 import ./bridge { Bridge }
 import ./damper { Damper }
-import ./model { Condition, Model }
+import ./model { Condition, Model, full_snow, no_snow }
 import ./rates
 import ./response { Peak }
 
@@ -24,16 +24,16 @@ pub type Assessment {
 pub fn limit(bridge: Bridge) -> F64 { F64.from_decimal(bridge.limit_m_per_s2.units, -3) }
 
 pub spec fn is_comfortable(model: Model, dampers: [Damper], rate: F64) -> Bool {
-  response.peak(model, dampers, :bare, rate).acceleration <= limit(model.bridge)
-    and response.peak(model, dampers, :snow, rate).acceleration <= limit(model.bridge)
+  response.peak(model, dampers, no_snow, rate).acceleration <= limit(model.bridge)
+    and response.peak(model, dampers, full_snow, rate).acceleration <= limit(model.bridge)
 }
 
 // Whether each has the deck's response at its rate, which is one that the designer asked about.
 spec fn are_true(readings: [Reading], model: Model, dampers: [Damper]) -> Bool {
   every each in readings {
     model.bridge.walking.spans(each.rate)
-      and identical(each.bare, response.peak(model, dampers, :bare, each.rate))
-      and identical(each.snow, response.peak(model, dampers, :snow, each.rate))
+      and identical(each.bare, response.peak(model, dampers, no_snow, each.rate))
+      and identical(each.snow, response.peak(model, dampers, full_snow, each.rate))
   }
 }
 
@@ -109,8 +109,8 @@ pub fn assess_at(
 
   readings = parallel.map(paces, rate => known.first_where(each => each.rate == rate) else Reading {
     rate,
-    bare: response.peak(model, dampers, :bare, rate),
-    snow: response.peak(model, dampers, :snow, rate),
+    bare: response.peak(model, dampers, no_snow, rate),
+    snow: response.peak(model, dampers, full_snow, rate),
   })
 
   allowed = limit(model.bridge)
@@ -129,7 +129,7 @@ fn top_near(model: Model, dampers: [Damper], condition: Condition, start: Readin
     either_side = [top / (1.0 + step), top * (1.0 + step)]
     for rate in either_side {
       if not model.bridge.walking.includes(rate) { continue }
-      found = response.peak(model, dampers, condition, rate).acceleration
+      found = response.peak(model, dampers, condition.depth, rate).acceleration
       if found > height { (top, height) = (rate, found) }
     }
   }

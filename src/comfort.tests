@@ -40,7 +40,8 @@ test "a lightly damped damper hides no peak between the checked rates" {
   for condition in Condition.all {
     near = found.worst_reading(condition).rate
     for step in -20..=20 {
-      finer = response.peak(model, dampers, condition, min(near * (1.0 + 2e-4 * F64(step)), 2.4))
+      finer =
+        response.peak(model, dampers, condition.depth, min(near * (1.0 + 2e-4 * F64(step)), 2.4))
       expect finer.acceleration < 1.01 * found.worst_under(condition)
     }
   }
@@ -64,7 +65,7 @@ test "a sharp resonance that heavy dampers make between two rates of the sweep f
     },
   ]
   reference = Exact(outweighed())
-  built = reference.acceleration(dampers, false, 1.215, reference.grid(40))
+  built = reference.acceleration(dampers, 0.0, 1.215, reference.grid(40))
   expect built.is_near(0.655, 0.001)
 
   found = assess(Model(outweighed()), dampers)
@@ -78,7 +79,7 @@ fn worst_of_many(model: Model, dampers: [Damper], condition: Condition, count: S
   var worst = 0.0
   for step in 0..count {
     rate = slowest + (fastest - slowest) * F64(step) / F64(count - 1)
-    worst = max(worst, response.peak(model, dampers, condition, rate).acceleration)
+    worst = max(worst, response.peak(model, dampers, condition.depth, rate).acceleration)
   }
 
   worst

@@ -3,7 +3,7 @@ import ./bridge
 import ./comfort { Assessment }
 import ./damper { Damper }
 import ./layout
-import ./model { Model }
+import ./model { Model, full_snow, no_snow }
 import ./rates
 import ./response
 import ./search
@@ -13,16 +13,16 @@ pub data Design { before: Assessment, after: Assessment }
 spec fn exceeds_without_dampers(model: Model, acceleration: F64) -> Bool {
   any rate: F64 {
     model.bridge.walking.spans(rate)
-      and (response.peak(model, [], :bare, rate).acceleration > acceleration
-        or response.peak(model, [], :snow, rate).acceleration > acceleration)
+      and (response.peak(model, [], no_snow, rate).acceleration > acceleration
+        or response.peak(model, [], full_snow, rate).acceleration > acceleration)
   }
 }
 
 spec fn reaches(model: Model, dampers: [Damper], acceleration: F64) -> Bool {
   any rate: F64 {
     model.bridge.walking.spans(rate)
-      and (response.peak(model, dampers, :bare, rate).acceleration >= acceleration
-        or response.peak(model, dampers, :snow, rate).acceleration >= acceleration)
+      and (response.peak(model, dampers, no_snow, rate).acceleration >= acceleration
+        or response.peak(model, dampers, full_snow, rate).acceleration >= acceleration)
   }
 }
 
@@ -66,11 +66,11 @@ pub fn design(model: Model) -> Design {
   claim result.after.dampers.is_empty() or every each in result.after.readings {
     exceeds_without_dampers(
       model,
-      response.peak(model, result.after.dampers, :bare, each.rate).acceleration,
+      response.peak(model, result.after.dampers, no_snow, each.rate).acceleration,
     )
       and exceeds_without_dampers(
         model,
-        response.peak(model, result.after.dampers, :snow, each.rate).acceleration,
+        response.peak(model, result.after.dampers, full_snow, each.rate).acceleration,
       )
   }
 

@@ -71,8 +71,8 @@ test "the plain model agrees with the verdict on any simple span" (seed: u32) {
   }
 
   after = design(Model(entered)).after
-  bare = plain.acceleration(entered, after.dampers, false, after.worst_reading(:bare).rate)
-  snow = plain.acceleration(entered, after.dampers, true, after.worst_reading(:snow).rate)
+  bare = plain.acceleration(entered, after.dampers, 0.0, after.worst_reading(:bare).rate)
+  snow = plain.acceleration(entered, after.dampers, 1.0, after.worst_reading(:snow).rate)
   expect after.worst().is_near(max(bare, snow), 0.02 * max(bare, snow))
   expect after.passes == (after.worst() <= F64(entered.limit_m_per_s2.units) / 1000.0)
 }

@@ -1,5 +1,6 @@
 // A slow model of a deck on any supports, which shares no calculation with the program. It has no
 // elements. Its modes solve the beam's equation exactly, and it just adds up a great many of them.
+// A depth is the fraction of the entered snow that lies on the deck.
 import math { pi }
 import ./bridge { Bridge, Position }
 import ./damper { Damper }
@@ -45,14 +46,14 @@ pub fn Exact.new(bridge: Bridge, half_waves: Int = 100) -> Exact {
   Exact { bridge, modes }
 }
 
-pub fn Exact.natural_hz(self, has_snow: Bool, mode: Size) -> F64 {
-  @modes[mode].wavenumber.powi(2) * (@bridge.deck.stiffness_n_m2 / @kg_per_m(has_snow)).sqrt()
+pub fn Exact.natural_hz(self, depth: F64, mode: Size) -> F64 {
+  @modes[mode].wavenumber.powi(2) * (@bridge.deck.stiffness_n_m2 / @kg_per_m(depth)).sqrt()
     / (2.0 * pi)
 }
 
 // The mass that would have a mode's energy if it moved with this place.
-pub fn Exact.modal_kg(self, has_snow: Bool, mode: Size, at: F64) -> F64 {
-  @kg_per_m(has_snow) / @modes[mode].deflection(at).powi(2)
+pub fn Exact.modal_kg(self, depth: F64, mode: Size, at: F64) -> F64 {
+  @kg_per_m(depth) / @modes[mode].deflection(at).powi(2)
 }
 
 // Places that divide each span and overhang into this many equal parts.
@@ -69,19 +70,13 @@ pub fn Exact.grid(self, parts: Size) -> List<F64> {
 }
 
 // The largest acceleration at any of these places, with the walker at any of them.
-pub fn Exact.acceleration(
-  self,
-  dampers: [Damper],
-  has_snow: Bool,
-  rate: F64,
-  places: [F64],
-) -> F64 {
+pub fn Exact.acceleration(self, dampers: [Damper], depth: F64, rate: F64, places: [F64]) -> F64 {
   positions = dampers.map(damper => to_metres(damper.at_m)) + places
   shapes = positions.map(at => @modes.map(mode => mode.deflection(at)))
   var totals = List.filled(places.size * places.size, 0.0)
   for index, force in @bridge.walking.harmonics_n {
     omega = 2.0 * pi * rate * F64(index + 1)
-    var motions = @flexibilities(shapes, has_snow, omega)
+    var motions = @flexibilities(shapes, depth, omega)
     for mount, damper in dampers {
       motions = with_support(motions, mount, @stiffness(damper, omega))
     }
@@ -98,16 +93,11 @@ pub fn Exact.acceleration(
 }
 
 // How far each place moves for a newton at each, given every mode's deflection at them.
-fn Exact.flexibilities(
-  self,
-  shapes: [List<F64>],
-  has_snow: Bool,
-  omega: F64,
-) -> List<List<Phasor>> {
+fn Exact.flexibilities(self, shapes: [List<F64>], depth: F64, omega: F64) -> List<List<Phasor>> {
   gains = List.filled_by(@modes.size, mode => {
-    natural = 2.0 * pi * @natural_hz(has_snow, mode)
+    natural = 2.0 * pi * @natural_hz(depth, mode)
     friction = @bridge.deck.damping_percent / 50.0 * natural * omega
-    Phasor { re: 1.0 / @kg_per_m(has_snow), im: 0.0 }.over(Phasor {
+    Phasor { re: 1.0 / @kg_per_m(depth), im: 0.0 }.over(Phasor {
       re: natural * natural - omega * omega,
       im: friction,
     })
@@ -137,8 +127,8 @@ fn with_support(motions: [List<Phasor>], mount: Size, stiffness: Phasor) -> List
   })
 }
 
-fn Exact.kg_per_m(self, has_snow: Bool) -> F64 {
-  @bridge.deck.mass_kg_per_m + if has_snow { @bridge.deck.snow_kg_per_m } else { 0.0 }
+fn Exact.kg_per_m(self, depth: F64) -> F64 {
+  @bridge.deck.mass_kg_per_m + depth * @bridge.deck.snow_kg_per_m
 }
 
 fn to_metres(at: Position) -> F64 { F64(at.units) / 1000.0 }
@@ -295,7 +285,7 @@ test "the exact model has the textbook's modes" {
 test "every exact mode of a cantilever has a quarter of its mass at the tip" {
   lookout = Exact(Bridge { ..gorge(), deck: deck_on(10, [clamped(0)]) })
   for mode in 0..100 {
-    expect lookout.modal_kg(false, mode, 10.0).is_near(800.0, 0.01)
+    expect lookout.modal_kg(0.0, mode, 10.0).is_near(800.0, 0.01)
   }
 }
 
@@ -309,8 +299,7 @@ test "every exact mode of a simple span is a sine" {
 test "the exact model and the plain one agree about dampers on a simple span" {
   span = Exact(gorge())
   dampers = [hung(9, 3, 1.9, 0.05), hung(14, 8, 2.3, 0.1)]
-  (has_snow, rate) = (each(false, true), each(1.8, 2.3))
-  expected = plain.acceleration(gorge(), dampers, has_snow, rate)
-  expect span.acceleration(dampers, has_snow, rate, span.grid(48))
-    .is_near(expected, 1e-3 * expected)
+  (depth, rate) = (each(0.0, 0.4, 1.0), each(1.8, 2.3))
+  expected = plain.acceleration(gorge(), dampers, depth, rate)
+  expect span.acceleration(dampers, depth, rate, span.grid(48)).is_near(expected, 1e-3 * expected)
 }

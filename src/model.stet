@@ -1,4 +1,4 @@
-// The deck as a set of modes, bare and under snow.
+// The deck as a set of modes, under any depth of snow.
 import math { tau }
 import ./beam { Beam, Sag }
 import ./bridge { Bridge, Deck, Walking }
@@ -7,9 +7,15 @@ import ./bridge { Bridge, Deck, Walking }
 // plain spring, since their inertia is at most 1% of their stiffness.
 const headroom = 10.0
 
-pub table Condition | label: Str {
-  bare              | "bare"
-  snow              | "snow-laden"
+// How much snow lies on the deck, as a fraction of the most that it carries.
+pub type Depth = F64 where 0.0 <= it <= 1.0
+
+pub const no_snow: Depth = 0.0
+pub const full_snow: Depth = 1.0
+
+pub table Condition | label: Str   | depth: Depth {
+  bare              | "bare"       | no_snow
+  snow              | "snow-laden" | full_snow
 }
 
 // A place on the deck, with each mode's deflection there, and the sag for a load there.
@@ -50,7 +56,8 @@ pub fn Model.new(bridge: Bridge) -> Model {
   fastest_force = tau * bridge.walking.fastest() * F64(harmonics[harmonics.size - 1].multiple)
 
   // Snow lowers every frequency, so it brings the most modes within reach.
-  beam = Beam(bridge.deck, (headroom * fastest_force / wave_constant(bridge.deck, :snow)).sqrt())
+  beam =
+    Beam(bridge.deck, (headroom * fastest_force / wave_constant(bridge.deck, full_snow)).sqrt())
   stations = beam.stations().map(at => place_on(beam, at))
   station_sags = List.filled_by(stations.size, loaded => {
     stations[..loaded + 1].map(station => stations[loaded].sag.under(station.sag))
@@ -63,12 +70,12 @@ pub fn Model.mode_count(self) -> Size { @beam.shapes.size }
 
 pub fn Model.place(self, at: F64) -> Place { place_on(@beam, at) }
 
-pub fn Model.kg_per_m(self, condition: Condition) -> F64 { mass_of(@bridge.deck, condition) }
+pub fn Model.kg_per_m(self, depth: Depth) -> F64 { mass_of(@bridge.deck, depth) }
 
 pub fn Model.damping_ratio(self) -> F64 { @bridge.deck.damping_percent / 100.0 }
 
-pub fn Model.natural_hz(self, condition: Condition, mode: Size) -> F64 {
-  @beam.shapes[mode].wavenumber.powi(2) * wave_constant(@bridge.deck, condition) / tau
+pub fn Model.natural_hz(self, depth: Depth, mode: Size) -> F64 {
+  @beam.shapes[mode].wavenumber.powi(2) * wave_constant(@bridge.deck, depth) / tau
 }
 
 // The station at which a mode moves most.
@@ -77,8 +84,8 @@ pub fn Model.crest(self, mode: Size) -> Size {
 }
 
 // The mass that would have the mode's energy if it moved with the mode's crest.
-pub fn Model.modal_kg(self, condition: Condition, mode: Size) -> F64 {
-  @kg_per_m(condition) / @stations[@crest(mode)].deflections[mode].powi(2)
+pub fn Model.modal_kg(self, depth: Depth, mode: Size) -> F64 {
+  @kg_per_m(depth) / @stations[@crest(mode)].deflections[mode].powi(2)
 }
 
 fn harmonics_of(walking: Walking) -> List<Harmonic> {
@@ -97,14 +104,9 @@ fn place_on(beam: Beam, at: F64) -> Place {
 }
 
 // Snow lies evenly, and adds mass but no stiffness.
-fn mass_of(deck: Deck, condition: Condition) -> F64 {
-  match condition {
-    :bare => deck.mass_kg_per_m
-    :snow => deck.mass_kg_per_m + deck.snow_kg_per_m
-  }
-}
+fn mass_of(deck: Deck, depth: Depth) -> F64 { deck.mass_kg_per_m + depth * deck.snow_kg_per_m }
 
 // A mode's angular frequency over the square of its wavenumber.
-fn wave_constant(deck: Deck, condition: Condition) -> F64 {
-  (deck.stiffness_n_m2 / mass_of(deck, condition)).sqrt()
+fn wave_constant(deck: Deck, depth: Depth) -> F64 {
+  (deck.stiffness_n_m2 / mass_of(deck, depth)).sqrt()
 }

@@ -3,18 +3,18 @@ import ./samples { gorge }
 
 test "a simple span has the textbook's frequencies and modal masses" {
   model = Model(gorge())
-  (condition, mass) = each((Condition.bare, 320.0), (Condition.snow, 460.0))
+  (depth, mass) = each((Condition.bare.depth, 320.0), (0.25, 355.0), (Condition.snow.depth, 460.0))
   first_hz = pi / (2.0 * 28.0 * 28.0) * (4.2e8 / mass).sqrt()
-  expect model.natural_hz(condition, 0).is_near(first_hz, 1e-5)
-  expect model.natural_hz(condition, 1).is_near(4.0 * first_hz, 1e-3)
-  expect model.modal_kg(condition, 0).is_near(mass * 28.0 / 2.0, 0.1)
+  expect model.natural_hz(depth, 0).is_near(first_hz, 1e-5)
+  expect model.natural_hz(depth, 1).is_near(4.0 * first_hz, 1e-3)
+  expect model.modal_kg(depth, 0).is_near(mass * 28.0 / 2.0, 0.1)
   expect model.stations[model.crest(0)].at.is_near(14.0, 1e-9)
 }
 
 test "a crest is found even if it's between the nodes" {
   model = Model(gorge())
   expect model.stations[model.crest(1)].at.is_near(7.0, 0.01)
-  expect model.modal_kg(:bare, 1).is_near(320.0 * 28.0 / 2.0, 0.5)
+  expect model.modal_kg(no_snow, 1).is_near(320.0 * 28.0 / 2.0, 0.5)
 }
 
 test "a softer deck keeps more modes" {

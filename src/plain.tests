@@ -81,8 +81,8 @@ fn accelerations(bridge: Bridge, dampers: [Damper], kg_per_m: F64, omega: F64) -
   amplitudes
 }
 
-pub fn acceleration(bridge: Bridge, dampers: [Damper], has_snow: Bool, rate: F64) -> F64 {
-  kg_per_m = bridge.deck.mass_kg_per_m + if has_snow { bridge.deck.snow_kg_per_m } else { 0.0 }
+pub fn acceleration(bridge: Bridge, dampers: [Damper], depth: F64, rate: F64) -> F64 {
+  kg_per_m = bridge.deck.mass_kg_per_m + depth * bridge.deck.snow_kg_per_m
   var totals = List.filled((intervals + 1) * (intervals + 1), 0.0)
   for index, force in bridge.walking.harmonics_n {
     for pair, each in accelerations(bridge, dampers, kg_per_m, 2.0 * pi * rate * F64(index + 1)) {

@@ -63,5 +63,5 @@ pub fn Probes.learn(edit self, model: Model, check: Assessment, seen: F64) -> Bo
 
 fn Probes.watch(edit self, model: Model, condition: Condition, rate: F64) {
   if @watched.any(probe => probe.condition == condition and probe.rate == rate) { return }
-  @watched.push(Probe { condition, rate, tones: response.tones(model, condition, rate) })
+  @watched.push(Probe { condition, rate, tones: response.tones(model, condition.depth, rate) })
 }

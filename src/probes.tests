@@ -4,7 +4,7 @@ test "begins with each resonance, at each crest" {
   model = Model(gorge())
   probes = Probes(model)
   condition = each(Condition.all)
-  resonance = model.natural_hz(condition, 0)
+  resonance = model.natural_hz(condition.depth, 0)
   expect probes.watched.any(probe => probe.condition == condition and probe.rate == resonance)
   expect probes.spots.map(spot => spot.walker) == [model.crest(0), model.crest(1)]
 }

@@ -34,7 +34,7 @@ pub fn checked(model: Model) -> List<F64> {
   // those that dampers make.
   claim every condition: Condition {
     every mode in 0..model.mode_count() {
-      has_resonances(result, model, model.natural_hz(condition, mode))
+      has_resonances(result, model, model.natural_hz(condition.depth, mode))
     }
   }
 
@@ -117,7 +117,7 @@ pub fn resonant(model: Model) -> List<F64> {
   claim every rate in result { model.bridge.walking.spans(rate) }
   claim every condition: Condition {
     every mode in 0..model.mode_count() {
-      has_resonances(result, model, model.natural_hz(condition, mode))
+      has_resonances(result, model, model.natural_hz(condition.depth, mode))
     }
   }
 
@@ -127,17 +127,18 @@ pub fn resonant(model: Model) -> List<F64> {
 fn resonant_under(model: Model, condition: Condition) -> List<F64> {
   claim every rate in result { model.bridge.walking.spans(rate) }
   claim every mode in 0..model.mode_count() {
-    has_resonances(result, model, model.natural_hz(condition, mode))
+    has_resonances(result, model, model.natural_hz(condition.depth, mode))
   }
 
   var rates = List<F64>()
   for mode in 0..model.mode_count() {
     invariant every done in 0..mode {
-      has_resonances(rates, model, model.natural_hz(condition, done))
+      has_resonances(rates, model, model.natural_hz(condition.depth, done))
     }
 
     rates.append(
-      survey.resonances(model, model.natural_hz(condition, mode)).map(resonance => resonance.rate)
+      survey.resonances(model, model.natural_hz(condition.depth, mode))
+        .map(resonance => resonance.rate)
     )
   }
 

@@ -1,4 +1,5 @@
 import ./bridge { Rates }
+import ./model { full_snow, no_snow }
 import ./samples { gorge }
 
 fn model_at(rates: Rates) -> Model {
@@ -16,13 +17,13 @@ test "unsorted rates are filled in, with both resonances and no wide gap" {
   model = model_at([2.4, 1.6, 1.77])
   rates = checked(model)
   expect rates.first() == 1.6 and rates.last() == 2.4 and rates.has(1.77)
-  expect rates.has(model.natural_hz(:bare, 0)) and rates.has(model.natural_hz(:snow, 0))
+  expect rates.has(model.natural_hz(no_snow, 0)) and rates.has(model.natural_hz(full_snow, 0))
   for index in 1..rates.size { expect 1.0 < rates[index] / rates[index - 1] < 1.002501 }
 }
 
 test "a second harmonic's resonance is checked, and one that's out of range isn't" {
   model = model_at([1.0, 1.5])
-  expect resonant(model) == [model.natural_hz(:bare, 0) / 2.0]
+  expect resonant(model) == [model.natural_hz(no_snow, 0) / 2.0]
 }
 
 test "the sweep's step is a quarter of the damping, up to half a percent" {

@@ -3,6 +3,7 @@ import random
 import ./bridge { Bridge, Kilograms, Limit, Position }
 import ./exact { Exact }
 import ./layout
+import ./model { no_snow }
 import ./response
 import ./samples { gorge, outweighed, overhung }
 
@@ -32,7 +33,7 @@ fn printed_dampers(report: Str) -> List<Damper> {
 fn any_job(seed: u32) -> Bridge {
   var rng = random.new(seed)
   var entered = samples.any_bridge(edit rng)
-  resonance = (Model(entered).natural_hz(:bare, 0) / F64(rng.between(1, 2))).clamp(1.0, 3.2)
+  resonance = (Model(entered).natural_hz(no_snow, 0) / F64(rng.between(1, 2))).clamp(1.0, 3.2)
   entered.walking.rates_hz = [resonance * 1.04, resonance * (0.9 + 0.09 * rng.float())]
   undamped = comfort.assess(Model(entered), []).worst()
   limit = undamped * samples.scattered(edit rng, 0.1, 1.2)
@@ -100,7 +101,7 @@ fn check_when_built(model: Model, after: Assessment, report: Str) {
   for (condition, cell) in [(Condition.bare, worst[2]), (Condition.snow, worst[4])] {
     rate = after.worst_reading(condition).rate
     built =
-      reference.acceleration(printed_dampers(report), condition is :snow, rate, reference.grid(40))
+      reference.acceleration(printed_dampers(report), condition.depth, rate, reference.grid(40))
     expect 0.99 * built <= number(cell) <= 1.01 * built + 0.001
   }
 }
@@ -111,7 +112,7 @@ fn check_between_rates(model: Model, after: Assessment) {
     worst = after.worst_under(condition)
     for index in 1..after.readings.size {
       rate = (after.readings[index - 1].rate + after.readings[index].rate) / 2.0
-      expect response.peak(model, after.dampers, condition, rate).acceleration <= 1.01 * worst
+      expect response.peak(model, after.dampers, condition.depth, rate).acceleration <= 1.01 * worst
     }
   }
 }

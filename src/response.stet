@@ -3,7 +3,7 @@ import math { tau }
 import ./bridge { metres }
 import ./complex { Complex, Factors }
 import ./damper { Damper }
-import ./model { Condition, Model, Place }
+import ./model { Depth, Model, Place }
 
 // This many stations are measured side by side.
 const lanes = 16
@@ -22,17 +22,17 @@ pub data Tone {
   sag_gain: F64,         // the same for a sag
 }
 
-pub fn tones(model: Model, condition: Condition, rate: F64) -> List<Tone> {
+pub fn tones(model: Model, depth: Depth, rate: F64) -> List<Tone> {
   model.harmonics.map(harmonic => {
     omega = tau * rate * F64(harmonic.multiple)
     gains = List.filled_by(model.mode_count(), mode => {
-      natural = tau * model.natural_hz(condition, mode)
+      natural = tau * model.natural_hz(depth, mode)
       resistance = Complex {
         re: natural * natural - omega * omega,
         im: 2.0 * model.damping_ratio() * natural * omega,
       }
 
-      resistance.inverse() / model.kg_per_m(condition)
+      resistance.inverse() / model.kg_per_m(depth)
     })
 
     Tone {
@@ -53,11 +53,11 @@ pub fn Tone.flexibility(self, a: Place, b: Place) -> Complex {
 
 // The largest acceleration at any station, with the walker at any station. The harmonics' phases
 // aren't known, so their amplitudes are added.
-pub fn peak(model: Model, dampers: [Damper], condition: Condition, rate: F64) -> Peak {
+pub fn peak(model: Model, dampers: [Damper], depth: Depth, rate: F64) -> Peak {
   claim result.acceleration >= 0.0
 
   mounts = dampers.map(damper => model.place(metres(damper.at_m)))
-  harmonics = tones(model, condition, rate)
+  harmonics = tones(model, depth, rate)
   joints = harmonics.map(tone => Factors(dampers.size, (i, j) => {
     deck = tone.flexibility(mounts[i], mounts[j])
     if i == j { deck + dampers[i].oscillator().flexibility(tone.omega) } else { deck }

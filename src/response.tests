@@ -1,6 +1,7 @@
 import random
 import ./bridge { Position }
 import ./exact { Exact }
+import ./model { full_snow, no_snow }
 import ./plain
 import ./samples { clamped, deck_on, gorge, hung, overhung, pinned }
 
@@ -8,7 +9,7 @@ test "an undamped span at resonance shakes most in the middle, by the textbook's
   var design = gorge()
   design.walking.harmonics_n = [280.0]
   model = Model(design)
-  found = peak(model, [], :bare, model.natural_hz(:bare, 0))
+  found = peak(model, [], no_snow, model.natural_hz(no_snow, 0))
   expect found.acceleration.is_near(280.0 / (2.0 * 0.01 * 4480.0), 1e-3)
   expect model.stations[found.spot.walker].at.is_near(14.0, 0.01)
   expect model.stations[found.spot.listener].at.is_near(14.0, 0.01)
@@ -19,17 +20,17 @@ test "a cantilever shakes most at its very tip, whichever end that is" {
   var lookout = gorge()
   lookout.deck = deck_on(17, [support])
   model = Model(lookout)
-  spot = peak(model, [], :bare, 2.2).spot
+  spot = peak(model, [], no_snow, 2.2).spot
   expect model.stations[spot.walker].at == tip and model.stations[spot.listener].at == tip
 }
 
 test "a damper over a support does nothing" {
   model = Model(gorge())
-  with_damper = peak(model, [hung(28, 10, 2.2, 0.1)], :bare, 2.3)
-  expect with_damper.acceleration.is_near(peak(model, [], :bare, 2.3).acceleration, 1e-12)
+  with_damper = peak(model, [hung(28, 10, 2.2, 0.1)], no_snow, 2.3)
+  expect with_damper.acceleration.is_near(peak(model, [], no_snow, 2.3).acceleration, 1e-12)
 }
 
-fn check_against_plain(seed: u32, has_snow: Bool) {
+fn check_against_plain(seed: u32, depth: Depth) {
   var rng = random.new(seed), design = gorge()
   design.deck.stiffness_n_m2 = 3e7 * (4.0 * rng.float()).exp()
   design.deck.damping_percent = 0.5 + 3.0 * rng.float()
@@ -40,17 +41,17 @@ fn check_against_plain(seed: u32, has_snow: Bool) {
 
   rate = 1.6 + 0.8 * rng.float()
 
-  found = peak(Model(design), dampers, if has_snow { :snow } else { :bare }, rate).acceleration
-  expected = plain.acceleration(design, dampers, has_snow, rate)
+  found = peak(Model(design), dampers, depth, rate).acceleration
+  expected = plain.acceleration(design, dampers, depth, rate)
   expect found.is_near(expected, 0.01 * expected)
 }
 
-test "matches the plain model, with any dampers" (seed: u32, has_snow: Bool) {
-  check_against_plain(seed, has_snow)
+test "matches the plain model, with any dampers" (seed: u32, depth: Depth) {
+  check_against_plain(seed, depth)
 }
 
 test "finds a crest that a grid of 24 parts misses by 2%" {
-  check_against_plain(3_420_020_865, true)
+  check_against_plain(3_420_020_865, full_snow)
 }
 
 // The program's peak over the exact model's, which looks at a grid of its own too.
@@ -58,29 +59,25 @@ fn ratio_to_exact(
   model: Model,
   reference: Exact,
   dampers: [Damper],
-  condition: Condition,
+  depth: Depth,
   rate: F64,
 ) -> F64 {
-  found = peak(model, dampers, condition, rate)
+  found = peak(model, dampers, depth, rate)
   spot = [found.spot.walker, found.spot.listener].map(station => model.stations[station].at)
-  found.acceleration
-    / reference.acceleration(dampers, condition is :snow, rate, reference.grid(16) + spot)
+  found.acceleration / reference.acceleration(dampers, depth, rate, reference.grid(16) + spot)
 }
 
-test "matches the exact model on any supports, without dampers" (seed: u32, condition: Condition) {
+test "matches the exact model on any supports, without dampers" (seed: u32, depth: Depth) {
   set_time_limit(120s)
   var rng = random.new(seed)
   entered = samples.any_bridge(edit rng)
   (model, reference) = (Model(entered), Exact(entered))
-  for rate in [1.6, 2.4, model.natural_hz(condition, 0).clamp(1.6, 2.4)] {
-    expect ratio_to_exact(model, reference, [], condition, rate).is_near(1.0, 0.01)
+  for rate in [1.6, 2.4, model.natural_hz(depth, 0).clamp(1.6, 2.4)] {
+    expect ratio_to_exact(model, reference, [], depth, rate).is_near(1.0, 0.01)
   }
 }
 
-test "matches the exact model with heavy dampers near the supports" (
-  seed: u32,
-  condition: Condition,
-) {
+test "matches the exact model with heavy dampers near the supports" (seed: u32, depth: Depth) {
   set_time_limit(120s)
   var rng = random.new(seed)
   entered = samples.any_bridge(edit rng)
@@ -90,8 +87,7 @@ test "matches the exact model with heavy dampers near the supports" (
   // A damper pulls hardest at its own frequency.
   own_hz = (dampers[0].spring_n_per_m / dampers[0].oscillator().kg).sqrt() / tau
   for rate in [own_hz, own_hz / 2.0] {
-    expect ratio_to_exact(model, reference, dampers, condition, rate.clamp(1.6, 2.4))
-      .is_near(1.0, 0.01)
+    expect ratio_to_exact(model, reference, dampers, depth, rate.clamp(1.6, 2.4)).is_near(1.0, 0.01)
   }
 }
 
@@ -103,9 +99,9 @@ test "matches the exact model on eight unequal spans" {
   viaduct.deck.stiffness_n_m2 = 1.2e8
   dampers = [hung(25, 6, 2.3, 0.08), hung(67, 10, 1.8, 0.1), hung(111, 100, 4.0, 0.02)]
   (model, reference) = (Model(viaduct), Exact(viaduct, half_waves: 200))
-  for condition in Condition.all {
-    for rate in [1.6, 2.4, model.natural_hz(condition, 0).clamp(1.6, 2.4)] {
-      expect ratio_to_exact(model, reference, dampers, condition, rate).is_near(1.0, 0.01)
+  for depth in [no_snow, 0.4, full_snow] {
+    for rate in [1.6, 2.4, model.natural_hz(depth, 0).clamp(1.6, 2.4)] {
+      expect ratio_to_exact(model, reference, dampers, depth, rate).is_near(1.0, 0.01)
     }
   }
 }
@@ -126,11 +122,11 @@ test "the modes that are left out detune a heavy damper" {
   })
 
   model = Model(overhung())
-  expect peak(model, dampers, :bare, 3.2).acceleration.is_near(0.324, 0.0005)
-  expect ratio_to_exact(model, Exact(overhung()), dampers, :bare, 3.2).is_near(1.0, 0.002)
+  expect peak(model, dampers, no_snow, 3.2).acceleration.is_near(0.324, 0.0005)
+  expect ratio_to_exact(model, Exact(overhung()), dampers, no_snow, 3.2).is_near(1.0, 0.002)
 }
 
-test "matches the exact model with up to six harmonics" (seed: u32, condition: Condition) {
+test "matches the exact model with up to six harmonics" (seed: u32, depth: Depth) {
   set_time_limit(120s)
   var rng = random.new(seed)
   var entered = samples.any_bridge(edit rng)
@@ -138,5 +134,5 @@ test "matches the exact model with up to six harmonics" (seed: u32, condition: C
   entered.walking.harmonics_n = lower + [70.0]
   dampers = List.filled_by(rng.below(2), _ => samples.any_damper(edit rng, entered.deck))
   rate = 1.6 + 0.8 * rng.float()
-  expect ratio_to_exact(Model(entered), Exact(entered), dampers, condition, rate).is_near(1.0, 0.01)
+  expect ratio_to_exact(Model(entered), Exact(entered), dampers, depth, rate).is_near(1.0, 0.01)
 }

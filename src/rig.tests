@@ -1,7 +1,7 @@
 import random
 import ./comfort
 import ./damper { Damper }
-import ./model { Model }
+import ./model { Model, no_snow }
 import ./response { Spot }
 import ./samples { gorge, hung }
 
@@ -20,7 +20,7 @@ test "the peak's frequency is the force's, even if that's a second harmonic" {
   var design = gorge()
   design.walking.rates_hz = [1.0, 1.3]
   model = Model(design)
-  expect Rig(Probes(model), []).score([], 16).peak_hz.is_near(model.natural_hz(:bare, 0), 1e-9)
+  expect Rig(Probes(model), []).score([], 16).peak_hz.is_near(model.natural_hz(no_snow, 0), 1e-9)
 }
 
 test "the sensitivities match small changes" (seed: u32) {

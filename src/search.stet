@@ -8,7 +8,7 @@ import parallel
 import ./bridge { Hardware }
 import ./comfort
 import ./layout { Layout }
-import ./model { Model }
+import ./model { Model, no_snow }
 import ./moves { Move }
 import ./probes { Probes }
 import ./shortlist { Shortlist }
@@ -106,7 +106,7 @@ fn Search.grow(edit self, empty: Layout, limit: F64) -> (Layout, F64) {
 // Enough plates to be felt, which is a quarter of a percent of the first mode's mass.
 fn Search.first_batch(self) -> Size {
   plate_kg = F64.from_decimal(@model.bridge.hardware.plate_kg.units, -3)
-  (0.0025 * @model.modal_kg(:bare, 0) / plate_kg).to_int_clamped(1, bridge.most_plates)
+  (0.0025 * @model.modal_kg(no_snow, 0) / plate_kg).to_int_clamped(1, bridge.most_plates)
 }
 
 // Takes plates away while the target is met, down to the last plate or half a percent of them.

@@ -18,8 +18,8 @@ pub fn findings(model: Model, condition: Condition) -> List<Finding> {
   walking = model.bridge.walking
   var found = List<Finding>()
   for mode in 0..model.mode_count() {
-    hz = model.natural_hz(condition, mode)
-    modal_kg = model.modal_kg(condition, mode)
+    hz = model.natural_hz(condition.depth, mode)
+    modal_kg = model.modal_kg(condition.depth, mode)
     found.push(Finding {
       mode,
       hz,

@@ -41,18 +41,18 @@ test "lists the exact model's modes, on any supports" (seed: u32) {
   entered = samples.any_bridge(edit rng)
   (model, reference) = (Model(entered), Exact(entered, half_waves: 20))
   for condition in Condition.all {
-    has_snow = condition is :snow
+    depth = if condition is :snow { 1.0 } else { 0.0 }
     listed = findings(model, condition)
     expect listed.count(found => found.hz > 4.8) == 1
     for mode, found in listed {
-      hz = reference.natural_hz(has_snow, mode)
+      hz = reference.natural_hz(depth, mode)
       expect found.mode == mode and found.hz.is_near(hz, 1e-4 * hz)
       expect found.resonances.is_empty() == not (1.6 <= found.hz <= 2.4 or 3.2 <= found.hz <= 4.8)
 
       // A mode's mass is least where it moves most.
-      kg = reference.modal_kg(has_snow, mode, found.crest_at)
+      kg = reference.modal_kg(depth, mode, found.crest_at)
       expect found.modal_kg.is_near(kg, 1e-3 * kg)
-      expect reference.grid(40).all(at => reference.modal_kg(has_snow, mode, at) > 0.99 * kg)
+      expect reference.grid(40).all(at => reference.modal_kg(depth, mode, at) > 0.99 * kg)
     }
   }
 }

@@ -1,6 +1,6 @@
 import ./bridge
 import ./comfort
-import ./model { Model }
+import ./model { Model, no_snow }
 import ./samples { gorge }
 
 // For one mode and a mass ratio μ, the textbook's best frequency ratio is 1 / √(1 + μ). The least
@@ -22,7 +22,7 @@ test "one damper on one mode reaches the textbook's optimum" {
     trial = tuned(probes, trial.layout, 512, 50)
   }
 
-  best_hz = model.natural_hz(:bare, 0) / (1.0 + 20.0 * F64(plates) / 4480.0).sqrt()
+  best_hz = model.natural_hz(no_snow, 0) / (1.0 + 20.0 * F64(plates) / 4480.0).sqrt()
   expect trial.layout.tunings[2].hz.is_near(best_hz, 0.005 * best_hz)
   expect comfort.assess(model, trial.layout.dampers()).worst().is_near(least, 0.005 * least)
   expect trial.layout.plates == layout.plates
