@@ -33,6 +33,17 @@ test "a damper that suits only one condition fails in the other" {
   expect found.worst() == found.worst_under(other) and not found.passes
 }
 
+test "dampers that suit no snow and all of it can still fail under part of it" {
+  dampers: List<Damper> = [
+    hung(10.5, 2, 1.893, 0.056),
+    hung(14, 1, 2.364, 0.028),
+    hung(17.5, 1, 2.236, 0.032),
+  ]
+  found = assess(Model(gorge()), dampers)
+  expect found.worst_under(:bare) < 0.7 and found.worst_under(:snow) < 0.7
+  expect not found.passes and found.worst().is_near(1.14, 0.01)
+}
+
 test "a lightly damped damper hides no peak between the checked rates" {
   model = Model(gorge())
   dampers: List<Damper> = [hung(14, each(1, 20), each(1.9, 2.3), 0.02)]

@@ -1,6 +1,6 @@
 import math
 import random
-import ./bridge { Hardware, Kilograms, Limit, Position }
+import ./bridge { Deck, Hardware, Kilograms, Limit, Position }
 import ./plain
 import ./samples { clamped, deck_on, gorge, pinned }
 
@@ -17,6 +17,22 @@ test "a deck that's only lively under snow gets dampers" {
   found = design(Model(entered))
   expect found.before.worst_under(:bare) < 0.7 and not found.before.passes
   expect found.after.passes and found.after.dampers.size == 1
+}
+
+test "a deck that's only lively under part of its snow doesn't pass without dampers" {
+  var light = gorge()
+  light.deck = Deck {
+    ..deck_on(24, [pinned(0), pinned(24)]),
+    stiffness_n_m2: 1.5e8,
+    mass_kg_per_m: 150.0,
+    snow_kg_per_m: 330.0,
+  }
+
+  light.hardware.max_plates = 0
+  found = design(Model(light))
+  expect found.before.worst_under(:bare) < 0.7 and found.before.worst_under(:snow) < 0.7
+  expect not found.before.passes and not found.after.passes
+  expect found.after.worst().is_near(6.06, 0.005)
 }
 
 test "a deck that only a third harmonic excites gets a damper at that frequency" {
