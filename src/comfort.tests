@@ -125,3 +125,56 @@ test "no rate between the checked ones is worse, however heavy the dampers are" 
   expect worst_of_many(model, dampers, condition, 100) <= 1.001 * found.worst_under(condition)
   expect found.readings.all(reading => slowest <= reading.rate <= fastest)
 }
+
+// A deck with a mode that snow brings to the walking rates, and up to three dampers. Those may be
+// light and tuned near the mode, as the search's are, or far heavier than the deck.
+fn any_snowy_job(edit rng: random.Rng) -> (Model, List<Damper>) {
+  var entered = samples.any_bridge(edit rng)
+  entered.deck.damping_percent = samples.scattered(edit rng, 0.2, 4.0)
+  entered.deck.snow_kg_per_m = entered.deck.mass_kg_per_m * samples.scattered(edit rng, 0.01, 0.6)
+  hz = Model(entered).natural_hz(rng.float(), rng.below(2)).clamp(0.8, 6.0)
+  dampers = List.filled_by(rng.below(4), _ => {
+    at = Position.units(rng.between(0, entered.deck.length_m.units))
+    if rng.chance(0.25) {
+      hung(at, rng.between(10, 2500), hz * samples.scattered(edit rng, 1.0, 4.0), 0.02)
+    } else {
+      tuning = hz * samples.scattered(edit rng, 0.9, 1.1)
+      hung(at, rng.between(1, 4), tuning, samples.scattered(edit rng, 0.02, 0.1))
+    }
+  })
+
+  rate = hz / if hz > 3.0 { 2.0 } else { 1.0 }
+  spread = if rng.chance(0.2) { 0.0 } else { 0.04 * rng.float() }
+  entered.walking.rates_hz = [rate * (1.0 - spread), rate * (1.0 + spread)]
+  (Model(entered), dampers)
+}
+
+// The largest acceleration that a blind search finds. It tries rates and depths anywhere, and then
+// ever closer to the worst so far.
+fn worst_by_chance(model: Model, dampers: [Damper], edit rng: random.Rng) -> F64 {
+  (slowest, fastest) = (model.bridge.walking.slowest(), model.bridge.walking.fastest())
+  var worst = 0.0, best = [0.5, 0.5]
+  for turn in 0..300 {
+    reach = (0.97).powi(max(turn - 150, 0))
+    tried = List.filled_by(2, axis => {
+      if reach == 1.0 {
+        rng.float()
+      } else {
+        (best[axis] + reach * (rng.float() - 0.5)).clamp(0.0, 1.0)
+      }
+    })
+
+    rate = slowest + (fastest - slowest) * tried[0]
+    found = response.peak(model, dampers, tried[1], rate).acceleration
+    if found > worst { (worst, best) = (found, [tried[0], tried[1]]) }
+  }
+
+  worst
+}
+
+test "no depth of snow is worse than the worst that's found, at any rate" (seed: u32) {
+  set_time_limit(120s)
+  var rng = random.new(seed)
+  (model, dampers) = any_snowy_job(edit rng)
+  expect worst_by_chance(model, dampers, edit rng) <= 1.001 * assess(model, dampers).worst()
+}
