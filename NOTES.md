@@ -1,20 +1,19 @@
 # Notes
 
 ## Open questions
-- **Should a pass cover partial snow?** The spec names bare and snow-laden, so only those two are
-  checked, and the search tunes dampers to each. The example passes its limit of 0.7 m/s², yet
-  reaches 1.14 under 60 of its 140 kg/m of snow. Checking the loads between would cost more plates.
+None.
 
 ## Rules that must always hold
-1. A design passes only if it meets the limit at every checked walking rate, both bare and
-   snow-laden.
-2. Every walking rate that I list is checked, and no resonance hides between two of them.
+1. If it says PASS, the deck with the printed dampers meets the limit at every checked walking rate,
+   under any even snow from none to what I entered.
+2. Every walking rate that I list is checked, and no peak hides between two rates or two loads.
 3. Dampers go only at my mounting points, one per point.
 4. Dampers are made of whole plates, and never of more in all than I allow.
 5. The dampers that are printed are the ones that were checked, so if I build them, I get the
    accelerations that are printed.
 6. The frequencies and accelerations are those of the deck that I entered.
-7. A deck that's already comfortable gets no dampers, and dampers never make its worst case worse.
+7. A deck that's comfortable under all of those loads gets no dampers, and dampers never make the
+   worst over all of them worse.
 8. The dampers that I'm given are those of the best design that the search checked. So if it has
    checked one that passes within my allowance, I'm given one that passes.
 
@@ -34,6 +33,9 @@
 - The checked rates are the listed ones, each resonance among them, a sweep whose step is a quarter
   of the deck's damping ratio, or 0.5% if that's less, and the top of each peak that those show,
   with the dampers and without.
+- Between no snow and all of it, the sweep's rates are checked under loads that each add 4% to the
+  deck's mass. The slowest and fastest rates are checked under loads that each add twice the sweep's
+  step. Every peak that those show is then followed to its top, in both rate and load.
 - The table of accelerations has the listed rates, and the worst rate of each column.
 - An acceleration equal to the limit passes. Printed accelerations are rounded up.
 - Snow lies evenly on the whole deck, and adds mass but no stiffness. Its field is required, and may

@@ -5,6 +5,7 @@ import ./damper { Damper }
 import ./model { Condition, Model, full_snow, no_snow }
 import ./rates
 import ./response { Peak }
+import ./ridges { Sample }
 
 // Looking for a peak's top halves the sweep's step this many times. That comes within 0.1% of the
 // top, even of a peak that's five times as sharp as the sweep allows for.
@@ -18,14 +19,24 @@ pub type Reading { pub readonly rate: F64, pub readonly bare: Peak, pub readonly
 pub type Assessment {
   pub readonly dampers: List<Damper>,
   pub readonly readings: List<Reading>,
+  pub readonly partial: List<Sample>,  // the tops between no snow and all of it
   pub readonly passes: Bool,
 }
+  claim every top in @partial { top.peak.acceleration >= 0.0 }
 
 pub fn limit(bridge: Bridge) -> F64 { F64.from_decimal(bridge.limit_m_per_s2.units, -3) }
 
 pub spec fn is_comfortable(model: Model, dampers: [Damper], rate: F64) -> Bool {
   response.peak(model, dampers, no_snow, rate).acceleration <= limit(model.bridge)
     and response.peak(model, dampers, full_snow, rate).acceleration <= limit(model.bridge)
+}
+
+// Whether the deck is within the limit wherever it was checked, under any depth of snow.
+pub spec fn Assessment.is_within_limit(self, model: Model) -> Bool {
+  (every each in @readings { is_comfortable(model, @dampers, each.rate) })
+    and every top in @partial {
+      response.peak(model, @dampers, top.depth, top.rate).acceleration <= limit(model.bridge)
+    }
 }
 
 // Whether each has the deck's response at its rate, which is one that the designer asked about.
@@ -48,24 +59,51 @@ pub spec fn are_at_all(readings: [Reading], paces: [F64]) -> Bool {
   }
 }
 
-// Whether this is the largest of the readings' accelerations, bare or snow-laden.
-pub spec fn is_largest(value: F64, readings: [Reading]) -> Bool {
-  (every each in readings {
+// Whether this is the largest of its accelerations, under any depth of snow.
+pub spec fn Assessment.has_largest(self, value: F64) -> Bool {
+  none_is_larger = (every each in @readings {
     each.bare.acceleration <= value and each.snow.acceleration <= value
-  })
-    and any each in readings {
-      each.bare.acceleration == value or each.snow.acceleration == value
-    }
+  }) and every top in @partial { top.peak.acceleration <= value }
+
+  one_is_equal = (any each in @readings {
+    each.bare.acceleration == value or each.snow.acceleration == value
+  }) or any top in @partial { top.peak.acceleration == value }
+
+  none_is_larger and one_is_equal
 }
 
-// Checks the rates that every design gets, and then the top of each peak that they show. Heavy
-// dampers can make a resonance that's much sharper than the deck's own.
+// Checks the dampers at every rate, under no snow, all of it and the depths between.
 pub fn assess(model: Model, dampers: List<Damper>) -> Assessment {
   claim identical(result.dampers, dampers)
   claim are_readings_of(result.readings, model, dampers)
-  claim result.passes == every each in result.readings { is_comfortable(model, dampers, each.rate) }
+  claim ridges.are_tops_of(result.partial, model, dampers)
+  claim result.passes == result.is_within_limit(model)
 
-  swept = assess_at(model, dampers, rates.checked(model), known: [])
+  ends = assess_ends(model, dampers)
+  if model.bridge.deck.snow_kg_per_m == 0.0 { return ends }
+  partial = ridges.tops(model, dampers, Condition.all.flat_map(condition => {
+    ends.peaks(condition).map(reading => reading.sample(condition))
+  }))
+
+  // The worst rate is always checked under the two ends too. A top that's a hair from one of them
+  // could otherwise beat it just by being found more closely.
+  var worst_rate = List<F64>()
+  if partial.max_by(top => top.peak.acceleration) is some(top)
+      and top.peak.acceleration > ends.worst() {
+    worst_rate.push(top.rate)
+  }
+
+  assess_at(model, dampers, rates.merged(ends.rates(), worst_rate), known: ends.readings, partial)
+}
+
+// Under no snow and all of it, checks the rates that every design gets, and then the top of each
+// peak that they show. Heavy dampers can make a resonance that's much sharper than the deck's own.
+fn assess_ends(model: Model, dampers: List<Damper>) -> Assessment {
+  claim identical(result.dampers, dampers) and result.partial.is_empty()
+  claim are_readings_of(result.readings, model, dampers)
+  claim result.passes == result.is_within_limit(model)
+
+  swept = assess_at(model, dampers, rates.checked(model), known: [], partial: [])
   peaks = Condition.all.flat_map(condition => {
     swept.peaks(condition).map(reading => (condition, reading))
   })
@@ -80,31 +118,38 @@ pub fn assess(model: Model, dampers: List<Damper>) -> Assessment {
     any each in paces { identical(each, rate) }
   }
 
-  assess_at(model, dampers, paces, known: swept.readings)
+  assess_at(model, dampers, paces, known: swept.readings, partial: [])
 }
 
-// Checks the dampers at just these rates, without working out a reading that's already known.
+// Takes readings at just these rates, without working out one that's already known. The verdict
+// covers those and the tops under part of the snow.
 pub fn assess_at(
   model: Model,
   dampers: List<Damper>,
   paces: [F64],
   known: [Reading],
+  partial: List<Sample>,
 ) -> Assessment {
   proved require are_true(known, model, dampers)
+  proved require ridges.are_true(partial, model, dampers)
   proved require every rate in paces { model.bridge.walking.spans(rate) }
 
-  claim identical(result.dampers, dampers)
+  claim identical(result.dampers, dampers) and identical(result.partial, partial)
   claim are_true(result.readings, model, dampers)
   claim result.readings.size == paces.size
   claim every index, rate in paces { identical(result.readings[index].rate, rate) }
   claim are_at_all(result.readings, paces)
-  claim result.passes == every each in result.readings { is_comfortable(model, dampers, each.rate) }
+  claim result.passes == result.is_within_limit(model)
 
   // Nobody is told that it passes while a reading in the report is over the limit.
   claim if result.passes {
     every reading in result.readings {
       every condition: Condition { reading.under(condition).acceleration <= limit(model.bridge) }
     }
+  }
+
+  claim if result.passes {
+    every top in result.partial { top.peak.acceleration <= limit(model.bridge) }
   }
 
   readings = parallel.map(paces, rate => known.first_where(each => each.rate == rate) else Reading {
@@ -114,9 +159,10 @@ pub fn assess_at(
   })
 
   allowed = limit(model.bridge)
-  passes =
-    readings.all(each => each.bare.acceleration <= allowed and each.snow.acceleration <= allowed)
-  Assessment { dampers, readings, passes }
+  passes = readings.all(
+    each => each.bare.acceleration <= allowed and each.snow.acceleration <= allowed
+  ) and partial.all(each => each.peak.acceleration <= allowed)
+  Assessment { dampers, readings, partial, passes }
 }
 
 // The rate within a step of this reading's at which the deck shakes most.
@@ -162,6 +208,10 @@ pub fn Reading.under(self, condition: Condition) -> Peak {
   }
 }
 
+pub fn Reading.sample(self, condition: Condition) -> Sample {
+  Sample { depth: condition.depth, rate: @rate, peak: @under(condition) }
+}
+
 pub fn Assessment.worst_reading(self, condition: Condition) -> Reading {
   claim any each in @readings { identical(each, result) }
   claim every each in @readings {
@@ -177,7 +227,15 @@ pub fn Assessment.worst_under(self, condition: Condition) -> F64 {
 }
 
 pub fn Assessment.worst(self) -> F64 {
-  claim is_largest(result, @readings)
+  claim @has_largest(result)
 
-  max(@worst_under(:bare), @worst_under(:snow))
+  @worst_sample().peak.acceleration
+}
+
+// Of any that tie, it's the bare deck's, and then the snow-laden one's.
+pub fn Assessment.worst_sample(self) -> Sample {
+  claim @has_largest(result.peak.acceleration)
+
+  ends: List<Sample> = [@worst_reading(:bare).sample(:bare), @worst_reading(:snow).sample(:snow)]
+  (ends + @partial).max_by(each => each.peak.acceleration) else panic("there are two ends")
 }

@@ -20,9 +20,25 @@ test "the verdict turns at the limit" {
 }
 
 test "a resonance between two comfortable rates fails" {
-  expect assess_gorge([2.1], 0.7, []).passes and assess_gorge([2.5], 0.7, []).passes
+  for rate in [2.1, 2.5] {
+    alone = assess_gorge([rate], 0.7, [])
+    expect alone.worst_under(:bare) < 0.7 and alone.worst_under(:snow) < 0.7
+  }
+
   both = assess_gorge([2.1, 2.5], 0.7, [])
   expect not both.passes and both.worst_reading(:bare).rate.is_near(2.295, 1e-3)
+}
+
+test "a resonance between two comfortable loads fails, and one that no load reaches doesn't" {
+  expect not assess_gorge([2.1], 0.7, []).passes and assess_gorge([2.5], 0.7, []).passes
+}
+
+test "a trace of snow isn't mistaken for a worse load than none" {
+  var entered = gorge()
+  entered.deck.damping_percent = each(0.1, 1.0, 5.0)
+  entered.deck.snow_kg_per_m = each(1e-300, 1e-6, 3.0, 140.0)
+  entered.walking.rates_hz = [2.27, 2.32]
+  expect assess(Model(entered), []).worst_sample().depth == no_snow
 }
 
 test "a damper that suits only one condition fails in the other" {

@@ -2,27 +2,31 @@
 import ./bridge
 import ./comfort { Assessment }
 import ./damper { Damper }
+import ./depths
 import ./layout
-import ./model { Model, full_snow, no_snow }
+import ./model { Depth, Model, full_snow, no_snow }
 import ./rates
 import ./response
+import ./ridges
 import ./search
 
 pub data Design { before: Assessment, after: Assessment }
 
 spec fn exceeds_without_dampers(model: Model, acceleration: F64) -> Bool {
   any rate: F64 {
-    model.bridge.walking.spans(rate)
-      and (response.peak(model, [], no_snow, rate).acceleration > acceleration
-        or response.peak(model, [], full_snow, rate).acceleration > acceleration)
+    any depth: Depth {
+      model.bridge.walking.spans(rate)
+        and response.peak(model, [], depth, rate).acceleration > acceleration
+    }
   }
 }
 
 spec fn reaches(model: Model, dampers: [Damper], acceleration: F64) -> Bool {
   any rate: F64 {
-    model.bridge.walking.spans(rate)
-      and (response.peak(model, dampers, no_snow, rate).acceleration >= acceleration
-        or response.peak(model, dampers, full_snow, rate).acceleration >= acceleration)
+    any depth: Depth {
+      model.bridge.walking.spans(rate)
+        and response.peak(model, dampers, depth, rate).acceleration >= acceleration
+    }
   }
 }
 
@@ -32,14 +36,11 @@ pub fn design(model: Model) -> Design {
   claim result.before.dampers.is_empty()
   claim comfort.are_readings_of(result.before.readings, model, [])
   claim comfort.are_readings_of(result.after.readings, model, result.after.dampers)
+  claim ridges.are_tops_of(result.before.partial, model, [])
+  claim ridges.are_tops_of(result.after.partial, model, result.after.dampers)
   claim result.before.rates() == result.after.rates()
-  claim result.before.passes
-    == every each in result.before.readings { comfort.is_comfortable(model, [], each.rate) }
-
-  claim result.after.passes == every each in result.after.readings {
-    comfort.is_comfortable(model, result.after.dampers, each.rate)
-  }
-
+  claim result.before.passes == result.before.is_within_limit(model)
+  claim result.after.passes == result.after.is_within_limit(model)
   claim layout.obeys(result.after.dampers, model.bridge.hardware)
 
   // The dampers are the ones that the search chose. They're only left off if they don't help.
@@ -58,11 +59,22 @@ pub fn design(model: Model) -> Design {
     }
   }
 
+  // It covers them while the snow builds up, too.
+  claim if result.after.passes {
+    every depth in depths.coarse(model) {
+      every rate in model.bridge.walking.rates_hz {
+        response.peak(model, result.after.dampers, depth, rate).acceleration
+          <= comfort.limit(model.bridge)
+      }
+    }
+  }
+
   // Nobody is told to build dampers that the deck doesn't need, or that don't help it.
   claim if result.before.passes { result.after.passes and result.after.dampers.is_empty() }
   claim result.after.dampers.is_empty() or result.after.worst() < result.before.worst()
 
-  // However hard the deck shakes with its dampers, it shook harder at some rate without them.
+  // However hard the deck shakes with its dampers, it shook harder without them, at some rate and
+  // under some depth of snow.
   claim result.after.dampers.is_empty() or every each in result.after.readings {
     exceeds_without_dampers(
       model,
@@ -74,6 +86,13 @@ pub fn design(model: Model) -> Design {
       )
   }
 
+  claim result.after.dampers.is_empty() or every top in result.after.partial {
+    exceeds_without_dampers(
+      model,
+      response.peak(model, result.after.dampers, top.depth, top.rate).acceleration,
+    )
+  }
+
   // The verdict never contradicts the worst acceleration.
   claim result.after.passes == (result.after.worst() <= comfort.limit(model.bridge))
 
@@ -83,8 +102,9 @@ pub fn design(model: Model) -> Design {
 
   // The two have different peaks, and the report compares them rate by rate.
   both = rates.merged(undamped.rates(), damped.rates())
-  before = comfort.assess_at(model, [], both, known: undamped.readings)
-  after = comfort.assess_at(model, damped.dampers, both, known: damped.readings)
+  before = comfort.assess_at(model, [], both, known: undamped.readings, partial: undamped.partial)
+  after =
+    comfort.assess_at(model, damped.dampers, both, known: damped.readings, partial: damped.partial)
 
   // The deck still fails at the rate where it did.
   prove every each in undamped.readings {

@@ -16,7 +16,7 @@ test "a deck that's only lively under snow gets dampers" {
   entered.walking.rates_hz = [1.6, 2.0]
   found = design(Model(entered))
   expect found.before.worst_under(:bare) < 0.7 and not found.before.passes
-  expect found.after.passes and found.after.dampers.size == 1
+  expect found.after.passes and found.after.dampers.map(damper => damper.plates) == [1, 1]
 }
 
 test "a deck that's only lively under part of its snow doesn't pass without dampers" {
@@ -33,6 +33,17 @@ test "a deck that's only lively under part of its snow doesn't pass without damp
   expect found.before.worst_under(:bare) < 0.7 and found.before.worst_under(:snow) < 0.7
   expect not found.before.passes and not found.after.passes
   expect found.after.worst().is_near(6.06, 0.005)
+}
+
+test "a deck that's only lively under part of its snow gets a damper for that load" {
+  var entered = gorge()
+  entered.walking.rates_hz = [2.14]
+  found = design(Model(entered))
+  expect found.before.worst_under(:bare) < 0.7 and found.before.worst_under(:snow) < 0.7
+  expect found.after.passes and found.after.dampers.map(damper => damper.plates) == [1]
+  for percent in 0..=100 by 5 {
+    expect plain.acceleration(entered, found.after.dampers, F64(percent) / 100.0, 2.14) <= 0.7
+  }
 }
 
 test "a deck that only a third harmonic excites gets a damper at that frequency" {
@@ -89,6 +100,8 @@ test "the plain model agrees with the verdict on any simple span" (seed: u32) {
   after = design(Model(entered)).after
   bare = plain.acceleration(entered, after.dampers, 0.0, after.worst_reading(:bare).rate)
   snow = plain.acceleration(entered, after.dampers, 1.0, after.worst_reading(:snow).rate)
-  expect after.worst().is_near(max(bare, snow), 0.02 * max(bare, snow))
+  top = after.worst_sample()
+  worst = max(max(bare, snow), plain.acceleration(entered, after.dampers, top.depth, top.rate))
+  expect after.worst().is_near(worst, 0.02 * worst)
   expect after.passes == (after.worst() <= F64(entered.limit_m_per_s2.units) / 1000.0)
 }

@@ -1,16 +1,19 @@
-// The few rates and spots that the search watches, since a full check of each idea is too slow.
-// Whenever a full check finds something worse than they show, they learn where it was.
+// The few rates, depths and spots that the search watches, since a full check of each idea is too
+// slow. Whenever a full check finds something worse than they show, they learn where it was.
+import parallel
 import ./bridge { metres }
 import ./comfort { Assessment }
-import ./model { Condition, Model, Place }
+import ./damper { Damper }
+import ./model { Condition, Depth, Model, Place }
 import ./rates
 import ./response { Spot, Tone }
+import ./ridges { Sample }
 import ./survey
 
 // The first rates are this far apart, which is half the width of the sharpest damper's notch.
 const first_spacing = 0.02
 
-pub data Probe { condition: Condition, rate: F64, tones: List<Tone> }
+pub data Probe { depth: Depth, rate: F64, tones: List<Tone> }
 
 pub data Probes {
   mounts: List<Place>,
@@ -19,6 +22,7 @@ pub data Probes {
   fastest_hz: F64,
   watched: List<Probe> = [],
   spots: List<Spot> = [],
+  tops: List<Sample> = [],  // where the deck last shook most, under part of its snow
 }
 
 // Starts with a coarse sweep and the resonances, at the crest of each mode that's within reach.
@@ -33,11 +37,11 @@ pub fn Probes.new(model: Model) -> Probes {
 
   for condition in Condition.all {
     for rate in rates.sweep(model.bridge.walking, first_spacing) {
-      probes.watch(model, condition, rate)
+      probes.watch(model, condition.depth, rate)
     }
 
     for found in survey.findings(model, condition) {
-      for resonance in found.resonances { probes.watch(model, condition, resonance.rate) }
+      for resonance in found.resonances { probes.watch(model, condition.depth, resonance.rate) }
       crest = model.crest(found.mode)
       probes.spots.push_unique(Spot { walker: crest, listener: crest })
     }
@@ -52,16 +56,51 @@ pub fn Probes.learn(edit self, model: Model, check: Assessment, seen: F64) -> Bo
   for condition in Condition.all {
     for reading in check.peaks(condition) {
       if reading.under(condition).acceleration > seen {
-        @watch(model, condition, reading.rate)
+        @watch(model, condition.depth, reading.rate)
         @spots.push_unique(reading.under(condition).spot)
       }
     }
   }
 
+  @watch_tops(model, check.partial, seen)
   @watched.size + @spots.size > size_before
 }
 
-fn Probes.watch(edit self, model: Model, condition: Condition, rate: F64) {
-  if @watched.any(probe => probe.condition == condition and probe.rate == rate) { return }
-  @watched.push(Probe { condition, rate, tones: response.tones(model, condition.depth, rate) })
+// Finds where the last tops have moved to with these dampers, and learns from them in the same way.
+// That usually finds what a full check under every depth would, in a fraction of the time.
+pub fn Probes.follow(edit self, model: Model, dampers: [Damper], seen: F64) -> Bool {
+  size_before = @watched.size + @spots.size
+  moved = parallel.map(@tops, top => {
+    ridges.top_from(model, dampers, ridges.sample(model, dampers, top.depth, top.rate))
+  })
+
+  @watch_tops(model, moved, seen)
+  @watched.size + @spots.size > size_before
+}
+
+// Many climbs end at nearly the same place, and one probe does for them all. So the probes can't go
+// on learning for ever.
+fn Probes.watch_tops(edit self, model: Model, tops: [Sample], seen: F64) {
+  @tops.clear()
+  for top in tops.sorted_by(each => -each.peak.acceleration) {
+    if @tops.any(higher => is_beside(model, top, higher.depth, higher.rate)) { continue }
+    @tops.push(top)
+    if top.peak.acceleration > seen {
+      @spots.push_unique(top.peak.spot)
+      is_watched = @watched.any(probe => is_beside(model, top, probe.depth, probe.rate))
+      if not is_watched { @watch(model, top.depth, top.rate) }
+    }
+  }
+}
+
+// Whether a place is so near a top that it's within about 0.1% of its height.
+fn is_beside(model: Model, top: Sample, depth: Depth, rate: F64) -> Bool {
+  near = rates.step_of(model) / 8.0
+  (rate / top.rate).is_near(1.0, near)
+    and (model.kg_per_m(depth) / model.kg_per_m(top.depth)).is_near(1.0, near)
+}
+
+fn Probes.watch(edit self, model: Model, depth: Depth, rate: F64) {
+  if @watched.any(probe => probe.depth == depth and probe.rate == rate) { return }
+  @watched.push(Probe { depth, rate, tones: response.tones(model, depth, rate) })
 }

@@ -5,7 +5,7 @@ test "begins with each resonance, at each crest" {
   probes = Probes(model)
   condition = each(Condition.all)
   resonance = model.natural_hz(condition.depth, 0)
-  expect probes.watched.any(probe => probe.condition == condition and probe.rate == resonance)
+  expect probes.watched.any(probe => probe.depth == condition.depth and probe.rate == resonance)
   expect probes.spots.map(spot => spot.walker) == [model.crest(0), model.crest(1)]
 }
 
@@ -16,9 +16,25 @@ test "learns a peak that's above what was seen, once" {
   expect not probes.learn(model, check, check.worst())
   expect probes.learn(model, check, 0.0)
   worst = check.worst_reading(:snow)
-  expect probes.watched.any(probe => probe.condition is :snow and probe.rate == worst.rate)
+  expect probes.watched.any(
+    probe => probe.depth == Condition.snow.depth and probe.rate == worst.rate
+  )
   expect probes.spots.has(worst.snow.spot)
   expect not probes.learn(model, check, 0.0)
+}
+
+test "follows a top under part of the snow as the damper is retuned, and learns it once" {
+  var design = gorge()
+  design.walking.rates_hz = [2.1]
+  model = Model(design)
+  var probes = Probes(model)
+  expect not probes.follow(model, [], 0.0)
+  expect probes.learn(model, comfort.assess(model, [hung(14, 1, 2.0, 0.05)]), 0.0)
+
+  retuned: List<Damper> = [hung(14, 1, 2.2, 0.05)]
+  expect probes.follow(model, retuned, 0.0) and not probes.follow(model, retuned, 0.0)
+  worst = comfort.assess(model, retuned).worst_sample()
+  expect probes.watched.count(probe => probe.depth.is_near(worst.depth, 1e-3)) == 1
 }
 
 test "the forces' frequencies reach the highest harmonic" {

@@ -10,7 +10,7 @@ import ./survey
 const rates_per_damping_ratio = 4.0
 
 // The widest gap that NOTES.md allows: a quarter of the deck's damping ratio, or of 2%.
-spec fn widest_step(damping_percent: F64) -> F64 { min(damping_percent / 100.0, 0.02) / 4.0 }
+pub spec fn widest_step(damping_percent: F64) -> F64 { min(damping_percent / 100.0, 0.02) / 4.0 }
 
 // Whether one of the rates is at this pace, or at most a step below it.
 spec fn covers(rates: [F64], pace: F64, step: F64) -> Bool {

@@ -58,10 +58,7 @@ pub fn peak(model: Model, dampers: [Damper], depth: Depth, rate: F64) -> Peak {
 
   mounts = dampers.map(damper => model.place(metres(damper.at_m)))
   harmonics = tones(model, depth, rate)
-  joints = harmonics.map(tone => Factors(dampers.size, (i, j) => {
-    deck = tone.flexibility(mounts[i], mounts[j])
-    if i == j { deck + dampers[i].oscillator().flexibility(tone.omega) } else { deck }
-  }))
+  joints = harmonics.map(tone => joints_of(tone, dampers, mounts))
 
   // The deck's motion is a sum of shapes: the modes, each damper's sag, and the walker's sag.
   walker_shape = model.mode_count() + mounts.size
@@ -94,6 +91,33 @@ pub fn peak(model: Model, dampers: [Damper], depth: Depth, rate: F64) -> Peak {
   }
 
   worst
+}
+
+// The acceleration at just one spot, which is far quicker. `mounts` has the dampers' places.
+pub fn at_spot(
+  model: Model,
+  dampers: [Damper],
+  mounts: [Place],
+  depth: Depth,
+  rate: F64,
+  spot: Spot,
+) -> F64 {
+  (walker, listener) = (model.stations[spot.walker], model.stations[spot.listener])
+  tones(model, depth, rate).sum(tone => {
+    var pulls = mounts.map(mount => tone.flexibility(mount, walker))
+    joints_of(tone, dampers, mounts).solve(edit pulls)
+    var motion = tone.flexibility(walker, listener)
+    for index, mount in mounts { motion -= tone.flexibility(mount, listener) * pulls[index] }
+    tone.scale * motion.abs()
+  })
+}
+
+// How far the deck and the dampers part at each mount, for a newton between them at each.
+fn joints_of(tone: Tone, dampers: [Damper], mounts: [Place]) -> Factors {
+  Factors(dampers.size, (i, j) => {
+    deck = tone.flexibility(mounts[i], mounts[j])
+    if i == j { deck + dampers[i].oscillator().flexibility(tone.omega) } else { deck }
+  })
 }
 
 // Each block holds every shape's deflection at a run of stations. The last is padded with zeros,

@@ -30,6 +30,17 @@ test "a damper over a support does nothing" {
   expect with_damper.acceleration.is_near(peak(model, [], no_snow, 2.3).acceleration, 1e-12)
 }
 
+test "the worst spot alone has the peak's acceleration" (seed: u32, depth: Depth) {
+  var rng = random.new(seed)
+  model = Model(samples.any_bridge(edit rng))
+  dampers = List.filled_by(rng.below(4), _ => samples.any_damper(edit rng, model.bridge.deck))
+  mounts = dampers.map(damper => model.place(metres(damper.at_m)))
+  rate = 1.6 + 0.8 * rng.float()
+  found = peak(model, dampers, depth, rate)
+  expect at_spot(model, dampers, mounts, depth, rate, found.spot)
+    .is_near(found.acceleration, 1e-8 * found.acceleration)
+}
+
 fn check_against_plain(seed: u32, depth: Depth) {
   var rng = random.new(seed), design = gorge()
   design.deck.stiffness_n_m2 = 3e7 * (4.0 * rng.float()).exp()

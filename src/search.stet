@@ -206,8 +206,10 @@ fn Search.confirm(edit self, start: Layout) -> (Layout, F64) {
   loop {
     trial = @sharpened(layout)
     layout = trial.layout
+    seen = trial.score.peak * 1.001
+    if @probes.follow(@model, layout.dampers(), seen) { continue }
     check = @shortlist.check(@model, layout)
     if check.worst() < least { (best, least) = (layout, check.worst()) }
-    if not @probes.learn(@model, check, trial.score.peak * 1.001) { return (best, least) }
+    if not @probes.learn(@model, check, seen) { return (best, least) }
   }
 }

@@ -25,12 +25,12 @@ test "one damper goes where the mode moves, and no tuning on a grid passes with 
   }
 }
 
-test "with two points, the bare deck and the snow-laden one get a damper each" {
+test "with two points, the lighter loads and the heavier ones get a damper each" {
   model = gorge_with([12, 16], 24)
   found = best_layout(model)
-  expect found.total() == 4 and worst_of(model, found) <= 0.7
+  expect found.total() == 6 and worst_of(model, found) <= 0.7
   hz = found.tunings.map(tuning => tuning.hz).sorted()
-  expect hz[0].is_near(1.91, 0.05) and hz[1].is_near(2.30, 0.05)
+  expect hz[0].is_near(1.91, 0.05) and hz[1].is_near(2.25, 0.05)
 }
 
 test "an allowance that's just enough passes, and one plate fewer comes close" {

@@ -1,0 +1,166 @@
+// Finds where the deck shakes most under part of its snow.
+//
+// Snow lowers a resonance's rate, so on a map of rates and depths each one is a ridge. It may be
+// very narrow, but its height changes slowly along it. Sweeping the whole map finely would take
+// minutes, so this sweeps lines that every ridge has to cross, and climbs from each crossing to its
+// top.
+import parallel
+import ./bridge { metres }
+import ./damper { Damper }
+import ./depths
+import ./model { Depth, Model, Place, full_snow, no_snow }
+import ./rates
+import ./response { Peak, Spot }
+
+// A climb halves its step along a ridge this many times, which finds the top's load to within a
+// hundred thousandth of the deck's mass.
+const halvings_along = 10
+
+// After each step it gets back to the crest, by halving a step across the ridge this many times.
+const halvings_across = 6
+
+// The deck's response at one rate, under one depth of snow.
+pub data Sample { depth: Depth, rate: F64, peak: Peak }
+
+pub fn sample(model: Model, dampers: [Damper], depth: Depth, rate: F64) -> Sample {
+  Sample { depth, rate, peak: response.peak(model, dampers, depth, rate) }
+}
+
+// Whether it has the deck's response, at a rate that the designer asked about.
+pub spec fn Sample.is_true(self, model: Model, dampers: [Damper]) -> Bool {
+  model.bridge.walking.spans(@rate)
+    and identical(@peak, response.peak(model, dampers, @depth, @rate))
+    and @peak.acceleration >= 0.0
+}
+
+pub spec fn are_true(samples: [Sample], model: Model, dampers: [Damper]) -> Bool {
+  every each in samples { each.is_true(model, dampers) }
+}
+
+// Whether one of the tops is as high as the response at each of these depths and rates.
+spec fn are_above(
+  tops: [Sample],
+  model: Model,
+  dampers: [Damper],
+  under: [Depth],
+  paces: [F64],
+) -> Bool {
+  every depth in under {
+    every rate in paces {
+      any top in tops {
+        response.peak(model, dampers, depth, rate).acceleration <= top.peak.acceleration
+      }
+    }
+  }
+}
+
+// Whether they're true, and nothing on the lines that every design is checked along is higher.
+pub spec fn are_tops_of(tops: [Sample], model: Model, dampers: [Damper]) -> Bool {
+  walking = model.bridge.walking
+  are_true(tops, model, dampers)
+    and are_above(tops, model, dampers, depths.coarse(model), rates.checked(model))
+    and are_above(tops, model, dampers, depths.fine(model), [walking.slowest()])
+    and are_above(tops, model, dampers, depths.fine(model), [walking.fastest()])
+}
+
+// The tops that lie between no snow and all of it. `ends` has the peaks under those two.
+pub fn tops(model: Model, dampers: [Damper], ends: [Sample]) -> List<Sample> {
+  proved require are_true(ends, model, dampers)
+  claim are_tops_of(result, model, dampers)
+
+  var starts = copy ends
+  paces = rates.checked(model)
+  for depth in depths.coarse(model) {
+    starts.append(peaks(parallel.map(paces, rate => sample(model, dampers, depth, rate))))
+  }
+
+  // A ridge can cross a narrow range of rates between two of those depths.
+  fine = depths.fine(model)
+  for rate in [model.bridge.walking.slowest(), model.bridge.walking.fastest()] {
+    starts.append(peaks(parallel.map(fine, depth => sample(model, dampers, depth, rate))))
+  }
+
+  parallel
+    .map(starts, start => top_from(model, dampers, start))
+    .filter(top => no_snow < top.depth < full_snow)
+}
+
+// The samples that are at least as high as those on either side.
+fn peaks(line: [Sample]) -> List<Sample> {
+  var found = List<Sample>()
+  for index, each in line {
+    nearby = line[max(index - 1, 0)..min(index + 2, line.size)]
+    if nearby.all(other => other.peak.acceleration <= each.peak.acceleration) { found.push(each) }
+  }
+
+  found
+}
+
+// Climbs by the motion at the worst spot alone, and again if another spot is the worst up there.
+pub fn top_from(model: Model, dampers: [Damper], start: Sample) -> Sample {
+  claim if start.is_true(model, dampers) {
+    result.is_true(model, dampers) and result.peak.acceleration >= start.peak.acceleration
+  }
+
+  mounts = dampers.map(damper => model.place(metres(damper.at_m)))
+  var top = copy start
+  loop {
+    spot = top.peak.spot
+    summit = Hill { model, dampers, mounts, spot }.climb(top.depth, top.rate)
+    found = sample(model, dampers, summit.depth, summit.rate)
+    if not found.peak.acceleration > top.peak.acceleration { return top }
+    top = found
+    if top.peak.spot == spot { return top }
+  }
+}
+
+// The acceleration at one spot, over all rates and depths.
+type Hill { model: read Model, dampers: [Damper], mounts: [Place], spot: Spot }
+data Point { depth: Depth, rate: F64, height: F64 }
+
+// Follows the crest uphill, in ever shorter steps. Each moves a resonance by at most `step`.
+fn Hill.climb(self, depth: Depth, rate: F64) -> Point {
+  claim if @model.bridge.walking.spans(rate) { @model.bridge.walking.spans(result.rate) }
+
+  var step = 2.0 * rates.step_of(@model)
+  var top = @crest(depth, rate, step)
+  for _ in 0..=halvings_along {
+    for shift in [-step, step] {
+      heavier = depths.mass_per_frequency * shift
+      while depths.deeper(@model.bridge.deck, top.depth, heavier) is some(next) {
+        found = @crest(next, top.rate, step)
+        if not found.height > top.height { break }
+        top = found
+      }
+    }
+
+    step /= 2.0
+  }
+
+  top
+}
+
+// Goes uphill from a rate that's about `reach` from the crest, under one depth.
+fn Hill.crest(self, depth: Depth, near: F64, reach: F64) -> Point {
+  claim if @model.bridge.walking.spans(near) { @model.bridge.walking.spans(result.rate) }
+
+  walking = @model.bridge.walking
+  var top = @at(depth, near), step = reach
+  for _ in 0..halvings_across {
+    step /= 2.0
+    for (shift, edge) in [(-step, walking.slowest()), (step, walking.fastest())] {
+      loop {
+        rate = top.rate * (1.0 + shift)
+        found = @at(depth, if walking.includes(rate) { rate } else { edge })
+        if not found.height > top.height { break }
+        top = found
+      }
+    }
+  }
+
+  top
+}
+
+fn Hill.at(self, depth: Depth, rate: F64) -> Point {
+  Point { depth, rate, height: response.at_spot(@model, @dampers, @mounts, depth, rate, @spot) }
+}
