@@ -37,6 +37,11 @@ None.
   deck's mass. The slowest and fastest rates are checked under loads that each add twice the sweep's
   step. Every peak that those show is then followed to its top, in both rate and load.
 - The table of accelerations has the listed rates, and the worst rate of each column.
+- The table's columns are for no snow and the full load. With snow above 0, a line under it gives
+  the worst under any part of the snow, which covers those two. If a load between them is worse than
+  both, the verdict names it, to the nearest kg/m.
+- A rate counts once among the rates checked, under however many loads. Of the tops under part of
+  the snow, only the worst adds its rate to that count.
 - An acceleration equal to the limit passes. Printed accelerations are rounded up.
 - Snow lies evenly on the whole deck, and adds mass but no stiffness. Its field is required, and may
   be 0.

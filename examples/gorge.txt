@@ -26,6 +26,7 @@ Peak acceleration in m/s², with * where it's over the limit
     2.300      * 3.090       0.653        0.153       0.153
     2.400      * 0.734       0.675        0.131       0.143
     worst      * 3.146       0.675      * 2.188       0.676
+With any part of the snow, the worst is 3.146 m/s² before and 0.676 after.
 
 PASS: this design meets the limit of 0.700 m/s², bare and snow-laden.
-The worst is 0.676 m/s², snow-laden, at 1.849 Hz and 14.0 m along the deck (178 walking rates checked).
+The worst is 0.676 m/s², under 81 kg/m of snow, at 2.029 Hz and 14.0 m along the deck (178 walking rates checked).

@@ -165,32 +165,9 @@ fn any_snowy_job(edit rng: random.Rng) -> (Model, List<Damper>) {
   (Model(entered), dampers)
 }
 
-// The largest acceleration that a blind search finds. It tries rates and depths anywhere, and then
-// ever closer to the worst so far.
-fn worst_by_chance(model: Model, dampers: [Damper], edit rng: random.Rng) -> F64 {
-  (slowest, fastest) = (model.bridge.walking.slowest(), model.bridge.walking.fastest())
-  var worst = 0.0, best = [0.5, 0.5]
-  for turn in 0..300 {
-    reach = (0.97).powi(max(turn - 150, 0))
-    tried = List.filled_by(2, axis => {
-      if reach == 1.0 {
-        rng.float()
-      } else {
-        (best[axis] + reach * (rng.float() - 0.5)).clamp(0.0, 1.0)
-      }
-    })
-
-    rate = slowest + (fastest - slowest) * tried[0]
-    found = response.peak(model, dampers, tried[1], rate).acceleration
-    if found > worst { (worst, best) = (found, [tried[0], tried[1]]) }
-  }
-
-  worst
-}
-
 test "no depth of snow is worse than the worst that's found, at any rate" (seed: u32) {
   set_time_limit(120s)
   var rng = random.new(seed)
   (model, dampers) = any_snowy_job(edit rng)
-  expect worst_by_chance(model, dampers, edit rng) <= 1.001 * assess(model, dampers).worst()
+  expect samples.worst_by_chance(model, dampers, edit rng) <= 1.001 * assess(model, dampers).worst()
 }

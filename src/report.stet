@@ -5,7 +5,7 @@ import ./bridge { Hardware }
 import ./comfort { Assessment }
 import ./damper { Damper }
 import ./design { Design }
-import ./model { Condition, Model }
+import ./model { Condition, Depth, Model }
 import ./survey { Finding, Resonance }
 
 pub fn whole(model: Model, design: Design) -> Text {
@@ -111,6 +111,13 @@ fn accelerations(model: Model, design: Design) -> Text {
   rows.push(acceleration_row("worst", worst, limit))
   "Peak acceleration in m/s², with * where it's over the limit\n"
     + columns(rows, [unicode.Align.right; 5])
+    + any_snow(model, design)
+}
+
+fn any_snow(model: Model, design: Design) -> Text {
+  if model.bridge.deck.snow_kg_per_m == 0.0 { return "" }
+  (before, after) = (acceleration(design.before.worst()), acceleration(design.after.worst()))
+  "With any part of the snow, the worst is {before} m/s² before and {after} after.\n"
 }
 
 fn acceleration_row(title: Str, values: [F64], limit: F64) -> List<Text> {
@@ -125,9 +132,8 @@ fn acceleration_row(title: Str, values: [F64], limit: F64) -> List<Text> {
 fn verdict(model: Model, after: Assessment) -> Text {
   claim result.starts_with(if after.passes { "PASS" } else { "FAIL" })
 
-  condition = Condition.all.max_by(each => after.worst_under(each)) else panic("there are two")
-  reading = after.worst_reading(condition)
-  peak = reading.under(condition)
+  worst = after.worst_sample()
+  peak = worst.peak
   rates = after.readings.size.with_noun("walking rate", "walking rates")
   outcome = if after.passes {
     "PASS: this design meets"
@@ -137,9 +143,14 @@ fn verdict(model: Model, after: Assessment) -> Text {
 
   """
     {outcome} the limit of {model.bridge.limit_m_per_s2} m/s², bare and snow-laden.
-    The worst is {acceleration(peak.acceleration)} m/s², {condition.label}, at {reading.rate.to_fixed(3)} Hz and {model.stations[peak.spot.listener].at.to_fixed(1)} m along the deck ({rates} checked).
+    The worst is {acceleration(peak.acceleration)} m/s², {load(model, worst.depth)}, at {worst.rate.to_fixed(3)} Hz and {model.stations[peak.spot.listener].at.to_fixed(1)} m along the deck ({rates} checked).
 
     """
+}
+
+fn load(model: Model, depth: Depth) -> Text {
+  if Condition.all.first_where(each => each.depth == depth) is some(end) { return end.label }
+  "under {(depth * model.bridge.deck.snow_kg_per_m).to_fixed(0)} kg/m of snow"
 }
 
 // Rounds up, so that a value that's over the limit never prints as the limit itself.

@@ -5,11 +5,15 @@ import ./exact { Exact }
 import ./layout
 import ./model { no_snow }
 import ./response
+import ./ridges
 import ./samples { gorge, outweighed, overhung }
+
+const any_part = "With any part of the snow, the worst is "
 
 // The cells of one of a report's tables, without its title and headings. A * stays with its number.
 fn table_in(report: Str, section: Size) -> List<List<Text>> {
-  lines = report.split_text("\n\n").list()[section].lines()
+  lines =
+    report.split_text("\n\n").list()[section].lines().filter(line => not line.starts_with(any_part))
   lines[min(2, lines.size)..].map(line => line.replace("* ", "*").words().map(word => "{word}"))
 }
 
@@ -17,6 +21,26 @@ fn number(cell: Str) -> F64 { cell.trim_prefix("*").to_float() else panic("it's 
 
 fn thousandths(cell: Str) -> Int {
   (1000.0 * number(cell)).round().to_int() else panic("it's small")
+}
+
+// The worst before and after, from the line that's under the row "worst", if there is one.
+fn printed_under_any_snow(report: Str) -> List<Text>? {
+  lines = report.lines()
+  row = lines.find_where(line => line.trim().starts_with("worst")) else panic("it has that row")
+  words = (try lines[row + 1].strip_prefix(any_part)).words().list()
+  ["{words[0]}", "{words[4]}"]
+}
+
+// The depth of snow that the verdict names, as nearly as it says.
+fn printed_depth(entered: Bridge, report: Str) -> F64 {
+  line = report.lines().last() else panic("it has a verdict")
+  load = line.split_text(", ").list()[1].words().list()
+  match load[..] {
+    ["bare"] => 0.0
+    ["snow-laden"] => 1.0
+    ["under", kg, "kg/m", "of", "snow"] => number(kg) / entered.deck.snow_kg_per_m
+    else => panic("it names a load")
+  }
 }
 
 fn printed_dampers(report: Str) -> List<Damper> {
@@ -61,6 +85,7 @@ fn check_report(entered: Bridge) {
   check_readings(entered, found, report)
   check_when_built(model, found.after, report)
   check_between_rates(model, found.after)
+  check_between_depths(model, found.after)
 }
 
 // Every listed rate has a row, and each row has its own readings, rounded up.
@@ -84,7 +109,19 @@ fn check_readings(entered: Bridge, found: Design, report: Str) {
     expect rows.all(row => row[column].starts_with("*") == (thousandths(row[column]) > limit))
   }
 
-  worst_after = max(worst[1], worst[3])
+  var worst_after = max(worst[1], worst[3])
+  any_snow = printed_under_any_snow(report)
+  expect (any_snow is not none) == (entered.deck.snow_kg_per_m > 0.0)
+  if any_snow is some(cells) {
+    expect are_rounded_up(cells, [found.before.worst(), found.after.worst()])
+    expect thousandths(cells[0]) >= max(worst[0], worst[2]) and thousandths(cells[1]) >= worst_after
+    worst_after = thousandths(cells[1])
+  }
+
+  depth_off_by = printed_depth(entered, report) - found.after.worst_sample().depth
+  expect depth_off_by.abs() * entered.deck.snow_kg_per_m <= 0.5
+  is_between = Condition.all.all(each => found.after.worst() > found.after.worst_under(each))
+  expect report.contains("kg/m of snow") == is_between
   expect report.contains("The worst is {bridge.Acceleration.units(worst_after)} m/s²")
   expect report.contains("PASS") == (worst_after <= limit)
   expect report.contains("FAIL") == (worst_after > limit)
@@ -98,10 +135,13 @@ fn are_rounded_up(cells: [Text], values: [F64]) -> Bool {
 fn check_when_built(model: Model, after: Assessment, report: Str) {
   reference = Exact(model.bridge)
   worst = table_in(report, 2).last() else panic("the table has rows")
-  for (condition, cell) in [(Condition.bare, worst[2]), (Condition.snow, worst[4])] {
-    rate = after.worst_reading(condition).rate
-    built =
-      reference.acceleration(printed_dampers(report), condition.depth, rate, reference.grid(40))
+  var cells: List<(ridges.Sample, Text)> = [
+    (after.worst_reading(:bare).sample(:bare), worst[2]),
+    (after.worst_reading(:snow).sample(:snow), worst[4]),
+  ]
+  if printed_under_any_snow(report) is some(both) { cells.push((after.worst_sample(), both[1])) }
+  for (at, cell) in cells {
+    built = reference.acceleration(printed_dampers(report), at.depth, at.rate, reference.grid(40))
     expect 0.99 * built <= number(cell) <= 1.01 * built + 0.001
   }
 }
@@ -115,6 +155,12 @@ fn check_between_rates(model: Model, after: Assessment) {
       expect response.peak(model, after.dampers, condition.depth, rate).acceleration <= 1.01 * worst
     }
   }
+}
+
+// Nor has it hidden one under part of the snow, where its own tuning makes many that are as high.
+fn check_between_depths(model: Model, after: Assessment) {
+  var rng = random.new(1)
+  expect samples.worst_by_chance(model, after.dampers, edit rng) <= 1.001 * after.worst()
 }
 
 test "the example's report is true" { check_report(gorge()) }

@@ -1,8 +1,10 @@
-// Bridges that several modules' tests share.
+// Bridges and helpers that several modules' tests share.
 import math { pi, tau }
 import random
 import ./bridge { Bridge, Deck, Hardware, Length, Position, Support, Walking }
 import ./damper { Damper }
+import ./model { Model }
+import ./response
 
 const gorge_json: [u8] = embed "../examples/gorge.json"
 
@@ -110,4 +112,27 @@ pub fn any_damper(edit rng: random.Rng, deck: Deck) -> Damper {
 
   plates = scattered(edit rng, 1.0, 500.0).to_int_clamped(1, 500)
   hung(Position.units(mm), plates, scattered(edit rng, 0.8, 9.6), scattered(edit rng, 0.02, 0.4))
+}
+
+// The largest acceleration that a blind search finds. It tries rates and depths anywhere, and then
+// ever closer to the worst so far.
+pub fn worst_by_chance(model: Model, dampers: [Damper], edit rng: random.Rng) -> F64 {
+  (slowest, fastest) = (model.bridge.walking.slowest(), model.bridge.walking.fastest())
+  var worst = 0.0, best = [0.5, 0.5]
+  for turn in 0..300 {
+    reach = (0.97).powi(max(turn - 150, 0))
+    tried = List.filled_by(2, axis => {
+      if reach == 1.0 {
+        rng.float()
+      } else {
+        (best[axis] + reach * (rng.float() - 0.5)).clamp(0.0, 1.0)
+      }
+    })
+
+    rate = slowest + (fastest - slowest) * tried[0]
+    found = response.peak(model, dampers, tried[1], rate).acceleration
+    if found > worst { (worst, best) = (found, [tried[0], tried[1]]) }
+  }
+
+  worst
 }

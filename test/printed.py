@@ -2,11 +2,12 @@
 """Builds the dampers that $PROGRAM prints, in a separate model, and checks what it says of them.
 
 The decks have one span or two equal ones, whose modes are known exactly. This model keeps more of
-them than the program does, and sweeps the rates on a grid of its own.
+them than the program does, and sweeps the rates and the snow on grids of its own.
 """
 import json
 import math
 import os
+import re
 import subprocess
 
 
@@ -54,19 +55,26 @@ def flexibilities(bridge, kg_per_m, wavenumbers, places, dampers, omega):
     return table
 
 
-def worst(bridge, kg_per_m, modes, dampers):
+def peaks(bridge, kg_per_m, modes, dampers, rates, parts):
+    """The largest acceleration at each rate, among places that divide the deck into equal parts."""
     length = bridge["deck"]["length_m"]
-    positions = [damper[0] for damper in dampers] + [length * i / 24 for i in range(25)]
+    positions = [damper[0] for damper in dampers] + [length * i / parts for i in range(parts + 1)]
     places = [[shape(x) for _, shape in modes] for x in positions]
     wavenumbers = [wavenumber for wavenumber, _ in modes]
-    largest = 0
-    for step in range(201):
-        omega = 2 * math.pi * (1.6 + 0.004 * step)
+    for rate in rates:
+        omega = 2 * math.pi * rate
         first, second = (flexibilities(bridge, kg_per_m, wavenumbers, places, dampers, n * omega) for n in (1, 2))
-        for a, b in zip(sum(first, []), sum(second, [])):
-            largest = max(largest, 280 * omega**2 * abs(a) + 70 * (2 * omega) ** 2 * abs(b))
+        pairs = zip(sum(first, []), sum(second, []))
+        yield max(280 * omega**2 * abs(a) + 70 * (2 * omega) ** 2 * abs(b) for a, b in pairs)
 
-    return largest
+
+def worst(bridge, kg_per_m, modes, dampers, steps=200):
+    rates = [1.6 + 0.8 * step / steps for step in range(steps + 1)]
+    rough = list(peaks(bridge, kg_per_m, modes, dampers, rates, 24))
+
+    # So few places can miss a crest by 2%, so the highest are looked at again.
+    highest = [rate for rate, peak in zip(rates, rough) if peak >= 0.97 * max(rough)]
+    return max(peaks(bridge, kg_per_m, modes, dampers, highest, 48))
 
 
 def check(span, span_count, stiffness, points, limit, max_plates, passes):
@@ -95,12 +103,20 @@ def check(span, span_count, stiffness, points, limit, max_plates, passes):
     assert all(plates.is_integer() and kg == 12.5 * plates > 0 for _, plates, kg, _, _ in dampers)
     assert sum(damper[1] for damper in dampers) <= max_plates
 
-    printed = [float(cell) for cell in readings.splitlines()[-1].replace("*", "").split()[1:]]
+    printed = [float(cell) for cell in readings.splitlines()[-2].replace("*", "").split()[1:]]
     modes = exact_modes(span, span_count)
     expected = [worst(bridge, kg_per_m, modes, hung) for kg_per_m in (250, 370) for hung in ([], dampers)]
     print("expected", expected)
     assert all(abs(a - b) <= 0.01 * b + 0.001 for a, b in zip(printed, expected, strict=True))
-    assert (max(printed[1], printed[3]) <= limit) == passes
+
+    # No load is worse than the report says, and the one that the verdict names is that bad.
+    before, after = map(float, re.findall(r"\d+\.\d+", readings.splitlines()[-1]))
+    assert before >= max(printed[0], printed[2]) and after >= max(printed[1], printed[3])
+    assert all(worst(bridge, 250 + snow, modes, dampers, steps=50) <= 1.01 * after for snow in range(15, 120, 18))
+    load = verdict.splitlines()[1].split(", ")[1]
+    snow = {"bare": 0, "snow-laden": 120}[load] if " " not in load else int(load.split()[1])
+    assert abs(worst(bridge, 250 + snow, modes, dampers) - after) <= 0.01 * after + 0.001
+    assert (after <= limit) == passes
 
 
 check(26, 1, 2.3e8, [6.5, 13, 17.25], limit=0.5, max_plates=40, passes=True)
