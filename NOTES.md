@@ -27,7 +27,8 @@ None.
 - Only the allowance limits the dampers' weight.
 - The entered damping ratio holds under any snow.
 - A mode is excitable if a harmonic of some rate from the slowest to the fastest is at its frequency.
-  One that's just outside is marked "no", but still counts in every acceleration.
+  One that's just outside is marked "no", but still counts in every acceleration. A snow-laden
+  one that's only excitable under a lighter load, or none, is marked "only under less snow".
 - The modes are listed as far as the first that's too high for any harmonic. "m/s² alone" is a
   mode's own steady response, at the rate nearest to its resonance.
 - The checked rates are the listed ones, each resonance among them, a sweep whose step is a quarter

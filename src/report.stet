@@ -33,7 +33,6 @@ fn modes(model: Model) -> Text {
 }
 
 fn mode_row(condition: Condition, found: Finding) -> List<Text> {
-  causes = found.resonances.map(cause).join(" and ")
   [
     condition.label,
     "{found.mode + 1}",
@@ -41,8 +40,13 @@ fn mode_row(condition: Condition, found: Finding) -> List<Text> {
     found.modal_kg.to_fixed(0),
     found.crest_at.to_fixed(1),
     acceleration(found.acceleration),
-    if causes.is_empty() { "no" } else { "yes, {causes}" },
+    can_be_excited(found),
   ]
+}
+
+fn can_be_excited(found: Finding) -> Text {
+  if not found.resonances.is_empty() { return "yes, {found.resonances.map(cause).join(" and ")}" }
+  if found.is_ever_excited { "only under less snow" } else { "no" }
 }
 
 fn cause(resonance: Resonance) -> Text {

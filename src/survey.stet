@@ -1,5 +1,5 @@
 // Which modes walkers can excite, and how hard each would shake the deck by itself.
-import ./model { Condition, Model }
+import ./model { Condition, Model, no_snow }
 
 // At this walking rate, this harmonic of the force is at a mode's own frequency.
 pub data Resonance { multiple: Int, rate: F64 }
@@ -10,6 +10,7 @@ pub data Finding {
   modal_kg: F64,
   crest_at: F64,
   resonances: List<Resonance>,  // Walkers can excite the mode if there are any.
+  is_ever_excited: Bool,        // They can under this much snow, or less, or none.
   acceleration: F64,
 }
 
@@ -26,6 +27,7 @@ pub fn findings(model: Model, condition: Condition) -> List<Finding> {
       modal_kg,
       crest_at: model.stations[model.crest(mode)].at,
       resonances: resonances(model, hz),
+      is_ever_excited: meets_between(model, hz, model.natural_hz(no_snow, mode)),
       acceleration: steady_force(model, hz) / modal_kg,
     })
 
@@ -48,6 +50,15 @@ pub fn resonances(model: Model, hz: F64) -> List<Resonance> {
   model.harmonics
     .map(harmonic => Resonance { multiple: harmonic.multiple, rate: hz / F64(harmonic.multiple) })
     .filter(resonance => model.bridge.walking.includes(resonance.rate))
+}
+
+// Whether a harmonic of some walking rate is at a frequency in this range.
+fn meets_between(model: Model, low_hz: F64, high_hz: F64) -> Bool {
+  walking = model.bridge.walking
+  model.harmonics.any(harmonic => {
+    multiple = F64(harmonic.multiple)
+    low_hz / multiple <= walking.fastest() and high_hz / multiple >= walking.slowest()
+  })
 }
 
 // The walking force as magnified by a mode at this frequency, at whichever rate comes nearest to a

@@ -24,6 +24,21 @@ test "a mode is excited if a harmonic of a rate in the range meets it" {
   expect exciters([0.5], :bare) == [[]]
 }
 
+test "a snow-laden mode is ever excited if a lighter load or none brings it to a harmonic" {
+  (rates, expected) = each(
+    ([2.1, 2.1], true),   // Part of the snow does.
+    ([2.25, 2.4], true),  // The bare deck does too.
+    ([1.0, 1.1], true),   // The second harmonic does.
+    ([1.6, 1.9], false),  // That would take more snow.
+    ([2.3, 2.4], false),
+    ([1.2, 1.8], false),  // The mode stays between the two harmonics.
+  )
+  snow = survey_at([rates[0], rates[1]], :snow)[0]
+  expect snow.resonances.is_empty() and snow.is_ever_excited == expected
+  bare = survey_at([rates[0], rates[1]], :bare)[0]
+  expect bare.is_ever_excited == not bare.resonances.is_empty()
+}
+
 test "at resonance, a mode's acceleration is the force over twice its damping and its mass" {
   first = survey_at([1.6, 2.4], :bare)[0]
 
