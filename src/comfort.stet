@@ -40,7 +40,7 @@ pub spec fn Assessment.is_within_limit(self, model: Model) -> Bool {
 }
 
 // Whether each has the deck's response at its rate, which is one that the designer asked about.
-spec fn are_true(readings: [Reading], model: Model, dampers: [Damper]) -> Bool {
+pub spec fn are_true(readings: [Reading], model: Model, dampers: [Damper]) -> Bool {
   every each in readings {
     model.bridge.walking.spans(each.rate)
       and identical(each.bare, response.peak(model, dampers, no_snow, each.rate))
@@ -61,6 +61,7 @@ pub spec fn are_at_all(readings: [Reading], paces: [F64]) -> Bool {
 
 // Whether this is the largest of its accelerations, under any depth of snow.
 pub spec fn Assessment.has_largest(self, value: F64) -> Bool {
+  opaque
   none_is_larger = (every each in @readings {
     each.bare.acceleration <= value and each.snow.acceleration <= value
   }) and every top in @partial { top.peak.acceleration <= value }
@@ -72,12 +73,20 @@ pub spec fn Assessment.has_largest(self, value: F64) -> Bool {
   none_is_larger and one_is_equal
 }
 
+// Whether it passes exactly when its largest acceleration is within the limit.
+pub spec fn Assessment.goes_by_largest(self, model: Model) -> Bool {
+  every value: F64 {
+    if @has_largest(value) { @passes == (value <= limit(model.bridge)) }
+  }
+}
+
 // Checks the dampers at every rate, under no snow, all of it and the depths between.
 pub fn assess(model: Model, dampers: List<Damper>) -> Assessment {
   claim identical(result.dampers, dampers)
   claim are_readings_of(result.readings, model, dampers)
   claim ridges.are_tops_of(result.partial, model, dampers)
   claim result.passes == result.is_within_limit(model)
+  claim result.goes_by_largest(model)
 
   ends = assess_ends(model, dampers)
   if model.bridge.deck.snow_kg_per_m == 0.0 { return ends }
@@ -93,7 +102,16 @@ pub fn assess(model: Model, dampers: List<Damper>) -> Assessment {
     worst_rate.push(top.rate)
   }
 
-  assess_at(model, dampers, rates.merged(ends.rates(), worst_rate), known: ends.readings, partial)
+  paces = rates.merged(ends.rates(), worst_rate)
+  prove every rate in rates.checked(model) {
+    any each in ends.rates() { identical(each, rate) }
+  }
+
+  prove every rate in rates.checked(model) {
+    any each in paces { identical(each, rate) }
+  }
+
+  assess_at(model, dampers, paces, known: ends.readings, partial)
 }
 
 // Under no snow and all of it, checks the rates that every design gets, and then the top of each
@@ -102,6 +120,7 @@ fn assess_ends(model: Model, dampers: List<Damper>) -> Assessment {
   claim identical(result.dampers, dampers) and result.partial.is_empty()
   claim are_readings_of(result.readings, model, dampers)
   claim result.passes == result.is_within_limit(model)
+  claim result.goes_by_largest(model)
 
   swept = assess_at(model, dampers, rates.checked(model), known: [], partial: [])
   peaks = Condition.all.flat_map(condition => {
@@ -140,6 +159,7 @@ pub fn assess_at(
   claim every index, rate in paces { identical(result.readings[index].rate, rate) }
   claim are_at_all(result.readings, paces)
   claim result.passes == result.is_within_limit(model)
+  claim result.goes_by_largest(model)
 
   // Nobody is told that it passes while a reading in the report is over the limit.
   claim if result.passes {
@@ -152,17 +172,26 @@ pub fn assess_at(
     every top in result.partial { top.peak.acceleration <= limit(model.bridge) }
   }
 
-  readings = parallel.map(paces, rate => known.first_where(each => each.rate == rate) else Reading {
-    rate,
-    bare: response.peak(model, dampers, no_snow, rate),
-    snow: response.peak(model, dampers, full_snow, rate),
-  })
-
+  readings = readings_at(model, dampers, paces, known)
   allowed = limit(model.bridge)
   passes = readings.all(
     each => each.bare.acceleration <= allowed and each.snow.acceleration <= allowed
   ) and partial.all(each => each.peak.acceleration <= allowed)
   Assessment { dampers, readings, partial, passes }
+}
+
+fn readings_at(model: Model, dampers: [Damper], paces: [F64], known: [Reading]) -> List<Reading> {
+  proved require are_true(known, model, dampers)
+  proved require every rate in paces { model.bridge.walking.spans(rate) }
+  claim are_true(result, model, dampers)
+  claim result.size == paces.size
+  claim every index, rate in paces { identical(result[index].rate, rate) }
+
+  parallel.map(paces, rate => known.first_where(each => each.rate == rate) else Reading {
+    rate,
+    bare: response.peak(model, dampers, no_snow, rate),
+    snow: response.peak(model, dampers, full_snow, rate),
+  })
 }
 
 // The rate within a step of this reading's at which the deck shakes most.
@@ -228,13 +257,31 @@ pub fn Assessment.worst_under(self, condition: Condition) -> F64 {
 
 pub fn Assessment.worst(self) -> F64 {
   claim @has_largest(result)
+  claim identical(result, @worst_sample().peak.acceleration)
 
   @worst_sample().peak.acceleration
 }
 
+// Whether it's one of the readings, bare or snow-laden, or one of the tops between those.
+pub spec fn Assessment.has_sample(self, sample: Sample) -> Bool {
+  opaque
+  (any each in @readings {
+    identical(sample.rate, each.rate)
+      and ((identical(sample.depth, no_snow) and identical(sample.peak, each.bare))
+        or (identical(sample.depth, full_snow) and identical(sample.peak, each.snow)))
+  }) or any top in @partial { identical(top, sample) }
+}
+
+pub proof fn sample_is_true(found: Assessment, sample: Sample, model: Model) {
+  require are_true(found.readings, model, found.dampers)
+  require ridges.are_true(found.partial, model, found.dampers)
+  require found.has_sample(sample)
+  claim sample.is_true(model, found.dampers)
+}
+
 // Of any that tie, it's the bare deck's, and then the snow-laden one's.
 pub fn Assessment.worst_sample(self) -> Sample {
-  claim @has_largest(result.peak.acceleration)
+  claim @has_sample(result) and @has_largest(result.peak.acceleration)
 
   ends: List<Sample> = [@worst_reading(:bare).sample(:bare), @worst_reading(:snow).sample(:snow)]
   (ends + @partial).max_by(each => each.peak.acceleration) else panic("there are two ends")

@@ -50,6 +50,7 @@ pub fn fine(model: Model) -> List<Depth> {
 fn sweep(deck: Deck, spacing: F64) -> List<Depth> {
   require 0.0001 <= spacing <= 1.0
   claim leave_no_gap(result, deck, spacing)
+  claim if deck.snow_kg_per_m == 0.0 { result.is_empty() }
 
   var depths = List<Depth>(), last = no_snow
   while deeper(deck, last, spacing) is some(next) {

@@ -7,7 +7,7 @@ import ./layout
 import ./model { Depth, Model, full_snow, no_snow }
 import ./rates
 import ./response
-import ./ridges
+import ./ridges { Sample }
 import ./search
 
 pub data Design { before: Assessment, after: Assessment }
@@ -22,12 +22,49 @@ spec fn exceeds_without_dampers(model: Model, acceleration: F64) -> Bool {
 }
 
 spec fn reaches(model: Model, dampers: [Damper], acceleration: F64) -> Bool {
+  opaque
   any rate: F64 {
     any depth: Depth {
       model.bridge.walking.spans(rate)
         and response.peak(model, dampers, depth, rate).acceleration >= acceleration
     }
   }
+}
+
+// Whether the deck is comfortable at each rate that the designer asked about: bare, snow-laden, and
+// while the snow builds up.
+spec fn suit_listed_rates(dampers: [Damper], model: Model) -> Bool {
+  opaque
+  every rate in model.bridge.walking.rates_hz {
+    comfort.is_comfortable(model, dampers, rate) and every depth in depths.coarse(model) {
+      response.peak(model, dampers, depth, rate).acceleration <= comfort.limit(model.bridge)
+    }
+  }
+}
+
+// Whether, however hard the deck shakes with its dampers, it shook harder without them, at some
+// rate and under some depth of snow.
+spec fn is_all_quieter(after: Assessment, model: Model) -> Bool {
+  opaque
+  ends = every each in after.readings {
+    exceeds_without_dampers(
+      model,
+      response.peak(model, after.dampers, no_snow, each.rate).acceleration,
+    )
+      and exceeds_without_dampers(
+        model,
+        response.peak(model, after.dampers, full_snow, each.rate).acceleration,
+      )
+  }
+
+  between = every top in after.partial {
+    exceeds_without_dampers(
+      model,
+      response.peak(model, after.dampers, top.depth, top.rate).acceleration,
+    )
+  }
+
+  ends and between
 }
 
 pub fn design(model: Model) -> Design {
@@ -52,62 +89,43 @@ pub fn design(model: Model) -> Design {
           and reaches(model, chosen.dampers(), result.before.worst())))
   }
 
-  // A pass covers each rate that the designer asked about.
-  claim if result.after.passes {
-    every rate in model.bridge.walking.rates_hz {
-      comfort.is_comfortable(model, result.after.dampers, rate)
-    }
-  }
-
-  // It covers them while the snow builds up, too.
-  claim if result.after.passes {
-    every depth in depths.coarse(model) {
-      every rate in model.bridge.walking.rates_hz {
-        response.peak(model, result.after.dampers, depth, rate).acceleration
-          <= comfort.limit(model.bridge)
-      }
-    }
-  }
+  claim if result.after.passes { suit_listed_rates(result.after.dampers, model) }
 
   // Nobody is told to build dampers that the deck doesn't need, or that don't help it.
   claim if result.before.passes { result.after.passes and result.after.dampers.is_empty() }
   claim result.after.dampers.is_empty() or result.after.worst() < result.before.worst()
 
-  // However hard the deck shakes with its dampers, it shook harder without them, at some rate and
-  // under some depth of snow.
-  claim result.after.dampers.is_empty() or every each in result.after.readings {
-    exceeds_without_dampers(
-      model,
-      response.peak(model, result.after.dampers, no_snow, each.rate).acceleration,
-    )
-      and exceeds_without_dampers(
-        model,
-        response.peak(model, result.after.dampers, full_snow, each.rate).acceleration,
-      )
-  }
-
-  claim result.after.dampers.is_empty() or every top in result.after.partial {
-    exceeds_without_dampers(
-      model,
-      response.peak(model, result.after.dampers, top.depth, top.rate).acceleration,
-    )
-  }
+  claim result.after.dampers.is_empty() or is_all_quieter(result.after, model)
 
   // The verdict never contradicts the worst acceleration.
   claim result.after.passes == (result.after.worst() <= comfort.limit(model.bridge))
 
   undamped = comfort.assess(model, [])
+  proof pass_suits_listed_rates(undamped, model)
   if undamped.passes { return Design { before: undamped, after: undamped } }
   damped = comfort.assess(model, search.best_layout(model).dampers())
 
   // The two have different peaks, and the report compares them rate by rate.
-  both = rates.merged(undamped.rates(), damped.rates())
-  before = comfort.assess_at(model, [], both, known: undamped.readings, partial: undamped.partial)
-  after =
-    comfort.assess_at(model, damped.dampers, both, known: damped.readings, partial: damped.partial)
+  (before, after) = at_same_rates(model, undamped, damped)
+  proof comfort.sample_is_true(before, before.worst_sample(), model)
+  proof comfort.sample_is_true(after, after.worst_sample(), model)
+  proof pass_suits_listed_rates(before, model)
+  proof pass_suits_listed_rates(after, model)
+  proof compare_worsts(before.worst_sample(), after, after.worst_sample(), model)
+  Design { before, after: if after.worst() < before.worst() { after } else { before } }
+}
 
-  // The deck still fails at the rate where it did.
-  prove every each in undamped.readings {
+fn at_same_rates(model: Model, first: Assessment, second: Assessment) -> (Assessment, Assessment) {
+  proved require is_sound(first, model) and is_sound(second, model)
+  claim is_sound(result.0, model) and identical(result.0.dampers, first.dampers)
+  claim is_sound(result.1, model) and identical(result.1.dampers, second.dampers)
+  claim result.0.rates() == result.1.rates()
+  claim first.passes or not result.0.passes
+
+  both = rates.merged(first.rates(), second.rates())
+
+  // The first still fails at the rate where it did.
+  prove every each in first.readings {
     any rate in both { identical(each.rate, rate) }
   }
 
@@ -116,10 +134,65 @@ pub fn design(model: Model) -> Design {
     any each in both { identical(each, rate) }
   }
 
+  (
+    comfort.assess_at(model, first.dampers, both, known: first.readings, partial: first.partial),
+    comfort.assess_at(model, second.dampers, both, known: second.readings, partial: second.partial),
+  )
+}
+
+// Whether it has been checked wherever every design is, and its verdict follows from that.
+spec fn is_sound(found: Assessment, model: Model) -> Bool {
+  comfort.are_readings_of(found.readings, model, found.dampers)
+    and ridges.are_tops_of(found.partial, model, found.dampers)
+    and found.passes == found.is_within_limit(model)
+    and found.goes_by_largest(model)
+}
+
+proof fn pass_suits_listed_rates(found: Assessment, model: Model) {
+  require comfort.are_readings_of(found.readings, model, found.dampers)
+  require ridges.are_tops_of(found.partial, model, found.dampers)
+  require rates.checked(model) returns _
+  claim if found.is_within_limit(model) { suit_listed_rates(found.dampers, model) }
+
   prove every rate in model.bridge.walking.rates_hz {
     any each in rates.checked(model) { identical(each, F64(rate)) }
   }
 
-  prove if after.worst() < before.worst() { exceeds_without_dampers(model, after.worst()) }
-  Design { before, after: if after.worst() < before.worst() { after } else { before } }
+  prove every rate in model.bridge.walking.rates_hz {
+    any each in found.readings { identical(each.rate, F64(rate)) }
+  }
+
+  prove every depth in depths.coarse(model) {
+    every rate in model.bridge.walking.rates_hz {
+      ridges.reach(found.partial, response.peak(model, found.dampers, depth, rate).acceleration)
+    }
+  }
+
+  prove if found.is_within_limit(model) {
+    every rate in model.bridge.walking.rates_hz {
+      comfort.is_comfortable(model, found.dampers, rate)
+    }
+  }
+
+  prove every height: F64 {
+    if found.is_within_limit(model) and ridges.reach(found.partial, height) {
+      height <= comfort.limit(model.bridge)
+    }
+  }
+}
+
+proof fn compare_worsts(undamped: Sample, after: Assessment, damped: Sample, model: Model) {
+  require undamped.is_true(model, []) and damped.is_true(model, after.dampers)
+  require comfort.are_true(after.readings, model, after.dampers)
+  require ridges.are_true(after.partial, model, after.dampers)
+  require after.has_largest(damped.peak.acceleration)
+  claim if damped.peak.acceleration < undamped.peak.acceleration {
+    is_all_quieter(after, model)
+  } else {
+    reaches(model, after.dampers, undamped.peak.acceleration)
+  }
+
+  prove every height: F64 {
+    if height < undamped.peak.acceleration { exceeds_without_dampers(model, height) }
+  }
 }

@@ -37,30 +37,26 @@ pub spec fn are_true(samples: [Sample], model: Model, dampers: [Damper]) -> Bool
   every each in samples { each.is_true(model, dampers) }
 }
 
-// Whether one of the tops is as high as the response at each of these depths and rates.
-spec fn are_above(
-  tops: [Sample],
-  model: Model,
-  dampers: [Damper],
-  under: [Depth],
-  paces: [F64],
-) -> Bool {
-  every depth in under {
-    every rate in paces {
-      any top in tops {
-        response.peak(model, dampers, depth, rate).acceleration <= top.peak.acceleration
-      }
-    }
-  }
+pub spec fn reach(tops: [Sample], acceleration: F64) -> Bool {
+  any top in tops { acceleration <= top.peak.acceleration }
 }
 
 // Whether they're true, and nothing on the lines that every design is checked along is higher.
 pub spec fn are_tops_of(tops: [Sample], model: Model, dampers: [Damper]) -> Bool {
+  opaque
   walking = model.bridge.walking
-  are_true(tops, model, dampers)
-    and are_above(tops, model, dampers, depths.coarse(model), rates.checked(model))
-    and are_above(tops, model, dampers, depths.fine(model), [walking.slowest()])
-    and are_above(tops, model, dampers, depths.fine(model), [walking.fastest()])
+  cover_coarse = every depth in depths.coarse(model) {
+    every rate in rates.checked(model) {
+      reach(tops, response.peak(model, dampers, depth, rate).acceleration)
+    }
+  }
+
+  cover_fine = every depth in depths.fine(model) {
+    reach(tops, response.peak(model, dampers, depth, walking.slowest()).acceleration)
+      and reach(tops, response.peak(model, dampers, depth, walking.fastest()).acceleration)
+  }
+
+  are_true(tops, model, dampers) and cover_coarse and cover_fine
 }
 
 // The tops that lie between no snow and all of it. `ends` has the peaks under those two.
@@ -68,29 +64,105 @@ pub fn tops(model: Model, dampers: [Damper], ends: [Sample]) -> List<Sample> {
   proved require are_true(ends, model, dampers)
   claim are_tops_of(result, model, dampers)
 
-  var starts = copy ends
-  paces = rates.checked(model)
-  for depth in depths.coarse(model) {
-    starts.append(peaks(parallel.map(paces, rate => sample(model, dampers, depth, rate))))
+  starts = crossings(model, dampers)
+  climbed = parallel.map(starts, start => top_from(model, dampers, start))
+  from_ends = parallel.map(ends, start => top_from(model, dampers, start))
+  found = climbed + from_ends.filter(top => no_snow < top.depth < full_snow)
+  prove every index, start in starts { start.peak.acceleration <= found[index].peak.acceleration }
+  prove every height: F64 {
+    if reach(starts, height) { reach(found, height) }
   }
 
-  // A ridge can cross a narrow range of rates between two of those depths.
-  fine = depths.fine(model)
-  for rate in [model.bridge.walking.slowest(), model.bridge.walking.fastest()] {
-    starts.append(peaks(parallel.map(fine, depth => sample(model, dampers, depth, rate))))
+  found
+}
+
+// The peaks along every line. A ridge can cross a narrow range of rates between two coarse depths,
+// but it then crosses the slowest rate and the fastest.
+fn crossings(model: Model, dampers: [Damper]) -> List<Sample> {
+  claim are_tops_of(result, model, dampers)
+
+  (coarse, fine, paces) = (depths.coarse(model), depths.fine(model), rates.checked(model))
+  var found = List<Sample>()
+  for index, depth in coarse {
+    invariant are_true(found, model, dampers)
+    invariant every done in coarse[..index] {
+      every rate in paces {
+        reach(found, response.peak(model, dampers, done, rate).acceleration)
+      }
+    }
+
+    found = joined(found, peaks_under(model, dampers, depth, paces))
   }
 
-  parallel
-    .map(starts, start => top_from(model, dampers, start))
-    .filter(top => no_snow < top.depth < full_snow)
+  slowest = peaks_at(model, dampers, fine, model.bridge.walking.slowest())
+  fastest = peaks_at(model, dampers, fine, model.bridge.walking.fastest())
+  joined(found, joined(slowest, fastest))
+}
+
+fn joined(first: List<Sample>, second: List<Sample>) -> List<Sample> {
+  claim every height: F64 {
+    if reach(first, height) or reach(second, height) { reach(result, height) }
+  }
+
+  claim identical(result, first + second)
+
+  first + second
+}
+
+fn peaks_under(model: Model, dampers: [Damper], depth: Depth, paces: [F64]) -> List<Sample> {
+  proved require every rate in paces { model.bridge.walking.spans(rate) }
+  claim are_true(result, model, dampers)
+  claim every rate in paces {
+    reach(result, response.peak(model, dampers, depth, rate).acceleration)
+  }
+
+  line = parallel.map(paces, rate => sample(model, dampers, depth, rate))
+  prove every index, rate in paces {
+    line[index].peak.acceleration == response.peak(model, dampers, depth, rate).acceleration
+  }
+
+  peaks(line)
+}
+
+fn peaks_at(model: Model, dampers: [Damper], under: [Depth], rate: F64) -> List<Sample> {
+  proved require model.bridge.walking.spans(rate)
+  claim are_true(result, model, dampers)
+  claim every depth in under {
+    reach(result, response.peak(model, dampers, depth, rate).acceleration)
+  }
+
+  line = parallel.map(under, depth => sample(model, dampers, depth, rate))
+  prove every index, depth in under {
+    line[index].peak.acceleration == response.peak(model, dampers, depth, rate).acceleration
+  }
+
+  peaks(line)
 }
 
 // The samples that are at least as high as those on either side.
 fn peaks(line: [Sample]) -> List<Sample> {
+  proved require every each in line { each.peak.acceleration >= 0.0 }
+  claim every peak in result {
+    any each in line { identical(each, peak) }
+  }
+
+  claim every each in line { reach(result, each.peak.acceleration) }
+
   var found = List<Sample>()
   for index, each in line {
-    nearby = line[max(index - 1, 0)..min(index + 2, line.size)]
-    if nearby.all(other => other.peak.acceleration <= each.peak.acceleration) { found.push(each) }
+    invariant every peak in found {
+      any other in line { identical(other, peak) }
+    }
+
+    invariant every passed in line[..index] {
+      reach(found, passed.peak.acceleration)
+        or (index < line.size and passed.peak.acceleration < line[index].peak.acceleration)
+    }
+
+    height = each.peak.acceleration
+    if index > 0 and line[index - 1].peak.acceleration > height { continue }
+    if index + 1 < line.size and line[index + 1].peak.acceleration > height { continue }
+    found.push(each)
   }
 
   found
