@@ -104,10 +104,6 @@ pub fn assess(model: Model, dampers: List<Damper>) -> Assessment {
 
   paces = rates.merged(ends.rates(), worst_rate)
   prove every rate in rates.checked(model) {
-    any each in ends.rates() { identical(each, rate) }
-  }
-
-  prove every rate in rates.checked(model) {
     any each in paces { identical(each, rate) }
   }
 

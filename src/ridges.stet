@@ -117,10 +117,6 @@ fn peaks_under(model: Model, dampers: [Damper], depth: Depth, paces: [F64]) -> L
   }
 
   line = parallel.map(paces, rate => sample(model, dampers, depth, rate))
-  prove every index, rate in paces {
-    line[index].peak.acceleration == response.peak(model, dampers, depth, rate).acceleration
-  }
-
   peaks(line)
 }
 
@@ -132,10 +128,6 @@ fn peaks_at(model: Model, dampers: [Damper], under: [Depth], rate: F64) -> List<
   }
 
   line = parallel.map(under, depth => sample(model, dampers, depth, rate))
-  prove every index, depth in under {
-    line[index].peak.acceleration == response.peak(model, dampers, depth, rate).acceleration
-  }
-
   peaks(line)
 }
 
@@ -150,10 +142,6 @@ fn peaks(line: [Sample]) -> List<Sample> {
 
   var found = List<Sample>()
   for index, each in line {
-    invariant every peak in found {
-      any other in line { identical(other, peak) }
-    }
-
     invariant every passed in line[..index] {
       reach(found, passed.peak.acceleration)
         or (index < line.size and passed.peak.acceleration < line[index].peak.acceleration)

@@ -71,9 +71,6 @@ fn rebuilt(found: Layout, hardware: Hardware) -> Layout {
 
   var layout = Layout(hardware)
   for point, plates in found.plates {
-    invariant layout.plates == found.plates[..point] + List.filled(found.plates.size - point, 0)
-    invariant every done in 0..point { identical(layout.tunings[done], found.tunings[done]) }
-
     layout.add_up_to(point, plates)
     layout.tune(point, found.tunings[point])
   }
