@@ -37,6 +37,7 @@ pub spec fn are_true(samples: [Sample], model: Model, dampers: [Damper]) -> Bool
   every each in samples { each.is_true(model, dampers) }
 }
 
+// Whether one of the tops is at least this high.
 pub spec fn reach(tops: [Sample], acceleration: F64) -> Bool {
   any top in tops { acceleration <= top.peak.acceleration }
 }
@@ -91,22 +92,12 @@ fn crossings(model: Model, dampers: [Damper]) -> List<Sample> {
       }
     }
 
-    found = joined(found, peaks_under(model, dampers, depth, paces))
+    found.append(peaks_under(model, dampers, depth, paces))
   }
 
   slowest = peaks_at(model, dampers, fine, model.bridge.walking.slowest())
   fastest = peaks_at(model, dampers, fine, model.bridge.walking.fastest())
-  joined(found, joined(slowest, fastest))
-}
-
-fn joined(first: List<Sample>, second: List<Sample>) -> List<Sample> {
-  claim every height: F64 {
-    if reach(first, height) or reach(second, height) { reach(result, height) }
-  }
-
-  claim identical(result, first + second)
-
-  first + second
+  found + slowest + fastest
 }
 
 fn peaks_under(model: Model, dampers: [Damper], depth: Depth, paces: [F64]) -> List<Sample> {
