@@ -1,21 +1,21 @@
 # footbridge
 
 Finds which of a light footbridge's vibration modes walkers can excite. It then places and tunes
-hanging masses, with as few weight plates as it can, so that the deck stays comfortable both bare
-and under snow.
+hanging masses, with as few weight plates as it can, so that the deck stays comfortable bare and
+under any depth of snow.
 
     stet build -o tmp/footbridge
     tmp/footbridge examples/gorge.json
 
 That prints [examples/gorge.txt](examples/gorge.txt): the modes, the dampers, the acceleration
-before and after at each walking rate, and a verdict. Here 80 kg takes the deck from 3.146 m/s² to
-0.648:
+before and after at each walking rate, the worst under any part of the snow, and a verdict. Here
+100 kg takes the deck from 3.146 m/s² to 0.676:
 
-    Dampers: 4 plates of the 24 allowed, 80 kg in all
+    Dampers: 5 plates of the 24 allowed, 100 kg in all
       at m  plates  kg  spring N/m  dashpot N·s/m  tuned to Hz  damping %
-      10.5       2  40        5661          53.16        1.893        5.6
-        14       1  20        4411          16.72        2.364        2.8
-      17.5       1  20        3947           17.9        2.236        3.2
+      10.5       2  40        5740           54.6        1.907        5.7
+        14       2  40        7327          71.62        2.154        6.6
+      17.5       1  20        4395          19.26        2.359        3.2
 
 It exits with 0 if the design passes, 1 if it found none that does, 2 for bad input and 3 if its
 output was lost. `-` in place of the file reads standard input.
@@ -28,7 +28,7 @@ Start from [examples/gorge.json](examples/gorge.json). Positions are measured fr
 |-|-|
 | `deck.length_m` | The whole length, with any overhangs |
 | `deck.stiffness_n_m2` | The vertical bending stiffness EI, in N·m² |
-| `deck.mass_kg_per_m`, `deck.snow_kg_per_m` | The deck's own mass, and the snow that's added to it |
+| `deck.mass_kg_per_m`, `deck.snow_kg_per_m` | The deck's own mass, and the most snow that it carries. Every even load from 0 up to that counts |
 | `deck.damping_percent` | Every mode's damping, from 0.1 to 50% of critical |
 | `deck.supports` | Each has `at_m`, and a `kind` of `pinned` or `clamped` |
 | `walking.rates_hz` | Steps per second, from 0.1 to 10. The rates between them are checked too |
@@ -46,25 +46,40 @@ fastest force. The faster modes count as a spring, which matters to a heavy damp
 
 A design can sit right at the limit, and has no margin for a deck that's stiffer or softer than the
 one entered. The search is local, so a lighter design may exist, and FAIL doesn't prove that none
-can pass. On four cores, a typical deck of up to three spans needs under five seconds, one of eight
-half a minute, and one of 22, which is about the most that's accepted, twelve minutes. A strict
-limit with dozens of mounting points, or a very wide range of rates, can take minutes on any deck.
+can pass.
+
+These times are on four cores. The first two rows are from 60 generated decks of up to three spans,
+with 40 to 330 kg/m of snow, of which the slowest have little damping and need several dampers.
+
+| Deck | With snow | With none |
+|-|-|-|
+| Up to three spans, typically | under a second | under a second |
+| Up to three spans, the slowest | 15 seconds | 3 seconds |
+| Eight spans | 50 seconds | 10 seconds |
+| 22 spans, which is about the most that's accepted | 23 minutes | not measured |
+
+A strict limit with dozens of mounting points, a very wide range of rates, or snow that far outweighs
+the deck can take minutes on any deck.
 
 ## What's proved, and what's tested
 
 Proved, for every design that the program returns:
-- It passes exactly when the computed acceleration is within the limit at every checked walking
-  rate, both bare and snow-laden.
+- It passes exactly when the computed acceleration is within the limit wherever it was checked: at
+  every checked walking rate, bare and snow-laden, and at each top that was found between those.
 - Every rate that you list is checked. So is every rate between them that puts a harmonic on one of
   the deck's computed frequencies. No gap between checked rates is wider than a quarter of the
   deck's damping ratio, or than 0.5%. No rate outside your range is checked.
+- Those rates are also checked under loads from no snow to all of it, with no gap of over 4% of the
+  deck's mass. At the slowest and fastest rates, no gap is wider than half the damping ratio, or than
+  1%. None of those accelerations is above the design's worst. Finding the tops between them is only
+  tested.
 - The model has each force that you list, once, at its own multiple of the walking rate.
 - Dampers are only at your mounting points, one per point. Each is a whole number of plates, and
   together they have no more than you allow.
 - The accelerations before and after are those computed without the dampers and with them, and the
   design's worst is the largest of them.
-- A deck that's within the limit at every checked rate gets no dampers. Any dampers lower its worst
-  computed acceleration.
+- A deck that's within the limit at every checked rate and load gets no dampers. Any dampers lower
+  its worst computed acceleration over all of those.
 - The search chooses the best design that it has checked in full within your allowance. If any of
   them passes, that's the one with the fewest plates, and then the fewest dampers. Otherwise it's
   within 1% of the quietest.
@@ -86,10 +101,16 @@ Only tested:
 - That no rate between the checked ones is worse. The program looks for the top of each peak, since
   heavy dampers can make a very sharp one. With dampers of up to 50 tonnes on generated decks, a far
   finer sweep finds nothing over 0.1% higher.
+- That no load between the checked ones is worse. The program climbs from each peak to its top, in
+  both rate and load. On generated decks, with drawn dampers and with the search's own, a blind hunt
+  over rates and loads finds nothing over 0.1% higher. Without dampers, the top and its load match
+  the textbook's.
 - That the search finds a passing design, and a light one, with damping of 2 to 40%.
-- Reading the input and its limit, that a valid bridge isn't refused, and the numbers in the report.
+- Reading the input and its limit, that a valid bridge isn't refused, and the numbers in the report,
+  with the load that its verdict names and which modes are excitable.
   Tests read generated reports back, compare their dampers and accelerations with those that were
   checked, and build the dampers on the exact beam. Dampers of up to 100 million plates are read
   back too.
 
-Checked on every run: the input's ranges, and that every acceleration is a finite number.
+Checked on every run: the input's ranges, that every acceleration is a finite number, and that the
+search's design has your mounting points and your plates' mass.
