@@ -5,50 +5,71 @@ None.
 
 ## Rules that must always hold
 1. If it says PASS, the deck with the printed dampers meets the limit at every checked walking rate,
-   under any even snow from none to what I entered.
-2. Every walking rate that I list is checked, and no peak hides between two rates or two loads.
+   under any even snow from none to what I entered, and at every stiffness within my tolerance.
+2. Every walking rate that I list is checked, and no peak hides between two rates, two loads or
+   two stiffnesses.
 3. Dampers go only at my mounting points, one per point.
 4. Dampers are made of whole plates, and never of more in all than I allow.
 5. The dampers that are printed are the ones that were checked, so if I build them, I get the
-   accelerations that are printed.
-6. The frequencies and accelerations are those of the deck that I entered.
-7. A deck that's comfortable under all of those loads gets no dampers, and dampers never make the
-   worst over all of them worse.
-8. The dampers that I'm given are those of the best design that the search checked. So if it has
+   accelerations that are printed. If I enter them as my own, I get the same accelerations, travel
+   and exit code.
+6. The tables' frequencies and accelerations, and the line on part of the snow, are those of the deck
+   that I entered, whatever my tolerance.
+7. The search gives no dampers to a deck that's comfortable at all of those loads and stiffnesses,
+   and its dampers never make the worst over all of them worse.
+8. The dampers that the search gives me are those of the best design that it checked. So if it has
    checked one that passes within my allowance, I'm given one that passes.
+9. If I enter my own dampers, exactly those are checked and printed, even if they're needless or
+   make things worse.
+10. No damper travels further than is printed.
 
 ## Other rules
-- The deck is checked as entered, with no margin on its stiffness.
+- The stiffness is off by the same amount all along the deck. With no tolerance, there's no margin
+  on it.
 - The load is one walker of 700 N, unless I give other forces. It stays on the worst spot until the
   motion is steady. There's no crowd, and no sideways sway.
 - The rates between the listed ones count, so a design that meets the limit at those alone fails.
 - The aim is the fewest plates, and then the fewest dampers. The rest of the allowance isn't spent
   on a margin: for that, lower the limit.
 - Only the allowance limits the dampers' weight.
-- The entered damping ratio holds under any snow.
+- The entered damping ratio holds under any snow, and at any stiffness.
 - A mode is excitable if a harmonic of some rate from the slowest to the fastest is at its frequency.
   One that's just outside is marked "no", but still counts in every acceleration. A snow-laden
-  one that's only excitable under a lighter load, or none, is marked "only under less snow".
-- The modes are listed as far as the first that's too high for any harmonic. "m/s² alone" is a
-  mode's own steady response, at the rate nearest to its resonance.
+  one that's only excitable under a lighter load, or none, is marked "only under less snow". One
+  that would be marked "no", but not at some other stiffness within the tolerance, is marked "only
+  at another stiffness".
+- The modes are listed as far as the first that's too high for any harmonic, on the softest deck.
+  "m/s² alone" is a mode's own steady response, at the rate nearest to its resonance.
 - The checked rates are the listed ones, each resonance among them, a sweep whose step is a quarter
   of the deck's damping ratio, or 0.5% if that's less, and the top of each peak that those show,
   with the dampers and without.
 - Between no snow and all of it, the sweep's rates are checked under loads that each add 4% to the
   deck's mass. The slowest and fastest rates are checked under loads that each add twice the sweep's
   step. Every peak that those show is then followed to its top, in both rate and load.
+- With a tolerance, all of that is done from the softest deck to the stiffest, in steps of 4%. Bare
+  and snow-laden, the slowest and fastest rates are also checked at stiffnesses that are twice the
+  sweep's step apart. Every peak is then followed to its top, in rate, load and stiffness.
 - The table of accelerations has the listed rates, and the worst rate of each column.
 - The table's columns are for no snow and the full load. With snow above 0, a line under it gives
   the worst under any part of the snow, which covers those two. If a load between them is worse than
   both, the verdict names it, to the nearest kg/m.
-- A rate counts once among the rates checked, under however many loads. Of the tops under part of
-  the snow, only the worst adds its rate to that count.
+- With a tolerance above 0, a last line gives the worst at any stiffness and load. If its "after"
+  prints higher than the worst at the entered stiffness, the verdict names that stiffness, to the
+  nearest percent. That can be "0% softer" or "0% stiffer".
+- A rate counts once among the rates checked, under however many loads and stiffnesses. Of the tops
+  under part of the snow, only the worst adds its rate to that count. Those at other stiffnesses
+  add none.
 - An acceleration equal to the limit passes. Printed accelerations are rounded up.
 - Snow lies evenly on the whole deck, and adds mass but no stiffness. Its field is required, and may
   be 0.
-- A damper's mass is just its plates. Its damping is 2 to 40% of critical. Its travel, and the
-  deck's strength under its weight, aren't checked.
-- Springs and dashpots are rounded to four digits before the design is checked.
+- A damper's mass is just its plates. It's tuned to 0.01 to 1000 Hz, and its damping prints as 2.0
+  to 40.0% of critical. My own are refused otherwise, or if they break rule 3 or 4.
+- A damper's travel is the largest at any rate, load and stiffness that counts, rounded up to a
+  millimetre. It leaves out the spring's stretch at rest, and doesn't affect the verdict or the
+  search. The deck's strength under a damper's weight isn't checked.
+- The search's springs and dashpots are rounded to four digits before the design is checked. My own
+  aren't rounded.
+- An empty list of my own dampers checks the deck alone. A null is the same as no list.
 - With hundreds of plates, the search stops trimming at half a percent of them.
 - If nothing passes, the lightest design that's within 1% of the quietest one found is printed.
 - Lengths, the plate's mass and the limit have at most three decimal places. Other ranges are in
