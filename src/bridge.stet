@@ -21,6 +21,7 @@ pub type Force = F64 where 0.0 <= it <= 1e9, "must be 0 to 1e9"
 pub type Limit = Acceleration where 0 < it <= 1_000_000
 pub type PlateMass = Kilograms where 0 < it <= 1_000_000
 pub type PlateCount = Int where 0 <= it <= most_plates
+pub type EntryPlates = Int where 1 <= it <= most_plates
 
 pub type Rates = List<Rate> where it.size > 0, "must list at least one rate"
 pub type Forces = List<Force> where it.any(force => force > 0.0), "must have a force above 0"
@@ -45,7 +46,15 @@ pub data Walking {
   harmonics_n: Forces = [280.0, 70.0],
 }
 
-pub data Hardware { mounting_points_m: List<Position>, plate_kg: PlateMass, max_plates: PlateCount }
+// One of the designer's own dampers, which `own.dampers` checks.
+pub data Entry { at_m: Position, plates: EntryPlates, spring_n_per_m: F64, dashpot_n_s_per_m: F64 }
+
+pub data Hardware {
+  mounting_points_m: List<Position>,
+  plate_kg: PlateMass,
+  max_plates: PlateCount,
+  dampers: List<Entry>? = none,  // With these, there's no search.
+}
 
 pub data Bridge { deck: Deck, walking: Walking, limit_m_per_s2: Limit, hardware: Hardware }
 pub Bridge is Json
@@ -125,7 +134,7 @@ pub spec fn are_distinct(positions: [Position]) -> Bool {
   }
 }
 
-fn first_repeat(positions: [Position]) -> Position? {
+pub fn first_repeat(positions: [Position]) -> Position? {
   claim if result is none { are_distinct(positions) }
 
   for index, at in positions {

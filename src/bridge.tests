@@ -47,3 +47,19 @@ test refused_field {
   `"max_plates": 24`, `"max_plates": 2.5`           => "hardware.max_plates"
   `"max_plates": 24`, `"max_plates": -1`            => "hardware.max_plates"
 }
+
+fn with_damper(plates: Str) -> Text {
+  first = `{"at_m": 7, "plates": 1, "spring_n_per_m": 4395, "dashpot_n_s_per_m": 19.26}`
+  `24, "dampers": [` + "{first}, {first.replace(": 1,", ": {plates},")}]"
+}
+
+test "reads the designer's own dampers, and tells an empty list from none" {
+  expect parse(gorge).hardware.dampers is none
+  expect parse_changed("24", `24, "dampers": []`).hardware.dampers is some(empty) and empty == []
+  expect parse_changed("24", with_damper("3")).hardware.dampers is some(entries)
+    and entries[1] == Entry { at_m: 7, plates: 3, spring_n_per_m: 4395.0, dashpot_n_s_per_m: 19.26 }
+}
+
+test "names the damper whose plates aren't a whole number of at least 1" {
+  expect refused_field("24", with_damper(each("0", "-1", "2.5"))) == "hardware.dampers[1].plates"
+}

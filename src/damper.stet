@@ -1,9 +1,14 @@
 // A tuned damper: a stack of plates that hangs from the deck on a spring and a dashpot.
+import math { tau }
 import ./bridge { Kilograms, Position }
 import ./complex { Complex }
 
 // The lightest damping that a designed damper has, as a fraction of critical.
 pub const min_damping_ratio = 0.02
+
+// The range of a damper's own frequency.
+pub const min_hz = 0.01
+pub const max_hz = 1000.0
 
 pub data Oscillator { kg: F64, spring_n_per_m: F64, dashpot_n_s_per_m: F64 }
 
@@ -22,6 +27,14 @@ pub fn Damper.oscillator(self) -> Oscillator {
     dashpot_n_s_per_m: @dashpot_n_s_per_m,
   }
 }
+
+pub fn Damper.hz(self) -> F64 { @omega() / tau }
+
+pub fn Damper.damping_percent(self) -> F64 {
+  100.0 * @dashpot_n_s_per_m / (2.0 * @oscillator().kg * @omega())
+}
+
+fn Damper.omega(self) -> F64 { (@spring_n_per_m / @oscillator().kg).sqrt() }
 
 // How far the spring and dashpot stretch for each newton, at an angular frequency.
 pub fn Oscillator.stretch(self, omega: F64) -> Complex {

@@ -1,5 +1,4 @@
 // The text that the command prints.
-import math { tau }
 import unicode
 import ./bridge { Hardware }
 import ./comfort { Assessment }
@@ -76,16 +75,14 @@ fn why_no_dampers(hardware: Hardware, design: Design) -> Str {
 }
 
 fn damper_row(damper: Damper) -> List<Text> {
-  kg = damper.oscillator().kg
-  omega = (damper.spring_n_per_m / kg).sqrt()
   [
     damper.at_m.text().without_trailing_zeros(),
     "{damper.plates}",
     damper.kg.text().without_trailing_zeros(),
     damper.spring_n_per_m.without_exponent(),
     damper.dashpot_n_s_per_m.without_exponent(),
-    (omega / tau).to_fixed(3),
-    (100.0 * damper.dashpot_n_s_per_m / (2.0 * kg * omega)).to_fixed(1),
+    damper.hz().to_fixed(3),
+    damper.damping_percent().to_fixed(1),
   ]
 }
 

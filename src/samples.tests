@@ -61,6 +61,16 @@ pub fn hung(at: Position, plates: Int, hz: F64, ratio: F64) -> Damper {
   }
 }
 
+// What the designer would enter to have this damper checked.
+pub fn entry_of(damper: Damper) -> bridge.Entry {
+  bridge.Entry {
+    at_m: damper.at_m,
+    plates: damper.plates,
+    spring_n_per_m: damper.spring_n_per_m,
+    dashpot_n_s_per_m: damper.dashpot_n_s_per_m,
+  }
+}
+
 // A number in this range, which is as likely to be in one tenfold part of it as in another.
 pub fn scattered(edit rng: random.Rng, low: F64, high: F64) -> F64 {
   low * (high / low).pow(rng.float())
