@@ -1,10 +1,12 @@
-// The whole job: check the deck as it is, and if it fails, design its dampers and check it again.
+// The whole job: check the deck as it is, and again with the designer's own dampers. If none were
+// entered and it fails, search for some.
 import ./bridge
 import ./comfort { Assessment }
 import ./damper { Damper }
 import ./depths
 import ./layout
 import ./model { Depth, Model, full_snow, no_snow }
+import ./own
 import ./rates
 import ./response
 import ./ridges { Sample }
@@ -67,18 +69,47 @@ spec fn is_all_quieter(after: Assessment, model: Model) -> Bool {
   ends and between
 }
 
+// What's true of any design, whoever chose its dampers.
+spec fn Design.is_checked(self, model: Model) -> Bool {
+  @before.dampers.is_empty()
+    and is_sound(@before, model)
+    and is_sound(@after, model)
+    and @before.rates() == @after.rates()
+    and layout.obeys(@after.dampers, model.bridge.hardware)
+}
+
 pub fn design(model: Model) -> Design {
   proved require bridge.are_distinct(model.bridge.hardware.mounting_points_m)
 
-  claim result.before.dampers.is_empty()
-  claim comfort.are_readings_of(result.before.readings, model, [])
-  claim comfort.are_readings_of(result.after.readings, model, result.after.dampers)
-  claim ridges.are_tops_of(result.before.partial, model, [])
-  claim ridges.are_tops_of(result.after.partial, model, result.after.dampers)
-  claim result.before.rates() == result.after.rates()
-  claim result.before.passes == result.before.is_within_limit(model)
-  claim result.after.passes == result.after.is_within_limit(model)
-  claim layout.obeys(result.after.dampers, model.bridge.hardware)
+  claim if succeeds { result.is_checked(model) }
+  claim if succeeds and result.after.passes { suit_listed_rates(result.after.dampers, model) }
+
+  // The verdict never contradicts the worst acceleration.
+  claim if succeeds {
+    result.after.passes == (result.after.worst() <= comfort.limit(model.bridge))
+  }
+
+  // The designer's own dampers are never changed or left off.
+  claim if model.bridge.hardware.dampers is some(entries) {
+    searched never called and if succeeds { own.are_entered(result.after.dampers, entries) }
+  } else {
+    succeeds and any searched(given) returned found {
+      identical(given, model) and identical(result, found)
+    }
+  }
+
+  hardware = model.bridge.hardware
+  entries = hardware.dampers else return searched(model)
+  damped = comfort.assess(model, own.dampers(entries, hardware))
+  (before, after) = at_same_rates(model, comfort.assess(model, []), damped)
+  proof pass_suits_listed_rates(after, model)
+  Design { before, after }
+}
+
+fn searched(model: Model) -> Design {
+  proved require bridge.are_distinct(model.bridge.hardware.mounting_points_m)
+
+  claim result.is_checked(model)
 
   // The dampers are the ones that the search chose. They're only left off if they don't help.
   claim search.best_layout.calls.size <= 1
@@ -97,15 +128,10 @@ pub fn design(model: Model) -> Design {
 
   claim result.after.dampers.is_empty() or is_all_quieter(result.after, model)
 
-  // The verdict never contradicts the worst acceleration.
-  claim result.after.passes == (result.after.worst() <= comfort.limit(model.bridge))
-
   undamped = comfort.assess(model, [])
   proof pass_suits_listed_rates(undamped, model)
   if undamped.passes { return Design { before: undamped, after: undamped } }
   damped = comfort.assess(model, search.best_layout(model).dampers())
-
-  // The two have different peaks, and the report compares them rate by rate.
   (before, after) = at_same_rates(model, undamped, damped)
   proof comfort.sample_is_true(before, before.worst_sample(), model)
   proof comfort.sample_is_true(after, after.worst_sample(), model)
@@ -115,6 +141,7 @@ pub fn design(model: Model) -> Design {
   Design { before, after: if after.worst() < before.worst() { after } else { before } }
 }
 
+// The two have different peaks, and the report compares them rate by rate.
 fn at_same_rates(model: Model, first: Assessment, second: Assessment) -> (Assessment, Assessment) {
   proved require is_sound(first, model) and is_sound(second, model)
   claim is_sound(result.0, model) and identical(result.0.dampers, first.dampers)

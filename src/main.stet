@@ -7,9 +7,11 @@ import ./beam
 import ./bridge
 import ./design
 import ./model { Model }
+import ./own
 import ./report
 
-// Finds a footbridge's lively modes, and designs tuned dampers that keep it comfortable.
+// Finds a footbridge's lively modes, and designs tuned dampers that keep it comfortable, or checks
+// yours.
 data Options {
   file: cli.FileOrDash,  // the bridge, as JSON, or - for standard input
 }
@@ -58,6 +60,7 @@ fn main() -> u8 {
       io.Error(unread) => "{unread}"
       json.Error(invalid) => "{invalid}"
       bridge.Mistake(mistake) => mistake.message()
+      own.Mistake(mistake) => mistake.message()
       beam.TooManyModes(_) => "the deck has too many spans, or is too soft, to analyze: check that its stiffness is in N·m²"
     })
   }

@@ -1,4 +1,5 @@
 // These tests run the real main on a simulated machine.
+import json
 import server/scenarios { CommandResult, run_command, start_command }
 
 const gorge: Str = embed "../examples/gorge.json"
@@ -292,5 +293,83 @@ test "the bare deck is worst if all snow takes it further from resonance" with s
 
       """
     expect run_command("-", input) == CommandResult { exit_code: 1, stdout }
+  })
+}
+
+// Each is a position, its plates, its spring and its dashpot.
+fn with_dampers(input: Str, dampers: [(F64, F64, F64, F64)]) -> Text {
+  entries = dampers.map(((at, plates, spring, dashpot)) => {
+    json.object()
+      .float("at_m", at)
+      .float("plates", plates)
+      .float("spring_n_per_m", spring)
+      .float("dashpot_n_s_per_m", dashpot)
+      .finish()
+  })
+
+  input.replace(`"plate_kg"`, `"dampers":[` + entries.join(",") + `],"plate_kg"`)
+}
+
+// The example's deck and hardware, with one walking rate.
+fn gorge_at(rate: Str, snow: Int, limit: Str = "0.7") -> Text {
+  deck = `"stiffness_n_m2":4.2e8,"mass_kg_per_m":320,"snow_kg_per_m":` + "{snow}"
+  one_rate(deck, [0, 28], rate, limit, points: "7,10.5,14,17.5,21", plates: 24)
+}
+
+test "my own damper is checked unrounded, though it's needless and makes things worse"
+    with scenarios {
+  input = with_dampers(gorge_at("2.1", snow: 0, limit: "0.4"), [(14.0, 5.0, 19_250.5, 130.0)])
+  with_tool(() => {
+    stdout = """
+      Natural modes, without dampers
+        deck        mode     Hz  modal kg  crest at m  m/s² alone  can walkers excite it?
+        bare           1  2.295      4480        14.0       0.342  no
+        bare           2  9.182      4480         7.0       0.008  no
+        snow-laden     1  2.295      4480        14.0       0.342  no
+        snow-laden     2  9.182      4480         7.0       0.008  no
+
+      Dampers: 5 plates of the 24 allowed, 100 kg in all
+        at m  plates   kg  spring N/m  dashpot N·s/m  tuned to Hz  damping %
+          14       5  100     19250.5            130        2.208        4.7
+
+      Peak acceleration in m/s², with * where it's over the limit
+        rate Hz  bare before  bare after  snow before  snow after
+          2.100        0.342     * 0.468        0.342     * 0.468
+          worst        0.342     * 0.468        0.342     * 0.468
+
+      FAIL: this design doesn't meet the limit of 0.400 m/s², bare and snow-laden.
+      The worst is 0.468 m/s², bare, at 2.100 Hz and 14.0 m along the deck (1 walking rate checked).
+
+      """
+    expect run_command("-", input) == CommandResult { exit_code: 1, stdout }
+  })
+}
+
+test "an empty list of dampers checks the deck alone" with scenarios {
+  (limit, exit_code, verdict) = each(("0.7", 1, "FAIL: this design doesn't"), ("3.146", 0, "PASS"))
+  with_tool(() => {
+    run = run_command("-", input: with_dampers(gorge.replace("0.7", limit), []))
+    expect run.exit_code == exit_code and run.stdout.contains("\n{verdict}")
+    expect run.stdout.contains("\nNo dampers: none were entered.\n")
+  })
+}
+
+test "the example's dampers, entered in any order, print the example's report" with scenarios {
+  printed = [(17.5, 1.0, 4395.0, 19.26), (10.5, 2.0, 5740.0, 54.6), (14.0, 2.0, 7327.0, 71.62)]
+  with_tool(() => {
+    expect run_command("-", with_dampers(gorge, printed)) == CommandResult { stdout: gorge_report }
+  })
+}
+
+test "says what's wrong with my own dampers" with scenarios {
+  input = gorge_at("2.4", snow: 0)
+  too_many = [(14.0, 20.0, 80_000.0, 1300.0), (21.0, 5.0, 20_000.0, 330.0)]
+  with_tool(() => {
+    expect run_command("-", with_dampers(input, [(15.0, 6.0, 24_000.0, 400.0)]))
+      == refusal("the damper at 15.000 m isn't at a listed mounting point")
+    expect run_command("-", with_dampers(input, too_many))
+      == refusal("the dampers have 25 plates in all, but max_plates is 24")
+    expect run_command("-", with_dampers(input, [(14.0, 2.5, 24_000.0, 400.0)]))
+      == refusal(`"hardware.dampers[0].plates": must be a whole number`)
   })
 }

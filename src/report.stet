@@ -68,6 +68,7 @@ fn dampers(hardware: Hardware, design: Design) -> Text {
 }
 
 fn why_no_dampers(hardware: Hardware, design: Design) -> Str {
+  if hardware.dampers is not none { return "none were entered" }
   if design.before.passes { return "the deck doesn't need any" }
   if hardware.mounting_points_m.is_empty() { return "no mounting points are listed" }
   if hardware.max_plates == 0 { return "no plates are allowed" }
@@ -138,6 +139,8 @@ fn verdict(model: Model, after: Assessment) -> Text {
   rates = after.readings.size.with_noun("walking rate", "walking rates")
   outcome = if after.passes {
     "PASS: this design meets"
+  } else if model.bridge.hardware.dampers is not none {
+    "FAIL: this design doesn't meet"
   } else {
     "FAIL: no design was found that meets"
   }

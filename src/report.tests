@@ -86,6 +86,21 @@ fn check_report(entered: Bridge) {
   check_when_built(model, found.after, report)
   check_between_rates(model, found.after)
   check_between_depths(model, found.after)
+  check_entered_again(entered, report)
+}
+
+// As the designer's own, the printed dampers get the same tables and the same verdict.
+fn check_entered_again(entered: Bridge, report: Str) {
+  var again = copy entered
+  again.hardware.dampers = printed_dampers(report).reversed().map(samples.entry_of)
+  model = Model(again)
+  second = whole(model, design.design(model))
+  for section in 0..3 {
+    expect table_in(second, section) == table_in(report, section)
+  }
+
+  expect second.lines().last() == report.lines().last()
+  expect second.contains("PASS") == report.contains("PASS")
 }
 
 // Every listed rate has a row, and each row has its own readings, rounded up.
