@@ -2,7 +2,7 @@
 import parallel
 import ./bridge { Bridge }
 import ./damper { Damper }
-import ./model { Condition, Model, full_snow, no_snow }
+import ./model { Condition, Model, bare_deck, laden_deck }
 import ./rates
 import ./response { Peak }
 import ./ridges { Sample }
@@ -27,15 +27,15 @@ pub type Assessment {
 pub fn limit(bridge: Bridge) -> F64 { F64.from_decimal(bridge.limit_m_per_s2.units, -3) }
 
 pub spec fn is_comfortable(model: Model, dampers: [Damper], rate: F64) -> Bool {
-  response.peak(model, dampers, no_snow, rate).acceleration <= limit(model.bridge)
-    and response.peak(model, dampers, full_snow, rate).acceleration <= limit(model.bridge)
+  response.peak(model, dampers, bare_deck, rate).acceleration <= limit(model.bridge)
+    and response.peak(model, dampers, laden_deck, rate).acceleration <= limit(model.bridge)
 }
 
 // Whether the deck is within the limit wherever it was checked, under any depth of snow.
 pub spec fn Assessment.is_within_limit(self, model: Model) -> Bool {
   (every each in @readings { is_comfortable(model, @dampers, each.rate) })
     and every top in @partial {
-      response.peak(model, @dampers, top.depth, top.rate).acceleration <= limit(model.bridge)
+      response.peak(model, @dampers, top.state, top.rate).acceleration <= limit(model.bridge)
     }
 }
 
@@ -43,8 +43,8 @@ pub spec fn Assessment.is_within_limit(self, model: Model) -> Bool {
 pub spec fn are_true(readings: [Reading], model: Model, dampers: [Damper]) -> Bool {
   every each in readings {
     model.bridge.walking.spans(each.rate)
-      and identical(each.bare, response.peak(model, dampers, no_snow, each.rate))
-      and identical(each.snow, response.peak(model, dampers, full_snow, each.rate))
+      and identical(each.bare, response.peak(model, dampers, bare_deck, each.rate))
+      and identical(each.snow, response.peak(model, dampers, laden_deck, each.rate))
   }
 }
 
@@ -185,8 +185,8 @@ fn readings_at(model: Model, dampers: [Damper], paces: [F64], known: [Reading]) 
 
   parallel.map(paces, rate => known.first_where(each => each.rate == rate) else Reading {
     rate,
-    bare: response.peak(model, dampers, no_snow, rate),
-    snow: response.peak(model, dampers, full_snow, rate),
+    bare: response.peak(model, dampers, bare_deck, rate),
+    snow: response.peak(model, dampers, laden_deck, rate),
   })
 }
 
@@ -200,7 +200,7 @@ fn top_near(model: Model, dampers: [Damper], condition: Condition, start: Readin
     either_side = [top / (1.0 + step), top * (1.0 + step)]
     for rate in either_side {
       if not model.bridge.walking.includes(rate) { continue }
-      found = response.peak(model, dampers, condition.depth, rate).acceleration
+      found = response.peak(model, dampers, condition.state(), rate).acceleration
       if found > height { (top, height) = (rate, found) }
     }
   }
@@ -234,7 +234,7 @@ pub fn Reading.under(self, condition: Condition) -> Peak {
 }
 
 pub fn Reading.sample(self, condition: Condition) -> Sample {
-  Sample { depth: condition.depth, rate: @rate, peak: @under(condition) }
+  Sample { state: condition.state(), rate: @rate, peak: @under(condition) }
 }
 
 pub fn Assessment.worst_reading(self, condition: Condition) -> Reading {
@@ -263,8 +263,8 @@ pub spec fn Assessment.has_sample(self, sample: Sample) -> Bool {
   opaque
   (any each in @readings {
     identical(sample.rate, each.rate)
-      and ((identical(sample.depth, no_snow) and identical(sample.peak, each.bare))
-        or (identical(sample.depth, full_snow) and identical(sample.peak, each.snow)))
+      and ((identical(sample.state, bare_deck) and identical(sample.peak, each.bare))
+        or (identical(sample.state, laden_deck) and identical(sample.peak, each.snow)))
   }) or any top in @partial { identical(top, sample) }
 }
 

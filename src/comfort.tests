@@ -38,7 +38,7 @@ test "a trace of snow isn't mistaken for a worse load than none" {
   entered.deck.damping_percent = each(0.1, 1.0, 5.0)
   entered.deck.snow_kg_per_m = each(1e-300, 1e-6, 3.0, 140.0)
   entered.walking.rates_hz = [2.27, 2.32]
-  expect assess(Model(entered), []).worst_sample().depth == no_snow
+  expect assess(Model(entered), []).worst_sample().state == bare_deck
 }
 
 test "a damper that suits only one condition fails in the other" {
@@ -68,7 +68,7 @@ test "a lightly damped damper hides no peak between the checked rates" {
     near = found.worst_reading(condition).rate
     for step in -20..=20 {
       finer =
-        response.peak(model, dampers, condition.depth, min(near * (1.0 + 2e-4 * F64(step)), 2.4))
+        response.peak(model, dampers, condition.state(), min(near * (1.0 + 2e-4 * F64(step)), 2.4))
       expect finer.acceleration < 1.01 * found.worst_under(condition)
     }
   }
@@ -106,7 +106,7 @@ fn worst_of_many(model: Model, dampers: [Damper], condition: Condition, count: S
   var worst = 0.0
   for step in 0..count {
     rate = slowest + (fastest - slowest) * F64(step) / F64(count - 1)
-    worst = max(worst, response.peak(model, dampers, condition.depth, rate).acceleration)
+    worst = max(worst, response.peak(model, dampers, condition.state(), rate).acceleration)
   }
 
   worst

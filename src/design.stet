@@ -5,7 +5,7 @@ import ./comfort { Assessment }
 import ./damper { Damper }
 import ./depths
 import ./layout
-import ./model { Depth, Model, full_snow, no_snow }
+import ./model { Model, State, bare_deck, laden_deck }
 import ./own
 import ./rates
 import ./response
@@ -16,9 +16,9 @@ pub data Design { before: Assessment, after: Assessment }
 
 spec fn exceeds_without_dampers(model: Model, acceleration: F64) -> Bool {
   any rate: F64 {
-    any depth: Depth {
+    any state: State {
       model.bridge.walking.spans(rate)
-        and response.peak(model, [], depth, rate).acceleration > acceleration
+        and response.peak(model, [], state, rate).acceleration > acceleration
     }
   }
 }
@@ -26,9 +26,9 @@ spec fn exceeds_without_dampers(model: Model, acceleration: F64) -> Bool {
 spec fn reaches(model: Model, dampers: [Damper], acceleration: F64) -> Bool {
   opaque
   any rate: F64 {
-    any depth: Depth {
+    any state: State {
       model.bridge.walking.spans(rate)
-        and response.peak(model, dampers, depth, rate).acceleration >= acceleration
+        and response.peak(model, dampers, state, rate).acceleration >= acceleration
     }
   }
 }
@@ -39,7 +39,8 @@ spec fn suit_listed_rates(dampers: [Damper], model: Model) -> Bool {
   opaque
   every rate in model.bridge.walking.rates_hz {
     comfort.is_comfortable(model, dampers, rate) and every depth in depths.coarse(model) {
-      response.peak(model, dampers, depth, rate).acceleration <= comfort.limit(model.bridge)
+      response.peak(model, dampers, State { depth }, rate).acceleration
+        <= comfort.limit(model.bridge)
     }
   }
 }
@@ -51,18 +52,18 @@ spec fn is_all_quieter(after: Assessment, model: Model) -> Bool {
   ends = every each in after.readings {
     exceeds_without_dampers(
       model,
-      response.peak(model, after.dampers, no_snow, each.rate).acceleration,
+      response.peak(model, after.dampers, bare_deck, each.rate).acceleration,
     )
       and exceeds_without_dampers(
         model,
-        response.peak(model, after.dampers, full_snow, each.rate).acceleration,
+        response.peak(model, after.dampers, laden_deck, each.rate).acceleration,
       )
   }
 
   between = every top in after.partial {
     exceeds_without_dampers(
       model,
-      response.peak(model, after.dampers, top.depth, top.rate).acceleration,
+      response.peak(model, after.dampers, top.state, top.rate).acceleration,
     )
   }
 
@@ -191,7 +192,10 @@ proof fn pass_suits_listed_rates(found: Assessment, model: Model) {
 
   prove every depth in depths.coarse(model) {
     every rate in model.bridge.walking.rates_hz {
-      ridges.reach(found.partial, response.peak(model, found.dampers, depth, rate).acceleration)
+      ridges.reach(
+        found.partial,
+        response.peak(model, found.dampers, State { depth }, rate).acceleration,
+      )
     }
   }
 

@@ -101,7 +101,8 @@ test "the plain model agrees with the verdict on any simple span" (seed: u32) {
   bare = plain.acceleration(entered, after.dampers, 0.0, after.worst_reading(:bare).rate)
   snow = plain.acceleration(entered, after.dampers, 1.0, after.worst_reading(:snow).rate)
   top = after.worst_sample()
-  worst = max(max(bare, snow), plain.acceleration(entered, after.dampers, top.depth, top.rate))
+  worst =
+    max(max(bare, snow), plain.acceleration(entered, after.dampers, top.state.depth, top.rate))
   expect after.worst().is_near(worst, 0.02 * worst)
   expect after.passes == (after.worst() <= F64(entered.limit_m_per_s2.units) / 1000.0)
 }

@@ -1,4 +1,4 @@
-// The deck as a set of modes, under any depth of snow.
+// The deck as a set of modes, under any depth of snow and at any stiffness.
 import math { tau }
 import ./beam { Beam, Sag }
 import ./bridge { Bridge, Deck, Walking }
@@ -13,10 +13,20 @@ pub type Depth = F64 where 0.0 <= it <= 1.0
 pub const no_snow: Depth = 0.0
 pub const full_snow: Depth = 1.0
 
+pub const as_entered = 1.0
+
+// The deck as walkers find it. Its stiffness is a multiple of the one that was entered.
+pub data State { depth: Depth, stiffness: F64 = as_entered }
+
 pub table Condition | label: Str   | depth: Depth {
   bare              | "bare"       | no_snow
   snow              | "snow-laden" | full_snow
 }
+
+pub fn Condition.state(self) -> State { State { depth: @depth } }
+
+pub const bare_deck = State { depth: no_snow }
+pub const laden_deck = State { depth: full_snow }
 
 // A place on the deck, with each mode's deflection there, and the sag for a load there.
 pub data Place { at: F64, deflections: List<F64>, sag: Sag }
@@ -74,6 +84,7 @@ pub fn Model.kg_per_m(self, depth: Depth) -> F64 { mass_of(@bridge.deck, depth) 
 
 pub fn Model.damping_ratio(self) -> F64 { @bridge.deck.damping_percent / 100.0 }
 
+// At the entered stiffness. At another, it goes with the stiffness's square root.
 pub fn Model.natural_hz(self, depth: Depth, mode: Size) -> F64 {
   @beam.shapes[mode].wavenumber.powi(2) * wave_constant(@bridge.deck, depth) / tau
 }

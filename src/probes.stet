@@ -4,7 +4,7 @@ import parallel
 import ./bridge { metres }
 import ./comfort { Assessment }
 import ./damper { Damper }
-import ./model { Condition, Depth, Model, Place }
+import ./model { Condition, Model, Place, State }
 import ./rates
 import ./response { Spot, Tone }
 import ./ridges { Sample }
@@ -13,7 +13,7 @@ import ./survey
 // The first rates are this far apart, which is half the width of the sharpest damper's notch.
 const first_spacing = 0.02
 
-pub data Probe { depth: Depth, rate: F64, tones: List<Tone> }
+pub data Probe { state: State, rate: F64, tones: List<Tone> }
 
 pub data Probes {
   mounts: List<Place>,
@@ -37,11 +37,11 @@ pub fn Probes.new(model: Model) -> Probes {
 
   for condition in Condition.all {
     for rate in rates.sweep(model.bridge.walking, first_spacing) {
-      probes.watch(model, condition.depth, rate)
+      probes.watch(model, condition.state(), rate)
     }
 
     for found in survey.findings(model, condition) {
-      for resonance in found.resonances { probes.watch(model, condition.depth, resonance.rate) }
+      for resonance in found.resonances { probes.watch(model, condition.state(), resonance.rate) }
       crest = model.crest(found.mode)
       probes.spots.push_unique(Spot { walker: crest, listener: crest })
     }
@@ -56,7 +56,7 @@ pub fn Probes.learn(edit self, model: Model, check: Assessment, seen: F64) -> Bo
   for condition in Condition.all {
     for reading in check.peaks(condition) {
       if reading.under(condition).acceleration > seen {
-        @watch(model, condition.depth, reading.rate)
+        @watch(model, condition.state(), reading.rate)
         @spots.push_unique(reading.under(condition).spot)
       }
     }
@@ -71,7 +71,7 @@ pub fn Probes.learn(edit self, model: Model, check: Assessment, seen: F64) -> Bo
 pub fn Probes.follow(edit self, model: Model, dampers: [Damper], seen: F64) -> Bool {
   size_before = @watched.size + @spots.size
   moved = parallel.map(@tops, top => {
-    ridges.top_from(model, dampers, ridges.sample(model, dampers, top.depth, top.rate))
+    ridges.top_from(model, dampers, ridges.sample(model, dampers, top.state, top.rate))
   })
 
   @watch_tops(model, moved, seen)
@@ -83,24 +83,24 @@ pub fn Probes.follow(edit self, model: Model, dampers: [Damper], seen: F64) -> B
 fn Probes.watch_tops(edit self, model: Model, tops: [Sample], seen: F64) {
   @tops.clear()
   for top in tops.sorted_by(each => -each.peak.acceleration) {
-    if @tops.any(higher => is_beside(model, top, higher.depth, higher.rate)) { continue }
+    if @tops.any(higher => is_beside(model, top, higher.state, higher.rate)) { continue }
     @tops.push(top)
     if top.peak.acceleration > seen {
       @spots.push_unique(top.peak.spot)
-      is_watched = @watched.any(probe => is_beside(model, top, probe.depth, probe.rate))
-      if not is_watched { @watch(model, top.depth, top.rate) }
+      is_watched = @watched.any(probe => is_beside(model, top, probe.state, probe.rate))
+      if not is_watched { @watch(model, top.state, top.rate) }
     }
   }
 }
 
 // Whether a place is so near a top that it's within about 0.1% of its height.
-fn is_beside(model: Model, top: Sample, depth: Depth, rate: F64) -> Bool {
+fn is_beside(model: Model, top: Sample, state: State, rate: F64) -> Bool {
   near = rates.step_of(model) / 8.0
   (rate / top.rate).is_near(1.0, near)
-    and (model.kg_per_m(depth) / model.kg_per_m(top.depth)).is_near(1.0, near)
+    and (model.kg_per_m(state.depth) / model.kg_per_m(top.state.depth)).is_near(1.0, near)
 }
 
-fn Probes.watch(edit self, model: Model, depth: Depth, rate: F64) {
-  if @watched.any(probe => probe.depth == depth and probe.rate == rate) { return }
-  @watched.push(Probe { depth, rate, tones: response.tones(model, depth, rate) })
+fn Probes.watch(edit self, model: Model, state: State, rate: F64) {
+  if @watched.any(probe => probe.state == state and probe.rate == rate) { return }
+  @watched.push(Probe { state, rate, tones: response.tones(model, state, rate) })
 }

@@ -5,7 +5,7 @@ test "begins with each resonance, at each crest" {
   probes = Probes(model)
   condition = each(Condition.all)
   resonance = model.natural_hz(condition.depth, 0)
-  expect probes.watched.any(probe => probe.depth == condition.depth and probe.rate == resonance)
+  expect probes.watched.any(probe => probe.state == condition.state() and probe.rate == resonance)
   expect probes.spots.map(spot => spot.walker) == [model.crest(0), model.crest(1)]
 }
 
@@ -17,7 +17,7 @@ test "learns a peak that's above what was seen, once" {
   expect probes.learn(model, check, 0.0)
   worst = check.worst_reading(:snow)
   expect probes.watched.any(
-    probe => probe.depth == Condition.snow.depth and probe.rate == worst.rate
+    probe => probe.state == Condition.snow.state() and probe.rate == worst.rate
   )
   expect probes.spots.has(worst.snow.spot)
   expect not probes.learn(model, check, 0.0)
@@ -34,7 +34,7 @@ test "follows a top under part of the snow as the damper is retuned, and learns 
   retuned: List<Damper> = [hung(14, 1, 2.2, 0.05)]
   expect probes.follow(model, retuned, 0.0) and not probes.follow(model, retuned, 0.0)
   worst = comfort.assess(model, retuned).worst_sample()
-  expect probes.watched.count(probe => probe.depth.is_near(worst.depth, 1e-3)) == 1
+  expect probes.watched.count(probe => probe.state.depth.is_near(worst.state.depth, 1e-3)) == 1
 }
 
 test "the forces' frequencies reach the highest harmonic" {

@@ -147,7 +147,7 @@ fn verdict(model: Model, after: Assessment) -> Text {
 
   """
     {outcome} the limit of {model.bridge.limit_m_per_s2} m/s², bare and snow-laden.
-    The worst is {acceleration(peak.acceleration)} m/s², {load(model, worst.depth)}, at {worst.rate.to_fixed(3)} Hz and {model.stations[peak.spot.listener].at.to_fixed(1)} m along the deck ({rates} checked).
+    The worst is {acceleration(peak.acceleration)} m/s², {load(model, worst.state.depth)}, at {worst.rate.to_fixed(3)} Hz and {model.stations[peak.spot.listener].at.to_fixed(1)} m along the deck ({rates} checked).
 
     """
 }

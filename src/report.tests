@@ -133,7 +133,7 @@ fn check_readings(entered: Bridge, found: Design, report: Str) {
     worst_after = thousandths(cells[1])
   }
 
-  depth_off_by = printed_depth(entered, report) - found.after.worst_sample().depth
+  depth_off_by = printed_depth(entered, report) - found.after.worst_sample().state.depth
   expect depth_off_by.abs() * entered.deck.snow_kg_per_m <= 0.5
   is_between = Condition.all.all(each => found.after.worst() > found.after.worst_under(each))
   expect report.contains("kg/m of snow") == is_between
@@ -156,7 +156,8 @@ fn check_when_built(model: Model, after: Assessment, report: Str) {
   ]
   if printed_under_any_snow(report) is some(both) { cells.push((after.worst_sample(), both[1])) }
   for (at, cell) in cells {
-    built = reference.acceleration(printed_dampers(report), at.depth, at.rate, reference.grid(40))
+    built =
+      reference.acceleration(printed_dampers(report), at.state.depth, at.rate, reference.grid(40))
     expect 0.99 * built <= number(cell) <= 1.01 * built + 0.001
   }
 }
@@ -167,7 +168,8 @@ fn check_between_rates(model: Model, after: Assessment) {
     worst = after.worst_under(condition)
     for index in 1..after.readings.size {
       rate = (after.readings[index - 1].rate + after.readings[index].rate) / 2.0
-      expect response.peak(model, after.dampers, condition.depth, rate).acceleration <= 1.01 * worst
+      expect response.peak(model, after.dampers, condition.state(), rate).acceleration
+        <= 1.01 * worst
     }
   }
 }

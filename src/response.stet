@@ -3,7 +3,7 @@ import math { tau }
 import ./bridge { metres }
 import ./complex { Complex, Factors }
 import ./damper { Damper }
-import ./model { Depth, Model, Place }
+import ./model { Model, Place, State }
 
 // This many stations are measured side by side.
 const lanes = 16
@@ -22,24 +22,24 @@ pub data Tone {
   sag_gain: F64,         // the same for a sag
 }
 
-pub fn tones(model: Model, depth: Depth, rate: F64) -> List<Tone> {
+pub fn tones(model: Model, state: State, rate: F64) -> List<Tone> {
   model.harmonics.map(harmonic => {
     omega = tau * rate * F64(harmonic.multiple)
     gains = List.filled_by(model.mode_count(), mode => {
-      natural = tau * model.natural_hz(depth, mode)
+      natural = tau * model.natural_hz(state.depth, mode) * state.stiffness.sqrt()
       resistance = Complex {
         re: natural * natural - omega * omega,
         im: 2.0 * model.damping_ratio() * natural * omega,
       }
 
-      resistance.inverse() / model.kg_per_m(depth)
+      resistance.inverse() / model.kg_per_m(state.depth)
     })
 
     Tone {
       omega,
       scale: harmonic.newtons * omega * omega,
       gains,
-      sag_gain: 1.0 / model.bridge.deck.stiffness_n_m2,
+      sag_gain: 1.0 / (model.bridge.deck.stiffness_n_m2 * state.stiffness),
     }
   })
 }
@@ -53,11 +53,11 @@ pub fn Tone.flexibility(self, a: Place, b: Place) -> Complex {
 
 // The largest acceleration at any station, with the walker at any station. The harmonics' phases
 // aren't known, so their amplitudes are added.
-pub fn peak(model: Model, dampers: [Damper], depth: Depth, rate: F64) -> Peak {
+pub fn peak(model: Model, dampers: [Damper], state: State, rate: F64) -> Peak {
   claim result.acceleration >= 0.0
 
   mounts = dampers.map(damper => model.place(metres(damper.at_m)))
-  harmonics = tones(model, depth, rate)
+  harmonics = tones(model, state, rate)
   joints = harmonics.map(tone => joints_of(tone, dampers, mounts))
 
   // The deck's motion is a sum of shapes: the modes, each damper's sag, and the walker's sag.
@@ -98,12 +98,12 @@ pub fn at_spot(
   model: Model,
   dampers: [Damper],
   mounts: [Place],
-  depth: Depth,
+  state: State,
   rate: F64,
   spot: Spot,
 ) -> F64 {
   (walker, listener) = (model.stations[spot.walker], model.stations[spot.listener])
-  tones(model, depth, rate).sum(tone => {
+  tones(model, state, rate).sum(tone => {
     var pulls = mounts.map(mount => tone.flexibility(mount, walker))
     joints_of(tone, dampers, mounts).solve(edit pulls)
     var motion = tone.flexibility(walker, listener)

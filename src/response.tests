@@ -1,7 +1,7 @@
 import random
 import ./bridge { Position }
 import ./exact { Exact }
-import ./model { full_snow, no_snow }
+import ./model { Depth, bare_deck, full_snow, no_snow }
 import ./plain
 import ./samples { clamped, deck_on, gorge, hung, overhung, pinned }
 
@@ -9,7 +9,7 @@ test "an undamped span at resonance shakes most in the middle, by the textbook's
   var design = gorge()
   design.walking.harmonics_n = [280.0]
   model = Model(design)
-  found = peak(model, [], no_snow, model.natural_hz(no_snow, 0))
+  found = peak(model, [], bare_deck, model.natural_hz(no_snow, 0))
   expect found.acceleration.is_near(280.0 / (2.0 * 0.01 * 4480.0), 1e-3)
   expect model.stations[found.spot.walker].at.is_near(14.0, 0.01)
   expect model.stations[found.spot.listener].at.is_near(14.0, 0.01)
@@ -20,14 +20,14 @@ test "a cantilever shakes most at its very tip, whichever end that is" {
   var lookout = gorge()
   lookout.deck = deck_on(17, [support])
   model = Model(lookout)
-  spot = peak(model, [], no_snow, 2.2).spot
+  spot = peak(model, [], bare_deck, 2.2).spot
   expect model.stations[spot.walker].at == tip and model.stations[spot.listener].at == tip
 }
 
 test "a damper over a support does nothing" {
   model = Model(gorge())
-  with_damper = peak(model, [hung(28, 10, 2.2, 0.1)], no_snow, 2.3)
-  expect with_damper.acceleration.is_near(peak(model, [], no_snow, 2.3).acceleration, 1e-12)
+  with_damper = peak(model, [hung(28, 10, 2.2, 0.1)], bare_deck, 2.3)
+  expect with_damper.acceleration.is_near(peak(model, [], bare_deck, 2.3).acceleration, 1e-12)
 }
 
 test "the worst spot alone has the peak's acceleration" (seed: u32, depth: Depth) {
@@ -36,8 +36,8 @@ test "the worst spot alone has the peak's acceleration" (seed: u32, depth: Depth
   dampers = List.filled_by(rng.below(4), _ => samples.any_damper(edit rng, model.bridge.deck))
   mounts = dampers.map(damper => model.place(metres(damper.at_m)))
   rate = 1.6 + 0.8 * rng.float()
-  found = peak(model, dampers, depth, rate)
-  expect at_spot(model, dampers, mounts, depth, rate, found.spot)
+  found = peak(model, dampers, State { depth }, rate)
+  expect at_spot(model, dampers, mounts, State { depth }, rate, found.spot)
     .is_near(found.acceleration, 1e-8 * found.acceleration)
 }
 
@@ -52,7 +52,7 @@ fn check_against_plain(seed: u32, depth: Depth) {
 
   rate = 1.6 + 0.8 * rng.float()
 
-  found = peak(Model(design), dampers, depth, rate).acceleration
+  found = peak(Model(design), dampers, State { depth }, rate).acceleration
   expected = plain.acceleration(design, dampers, depth, rate)
   expect found.is_near(expected, 0.01 * expected)
 }
@@ -73,7 +73,7 @@ fn ratio_to_exact(
   depth: Depth,
   rate: F64,
 ) -> F64 {
-  found = peak(model, dampers, depth, rate)
+  found = peak(model, dampers, State { depth }, rate)
   spot = [found.spot.walker, found.spot.listener].map(station => model.stations[station].at)
   found.acceleration / reference.acceleration(dampers, depth, rate, reference.grid(16) + spot)
 }
@@ -133,7 +133,7 @@ test "the modes that are left out detune a heavy damper" {
   })
 
   model = Model(overhung())
-  expect peak(model, dampers, no_snow, 3.2).acceleration.is_near(0.324, 0.0005)
+  expect peak(model, dampers, bare_deck, 3.2).acceleration.is_near(0.324, 0.0005)
   expect ratio_to_exact(model, Exact(overhung()), dampers, no_snow, 3.2).is_near(1.0, 0.002)
 }
 
@@ -146,4 +146,23 @@ test "matches the exact model with up to six harmonics" (seed: u32, depth: Depth
   dampers = List.filled_by(rng.below(2), _ => samples.any_damper(edit rng, entered.deck))
   rate = 1.6 + 0.8 * rng.float()
   expect ratio_to_exact(Model(entered), Exact(entered), dampers, depth, rate).is_near(1.0, 0.01)
+}
+
+// The model keeps the modes that the entered deck needs, and those are enough for the softest.
+test "at another stiffness, matches the exact model of a deck that's built so" (
+  seed: u32,
+  depth: Depth,
+) {
+  set_time_limit(120s)
+  var rng = random.new(seed)
+  entered = samples.any_bridge(edit rng)
+  dampers = List.filled_by(rng.below(3), _ => samples.any_damper(edit rng, entered.deck))
+  state = State { depth, stiffness: if rng.chance(0.5) { 0.7 } else { 0.7 + 0.6 * rng.float() } }
+  (model, reference) = (Model(entered), Exact(samples.built(entered, state), half_waves: 200))
+  for rate in [2.4, reference.natural_hz(depth, 0).clamp(1.6, 2.4)] {
+    found = peak(model, dampers, state, rate)
+    spot = [found.spot.walker, found.spot.listener].map(station => model.stations[station].at)
+    expected = reference.acceleration(dampers, depth, rate, reference.grid(16) + spot)
+    expect found.acceleration.is_near(expected, 0.01 * expected)
+  }
 }

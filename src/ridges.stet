@@ -8,7 +8,7 @@ import parallel
 import ./bridge { metres }
 import ./damper { Damper }
 import ./depths
-import ./model { Depth, Model, Place, full_snow, no_snow }
+import ./model { Depth, Model, Place, State, full_snow, no_snow }
 import ./rates
 import ./response { Peak, Spot }
 
@@ -19,17 +19,17 @@ const halvings_along = 10
 // After each step it gets back to the crest, by halving a step across the ridge this many times.
 const halvings_across = 6
 
-// The deck's response at one rate, under one depth of snow.
-pub data Sample { depth: Depth, rate: F64, peak: Peak }
+// The deck's response at one rate, in one state.
+pub data Sample { state: State, rate: F64, peak: Peak }
 
-pub fn sample(model: Model, dampers: [Damper], depth: Depth, rate: F64) -> Sample {
-  Sample { depth, rate, peak: response.peak(model, dampers, depth, rate) }
+pub fn sample(model: Model, dampers: [Damper], state: State, rate: F64) -> Sample {
+  Sample { state, rate, peak: response.peak(model, dampers, state, rate) }
 }
 
 // Whether it has the deck's response, at a rate that the designer asked about.
 pub spec fn Sample.is_true(self, model: Model, dampers: [Damper]) -> Bool {
   model.bridge.walking.spans(@rate)
-    and identical(@peak, response.peak(model, dampers, @depth, @rate))
+    and identical(@peak, response.peak(model, dampers, @state, @rate))
     and @peak.acceleration >= 0.0
 }
 
@@ -48,13 +48,16 @@ pub spec fn are_tops_of(tops: [Sample], model: Model, dampers: [Damper]) -> Bool
   walking = model.bridge.walking
   cover_coarse = every depth in depths.coarse(model) {
     every rate in rates.checked(model) {
-      reach(tops, response.peak(model, dampers, depth, rate).acceleration)
+      reach(tops, response.peak(model, dampers, State { depth }, rate).acceleration)
     }
   }
 
   cover_fine = every depth in depths.fine(model) {
-    reach(tops, response.peak(model, dampers, depth, walking.slowest()).acceleration)
-      and reach(tops, response.peak(model, dampers, depth, walking.fastest()).acceleration)
+    reach(tops, response.peak(model, dampers, State { depth }, walking.slowest()).acceleration)
+      and reach(
+        tops,
+        response.peak(model, dampers, State { depth }, walking.fastest()).acceleration,
+      )
   }
 
   are_true(tops, model, dampers) and cover_coarse and cover_fine
@@ -68,7 +71,7 @@ pub fn tops(model: Model, dampers: [Damper], ends: [Sample]) -> List<Sample> {
   starts = crossings(model, dampers)
   climbed = parallel.map(starts, start => top_from(model, dampers, start))
   from_ends = parallel.map(ends, start => top_from(model, dampers, start))
-  found = climbed + from_ends.filter(top => no_snow < top.depth < full_snow)
+  found = climbed + from_ends.filter(top => no_snow < top.state.depth < full_snow)
   prove every index, start in starts { start.peak.acceleration <= found[index].peak.acceleration }
   prove every height: F64 {
     if reach(starts, height) { reach(found, height) }
@@ -88,7 +91,7 @@ fn crossings(model: Model, dampers: [Damper]) -> List<Sample> {
     invariant are_true(found, model, dampers)
     invariant every done in coarse[..index] {
       every rate in paces {
-        reach(found, response.peak(model, dampers, done, rate).acceleration)
+        reach(found, response.peak(model, dampers, State { depth: done }, rate).acceleration)
       }
     }
 
@@ -104,10 +107,10 @@ fn peaks_under(model: Model, dampers: [Damper], depth: Depth, paces: [F64]) -> L
   proved require every rate in paces { model.bridge.walking.spans(rate) }
   claim are_true(result, model, dampers)
   claim every rate in paces {
-    reach(result, response.peak(model, dampers, depth, rate).acceleration)
+    reach(result, response.peak(model, dampers, State { depth }, rate).acceleration)
   }
 
-  line = parallel.map(paces, rate => sample(model, dampers, depth, rate))
+  line = parallel.map(paces, rate => sample(model, dampers, State { depth }, rate))
   peaks(line)
 }
 
@@ -115,10 +118,10 @@ fn peaks_at(model: Model, dampers: [Damper], under: [Depth], rate: F64) -> List<
   proved require model.bridge.walking.spans(rate)
   claim are_true(result, model, dampers)
   claim every depth in under {
-    reach(result, response.peak(model, dampers, depth, rate).acceleration)
+    reach(result, response.peak(model, dampers, State { depth }, rate).acceleration)
   }
 
-  line = parallel.map(under, depth => sample(model, dampers, depth, rate))
+  line = parallel.map(under, depth => sample(model, dampers, State { depth }, rate))
   peaks(line)
 }
 
@@ -157,8 +160,8 @@ pub fn top_from(model: Model, dampers: [Damper], start: Sample) -> Sample {
   var top = copy start
   loop {
     spot = top.peak.spot
-    summit = Hill { model, dampers, mounts, spot }.climb(top.depth, top.rate)
-    found = sample(model, dampers, summit.depth, summit.rate)
+    summit = Hill { model, dampers, mounts, spot }.climb(top.state.depth, top.rate)
+    found = sample(model, dampers, State { depth: summit.depth }, summit.rate)
     if not found.peak.acceleration > top.peak.acceleration { return top }
     top = found
     if top.peak.spot == spot { return top }
@@ -213,5 +216,9 @@ fn Hill.crest(self, depth: Depth, near: F64, reach: F64) -> Point {
 }
 
 fn Hill.at(self, depth: Depth, rate: F64) -> Point {
-  Point { depth, rate, height: response.at_spot(@model, @dampers, @mounts, depth, rate, @spot) }
+  Point {
+    depth,
+    rate,
+    height: response.at_spot(@model, @dampers, @mounts, State { depth }, rate, @spot),
+  }
 }

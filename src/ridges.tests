@@ -15,7 +15,7 @@ test "finds the textbook's load and top, however sharp it is" {
   top = highest(model, [])
   (ratio, tuned_kg_per_m) =
     (model.damping_ratio(), 320.0 * (model.natural_hz(no_snow, 0) / top.rate).powi(2))
-  expect model.kg_per_m(top.depth).is_near((1.0 - 2.0 * ratio * ratio) * tuned_kg_per_m, 0.02)
+  expect model.kg_per_m(top.state.depth).is_near((1.0 - 2.0 * ratio * ratio) * tuned_kg_per_m, 0.02)
   expected = 280.0 / (2.0 * ratio * 14.0 * tuned_kg_per_m * (1.0 - ratio * ratio).sqrt())
   expect top.peak.acceleration.is_near(expected, 1e-4 * expected)
 }
@@ -25,17 +25,18 @@ test "finds a ridge that crosses a narrow range of rates between two coarse dept
   entered.deck.damping_percent = 0.1
   entered.walking.rates_hz = [2.1, 2.105]
   top = highest(Model(entered), [])
-  expect top.rate == 2.105 and Model(entered).natural_hz(top.depth, 0).is_near(2.105, 1e-4)
+  expect top.rate == 2.105 and Model(entered).natural_hz(top.state.depth, 0).is_near(2.105, 1e-4)
 }
 
 test "a top between the rates and between the depths is a top of the exact beam" {
   dampers = [hung(10.5, 2, 1.893, 0.056), hung(14, 1, 2.364, 0.028), hung(17.5, 1, 2.236, 0.032)]
   top = highest(Model(gorge()), dampers)
-  expect (140.0 * top.depth).is_near(59.0, 0.5)
+  expect (140.0 * top.state.depth).is_near(59.0, 0.5)
 
   reference = Exact(gorge())
-  built = reference.acceleration(dampers, top.depth, top.rate, [14.0])
+  built = reference.acceleration(dampers, top.state.depth, top.rate, [14.0])
   expect top.peak.acceleration.is_near(built, 1e-3 * built)
   (deeper, faster) = (each(-0.01, 0.0, 0.01), each(-0.004, 0.0, 0.004))
-  expect reference.acceleration(dampers, top.depth + deeper, top.rate + faster, [14.0]) <= built
+  expect reference.acceleration(dampers, top.state.depth + deeper, top.rate + faster, [14.0])
+    <= built
 }

@@ -3,7 +3,7 @@ import math { pi, tau }
 import random
 import ./bridge { Bridge, Deck, Hardware, Length, Position, Support, Walking }
 import ./damper { Damper }
-import ./model { Model }
+import ./model { Model, State }
 import ./response
 
 const gorge_json: [u8] = embed "../examples/gorge.json"
@@ -47,6 +47,13 @@ pub fn clamped(at: Position) -> Support { Support { at_m: at, kind: :clamped } }
 // The gorge's section, on other supports.
 pub fn deck_on(length: Length, supports: [Support]) -> Deck {
   Deck { ..gorge().deck, length_m: length, supports: copy supports }
+}
+
+// The bridge that has this state's stiffness as its own.
+pub fn built(entered: Bridge, state: State) -> Bridge {
+  var changed = copy entered
+  changed.deck.stiffness_n_m2 = state.stiffness * entered.deck.stiffness_n_m2
+  changed
 }
 
 // A damper of the gorge's 20 kg plates, with this frequency and damping ratio.
@@ -140,7 +147,7 @@ pub fn worst_by_chance(model: Model, dampers: [Damper], edit rng: random.Rng) ->
     })
 
     rate = slowest + (fastest - slowest) * tried[0]
-    found = response.peak(model, dampers, tried[1], rate).acceleration
+    found = response.peak(model, dampers, State { depth: tried[1] }, rate).acceleration
     if found > worst { (worst, best) = (found, [tried[0], tried[1]]) }
   }
 
