@@ -13,6 +13,7 @@ pub type Acceleration = Decimal(3)
 pub type Length = Metres where 0 < it <= 100_000
 pub type Position = Metres where 0 <= it <= 100_000
 pub type Stiffness = F64 where 1.0 <= it <= 1e18, "must be 1 to 1e18"
+pub type TolerancePercent = Int where 0 <= it <= 30
 pub type DeckMass = F64 where 0.001 <= it <= 1e9, "must be 0.001 to 1e9"
 pub type SnowMass = F64 where 0.0 <= it <= 1e9, "must be 0 to 1e9"
 pub type DampingPercent = F64 where 0.1 <= it <= 50.0, "must be 0.1 to 50"
@@ -33,6 +34,7 @@ pub data Support { at_m: Position, kind: SupportKind }
 pub data Deck {
   length_m: Length,
   stiffness_n_m2: Stiffness,
+  stiffness_tolerance_percent: TolerancePercent = 0,
   mass_kg_per_m: DeckMass,
   snow_kg_per_m: SnowMass,
   damping_percent: DampingPercent,
@@ -78,6 +80,16 @@ pub fn Mistake.message(self) -> Text {
 }
 
 pub fn metres(length: Metres) -> F64 { F64.from_decimal(length.units, -3) }
+
+// The ends of the tolerance, as multiples of the entered stiffness.
+pub fn Deck.softest(self) -> F64 { F64(100 - @stiffness_tolerance_percent) / 100.0 }
+pub fn Deck.stiffest(self) -> F64 { F64(100 + @stiffness_tolerance_percent) / 100.0 }
+
+pub spec fn Deck.tolerates(self, multiple: F64) -> Bool {
+  F64(100 - @stiffness_tolerance_percent) / 100.0
+    <= multiple
+    <= F64(100 + @stiffness_tolerance_percent) / 100.0
+}
 
 pub fn Walking.slowest(self) -> Rate {
   claim @rates_hz.has(result) and every rate in @rates_hz { result <= rate }

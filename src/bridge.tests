@@ -63,3 +63,11 @@ test "reads the designer's own dampers, and tells an empty list from none" {
 test "names the damper whose plates aren't a whole number of at least 1" {
   expect refused_field("24", with_damper(each("0", "-1", "2.5"))) == "hardware.dampers[1].plates"
 }
+
+test "the tolerance is a whole number from 0 to 30, and 0 by default" {
+  field = `4.2e8, "stiffness_tolerance_percent": `
+  expect parse(gorge).deck.stiffness_tolerance_percent == 0
+  expect parse_changed("4.2e8", field + "30").deck.stiffness_tolerance_percent == 30
+  expect refused_field("4.2e8", field + each("-1", "31", "2.5"))
+    == "deck.stiffness_tolerance_percent"
+}

@@ -13,7 +13,7 @@ const rates_per_damping_ratio = 4.0
 pub spec fn widest_step(damping_percent: F64) -> F64 { min(damping_percent / 100.0, 0.02) / 4.0 }
 
 // Whether one of the rates is at this pace, or at most a step below it.
-spec fn covers(rates: [F64], pace: F64, step: F64) -> Bool {
+pub spec fn covers(rates: [F64], pace: F64, step: F64) -> Bool {
   any rate in rates { rate == pace or 0.0 < rate < pace < rate * (1.0 + step) }
 }
 
@@ -96,20 +96,31 @@ pub fn sweep(walking: Walking, spacing: F64) -> List<F64> {
     if walking.spans(pace) { covers(result, pace, spacing) }
   }
 
-  var rates = List<F64>(), rate: F64 = walking.slowest()
-  fastest = walking.fastest()
-  while rate < fastest {
-    invariant rate >= walking.slowest()
-    invariant every pace: F64 {
-      if walking.slowest() <= pace < rate { covers(rates, pace, spacing) }
-    }
+  between(walking.slowest(), walking.fastest(), spacing)
+}
 
-    rates.push(rate)
-    rate *= 1.0 + spacing
+// The same for any positive numbers. It begins and ends with these two.
+pub fn between(low: F64, high: F64, spacing: F64) -> List<F64> {
+  require 0.1 <= low <= high <= 10.0 and 0.0001 <= spacing <= 1.0
+  claim result.has(low) and result.has(high)
+  claim every value in result { low <= value <= high }
+  claim every value: F64 {
+    if low <= value <= high { covers(result, value, spacing) }
   }
 
-  rates.push(fastest)
-  rates
+  var values = List<F64>(), next = low
+  while next < high {
+    invariant next >= low and (next == low or values.has(low))
+    invariant every value: F64 {
+      if low <= value < next { covers(values, value, spacing) }
+    }
+
+    values.push(next)
+    next *= 1.0 + spacing
+  }
+
+  values.push(high)
+  values
 }
 
 // The rates that excite a mode of the deck without dampers, bare or under snow.

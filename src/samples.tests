@@ -13,6 +13,12 @@ pub fn gorge() -> Bridge {
   bridge.parse(gorge_json) catch _ { panic("the example is valid") }
 }
 
+pub fn gorge_within(percent: bridge.TolerancePercent) -> Bridge {
+  var entered = gorge()
+  entered.deck.stiffness_tolerance_percent = percent
+  entered
+}
+
 // A light, soft span whose quietest designs hang tonnes beside a support.
 pub const overhung_json = `{"deck":{"length_m":25,"stiffness_n_m2":1.94e7,"mass_kg_per_m":129,`
   + `"snow_kg_per_m":0,"damping_percent":3,`
