@@ -69,6 +69,11 @@ fn sweep(deck: Deck, spacing: F64) -> List<Depth> {
 // The depth that makes the deck this fraction heavier, if that's between no snow and all of it.
 pub fn deeper(deck: Deck, depth: Depth, fraction: F64) -> Depth? {
   if deck.snow_kg_per_m == 0.0 { return none }
-  next = depth + fraction * (deck.mass_kg_per_m / deck.snow_kg_per_m + depth)
+  next = heavier(deck, depth, fraction)
   if no_snow < next < full_snow { next } else { none }
+}
+
+// The same, whether or not there's that much snow.
+pub fn heavier(deck: Deck, depth: Depth, fraction: F64) -> F64 {
+  depth + fraction * (deck.mass_kg_per_m / deck.snow_kg_per_m + depth)
 }

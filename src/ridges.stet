@@ -8,16 +8,11 @@ import parallel
 import ./bridge { metres }
 import ./damper { Damper }
 import ./depths
-import ./model { Depth, Model, Place, State, full_snow, no_snow }
+import ./hills
+import ./lines { Case }
+import ./model { Depth, Model, State, full_snow, no_snow }
 import ./rates
-import ./response { Peak, Spot }
-
-// A climb halves its step along a ridge this many times, which finds the top's load to within a
-// hundred thousandth of the deck's mass.
-const halvings_along = 10
-
-// After each step it gets back to the crest, by halving a step across the ridge this many times.
-const halvings_across = 6
+import ./response { Peak }
 
 // The deck's response at one rate, in one state.
 pub data Sample { state: State, rate: F64, peak: Peak }
@@ -160,65 +155,13 @@ pub fn top_from(model: Model, dampers: [Damper], start: Sample) -> Sample {
   var top = copy start
   loop {
     spot = top.peak.spot
-    summit = Hill { model, dampers, mounts, spot }.climb(top.state.depth, top.rate)
-    found = sample(model, dampers, State { depth: summit.depth }, summit.rate)
+    summit = hills.climb_between_loads(model, Case { state: top.state, rate: top.rate }, case => {
+      response.at_spot(model, dampers, mounts, case.state, case.rate, spot)
+    })
+
+    found = sample(model, dampers, summit.state, summit.rate)
     if not found.peak.acceleration > top.peak.acceleration { return top }
     top = found
     if top.peak.spot == spot { return top }
-  }
-}
-
-// The acceleration at one spot, over all rates and depths.
-type Hill { model: read Model, dampers: [Damper], mounts: [Place], spot: Spot }
-data Point { depth: Depth, rate: F64, height: F64 }
-
-// Follows the crest uphill, in ever shorter steps. Each moves a resonance by at most `step`.
-fn Hill.climb(self, depth: Depth, rate: F64) -> Point {
-  claim if @model.bridge.walking.spans(rate) { @model.bridge.walking.spans(result.rate) }
-
-  var step = 2.0 * rates.step_of(@model)
-  var top = @crest(depth, rate, step)
-  for _ in 0..=halvings_along {
-    for shift in [-step, step] {
-      heavier = depths.mass_per_frequency * shift
-      while depths.deeper(@model.bridge.deck, top.depth, heavier) is some(next) {
-        found = @crest(next, top.rate, step)
-        if not found.height > top.height { break }
-        top = found
-      }
-    }
-
-    step /= 2.0
-  }
-
-  top
-}
-
-// Goes uphill from a rate that's about `reach` from the crest, under one depth.
-fn Hill.crest(self, depth: Depth, near: F64, reach: F64) -> Point {
-  claim if @model.bridge.walking.spans(near) { @model.bridge.walking.spans(result.rate) }
-
-  walking = @model.bridge.walking
-  var top = @at(depth, near), step = reach
-  for _ in 0..halvings_across {
-    step /= 2.0
-    for (shift, edge) in [(-step, walking.slowest()), (step, walking.fastest())] {
-      loop {
-        rate = top.rate * (1.0 + shift)
-        found = @at(depth, if walking.includes(rate) { rate } else { edge })
-        if not found.height > top.height { break }
-        top = found
-      }
-    }
-  }
-
-  top
-}
-
-fn Hill.at(self, depth: Depth, rate: F64) -> Point {
-  Point {
-    depth,
-    rate,
-    height: response.at_spot(@model, @dampers, @mounts, State { depth }, rate, @spot),
   }
 }
