@@ -19,10 +19,10 @@ pub type Reading { pub readonly rate: F64, pub readonly bare: Peak, pub readonly
 pub type Assessment {
   pub readonly dampers: List<Damper>,
   pub readonly readings: List<Reading>,
-  pub readonly partial: List<Sample>,  // the tops between no snow and all of it
+  pub readonly tops: List<Sample>,  // under part of the snow, or at other stiffnesses
   pub readonly passes: Bool,
 }
-  claim every top in @partial { top.peak.acceleration >= 0.0 }
+  claim every top in @tops { top.peak.acceleration >= 0.0 }
 
 pub fn limit(bridge: Bridge) -> F64 { F64.from_decimal(bridge.limit_m_per_s2.units, -3) }
 
@@ -31,12 +31,12 @@ pub spec fn is_comfortable(model: Model, dampers: [Damper], rate: F64) -> Bool {
     and response.peak(model, dampers, laden_deck, rate).acceleration <= limit(model.bridge)
 }
 
-// Whether the deck is within the limit wherever it was checked, under any depth of snow.
+// Whether the deck is within the limit wherever it was checked, under any depth of snow and at any
+// stiffness.
 pub spec fn Assessment.is_within_limit(self, model: Model) -> Bool {
-  (every each in @readings { is_comfortable(model, @dampers, each.rate) })
-    and every top in @partial {
-      response.peak(model, @dampers, top.state, top.rate).acceleration <= limit(model.bridge)
-    }
+  (every each in @readings { is_comfortable(model, @dampers, each.rate) }) and every top in @tops {
+    response.peak(model, @dampers, top.state, top.rate).acceleration <= limit(model.bridge)
+  }
 }
 
 // Whether each has the deck's response at its rate, which is one that the designer asked about.
@@ -59,16 +59,16 @@ pub spec fn are_at_all(readings: [Reading], paces: [F64]) -> Bool {
   }
 }
 
-// Whether this is the largest of its accelerations, under any depth of snow.
+// Whether this is the largest of its accelerations, under any depth of snow and at any stiffness.
 pub spec fn Assessment.has_largest(self, value: F64) -> Bool {
   opaque
   none_is_larger = (every each in @readings {
     each.bare.acceleration <= value and each.snow.acceleration <= value
-  }) and every top in @partial { top.peak.acceleration <= value }
+  }) and every top in @tops { top.peak.acceleration <= value }
 
   one_is_equal = (any each in @readings {
     each.bare.acceleration == value or each.snow.acceleration == value
-  }) or any top in @partial { top.peak.acceleration == value }
+  }) or any top in @tops { top.peak.acceleration == value }
 
   none_is_larger and one_is_equal
 }
@@ -80,16 +80,19 @@ pub spec fn Assessment.goes_by_largest(self, model: Model) -> Bool {
   }
 }
 
-// Checks the dampers at every rate, under no snow, all of it and the depths between.
+// Checks the dampers at every rate, under no snow, all of it and the depths between, and then at
+// the other stiffnesses.
 pub fn assess(model: Model, dampers: List<Damper>) -> Assessment {
   claim identical(result.dampers, dampers)
   claim are_readings_of(result.readings, model, dampers)
-  claim ridges.are_tops_of(result.partial, model, dampers)
+  claim ridges.are_tops_of(result.tops, model, dampers)
+  claim ridges.cover_tolerance(result.tops, model, dampers)
   claim result.passes == result.is_within_limit(model)
   claim result.goes_by_largest(model)
 
   ends = assess_ends(model, dampers)
-  if model.bridge.deck.snow_kg_per_m == 0.0 { return ends }
+  deck = model.bridge.deck
+  if deck.snow_kg_per_m == 0.0 and deck.stiffness_tolerance_percent == 0 { return ends }
   partial = ridges.tops(model, dampers, Condition.all.flat_map(condition => {
     ends.peaks(condition).map(reading => reading.sample(condition))
   }))
@@ -107,24 +110,26 @@ pub fn assess(model: Model, dampers: List<Damper>) -> Assessment {
     any each in paces { identical(each, rate) }
   }
 
-  assess_at(model, dampers, paces, known: ends.readings, partial)
+  tops = partial + ridges.tops_within_tolerance(model, dampers)
+  assess_at(model, dampers, paces, known: ends.readings, tops)
 }
 
 // Under no snow and all of it, checks the rates that every design gets, and then the top of each
 // peak that they show. Heavy dampers can make a resonance that's much sharper than the deck's own.
 fn assess_ends(model: Model, dampers: List<Damper>) -> Assessment {
-  claim identical(result.dampers, dampers) and result.partial.is_empty()
+  claim identical(result.dampers, dampers) and result.tops.is_empty()
   claim are_readings_of(result.readings, model, dampers)
   claim result.passes == result.is_within_limit(model)
   claim result.goes_by_largest(model)
 
-  swept = assess_at(model, dampers, rates.checked(model), known: [], partial: [])
+  swept = assess_at(model, dampers, rates.checked(model), known: [], tops: [])
   peaks = Condition.all.flat_map(condition => {
     swept.peaks(condition).map(reading => (condition, reading))
   })
 
-  tops = parallel.map(peaks, ((condition, reading)) => top_near(model, dampers, condition, reading))
-  paces = rates.merged(swept.rates(), tops)
+  top_rates =
+    parallel.map(peaks, ((condition, reading)) => top_near(model, dampers, condition, reading))
+  paces = rates.merged(swept.rates(), top_rates)
   prove every rate in rates.checked(model) {
     any each in swept.rates() { identical(each, rate) }
   }
@@ -133,23 +138,23 @@ fn assess_ends(model: Model, dampers: List<Damper>) -> Assessment {
     any each in paces { identical(each, rate) }
   }
 
-  assess_at(model, dampers, paces, known: swept.readings, partial: [])
+  assess_at(model, dampers, paces, known: swept.readings, tops: [])
 }
 
 // Takes readings at just these rates, without working out one that's already known. The verdict
-// covers those and the tops under part of the snow.
+// covers those and the tops.
 pub fn assess_at(
   model: Model,
   dampers: List<Damper>,
   paces: [F64],
   known: [Reading],
-  partial: List<Sample>,
+  tops: List<Sample>,
 ) -> Assessment {
   proved require are_true(known, model, dampers)
-  proved require ridges.are_true(partial, model, dampers)
+  proved require ridges.are_true(tops, model, dampers)
   proved require every rate in paces { model.bridge.walking.spans(rate) }
 
-  claim identical(result.dampers, dampers) and identical(result.partial, partial)
+  claim identical(result.dampers, dampers) and identical(result.tops, tops)
   claim are_true(result.readings, model, dampers)
   claim result.readings.size == paces.size
   claim every index, rate in paces { identical(result.readings[index].rate, rate) }
@@ -165,15 +170,15 @@ pub fn assess_at(
   }
 
   claim if result.passes {
-    every top in result.partial { top.peak.acceleration <= limit(model.bridge) }
+    every top in result.tops { top.peak.acceleration <= limit(model.bridge) }
   }
 
   readings = readings_at(model, dampers, paces, known)
   allowed = limit(model.bridge)
   passes = readings.all(
     each => each.bare.acceleration <= allowed and each.snow.acceleration <= allowed
-  ) and partial.all(each => each.peak.acceleration <= allowed)
-  Assessment { dampers, readings, partial, passes }
+  ) and tops.all(each => each.peak.acceleration <= allowed)
+  Assessment { dampers, readings, tops, passes }
 }
 
 fn readings_at(model: Model, dampers: [Damper], paces: [F64], known: [Reading]) -> List<Reading> {
@@ -258,19 +263,19 @@ pub fn Assessment.worst(self) -> F64 {
   @worst_sample().peak.acceleration
 }
 
-// Whether it's one of the readings, bare or snow-laden, or one of the tops between those.
+// Whether it's one of the readings, bare or snow-laden, or one of the tops.
 pub spec fn Assessment.has_sample(self, sample: Sample) -> Bool {
   opaque
   (any each in @readings {
     identical(sample.rate, each.rate)
       and ((identical(sample.state, bare_deck) and identical(sample.peak, each.bare))
         or (identical(sample.state, laden_deck) and identical(sample.peak, each.snow)))
-  }) or any top in @partial { identical(top, sample) }
+  }) or any top in @tops { identical(top, sample) }
 }
 
 pub proof fn sample_is_true(found: Assessment, sample: Sample, model: Model) {
   require are_true(found.readings, model, found.dampers)
-  require ridges.are_true(found.partial, model, found.dampers)
+  require ridges.are_true(found.tops, model, found.dampers)
   require found.has_sample(sample)
   claim sample.is_true(model, found.dampers)
 }
@@ -280,5 +285,5 @@ pub fn Assessment.worst_sample(self) -> Sample {
   claim @has_sample(result) and @has_largest(result.peak.acceleration)
 
   ends: List<Sample> = [@worst_reading(:bare).sample(:bare), @worst_reading(:snow).sample(:snow)]
-  (ends + @partial).max_by(each => each.peak.acceleration) else panic("there are two ends")
+  (ends + @tops).max_by(each => each.peak.acceleration) else panic("there are two ends")
 }

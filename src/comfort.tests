@@ -1,7 +1,7 @@
 import random
 import ./bridge { Limit, Position, Rates }
 import ./exact { Exact }
-import ./samples { gorge, hung, outweighed }
+import ./samples { gorge, gorge_within, hung, outweighed }
 
 fn assess_gorge(rates: Rates, limit: Limit, dampers: List<Damper>) -> Assessment {
   var design = gorge()
@@ -142,32 +142,30 @@ test "no rate between the checked ones is worse, however heavy the dampers are" 
   expect found.readings.all(reading => slowest <= reading.rate <= fastest)
 }
 
-// A deck with a mode that snow brings to the walking rates, and up to three dampers. Those may be
-// light and tuned near the mode, as the search's are, or far heavier than the deck.
-fn any_snowy_job(edit rng: random.Rng) -> (Model, List<Damper>) {
-  var entered = samples.any_bridge(edit rng)
-  entered.deck.damping_percent = samples.scattered(edit rng, 0.2, 4.0)
-  entered.deck.snow_kg_per_m = entered.deck.mass_kg_per_m * samples.scattered(edit rng, 0.01, 0.6)
-  hz = Model(entered).natural_hz(rng.float(), rng.below(2)).clamp(0.8, 6.0)
-  dampers = List.filled_by(rng.below(4), _ => {
-    at = Position.units(rng.between(0, entered.deck.length_m.units))
-    if rng.chance(0.25) {
-      hung(at, rng.between(10, 2500), hz * samples.scattered(edit rng, 1.0, 4.0), 0.02)
-    } else {
-      tuning = hz * samples.scattered(edit rng, 0.9, 1.1)
-      hung(at, rng.between(1, 4), tuning, samples.scattered(edit rng, 0.02, 0.1))
-    }
-  })
-
-  rate = hz / if hz > 3.0 { 2.0 } else { 1.0 }
-  spread = if rng.chance(0.2) { 0.0 } else { 0.04 * rng.float() }
-  entered.walking.rates_hz = [rate * (1.0 - spread), rate * (1.0 + spread)]
-  (Model(entered), dampers)
-}
-
 test "no depth of snow is worse than the worst that's found, at any rate" (seed: u32) {
   set_time_limit(120s)
   var rng = random.new(seed)
-  (model, dampers) = any_snowy_job(edit rng)
+  (model, dampers) = samples.any_snowy_job(edit rng)
   expect samples.worst_by_chance(model, dampers, edit rng) <= 1.001 * assess(model, dampers).worst()
+}
+
+test "no stiffness is worse than the worst that's found, at any rate or load" (seed: u32) {
+  set_time_limit(120s)
+  var rng = random.new(seed)
+  tolerance = samples.scattered(edit rng, 1.0, 12.0).to_int_clamped(1, 12)
+  (model, dampers) = samples.any_snowy_job(edit rng, tolerance)
+  found = assess(model, dampers)
+  expect samples.worst_by_chance(model, dampers, edit rng) <= 1.001 * found.worst()
+  expect (found.worst_sample().state.stiffness - 1.0).abs() <= F64(tolerance) / 100.0 + 1e-15
+}
+
+test "dampers that suit the entered stiffness can fail at another" {
+  dampers: List<Damper> = [
+    hung(10.5, 2, 1.907, 0.057),
+    hung(14, 2, 2.154, 0.066),
+    hung(17.5, 1, 2.359, 0.032),
+  ]
+  (exactly, tolerant) = (assess(Model(gorge()), dampers), assess(Model(gorge_within(5)), dampers))
+  expect exactly.passes and not tolerant.passes and tolerant.worst().is_near(0.87, 0.01)
+  expect tolerant.readings == exactly.readings
 }

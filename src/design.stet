@@ -60,7 +60,7 @@ spec fn is_all_quieter(after: Assessment, model: Model) -> Bool {
       )
   }
 
-  between = every top in after.partial {
+  between = every top in after.tops {
     exceeds_without_dampers(
       model,
       response.peak(model, after.dampers, top.state, top.rate).acceleration,
@@ -163,22 +163,23 @@ fn at_same_rates(model: Model, first: Assessment, second: Assessment) -> (Assess
   }
 
   (
-    comfort.assess_at(model, first.dampers, both, known: first.readings, partial: first.partial),
-    comfort.assess_at(model, second.dampers, both, known: second.readings, partial: second.partial),
+    comfort.assess_at(model, first.dampers, both, known: first.readings, tops: first.tops),
+    comfort.assess_at(model, second.dampers, both, known: second.readings, tops: second.tops),
   )
 }
 
 // Whether it has been checked wherever every design is, and its verdict follows from that.
 spec fn is_sound(found: Assessment, model: Model) -> Bool {
   comfort.are_readings_of(found.readings, model, found.dampers)
-    and ridges.are_tops_of(found.partial, model, found.dampers)
+    and ridges.are_tops_of(found.tops, model, found.dampers)
+    and ridges.cover_tolerance(found.tops, model, found.dampers)
     and found.passes == found.is_within_limit(model)
     and found.goes_by_largest(model)
 }
 
 proof fn pass_suits_listed_rates(found: Assessment, model: Model) {
   require comfort.are_readings_of(found.readings, model, found.dampers)
-  require ridges.are_tops_of(found.partial, model, found.dampers)
+  require ridges.are_tops_of(found.tops, model, found.dampers)
   require rates.checked(model) returns _
   claim if found.is_within_limit(model) { suit_listed_rates(found.dampers, model) }
 
@@ -193,7 +194,7 @@ proof fn pass_suits_listed_rates(found: Assessment, model: Model) {
   prove every depth in depths.coarse(model) {
     every rate in model.bridge.walking.rates_hz {
       ridges.reach(
-        found.partial,
+        found.tops,
         response.peak(model, found.dampers, State { depth }, rate).acceleration,
       )
     }
@@ -206,7 +207,7 @@ proof fn pass_suits_listed_rates(found: Assessment, model: Model) {
   }
 
   prove every height: F64 {
-    if found.is_within_limit(model) and ridges.reach(found.partial, height) {
+    if found.is_within_limit(model) and ridges.reach(found.tops, height) {
       height <= comfort.limit(model.bridge)
     }
   }
@@ -215,7 +216,7 @@ proof fn pass_suits_listed_rates(found: Assessment, model: Model) {
 proof fn compare_worsts(undamped: Sample, after: Assessment, damped: Sample, model: Model) {
   require undamped.is_true(model, []) and damped.is_true(model, after.dampers)
   require comfort.are_true(after.readings, model, after.dampers)
-  require ridges.are_true(after.partial, model, after.dampers)
+  require ridges.are_true(after.tops, model, after.dampers)
   require after.has_largest(damped.peak.acceleration)
   claim if damped.peak.acceleration < undamped.peak.acceleration {
     is_all_quieter(after, model)

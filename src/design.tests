@@ -2,7 +2,7 @@ import math
 import random
 import ./bridge { Deck, Hardware, Kilograms, Limit, Position }
 import ./plain
-import ./samples { clamped, deck_on, gorge, pinned }
+import ./samples { clamped, deck_on, gorge, gorge_within, pinned }
 
 test "a stiff deck passes as it is" {
   var stiff = gorge()
@@ -105,4 +105,17 @@ test "the plain model agrees with the verdict on any simple span" (seed: u32) {
     max(max(bare, snow), plain.acceleration(entered, after.dampers, top.state.depth, top.rate))
   expect after.worst().is_near(worst, 0.02 * worst)
   expect after.passes == (after.worst() <= F64(entered.limit_m_per_s2.units) / 1000.0)
+}
+
+test "a deck that's only lively at another stiffness gets a damper for that stiffness" {
+  var entered = gorge_within(10)
+  entered.deck.snow_kg_per_m = 0.0
+  entered.walking.rates_hz = [2.18]
+  found = design(Model(entered))
+  expect found.before.worst_under(:bare) < 0.7 and not found.before.passes
+  expect found.after.passes and found.after.dampers.map(damper => damper.plates) == [1]
+  for percent in 90..=110 {
+    built = samples.built(entered, State { depth: 0.0, stiffness: F64(percent) / 100.0 })
+    expect plain.acceleration(built, found.after.dampers, 0.0, 2.18) <= 0.7
+  }
 }

@@ -1,4 +1,4 @@
-// The few rates, depths and spots that the search watches, since a full check of each idea is too
+// The few rates, states and spots that the search watches, since a full check of each idea is too
 // slow. Whenever a full check finds something worse than they show, they learn where it was.
 import parallel
 import ./bridge { metres }
@@ -22,7 +22,8 @@ pub data Probes {
   fastest_hz: F64,
   watched: List<Probe> = [],
   spots: List<Spot> = [],
-  tops: List<Sample> = [],  // where the deck last shook most, under part of its snow
+  // where the deck last shook most, under part of its snow or at another stiffness
+  tops: List<Sample> = [],
 }
 
 // Starts with a coarse sweep and the resonances, at the crest of each mode that's within reach.
@@ -62,7 +63,7 @@ pub fn Probes.learn(edit self, model: Model, check: Assessment, seen: F64) -> Bo
     }
   }
 
-  @watch_tops(model, check.partial, seen)
+  @watch_tops(model, check.tops, seen)
   @watched.size + @spots.size > size_before
 }
 
@@ -98,6 +99,7 @@ fn is_beside(model: Model, top: Sample, state: State, rate: F64) -> Bool {
   near = rates.step_of(model) / 8.0
   (rate / top.rate).is_near(1.0, near)
     and (model.kg_per_m(state.depth) / model.kg_per_m(top.state.depth)).is_near(1.0, near)
+    and (state.stiffness / top.state.stiffness).is_near(1.0, near)
 }
 
 fn Probes.watch(edit self, model: Model, state: State, rate: F64) {

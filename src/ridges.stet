@@ -1,16 +1,16 @@
-// Finds where the deck shakes most under part of its snow.
+// Finds where the deck shakes most under part of its snow, or at another stiffness.
 //
 // Snow lowers a resonance's rate, so on a map of rates and depths each one is a ridge. It may be
 // very narrow, but its height changes slowly along it. Sweeping the whole map finely would take
 // minutes, so this sweeps lines that every ridge has to cross, and climbs from each crossing to its
-// top.
+// top. With a tolerance, the map has a third direction, and `lines` has the lines to sweep.
 import parallel
 import ./bridge { metres }
 import ./damper { Damper }
 import ./depths
 import ./hills
 import ./lines { Case }
-import ./model { Depth, Model, State, full_snow, no_snow }
+import ./model { Depth, Model, State, as_entered, full_snow, no_snow }
 import ./rates
 import ./response { Peak }
 
@@ -21,9 +21,10 @@ pub fn sample(model: Model, dampers: [Damper], state: State, rate: F64) -> Sampl
   Sample { state, rate, peak: response.peak(model, dampers, state, rate) }
 }
 
-// Whether it has the deck's response, at a rate that the designer asked about.
+// Whether it has the deck's response, at a rate and a stiffness that the designer asked about.
 pub spec fn Sample.is_true(self, model: Model, dampers: [Damper]) -> Bool {
   model.bridge.walking.spans(@rate)
+    and model.bridge.deck.tolerates(@state.stiffness)
     and identical(@peak, response.peak(model, dampers, @state, @rate))
     and @peak.acceleration >= 0.0
 }
@@ -75,8 +76,30 @@ pub fn tops(model: Model, dampers: [Damper], ends: [Sample]) -> List<Sample> {
   found
 }
 
-// The peaks along every line. A ridge can cross a narrow range of rates between two coarse depths,
-// but it then crosses the slowest rate and the fastest.
+// Whether nothing on the lines through the other stiffnesses is higher than they are.
+pub spec fn cover_tolerance(tops: [Sample], model: Model, dampers: [Damper]) -> Bool {
+  opaque
+  model.bridge.deck.stiffness_tolerance_percent == 0 or every line in lines.all(model) {
+    every case in line.cases(model) {
+      reach(tops, response.peak(model, dampers, case.state, case.rate).acceleration)
+    }
+  }
+}
+
+// The tops at the other stiffnesses within the tolerance, under any of the snow.
+pub fn tops_within_tolerance(model: Model, dampers: [Damper]) -> List<Sample> {
+  claim are_true(result, model, dampers) and cover_tolerance(result, model, dampers)
+
+  if model.bridge.deck.stiffness_tolerance_percent == 0 { return [] }
+  crossed = parallel.map(lines.all(model), line => {
+    peaks(line.cases(model).map(case => sample(model, dampers, case.state, case.rate)))
+  })
+
+  parallel.map(crossed.flat_map(found => found), start => top_from(model, dampers, start))
+}
+
+// The peaks along every line at the entered stiffness. A ridge can cross a narrow range of rates
+// between two coarse depths, but it then crosses the slowest rate and the fastest.
 fn crossings(model: Model, dampers: [Damper]) -> List<Sample> {
   claim are_tops_of(result, model, dampers)
 
@@ -146,6 +169,7 @@ fn peaks(line: [Sample]) -> List<Sample> {
 }
 
 // Climbs by the motion at the worst spot alone, and again if another spot is the worst up there.
+// A climb that starts at the entered stiffness stays at it.
 pub fn top_from(model: Model, dampers: [Damper], start: Sample) -> Sample {
   claim if start.is_true(model, dampers) {
     result.is_true(model, dampers) and result.peak.acceleration >= start.peak.acceleration
@@ -155,9 +179,20 @@ pub fn top_from(model: Model, dampers: [Damper], start: Sample) -> Sample {
   var top = copy start
   loop {
     spot = top.peak.spot
-    summit = hills.climb_between_loads(model, Case { state: top.state, rate: top.rate }, case => {
-      response.at_spot(model, dampers, mounts, case.state, case.rate, spot)
-    })
+    from = Case { state: top.state, rate: top.rate }
+    summit = if start.state.stiffness == as_entered {
+      hills.climb_between_loads(
+        model,
+        from,
+        case => response.at_spot(model, dampers, mounts, case.state, case.rate, spot),
+      )
+    } else {
+      hills.climb(
+        model,
+        from,
+        case => response.at_spot(model, dampers, mounts, case.state, case.rate, spot),
+      )
+    }
 
     found = sample(model, dampers, summit.state, summit.rate)
     if not found.peak.acceleration > top.peak.acceleration { return top }

@@ -1,5 +1,5 @@
 import ./exact { Exact }
-import ./samples { gorge, hung }
+import ./samples { gorge, gorge_within, hung }
 
 fn highest(model: Model, dampers: [Damper]) -> Sample {
   tops(model, dampers, []).max_by(top => top.peak.acceleration) else panic("there's snow")
@@ -39,4 +39,21 @@ test "a top between the rates and between the depths is a top of the exact beam"
   (deeper, faster) = (each(-0.01, 0.0, 0.01), each(-0.004, 0.0, 0.004))
   expect reference.acceleration(dampers, top.state.depth + deeper, top.rate + faster, [14.0])
     <= built
+}
+
+// At one rate, the same acceleration is greatest where K is (1 - 2ζ²) M ω², and is then
+// F / (2ζ M √(1 - ζ²)). So the lightest deck that can resonate is the worst.
+test "finds the textbook's stiffness and top, however sharp it is" {
+  var entered = gorge_within(30)
+  entered.deck.damping_percent = each(0.1, 1.0)
+  entered.deck.snow_kg_per_m = each(0.0, 30.0)
+  entered.walking = bridge.Walking { rates_hz: [each(1.93, 2.29, 2.6)], harmonics_n: [280.0] }
+  model = Model(entered)
+  top = tops_within_tolerance(model, []).max_by(each => each.peak.acceleration)
+    else panic("it has a tolerance")
+  (ratio, tuned) = (model.damping_ratio(), (top.rate / model.natural_hz(no_snow, 0)).powi(2))
+  expect top.state.depth == no_snow
+    and top.state.stiffness.is_near((1.0 - 2.0 * ratio * ratio) * tuned, 1e-4)
+  expected = 280.0 / (2.0 * ratio * 4480.0 * (1.0 - ratio * ratio).sqrt())
+  expect top.peak.acceleration.is_near(expected, 1e-4 * expected)
 }

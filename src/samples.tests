@@ -137,14 +137,27 @@ pub fn any_damper(edit rng: random.Rng, deck: Deck) -> Damper {
   hung(Position.units(mm), plates, scattered(edit rng, 0.8, 9.6), scattered(edit rng, 0.02, 0.4))
 }
 
-// The largest acceleration that a blind search finds. It tries rates and depths anywhere, and then
-// ever closer to the worst so far.
+// The largest acceleration that a blind search finds.
 pub fn worst_by_chance(model: Model, dampers: [Damper], edit rng: random.Rng) -> F64 {
-  (slowest, fastest) = (model.bridge.walking.slowest(), model.bridge.walking.fastest())
-  var worst = 0.0, best = [0.5, 0.5]
+  highest_by_chance(
+    model.bridge,
+    edit rng,
+    (state, rate) => response.peak(model, dampers, state, rate).acceleration,
+  )
+}
+
+// Tries rates, depths and stiffnesses anywhere, and then ever closer to the highest so far.
+pub fn highest_by_chance(
+  entered: Bridge,
+  edit rng: random.Rng,
+  height: fn(State, F64) -> F64,
+) -> F64 {
+  (slowest, fastest) = (entered.walking.slowest(), entered.walking.fastest())
+  tolerance = F64(entered.deck.stiffness_tolerance_percent) / 100.0
+  var highest = 0.0, best = [0.5, 0.5, 0.5]
   for turn in 0..300 {
     reach = (0.97).powi(max(turn - 150, 0))
-    tried = List.filled_by(2, axis => {
+    tried = List.filled_by(3, axis => {
       if reach == 1.0 {
         rng.float()
       } else {
@@ -152,10 +165,37 @@ pub fn worst_by_chance(model: Model, dampers: [Damper], edit rng: random.Rng) ->
       }
     })
 
-    rate = slowest + (fastest - slowest) * tried[0]
-    found = response.peak(model, dampers, State { depth: tried[1] }, rate).acceleration
-    if found > worst { (worst, best) = (found, [tried[0], tried[1]]) }
+    state = State { depth: tried[1], stiffness: 1.0 + tolerance * (2.0 * tried[2] - 1.0) }
+    found = height(state, slowest + (fastest - slowest) * tried[0])
+    if found > highest { (highest, best) = (found, [tried[0], tried[1], tried[2]]) }
   }
 
-  worst
+  highest
+}
+
+// A deck with a mode that snow brings to the walking rates, and up to three dampers. Those may be
+// light and tuned near the mode, as the search's are, or far heavier than the deck.
+pub fn any_snowy_job(
+  edit rng: random.Rng,
+  tolerance: bridge.TolerancePercent = 0,
+) -> (Model, List<Damper>) {
+  var entered = any_bridge(edit rng)
+  entered.deck.stiffness_tolerance_percent = tolerance
+  entered.deck.damping_percent = scattered(edit rng, 0.2, 4.0)
+  entered.deck.snow_kg_per_m = entered.deck.mass_kg_per_m * scattered(edit rng, 0.01, 0.6)
+  hz = Model(entered).natural_hz(rng.float(), rng.below(2)).clamp(0.8, 6.0)
+  dampers = List.filled_by(rng.below(4), _ => {
+    at = Position.units(rng.between(0, entered.deck.length_m.units))
+    if rng.chance(0.25) {
+      hung(at, rng.between(10, 2500), hz * scattered(edit rng, 1.0, 4.0), 0.02)
+    } else {
+      tuning = hz * scattered(edit rng, 0.9, 1.1)
+      hung(at, rng.between(1, 4), tuning, scattered(edit rng, 0.02, 0.1))
+    }
+  })
+
+  rate = hz / if hz > 3.0 { 2.0 } else { 1.0 }
+  spread = if rng.chance(0.2) { 0.0 } else { 0.04 * rng.float() }
+  entered.walking.rates_hz = [rate * (1.0 - spread), rate * (1.0 + spread)]
+  (Model(entered), dampers)
 }
