@@ -2,7 +2,7 @@
 import parallel
 import ./bridge { Bridge }
 import ./damper { Damper }
-import ./model { Condition, Model, bare_deck, laden_deck }
+import ./model { Condition, Model, as_entered, bare_deck, laden_deck }
 import ./rates
 import ./response { Peak }
 import ./ridges { Sample }
@@ -284,6 +284,15 @@ pub proof fn sample_is_true(found: Assessment, sample: Sample, model: Model) {
 pub fn Assessment.worst_sample(self) -> Sample {
   claim @has_sample(result) and @has_largest(result.peak.acceleration)
 
+  @worst_among(@tops)
+}
+
+// The same, at just the entered stiffness.
+pub fn Assessment.worst_as_entered(self) -> Sample {
+  @worst_among(@tops.filter(top => top.state.stiffness == as_entered))
+}
+
+fn Assessment.worst_among(self, tops: List<Sample>) -> Sample {
   ends: List<Sample> = [@worst_reading(:bare).sample(:bare), @worst_reading(:snow).sample(:snow)]
-  (ends + @tops).max_by(each => each.peak.acceleration) else panic("there are two ends")
+  (ends + tops).max_by(each => each.peak.acceleration) else panic("there are two ends")
 }

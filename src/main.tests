@@ -310,6 +310,12 @@ fn with_dampers(input: Str, dampers: [(F64, F64, F64, F64)]) -> Text {
   input.replace(`"plate_kg"`, `"dampers":[` + entries.join(",") + `],"plate_kg"`)
 }
 
+const gorge_dampers = [
+  (17.5, 1.0, 4395.0, 19.26),
+  (10.5, 2.0, 5740.0, 54.6),
+  (14.0, 2.0, 7327.0, 71.62),
+]
+
 // The example's deck and hardware, with one walking rate.
 fn gorge_at(rate: Str, snow: Int, limit: Str = "0.7") -> Text {
   deck = `"stiffness_n_m2":4.2e8,"mass_kg_per_m":320,"snow_kg_per_m":` + "{snow}"
@@ -355,9 +361,9 @@ test "an empty list of dampers checks the deck alone" with scenarios {
 }
 
 test "the example's dampers, entered in any order, print the example's report" with scenarios {
-  printed = [(17.5, 1.0, 4395.0, 19.26), (10.5, 2.0, 5740.0, 54.6), (14.0, 2.0, 7327.0, 71.62)]
   with_tool(() => {
-    expect run_command("-", with_dampers(gorge, printed)) == CommandResult { stdout: gorge_report }
+    expect run_command("-", with_dampers(gorge, gorge_dampers))
+      == CommandResult { stdout: gorge_report }
   })
 }
 
@@ -371,5 +377,171 @@ test "says what's wrong with my own dampers" with scenarios {
       == refusal("the dampers have 25 plates in all, but max_plates is 24")
     expect run_command("-", with_dampers(input, [(14.0, 2.5, 24_000.0, 400.0)]))
       == refusal(`"hardware.dampers[0].plates": must be a whole number`)
+  })
+}
+
+fn within(percent: Int, input: Str) -> Text {
+  input.replace(
+    `"mass_kg_per_m"`,
+    `"stiffness_tolerance_percent":` + "{percent}" + `,"mass_kg_per_m"`,
+  )
+}
+
+test "a softer deck resonates, between the ends of the tolerance" with scenarios {
+  deck = `"stiffness_n_m2":4.2e8,"mass_kg_per_m":300,"snow_kg_per_m":0`
+  input = within(10, one_rate(deck, [0, 28], rate: "2.3", limit: "1.2", points: "", plates: 0))
+  with_tool(() => {
+    stdout = """
+      Natural modes, without dampers
+        deck        mode     Hz  modal kg  crest at m  m/s² alone  can walkers excite it?
+        bare           1  2.371      4200        14.0       1.038  only at another stiffness
+        bare           2  9.483      4200         7.0       0.010  no
+        snow-laden     1  2.371      4200        14.0       1.038  only at another stiffness
+        snow-laden     2  9.483      4200         7.0       0.010  no
+
+      No dampers: no mounting points are listed.
+
+      Peak acceleration in m/s², with * where it's over the limit
+        rate Hz  bare before  bare after  snow before  snow after
+          2.300        1.038       1.038        1.038       1.038
+          worst        1.038       1.038        1.038       1.038
+      With the stiffness up to 10% off, the worst is 3.355 m/s² before and 3.355 after.
+
+      FAIL: no design was found that meets the limit of 1.200 m/s², bare and snow-laden.
+      The worst is 3.355 m/s², bare, 6% softer, at 2.300 Hz and 14.0 m along the deck (1 walking rate checked).
+
+      """
+    expect run_command("-", input) == CommandResult { exit_code: 1, stdout }
+  })
+}
+
+test "a deck that's comfortable at its softest needs no dampers" with scenarios {
+  deck = `"stiffness_n_m2":1.5e8,"mass_kg_per_m":150,"snow_kg_per_m":40`
+  input = within(10, one_rate(deck, [0, 24], rate: "2.0", limit: "0.7", points: "12", plates: 10))
+  with_tool(() => {
+    stdout = """
+      Natural modes, without dampers
+        deck        mode      Hz  modal kg  crest at m  m/s² alone  can walkers excite it?
+        bare           1   2.727      1800        12.0       0.254  no
+        bare           2  10.908      1800         6.0       0.012  no
+        snow-laden     1   2.423      2280        12.0       0.311  no
+        snow-laden     2   9.692      2280         6.0       0.012  no
+
+      No dampers: the deck doesn't need any.
+
+      Peak acceleration in m/s², with * where it's over the limit
+        rate Hz  bare before  bare after  snow before  snow after
+          2.000        0.254       0.254        0.311       0.311
+          worst        0.254       0.254        0.311       0.311
+      With any part of the snow, the worst is 0.311 m/s² before and 0.311 after.
+      With the stiffness up to 10% off, the worst is 0.428 m/s² before and 0.428 after.
+
+      PASS: this design meets the limit of 0.700 m/s², bare and snow-laden.
+      The worst is 0.428 m/s², snow-laden, 10% softer, at 2.000 Hz and 12.0 m along the deck (1 walking rate checked).
+
+      """
+    expect run_command("-", input) == CommandResult { stdout }
+  })
+}
+
+test "a softer deck resonates under less snow, and brings another mode within reach"
+    with scenarios {
+  deck = `"stiffness_n_m2":2.6e8,"mass_kg_per_m":320,"snow_kg_per_m":140`
+  alone = one_rate(deck, [0, 26, 46], rate: "2.24", limit: "0.7", points: "", plates: 0)
+  input = within(9, with_dampers(alone, []))
+  with_tool(() => {
+    stdout = """
+      Natural modes, without dampers
+        deck        mode     Hz  modal kg  crest at m  m/s² alone  can walkers excite it?
+        bare           1  2.457      4623        12.3       0.318  no
+        bare           2  4.672      3611        36.9       0.240  only at another stiffness
+        bare           3  9.445      4232        18.6       0.009  no
+        snow-laden     1  2.049      6645        12.3       0.271  only under less snow
+        snow-laden     2  3.896      5190        36.9       0.082  only under less snow
+        snow-laden     3  7.878      6084        18.6       0.010  no
+
+      No dampers: none were entered.
+
+      Peak acceleration in m/s², with * where it's over the limit
+        rate Hz  bare before  bare after  snow before  snow after
+          2.240        0.314       0.314        0.273       0.273
+          worst        0.314       0.314        0.273       0.273
+      With any part of the snow, the worst is 2.556 m/s² before and 2.556 after.
+      With the stiffness up to 9% off, the worst is 2.809 m/s² before and 2.809 after.
+
+      FAIL: this design doesn't meet the limit of 0.700 m/s², bare and snow-laden.
+      The worst is 2.809 m/s², under 30 kg/m of snow, 9% softer, at 2.240 Hz and 12.2 m along the deck (1 walking rate checked).
+
+      """
+    expect run_command("-", input) == CommandResult { exit_code: 1, stdout }
+  })
+}
+
+test "my own dampers pass as entered, and fail on a softer deck" with scenarios {
+  input = within(10, with_dampers(gorge_at("1.8", snow: 140), gorge_dampers))
+  with_tool(() => {
+    stdout = """
+      Natural modes, without dampers
+        deck        mode     Hz  modal kg  crest at m  m/s² alone  can walkers excite it?
+        bare           1  2.295      4480        14.0       0.127  no
+        bare           2  9.182      4480         7.0       0.006  no
+        snow-laden     1  1.914      6440        14.0       0.343  no
+        snow-laden     2  7.658      6440         7.0       0.006  no
+
+      Dampers: 5 plates of the 24 allowed, 100 kg in all
+        at m  plates  kg  spring N/m  dashpot N·s/m  tuned to Hz  damping %
+        10.5       2  40        5740           54.6        1.907        5.7
+          14       2  40        7327          71.62        2.154        6.6
+        17.5       1  20        4395          19.26        2.359        3.2
+
+      Peak acceleration in m/s², with * where it's over the limit
+        rate Hz  bare before  bare after  snow before  snow after
+          1.800        0.127       0.140        0.343       0.487
+          worst        0.127       0.140        0.343       0.487
+      With any part of the snow, the worst is 0.343 m/s² before and 0.487 after.
+      With the stiffness up to 10% off, the worst is 1.618 m/s² before and 0.947 after.
+
+      FAIL: this design doesn't meet the limit of 0.700 m/s², bare and snow-laden.
+      The worst is 0.947 m/s², under 124 kg/m of snow, 10% softer, at 1.800 Hz and 14.0 m along the deck (1 walking rate checked).
+
+      """
+    expect run_command("-", input) == CommandResult { exit_code: 1, stdout }
+  })
+}
+
+test "my own damper passes, and is worst on the stiffest deck" with scenarios {
+  input = within(5, with_dampers(gorge_at("2.4", snow: 0), [(14.0, 6.0, 24_000.0, 400.0)]))
+  with_tool(() => {
+    stdout = """
+      Natural modes, without dampers
+        deck        mode     Hz  modal kg  crest at m  m/s² alone  can walkers excite it?
+        bare           1  2.295      4480        14.0       0.736  no
+        bare           2  9.182      4480         7.0       0.011  no
+        snow-laden     1  2.295      4480        14.0       0.736  no
+        snow-laden     2  9.182      4480         7.0       0.011  no
+
+      Dampers: 6 plates of the 24 allowed, 120 kg in all
+        at m  plates   kg  spring N/m  dashpot N·s/m  tuned to Hz  damping %
+          14       6  120       24000            400        2.251       11.8
+
+      Peak acceleration in m/s², with * where it's over the limit
+        rate Hz  bare before  bare after  snow before  snow after
+          2.400      * 0.734       0.507      * 0.734       0.507
+          worst      * 0.734       0.507      * 0.734       0.507
+      With the stiffness up to 5% off, the worst is 1.435 m/s² before and 0.568 after.
+
+      PASS: this design meets the limit of 0.700 m/s², bare and snow-laden.
+      The worst is 0.568 m/s², bare, 5% stiffer, at 2.400 Hz and 14.0 m along the deck (1 walking rate checked).
+
+      """
+    expect run_command("-", input) == CommandResult { stdout }
+  })
+}
+
+test "another stiffness isn't named if its worst prints no higher" with scenarios {
+  with_tool(() => {
+    run = run_command("-", input: within(3, with_dampers(gorge, [])))
+    expect run.stdout.contains("up to 3% off, the worst is 3.146 m/s² before and 3.146 after.")
+    expect run.stdout.contains("The worst is 3.146 m/s², bare, at 2.296 Hz")
   })
 }

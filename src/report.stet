@@ -4,7 +4,8 @@ import ./bridge { Hardware }
 import ./comfort { Assessment }
 import ./damper { Damper }
 import ./design { Design }
-import ./model { Condition, Depth, Model }
+import ./model { Condition, Depth, Model, as_entered }
+import ./ridges { Sample }
 import ./survey { Finding, Resonance }
 
 pub fn whole(model: Model, design: Design) -> Text {
@@ -45,7 +46,8 @@ fn mode_row(condition: Condition, found: Finding) -> List<Text> {
 
 fn can_be_excited(found: Finding) -> Text {
   if not found.resonances.is_empty() { return "yes, {found.resonances.map(cause).join(" and ")}" }
-  if found.is_ever_excited { "only under less snow" } else { "no" }
+  if found.is_ever_excited { return "only under less snow" }
+  if found.may_be_excited { "only at another stiffness" } else { "no" }
 }
 
 fn cause(resonance: Resonance) -> Text {
@@ -114,12 +116,24 @@ fn accelerations(model: Model, design: Design) -> Text {
   "Peak acceleration in m/s², with * where it's over the limit\n"
     + columns(rows, [unicode.Align.right; 5])
     + any_snow(model, design)
+    + any_stiffness(model, design)
 }
 
 fn any_snow(model: Model, design: Design) -> Text {
   if model.bridge.deck.snow_kg_per_m == 0.0 { return "" }
-  (before, after) = (acceleration(design.before.worst()), acceleration(design.after.worst()))
-  "With any part of the snow, the worst is {before} m/s² before and {after} after.\n"
+  worst = before_and_after(design.before.worst_as_entered(), design.after.worst_as_entered())
+  "With any part of the snow, the worst is {worst}.\n"
+}
+
+fn any_stiffness(model: Model, design: Design) -> Text {
+  percent = model.bridge.deck.stiffness_tolerance_percent
+  if percent == 0 { return "" }
+  worst = before_and_after(design.before.worst_sample(), design.after.worst_sample())
+  "With the stiffness up to {percent}% off, the worst is {worst}.\n"
+}
+
+fn before_and_after(before: Sample, after: Sample) -> Text {
+  "{acceleration(before.peak.acceleration)} m/s² before and {acceleration(after.peak.acceleration)} after"
 }
 
 fn acceleration_row(title: Str, values: [F64], limit: F64) -> List<Text> {
@@ -134,7 +148,7 @@ fn acceleration_row(title: Str, values: [F64], limit: F64) -> List<Text> {
 fn verdict(model: Model, after: Assessment) -> Text {
   claim result.starts_with(if after.passes { "PASS" } else { "FAIL" })
 
-  worst = after.worst_sample()
+  worst = described(after)
   peak = worst.peak
   rates = after.readings.size.with_noun("walking rate", "walking rates")
   outcome = if after.passes {
@@ -147,9 +161,22 @@ fn verdict(model: Model, after: Assessment) -> Text {
 
   """
     {outcome} the limit of {model.bridge.limit_m_per_s2} m/s², bare and snow-laden.
-    The worst is {acceleration(peak.acceleration)} m/s², {load(model, worst.state.depth)}, at {worst.rate.to_fixed(3)} Hz and {model.stations[peak.spot.listener].at.to_fixed(1)} m along the deck ({rates} checked).
+    The worst is {acceleration(peak.acceleration)} m/s², {load(model, worst.state.depth)}{how_far_off(worst.state.stiffness)}, at {worst.rate.to_fixed(3)} Hz and {model.stations[peak.spot.listener].at.to_fixed(1)} m along the deck ({rates} checked).
 
     """
+}
+
+// Another stiffness is only named if its worst prints higher than the entered one's.
+fn described(after: Assessment) -> Sample {
+  (anywhere, entered) = (after.worst_sample(), after.worst_as_entered())
+  prints_alike = acceleration(anywhere.peak.acceleration) == acceleration(entered.peak.acceleration)
+  if prints_alike { entered } else { anywhere }
+}
+
+fn how_far_off(stiffness: F64) -> Text {
+  if stiffness == as_entered { return "" }
+  percent = (100.0 * (stiffness - as_entered).abs()).to_fixed(0)
+  ", {percent}% {if stiffness < as_entered { "softer" } else { "stiffer" }}"
 }
 
 fn load(model: Model, depth: Depth) -> Text {

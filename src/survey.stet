@@ -11,15 +11,19 @@ pub data Finding {
   crest_at: F64,
   resonances: List<Resonance>,  // Walkers can excite the mode if there are any.
   is_ever_excited: Bool,        // They can under this much snow, or less, or none.
+  may_be_excited: Bool,         // The same, at some stiffness within the tolerance.
   acceleration: F64,
 }
 
-// Describes the modes as far as the first that's too high for any harmonic to reach.
+// Describes the modes as far as the first that's too high for any harmonic to reach, even on the
+// softest deck.
 pub fn findings(model: Model, condition: Condition) -> List<Finding> {
-  walking = model.bridge.walking
+  (deck, walking) = (model.bridge.deck, model.bridge.walking)
   var found = List<Finding>()
   for mode in 0..model.mode_count() {
     hz = model.natural_hz(condition.depth, mode)
+    bare_hz = model.natural_hz(no_snow, mode)
+    (softest_hz, stiffest_hz) = (hz * deck.softest().sqrt(), bare_hz * deck.stiffest().sqrt())
     modal_kg = model.modal_kg(condition.depth, mode)
     found.push(Finding {
       mode,
@@ -27,11 +31,14 @@ pub fn findings(model: Model, condition: Condition) -> List<Finding> {
       modal_kg,
       crest_at: model.stations[model.crest(mode)].at,
       resonances: resonances(model, hz),
-      is_ever_excited: meets_between(model, hz, model.natural_hz(no_snow, mode)),
+      is_ever_excited: meets_between(model, hz, bare_hz),
+      may_be_excited: meets_between(model, softest_hz, stiffest_hz),
       acceleration: steady_force(model, hz) / modal_kg,
     })
 
-    if model.harmonics.all(harmonic => hz / F64(harmonic.multiple) > walking.fastest()) { break }
+    if model.harmonics.all(harmonic => softest_hz / F64(harmonic.multiple) > walking.fastest()) {
+      break
+    }
   }
 
   found

@@ -1,7 +1,7 @@
 import random
 import ./bridge { Rates }
 import ./exact { Exact }
-import ./samples { gorge }
+import ./samples { gorge, gorge_within }
 
 fn survey_at(rates: Rates, condition: Condition) -> List<Finding> {
   var design = gorge()
@@ -82,4 +82,21 @@ test "a third or fourth harmonic excites a higher mode" {
 
   // The third harmonic is then at 3/4 of the mode's frequency, where the magnification is 9/7.
   expect bare[1].acceleration.is_near((35.0 / 0.02 + 70.0 * 9.0 / 7.0) / 4480.0, 1e-3)
+}
+
+// At 10%, the first mode is at 2.178 to 2.407 Hz bare, and as low as 1.816 Hz under snow.
+test "a mode may be excited if some stiffness within the tolerance brings it to a harmonic" {
+  (rate, bare, snow) = each(
+    (2.40, true, true),  // The snow-laden deck needs less snow too.
+    (2.41, false, false),
+    (2.18, true, true),
+    (2.17, false, true),
+    (1.82, false, true),
+    (1.81, false, false),
+    (1.2, true, true),  // The second harmonic does.
+  )
+  var entered = gorge_within(10)
+  entered.walking.rates_hz = [rate]
+  expect findings(Model(entered), :bare)[0].may_be_excited == bare
+  expect findings(Model(entered), :snow)[0].may_be_excited == snow
 }
