@@ -76,11 +76,7 @@ pub fn Exact.acceleration(self, dampers: [Damper], depth: F64, rate: F64, places
   var totals = List.filled(places.size * places.size, 0.0)
   for index, force in @bridge.walking.harmonics_n {
     omega = 2.0 * pi * rate * F64(index + 1)
-    var motions = @flexibilities(shapes, depth, omega)
-    for mount, damper in dampers {
-      motions = with_support(motions, mount, @stiffness(damper, omega))
-    }
-
+    motions = @with_dampers(dampers, shapes, depth, omega)
     for walker, row in motions[dampers.size..] {
       for listener, motion in row[dampers.size..] {
         totals[walker * places.size + listener] += force * omega * omega
@@ -90,6 +86,43 @@ pub fn Exact.acceleration(self, dampers: [Damper], depth: F64, rate: F64, places
   }
 
   totals.max() else panic("there are places")
+}
+
+// How far each damper's plates move relative to the deck, with the walker at the worst of these
+// places for it. The plates follow the top of their spring, as a mass on a shaken base does.
+pub fn Exact.travels(self, dampers: [Damper], depth: F64, rate: F64, places: [F64]) -> List<F64> {
+  positions = dampers.map(damper => to_metres(damper.at_m)) + places
+  shapes = positions.map(at => @modes.map(mode => mode.deflection(at)))
+  var totals = List.filled(dampers.size, List.filled(places.size, 0.0))
+  for index, force in @bridge.walking.harmonics_n {
+    omega = 2.0 * pi * rate * F64(index + 1)
+    motions = @with_dampers(dampers, shapes, depth, omega)
+    for mount, damper in dampers {
+      inertia = omega * omega * F64(damper.plates * @bridge.hardware.plate_kg.units) / 1000.0
+      lag = inertia / (damper.spring_n_per_m - inertia).hypot(omega * damper.dashpot_n_s_per_m)
+      for walker, motion in motions[mount][dampers.size..] {
+        totals[mount][walker] += force * lag * motion.re.hypot(motion.im)
+      }
+    }
+  }
+
+  totals.map(row => row.max() else panic("there are places"))
+}
+
+// The flexibilities once the dampers hang from the first of the places.
+fn Exact.with_dampers(
+  self,
+  dampers: [Damper],
+  shapes: [List<F64>],
+  depth: F64,
+  omega: F64,
+) -> List<List<Phasor>> {
+  var motions = @flexibilities(shapes, depth, omega)
+  for mount, damper in dampers {
+    motions = with_support(motions, mount, @stiffness(damper, omega))
+  }
+
+  motions
 }
 
 // How far each place moves for a newton at each, given every mode's deflection at them.

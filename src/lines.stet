@@ -62,3 +62,30 @@ pub fn fine(model: Model) -> List<F64> {
   deck = model.bridge.deck
   rates.between(deck.softest(), deck.stiffest(), depths.mass_per_frequency * rates.step_of(model))
 }
+
+// Where the heights along a line are at least as high as on either side. Of a level stretch, as a
+// damper over a support gives, it has only the start.
+pub fn peaks(heights: [F64]) -> List<Size> {
+  proved require every height in heights { height >= 0.0 }
+  claim every peak in result { peak < heights.size }
+  claim every height in heights {
+    any peak in result { height <= heights[peak] }
+  }
+
+  var found = List<Size>()
+  for index, height in heights {
+    invariant every peak in found { peak < index }
+    invariant every passed in heights[..index] {
+      (any peak in found { passed <= heights[peak] })
+        or (index < heights.size
+          and passed < heights[index]
+          and heights[index - 1] < heights[index])
+    }
+
+    if index > 0 and heights[index - 1] >= height { continue }
+    if index + 1 < heights.size and heights[index + 1] > height { continue }
+    found.push(index)
+  }
+
+  found
+}

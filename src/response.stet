@@ -112,6 +112,32 @@ pub fn at_spot(
   })
 }
 
+// How far each damper's plates move relative to the deck, with the walker at each of these places.
+// It has a row for each damper. The harmonics' amplitudes are added.
+pub fn travels(
+  model: Model,
+  dampers: [Damper],
+  mounts: [Place],
+  state: State,
+  rate: F64,
+  walkers: [Place],
+) -> List<List<F64>> {
+  var totals = List.filled(dampers.size, List.filled(walkers.size, 0.0))
+  var pulls = List.filled(dampers.size, complex.zero)
+  for tone in tones(model, state, rate) {
+    joints = joints_of(tone, dampers, mounts)
+    newtons = tone.scale / (tone.omega * tone.omega)
+    stretches = dampers.map(damper => newtons * damper.oscillator().stretch(tone.omega).abs())
+    for place, walker in walkers {
+      for index, mount in mounts { pulls[index] = tone.flexibility(mount, walker) }
+      joints.solve(edit pulls)
+      for index, pull in pulls { totals[index][place] += stretches[index] * pull.abs() }
+    }
+  }
+
+  totals
+}
+
 // How far the deck and the dampers part at each mount, for a newton between them at each.
 fn joints_of(tone: Tone, dampers: [Damper], mounts: [Place]) -> Factors {
   Factors(dampers.size, (i, j) => {

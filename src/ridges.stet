@@ -152,20 +152,7 @@ fn peaks(line: [Sample]) -> List<Sample> {
 
   claim every each in line { reach(result, each.peak.acceleration) }
 
-  var found = List<Sample>()
-  for index, each in line {
-    invariant every passed in line[..index] {
-      reach(found, passed.peak.acceleration)
-        or (index < line.size and passed.peak.acceleration < line[index].peak.acceleration)
-    }
-
-    height = each.peak.acceleration
-    if index > 0 and line[index - 1].peak.acceleration > height { continue }
-    if index + 1 < line.size and line[index + 1].peak.acceleration > height { continue }
-    found.push(each)
-  }
-
-  found
+  lines.peaks(line.map(each => each.peak.acceleration)).map(index => line[index])
 }
 
 // Climbs by the motion at the worst spot alone, and again if another spot is the worst up there.

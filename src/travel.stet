@@ -1,0 +1,77 @@
+// Finds how far each damper's plates move relative to the deck, in metres each way from rest. Like
+// the worst acceleration, that's found by sweeping lines and climbing from each peak on them.
+import parallel
+import ./bridge { metres }
+import ./damper { Damper }
+import ./hills
+import ./lines { Case, Line }
+import ./model { Model, Place }
+import ./response
+
+// At a top, the deck on either side of the walker's station is divided into this many parts.
+const parts = 16
+
+// The largest over every rate, load and stiffness that counts, for each damper in turn.
+pub fn furthest(model: Model, dampers: [Damper]) -> List<F64> {
+  claim result.size == dampers.size
+
+  if dampers.is_empty() { return [] }
+  hung = Hung { model, dampers, mounts: dampers.map(each => model.place(metres(each.at_m))) }
+  by_line = parallel.map(lines.all(model), line => hung.furthest_from(line))
+  List.filled_by(dampers.size, index => highest(by_line.map(travels => travels[index])))
+}
+
+type Hung { model: read Model, dampers: [Damper], mounts: [Place] }
+
+// One damper's travel, with the walker at the station that's worst for it.
+data Stroke { case: Case, walker: Size, distance: F64 }
+
+// For each damper, the highest top that a peak on this line leads to.
+fn Hung.furthest_from(self, line: Line) -> List<F64> {
+  swept = parallel.map(line.cases(@model), case => @strokes(case))
+  parallel.filled_by(@dampers.size, index => {
+    peaks = lines.peaks(swept.map(strokes => strokes[index].distance))
+    highest(peaks.map(peak => @top_from(index, swept[peak][index])))
+  })
+}
+
+fn Hung.strokes(self, case: Case) -> List<Stroke> {
+  travels = response.travels(@model, @dampers, @mounts, case.state, case.rate, @model.stations)
+  travels.map(by_walker => {
+    walker = by_walker.find_max_by(distance => distance) else panic("a deck has ends")
+    Stroke { case, walker, distance: by_walker[walker] }
+  })
+}
+
+// Climbs with the walker at one station, and again if another is the worst up there.
+fn Hung.top_from(self, index: Size, start: Stroke) -> F64 {
+  var top = start
+  loop {
+    walker = top.walker
+    summit = hills.climb(
+      @model,
+      top.case,
+      case => @travel(index, case, @model.stations[walker..walker + 1]),
+    )
+    found = @strokes(summit)[index]
+    if found.distance > top.distance { top = found }
+    if top.walker == walker { return max(top.distance, @between_stations(index, top)) }
+  }
+}
+
+// A travel is printed to the millimetre however long it is, so the nearest station isn't enough.
+fn Hung.between_stations(self, index: Size, stroke: Stroke) -> F64 {
+  stations = @model.stations
+  (left, right) =
+    (stations[max(stroke.walker - 1, 0)].at, stations[min(stroke.walker + 1, stations.size - 1)].at)
+  places =
+    List.filled_by(parts + 1, part => @model.place(left + (right - left) * F64(part) / F64(parts)))
+  @travel(index, stroke.case, places)
+}
+
+// With the walker at the worst of these places.
+fn Hung.travel(self, index: Size, case: Case, walkers: [Place]) -> F64 {
+  highest(response.travels(@model, @dampers, @mounts, case.state, case.rate, walkers)[index])
+}
+
+fn highest(distances: [F64]) -> F64 { distances.max() else 0.0 }
