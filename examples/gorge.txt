@@ -6,10 +6,10 @@ Natural modes, without dampers
   snow-laden     2  7.658      6440         7.0       0.012  no
 
 Dampers: 5 plates of the 24 allowed, 100 kg in all
-  at m  plates  kg  spring N/m  dashpot N·s/m  tuned to Hz  damping %
-  10.5       2  40        5740           54.6        1.907        5.7
-    14       2  40        7327          71.62        2.154        6.6
-  17.5       1  20        4395          19.26        2.359        3.2
+  at m  plates  kg  spring N/m  dashpot N·s/m  tuned to Hz  damping %  travel mm
+  10.5       2  40        5740           54.6        1.907        5.7         35
+    14       2  40        7327          71.62        2.154        6.6         24
+  17.5       1  20        4395          19.26        2.359        3.2         38
 
 Peak acceleration in m/s², with * where it's over the limit
   rate Hz  bare before  bare after  snow before  snow after

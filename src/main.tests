@@ -35,8 +35,8 @@ test "reports the very design that passed, when a plate fewer wouldn't" with sce
         snow-laden     2  9.182      4480         7.0       0.011  no
 
       Dampers: 99 plates of the 100 allowed, 49.5 kg in all
-        at m  plates    kg  spring N/m  dashpot N·s/m  tuned to Hz  damping %
-          14      99  49.5       10190          94.39        2.284        6.6
+        at m  plates    kg  spring N/m  dashpot N·s/m  tuned to Hz  damping %  travel mm
+          14      99  49.5       10190          94.39        2.284        6.6         24
 
       Peak acceleration in m/s², with * where it's over the limit
         rate Hz  bare before  bare after  snow before  snow after
@@ -335,8 +335,8 @@ test "my own damper is checked unrounded, though it's needless and makes things 
         snow-laden     2  9.182      4480         7.0       0.008  no
 
       Dampers: 5 plates of the 24 allowed, 100 kg in all
-        at m  plates   kg  spring N/m  dashpot N·s/m  tuned to Hz  damping %
-          14       5  100     19250.5            130        2.208        4.7
+        at m  plates   kg  spring N/m  dashpot N·s/m  tuned to Hz  damping %  travel mm
+          14       5  100     19250.5            130        2.208        4.7         18
 
       Peak acceleration in m/s², with * where it's over the limit
         rate Hz  bare before  bare after  snow before  snow after
@@ -489,10 +489,10 @@ test "my own dampers pass as entered, and fail on a softer deck" with scenarios 
         snow-laden     2  7.658      6440         7.0       0.006  no
 
       Dampers: 5 plates of the 24 allowed, 100 kg in all
-        at m  plates  kg  spring N/m  dashpot N·s/m  tuned to Hz  damping %
-        10.5       2  40        5740           54.6        1.907        5.7
-          14       2  40        7327          71.62        2.154        6.6
-        17.5       1  20        4395          19.26        2.359        3.2
+        at m  plates  kg  spring N/m  dashpot N·s/m  tuned to Hz  damping %  travel mm
+        10.5       2  40        5740           54.6        1.907        5.7         40
+          14       2  40        7327          71.62        2.154        6.6         16
+        17.5       1  20        4395          19.26        2.359        3.2         10
 
       Peak acceleration in m/s², with * where it's over the limit
         rate Hz  bare before  bare after  snow before  snow after
@@ -521,8 +521,8 @@ test "my own damper passes, and is worst on the stiffest deck" with scenarios {
         snow-laden     2  9.182      4480         7.0       0.011  no
 
       Dampers: 6 plates of the 24 allowed, 120 kg in all
-        at m  plates   kg  spring N/m  dashpot N·s/m  tuned to Hz  damping %
-          14       6  120       24000            400        2.251       11.8
+        at m  plates   kg  spring N/m  dashpot N·s/m  tuned to Hz  damping %  travel mm
+          14       6  120       24000            400        2.251       11.8         10
 
       Peak acceleration in m/s², with * where it's over the limit
         rate Hz  bare before  bare after  snow before  snow after

@@ -7,13 +7,14 @@ import ./design { Design }
 import ./model { Condition, Depth, Model, as_entered }
 import ./ridges { Sample }
 import ./survey { Finding, Resonance }
+import ./travel
 
 pub fn whole(model: Model, design: Design) -> Text {
   claim result.ends_with(verdict(model, design.after))
 
   sections: List<Text> = [
     modes(model),
-    dampers(model.bridge.hardware, design),
+    dampers(model, design),
     accelerations(model, design),
     verdict(model, design.after),
   ]
@@ -55,18 +56,22 @@ fn cause(resonance: Resonance) -> Text {
   if resonance.multiple == 1 { steps } else { "by harmonic {resonance.multiple} {steps}" }
 }
 
-fn dampers(hardware: Hardware, design: Design) -> Text {
+fn dampers(model: Model, design: Design) -> Text {
+  hardware = model.bridge.hardware
   hung = design.after.dampers.sorted_by(damper => damper.at_m)
   if hung.is_empty() { return "No dampers: {why_no_dampers(hardware, design)}.\n" }
 
   plates = hung.sum(damper => damper.plates).with_noun("plate", "plates")
   kg = hung.sum(damper => damper.kg).text().without_trailing_zeros()
   var rows: List<List<Text>> = [
-    ["at m", "plates", "kg", "spring N/m", "dashpot N·s/m", "tuned to Hz", "damping %"],
+    [
+      "at m", "plates", "kg", "spring N/m", "dashpot N·s/m", "tuned to Hz", "damping %",
+      "travel mm",
+    ],
   ]
-  rows.append(hung.map(damper_row))
+  for index, metres in travel.furthest(model, hung) { rows.push(damper_row(hung[index], metres)) }
   "Dampers: {plates} of the {hardware.max_plates} allowed, {kg} kg in all\n"
-    + columns(rows, [unicode.Align.right; 7])
+    + columns(rows, [unicode.Align.right; 8])
 }
 
 fn why_no_dampers(hardware: Hardware, design: Design) -> Str {
@@ -77,7 +82,7 @@ fn why_no_dampers(hardware: Hardware, design: Design) -> Str {
   "none that were tried at the mounting points lower the worst acceleration by 1%"
 }
 
-fn damper_row(damper: Damper) -> List<Text> {
+fn damper_row(damper: Damper, travel_m: F64) -> List<Text> {
   [
     damper.at_m.text().without_trailing_zeros(),
     "{damper.plates}",
@@ -86,6 +91,7 @@ fn damper_row(damper: Damper) -> List<Text> {
     damper.dashpot_n_s_per_m.without_exponent(),
     damper.hz().to_fixed(3),
     damper.damping_percent().to_fixed(1),
+    (1000.0 * travel_m).ceil().to_fixed(0),
   ]
 }
 

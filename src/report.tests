@@ -86,7 +86,23 @@ fn check_report(entered: Bridge) {
   check_when_built(model, found.after, report)
   check_between_rates(model, found.after)
   check_between_depths(model, found.after)
+  check_travel(model, report)
   check_entered_again(entered, report)
+}
+
+// A blind hunt takes no damper further than is printed.
+fn check_travel(model: Model, report: Str) {
+  var rng = random.new(1)
+  hung = printed_dampers(report)
+  mounts = hung.map(damper => model.place(bridge.metres(damper.at_m)))
+  for index, row in table_in(report, 1) {
+    by_chance = samples.highest_by_chance(model.bridge, edit rng, (state, rate) => {
+      by_walker = response.travels(model, hung, mounts, state, rate, model.stations)[index]
+      by_walker.max() else panic("a deck has ends")
+    })
+
+    expect 1000.0 * by_chance <= 1.001 * number(row[7])
+  }
 }
 
 // As the designer's own, the printed dampers get the same tables and the same verdict.
@@ -240,5 +256,6 @@ test "a damper's row has every digit that was checked" {
     dashpot_n_s_per_m: 0.01885,
   }
 
-  expect damper_row(tiny) == ["10.125", "3", "0.015", "2.369", "0.01885", "2.000", "5.0"]
+  expect damper_row(tiny, 0.0121)
+    == ["10.125", "3", "0.015", "2.369", "0.01885", "2.000", "5.0", "13"]
 }
