@@ -11,6 +11,10 @@ import ./ridges { Sample }
 // top, even of a peak that's five times as sharp as the sweep allows for.
 const halvings = 5
 
+// The designer's own dampers can make a sharper one still. So it goes on for as long as a step to
+// one side loses more than this, which is four times what the top can have left to gain.
+const steep_loss = 0.004
+
 pub type Reading { pub readonly rate: F64, pub readonly bare: Peak, pub readonly snow: Peak }
   // This rules out a NaN, which the search for the worst reading would skip.
   claim @bare.acceleration >= 0.0 and @snow.acceleration >= 0.0
@@ -200,12 +204,14 @@ fn top_near(model: Model, dampers: [Damper], condition: Condition, start: Readin
   claim if model.bridge.walking.spans(start.rate) { model.bridge.walking.spans(result) }
 
   var top = start.rate, height = start.under(condition).acceleration, step = rates.step_of(model)
-  for _ in 0..halvings {
-    step /= 2.0
+  var turns = 0, lowest = height
+  while turns < halvings or lowest < height * (1.0 - steep_loss) {
+    (turns, step, lowest) = (turns + 1, step / 2.0, height)
     either_side = [top / (1.0 + step), top * (1.0 + step)]
     for rate in either_side {
       if not model.bridge.walking.includes(rate) { continue }
       found = response.peak(model, dampers, condition.state(), rate).acceleration
+      lowest = min(lowest, found)
       if found > height { (top, height) = (rate, found) }
     }
   }

@@ -169,3 +169,16 @@ test "dampers that suit the entered stiffness can fail at another" {
   expect exactly.passes and not tolerant.passes and tolerant.worst().is_near(0.87, 0.01)
   expect tolerant.readings == exactly.readings
 }
+
+// The search would never hang such a thing, but the designer may. It takes a mode from 72 Hz down
+// to 2, and leaves it with a thirty-sixth of its damping ratio.
+test "a thousand tonnes on a stiff spring hide no peak between the checked rates" {
+  var entered = gorge()
+  entered.deck = samples.deck_on(5, [samples.pinned(0), samples.pinned(5)])
+  entered.deck.snow_kg_per_m = 0.0
+  dampers: List<Damper> = [hung(2.5, 50_000 + each(0..8), 999.0, 0.02)]
+  found = assess(Model(entered), dampers)
+  near = found.worst_reading(:bare).rate
+  entered.walking.rates_hz = [near * 0.9999, near * 1.0001]
+  expect worst_of_many(Model(entered), dampers, :bare, 50) <= 1.001 * found.worst()
+}
