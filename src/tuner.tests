@@ -1,6 +1,7 @@
 import ./bridge
 import ./comfort
 import ./model { Model, no_snow }
+import ./own
 import ./samples { gorge }
 
 // For one mode and a mass ratio μ, the textbook's best frequency ratio is 1 / √(1 + μ). The least
@@ -48,4 +49,15 @@ fn best_damping(rates_hz: bridge.Rates, at: bridge.Position, plates: bridge.Plat
 test "damping stops at 2% for one rate, and at 40% for a huge mass beside a support" {
   expect best_damping([2.3], 14, 1).is_near(0.02, 1e-9)
   expect best_damping([2.2, 3.3], 26.7, 6000).is_near(0.4, 1e-9)
+}
+
+test "a damper at any end of its tuning can be entered again, even with hundreds of harmonics" {
+  var design = gorge()
+  design.walking.rates_hz = [0.1, 2.4]
+  design.walking.harmonics_n = design.walking.harmonics_n + List.filled(300, bridge.Force(0.0))
+  [hz, ratio] = damper_bounds(Probes(Model(design))) else panic("a damper has two variables")
+  var layout = Layout(design.hardware)
+  layout.add_up_to(2, each(1..=24))
+  layout.tune(2, tuning_of([each(hz.low, hz.high), each(ratio.low, ratio.high)], 0))
+  expect own.dampers(layout.dampers().map(samples.entry_of), design.hardware) == layout.dampers()
 }
