@@ -13,7 +13,7 @@ const any_part = "With any part of the snow, the worst is "
 // The cells of one of a report's tables, without its title and headings. A * stays with its number.
 fn table_in(report: Str, section: Size) -> List<List<Text>> {
   lines =
-    report.split_text("\n\n").list()[section].lines().filter(line => not line.starts_with(any_part))
+    report.split_text("\n\n").list()[section].lines().filter(line => not line.starts_with("With "))
   lines[min(2, lines.size)..].map(line => line.replace("* ", "*").words().map(word => "{word}"))
 }
 
@@ -29,6 +29,25 @@ fn printed_under_any_snow(report: Str) -> List<Text>? {
   row = lines.find_where(line => line.trim().starts_with("worst")) else panic("it has that row")
   words = (try lines[row + 1].strip_prefix(any_part)).words().list()
   ["{words[0]}", "{words[4]}"]
+}
+
+// The same from the line on the stiffness, which ends the accelerations.
+fn printed_at_any_stiffness(entered: Bridge, report: Str) -> List<Text>? {
+  start = "With the stiffness up to {entered.deck.stiffness_tolerance_percent}% off, the worst is "
+  line = report.split_text("\n\n").list()[2].lines().last() else panic("it has a table")
+  words = (try line.strip_prefix(start)).words().list()
+  ["{words[0]}", "{words[4]}"]
+}
+
+// The multiple of the entered stiffness that the verdict names, if it names one.
+fn printed_stiffness(report: Str) -> F64? {
+  line = report.lines().last() else panic("it has a verdict")
+  (percent, rest) = line.split_text(", ").list()[2].cut('%')
+  match try rest {
+    " softer" => 1.0 - number(percent) / 100.0
+    " stiffer" => 1.0 + number(percent) / 100.0
+    else => panic("it says which way")
+  }
 }
 
 // The depth of snow that the verdict names, as nearly as it says.
@@ -111,10 +130,11 @@ fn check_entered_again(entered: Bridge, report: Str) {
   again.hardware.dampers = printed_dampers(report).reversed().map(samples.entry_of)
   model = Model(again)
   second = whole(model, design.design(model))
-  for section in 0..3 {
+  for section in 0..2 {
     expect table_in(second, section) == table_in(report, section)
   }
 
+  expect second.split_text("\n\n").get(2) == report.split_text("\n\n").get(2)
   expect second.lines().last() == report.lines().last()
   expect second.contains("PASS") == report.contains("PASS")
 }
@@ -140,22 +160,48 @@ fn check_readings(entered: Bridge, found: Design, report: Str) {
     expect rows.all(row => row[column].starts_with("*") == (thousandths(row[column]) > limit))
   }
 
-  var worst_after = max(worst[1], worst[3])
+  var worst_before = max(worst[0], worst[2]), worst_after = max(worst[1], worst[3])
   any_snow = printed_under_any_snow(report)
   expect (any_snow is not none) == (entered.deck.snow_kg_per_m > 0.0)
   if any_snow is some(cells) {
+    expect are_rounded_up(cells, [found.before, found.after].map(worst_with_no_tolerance))
+    expect thousandths(cells[0]) >= worst_before and thousandths(cells[1]) >= worst_after
+    (worst_before, worst_after) = (thousandths(cells[0]), thousandths(cells[1]))
+  }
+
+  var named = found.after.worst_as_entered()
+  any_stiffness = printed_at_any_stiffness(entered, report)
+  expect (any_stiffness is not none) == (entered.deck.stiffness_tolerance_percent > 0)
+  if any_stiffness is some(cells) {
     expect are_rounded_up(cells, [found.before.worst(), found.after.worst()])
-    expect thousandths(cells[0]) >= max(worst[0], worst[2]) and thousandths(cells[1]) >= worst_after
+    expect thousandths(cells[0]) >= worst_before and thousandths(cells[1]) >= worst_after
+    if thousandths(cells[1]) > worst_after { named = found.after.worst_sample() }
     worst_after = thousandths(cells[1])
   }
 
-  depth_off_by = printed_depth(entered, report) - found.after.worst_sample().state.depth
+  expect (printed_stiffness(report) is none) == (named.state.stiffness == 1.0)
+  expect (printed_stiffness(report) else 1.0).is_near(named.state.stiffness, 0.005)
+  depth_off_by = printed_depth(entered, report) - named.state.depth
   expect depth_off_by.abs() * entered.deck.snow_kg_per_m <= 0.5
-  is_between = Condition.all.all(each => found.after.worst() > found.after.worst_under(each))
+  is_between = if named.state.stiffness == 1.0 {
+    Condition.all.all(each => named.peak.acceleration > found.after.worst_under(each))
+  } else {
+    0.0 < named.state.depth < 1.0
+  }
+
   expect report.contains("kg/m of snow") == is_between
   expect report.contains("The worst is {bridge.Acceleration.units(worst_after)} m/s²")
   expect report.contains("PASS") == (worst_after <= limit)
   expect report.contains("FAIL") == (worst_after > limit)
+}
+
+fn worst_with_no_tolerance(found: Assessment) -> F64 {
+  var worst = max(found.worst_under(:bare), found.worst_under(:snow))
+  for top in found.tops {
+    if top.state.stiffness == 1.0 { worst = max(worst, top.peak.acceleration) }
+  }
+
+  worst
 }
 
 fn are_rounded_up(cells: [Text], values: [F64]) -> Bool {
@@ -164,14 +210,21 @@ fn are_rounded_up(cells: [Text], values: [F64]) -> Bool {
 
 // On an exact beam, the printed dampers give the worst accelerations that are printed.
 fn check_when_built(model: Model, after: Assessment, report: Str) {
-  reference = Exact(model.bridge)
   worst = table_in(report, 2).last() else panic("the table has rows")
   var cells: List<(ridges.Sample, Text)> = [
     (after.worst_reading(:bare).sample(:bare), worst[2]),
     (after.worst_reading(:snow).sample(:snow), worst[4]),
   ]
-  if printed_under_any_snow(report) is some(both) { cells.push((after.worst_sample(), both[1])) }
+  if printed_under_any_snow(report) is some(both) {
+    cells.push((after.worst_as_entered(), both[1]))
+  }
+
+  if printed_at_any_stiffness(model.bridge, report) is some(both) {
+    cells.push((after.worst_sample(), both[1]))
+  }
+
   for (at, cell) in cells {
+    reference = Exact(samples.built(model.bridge, at.state))
     built =
       reference.acceleration(printed_dampers(report), at.state.depth, at.rate, reference.grid(40))
     expect 0.99 * built <= number(cell) <= 1.01 * built + 0.001
@@ -190,7 +243,8 @@ fn check_between_rates(model: Model, after: Assessment) {
   }
 }
 
-// Nor has it hidden one under part of the snow, where its own tuning makes many that are as high.
+// Nor has it hidden one under part of the snow or at another stiffness, where its own tuning makes
+// many that are as high.
 fn check_between_depths(model: Model, after: Assessment) {
   var rng = random.new(1)
   expect samples.worst_by_chance(model, after.dampers, edit rng) <= 1.001 * after.worst()
@@ -211,6 +265,15 @@ test "the report is true when the dampers outweigh the deck" {
 test "the report is true on any supports" (seed: u32) {
   set_time_limit(120s)
   check_report(any_job(seed))
+}
+
+test "the report is true with a tolerance" (seed: u32) {
+  set_time_limit(120s)
+  var entered = any_job(seed)
+  entered.deck.stiffness_tolerance_percent = 1 + Int(seed % 4)
+  entered.deck.snow_kg_per_m = 0.1 * entered.deck.snow_kg_per_m * F64(seed % 3)
+  entered.deck.damping_percent = max(entered.deck.damping_percent, 1.0)
+  check_report(entered)
 }
 
 test "any design's dampers are printed as they are, however many plates they have" (seed: u32) {

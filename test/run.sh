@@ -23,6 +23,12 @@ examples=$(dirname "$0")/../examples
 expect_exit 0 "$PROGRAM" "$examples/gorge.json"
 diff "$examples/gorge.txt" out
 
+# With the stiffness up to 10% off, the example passes with at most 8 plates.
+sed 's/"mass_kg_per_m"/"stiffness_tolerance_percent": 10, &/' "$examples/gorge.json" > tolerant.json
+expect_exit 0 "$PROGRAM" tolerant.json
+expect_text out 'With the stiffness up to 10% off'
+[ "$(sed -n 's/^Dampers: \([0-9]*\) plates.*/\1/p' out)" -le 8 ]
+
 expect_exit 2 "$PROGRAM" missing
 expect_text err 'no such file or folder'
 
