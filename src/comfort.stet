@@ -97,9 +97,12 @@ pub fn assess(model: Model, dampers: List<Damper>) -> Assessment {
   ends = assess_ends(model, dampers)
   deck = model.bridge.deck
   if deck.snow_kg_per_m == 0.0 and deck.stiffness_tolerance_percent == 0 { return ends }
-  partial = ridges.tops(model, dampers, Condition.all.flat_map(condition => {
-    ends.peaks(condition).map(reading => reading.sample(condition))
-  }))
+  starts = ends.peak_samples()
+  prove every start in starts { start.is_true(model, dampers) } by {
+    sample_is_true(ends, start, model)
+  }
+
+  partial = ridges.tops(model, dampers, starts)
 
   // The worst rate is always checked under the two ends too. A top that's a hair from one of them
   // could otherwise beat it just by being found more closely.
@@ -235,6 +238,13 @@ pub fn Assessment.peaks(self, condition: Condition) -> List<Reading> {
   }
 
   found
+}
+
+fn Assessment.peak_samples(self) -> List<Sample> {
+  claim every sample in result { @has_sample(sample) }
+
+  @peaks(:bare).map(reading => reading.sample(:bare))
+    + @peaks(:snow).map(reading => reading.sample(:snow))
 }
 
 pub fn Reading.under(self, condition: Condition) -> Peak {

@@ -5,6 +5,7 @@ import ./comfort { Assessment }
 import ./damper { Damper }
 import ./depths
 import ./layout
+import ./lines
 import ./model { Model, State, bare_deck, laden_deck }
 import ./own
 import ./rates
@@ -18,6 +19,7 @@ spec fn exceeds_without_dampers(model: Model, acceleration: F64) -> Bool {
   any rate: F64 {
     any state: State {
       model.bridge.walking.spans(rate)
+        and model.bridge.deck.tolerates(state.stiffness)
         and response.peak(model, [], state, rate).acceleration > acceleration
     }
   }
@@ -28,6 +30,7 @@ spec fn reaches(model: Model, dampers: [Damper], acceleration: F64) -> Bool {
   any rate: F64 {
     any state: State {
       model.bridge.walking.spans(rate)
+        and model.bridge.deck.tolerates(state.stiffness)
         and response.peak(model, dampers, state, rate).acceleration >= acceleration
     }
   }
@@ -45,8 +48,19 @@ spec fn suit_listed_rates(dampers: [Damper], model: Model) -> Bool {
   }
 }
 
+// Whether it's comfortable on every line through the tolerance, if there is one.
+spec fn suit_tolerance(dampers: [Damper], model: Model) -> Bool {
+  opaque
+  model.bridge.deck.stiffness_tolerance_percent == 0 or every line in lines.all(model) {
+    every case in line.cases(model) {
+      response.peak(model, dampers, case.state, case.rate).acceleration
+        <= comfort.limit(model.bridge)
+    }
+  }
+}
+
 // Whether, however hard the deck shakes with its dampers, it shook harder without them, at some
-// rate and under some depth of snow.
+// rate and in some state that counts.
 spec fn is_all_quieter(after: Assessment, model: Model) -> Bool {
   opaque
   ends = every each in after.readings {
@@ -84,10 +98,13 @@ pub fn design(model: Model) -> Design {
 
   claim if succeeds { result.is_checked(model) }
   claim if succeeds and result.after.passes { suit_listed_rates(result.after.dampers, model) }
+  claim if succeeds and result.after.passes { suit_tolerance(result.after.dampers, model) }
 
   // The verdict never contradicts the worst acceleration.
   claim if succeeds {
-    result.after.passes == (result.after.worst() <= comfort.limit(model.bridge))
+    if result.after.worst() returns worst {
+      result.after.passes == (worst <= comfort.limit(model.bridge))
+    }
   }
 
   // The designer's own dampers are never changed or left off.
@@ -104,6 +121,7 @@ pub fn design(model: Model) -> Design {
   damped = comfort.assess(model, own.dampers(entries, hardware))
   (before, after) = at_same_rates(model, comfort.assess(model, []), damped)
   proof pass_suits_listed_rates(after, model)
+  proof pass_suits_tolerance(after, model)
   Design { before, after }
 }
 
@@ -111,17 +129,19 @@ fn searched(model: Model) -> Design {
   proved require bridge.are_distinct(model.bridge.hardware.mounting_points_m)
 
   claim result.is_checked(model)
+  claim result.after.passes == (result.after.worst() <= comfort.limit(model.bridge))
 
   // The dampers are the ones that the search chose. They're only left off if they don't help.
   claim search.best_layout.calls.size <= 1
-  claim result.before.passes or any search.best_layout(searched) returned chosen {
-    identical(searched, model)
+  claim result.before.passes or any search.best_layout(given) returned chosen {
+    identical(given, model)
       and (identical(result.after.dampers, chosen.dampers())
         or (result.after.dampers.is_empty()
           and reaches(model, chosen.dampers(), result.before.worst())))
   }
 
   claim if result.after.passes { suit_listed_rates(result.after.dampers, model) }
+  claim if result.after.passes { suit_tolerance(result.after.dampers, model) }
 
   // Nobody is told to build dampers that the deck doesn't need, or that don't help it.
   claim if result.before.passes { result.after.passes and result.after.dampers.is_empty() }
@@ -131,13 +151,16 @@ fn searched(model: Model) -> Design {
 
   undamped = comfort.assess(model, [])
   proof pass_suits_listed_rates(undamped, model)
+  proof pass_suits_tolerance(undamped, model)
   if undamped.passes { return Design { before: undamped, after: undamped } }
   damped = comfort.assess(model, search.best_layout(model).dampers())
   (before, after) = at_same_rates(model, undamped, damped)
   proof comfort.sample_is_true(before, before.worst_sample(), model)
   proof comfort.sample_is_true(after, after.worst_sample(), model)
   proof pass_suits_listed_rates(before, model)
+  proof pass_suits_tolerance(before, model)
   proof pass_suits_listed_rates(after, model)
+  proof pass_suits_tolerance(after, model)
   proof compare_worsts(before.worst_sample(), after, after.worst_sample(), model)
   Design { before, after: if after.worst() < before.worst() { after } else { before } }
 }
@@ -205,6 +228,18 @@ proof fn pass_suits_listed_rates(found: Assessment, model: Model) {
       comfort.is_comfortable(model, found.dampers, rate)
     }
   }
+
+  prove every height: F64 {
+    if found.is_within_limit(model) and ridges.reach(found.tops, height) {
+      height <= comfort.limit(model.bridge)
+    }
+  }
+}
+
+proof fn pass_suits_tolerance(found: Assessment, model: Model) {
+  require ridges.are_true(found.tops, model, found.dampers)
+  require ridges.cover_tolerance(found.tops, model, found.dampers)
+  claim if found.is_within_limit(model) { suit_tolerance(found.dampers, model) }
 
   prove every height: F64 {
     if found.is_within_limit(model) and ridges.reach(found.tops, height) {

@@ -2,6 +2,7 @@
 //
 // A resonance is a thin sheet among those three, which slopes in each of them. Every such sheet has
 // to cross one of these lines, and no part of it is far from a crossing.
+import ./bridge { Deck }
 import ./damper
 import ./depths
 import ./model { Depth, Model, State, full_snow, no_snow }
@@ -19,7 +20,34 @@ pub type Line =
   | of_depths(stiffness: F64, rate: F64)
   | of_stiffnesses(depth: Depth, rate: F64)
 
+pub spec fn Line.counts(self, model: Model) -> Bool {
+  match self {
+    :of_rates(state) => model.bridge.deck.tolerates(state.stiffness)
+    :of_depths(stiffness, rate) =>
+      model.bridge.deck.tolerates(stiffness) and model.bridge.walking.spans(rate)
+    :of_stiffnesses(_, rate) => model.bridge.walking.spans(rate)
+  }
+}
+
+spec fn has_case(cases: [Case], state: State, rate: F64) -> Bool {
+  any case in cases { identical(case.state, state) and identical(case.rate, rate) }
+}
+
 pub fn Line.cases(self, model: Model) -> List<Case> {
+  claim if @counts(model) {
+    every case in result { case.counts(model) }
+  }
+
+  claim match self {
+    :of_rates(state) => every rate in rates.checked(model) { has_case(result, state, rate) }
+    :of_depths(stiffness, rate) => every depth in depths.fine(model) {
+      has_case(result, State { depth, stiffness }, rate)
+    }
+    :of_stiffnesses(depth, rate) => every stiffness in fine(model) {
+      has_case(result, State { depth, stiffness }, rate)
+    }
+  }
+
   match self {
     :of_rates(state) => rates.checked(model).map(rate => Case { state, rate })
     :of_depths(stiffness, rate) =>
@@ -29,27 +57,81 @@ pub fn Line.cases(self, model: Model) -> List<Case> {
   }
 }
 
+spec fn has_line(lines: [Line], line: Line) -> Bool {
+  any each in lines { identical(each, line) }
+}
+
+spec fn have_lines_at(lines: [Line], model: Model, rate: F64) -> Bool {
+  (every stiffness in coarse(model) { has_line(lines, :of_depths(stiffness, rate)) })
+    and every depth in ends(model) { has_line(lines, :of_stiffnesses(depth, rate)) }
+}
+
 // A sheet can cross a narrow range of rates between two lines of rates, but it then crosses the
 // slowest rate and the fastest, where the other lines are.
 pub fn all(model: Model) -> List<Line> {
-  walking = model.bridge.walking
-  edges: List<F64> = [walking.slowest(), walking.fastest()]
-  loads = ends(model) + depths.coarse(model)
-  of_rates = coarse(model)
-    .flat_map(stiffness => loads.map(depth => Line.of_rates(State { depth, stiffness })))
-  of_depths =
-    coarse(model).flat_map(stiffness => edges.map(rate => Line.of_depths(stiffness, rate)))
-  of_stiffnesses =
-    ends(model).flat_map(depth => edges.map(rate => Line.of_stiffnesses(depth, rate)))
-  of_rates + of_depths + of_stiffnesses
+  claim every line in result { line.counts(model) }
+  claim every stiffness in coarse(model) {
+    every depth in loads(model) { has_line(result, :of_rates(State { depth, stiffness })) }
+  }
+
+  claim have_lines_at(result, model, model.bridge.walking.slowest())
+  claim have_lines_at(result, model, model.bridge.walking.fastest())
+
+  of_rates(model)
+    + at_rate(model, model.bridge.walking.slowest())
+    + at_rate(model, model.bridge.walking.fastest())
+}
+
+fn of_rates(model: Model) -> List<Line> {
+  claim every line in result { line.counts(model) }
+  claim every stiffness in coarse(model) {
+    every depth in loads(model) { has_line(result, :of_rates(State { depth, stiffness })) }
+  }
+
+  under = loads(model)
+  coarse(model).flat_map(stiffness => under.map(depth => Line.of_rates(State { depth, stiffness })))
+}
+
+fn at_rate(model: Model, rate: F64) -> List<Line> {
+  claim have_lines_at(result, model, rate)
+  claim if model.bridge.walking.spans(rate) {
+    every line in result { line.counts(model) }
+  }
+
+  coarse(model).map(stiffness => Line.of_depths(stiffness, rate))
+    + ends(model).map(depth => Line.of_stiffnesses(depth, rate))
+}
+
+fn loads(model: Model) -> List<Depth> {
+  claim result.has(no_snow) and (model.bridge.deck.snow_kg_per_m == 0.0 or result.has(full_snow))
+  claim every depth in depths.coarse(model) { result.has(depth) }
+
+  ends(model) + depths.coarse(model)
 }
 
 fn ends(model: Model) -> List<Depth> {
+  claim result.has(no_snow) and (model.bridge.deck.snow_kg_per_m == 0.0 or result.has(full_snow))
+
   if model.bridge.deck.snow_kg_per_m == 0.0 { [no_snow] } else { [no_snow, full_snow] }
 }
 
+// Whether they run from one end of the tolerance to the other, with no gap that's wider than this.
+spec fn span_tolerance(stiffnesses: [F64], deck: Deck, step: F64) -> Bool {
+  are_within = every each in stiffnesses { deck.tolerates(each) }
+  leave_no_gap = every any_one: F64 {
+    if deck.tolerates(any_one) { rates.covers(stiffnesses, any_one, step) }
+  }
+
+  are_within
+    and leave_no_gap
+    and stiffnesses.has(deck.softest())
+    and stiffnesses.has(deck.stiffest())
+}
+
 // A stiffness moves a resonance as far as a mass does, so these have the same steps as the depths.
-pub fn coarse(model: Model) -> List<F64> {
+fn coarse(model: Model) -> List<F64> {
+  claim span_tolerance(result, model.bridge.deck, 0.04)
+
   deck = model.bridge.deck
   rates.between(
     deck.softest(),
@@ -58,7 +140,13 @@ pub fn coarse(model: Model) -> List<F64> {
   )
 }
 
-pub fn fine(model: Model) -> List<F64> {
+fn fine(model: Model) -> List<F64> {
+  claim span_tolerance(
+    result,
+    model.bridge.deck,
+    2.0 * rates.widest_step(model.bridge.deck.damping_percent),
+  )
+
   deck = model.bridge.deck
   rates.between(deck.softest(), deck.stiffest(), depths.mass_per_frequency * rates.step_of(model))
 }

@@ -14,6 +14,9 @@ pub data Spot { walker: Size, listener: Size }
 
 pub data Peak { acceleration: F64, spot: Spot }
 
+// This rules out a NaN, which the search for the furthest would skip.
+pub type Distance = F64 where it >= 0.0
+
 // One harmonic of a walking rate, acting on the deck without its dampers.
 pub data Tone {
   omega: F64,
@@ -121,8 +124,8 @@ pub fn travels(
   state: State,
   rate: F64,
   walkers: [Place],
-) -> List<List<F64>> {
-  var totals = List.filled(dampers.size, List.filled(walkers.size, 0.0))
+) -> List<List<Distance>> {
+  var totals = List.filled(dampers.size, List.filled(walkers.size, Distance(0.0)))
   var pulls = List.filled(dampers.size, complex.zero)
   for tone in tones(model, state, rate) {
     joints = joints_of(tone, dampers, mounts)

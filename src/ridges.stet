@@ -91,11 +91,45 @@ pub fn tops_within_tolerance(model: Model, dampers: [Damper]) -> List<Sample> {
   claim are_true(result, model, dampers) and cover_tolerance(result, model, dampers)
 
   if model.bridge.deck.stiffness_tolerance_percent == 0 { return [] }
-  crossed = parallel.map(lines.all(model), line => {
-    peaks(line.cases(model).map(case => sample(model, dampers, case.state, case.rate)))
-  })
+  starts = all_crossings(model, dampers)
+  found = parallel.map(starts, start => top_from(model, dampers, start))
+  prove every index, start in starts { start.peak.acceleration <= found[index].peak.acceleration }
+  prove every height: F64 {
+    if reach(starts, height) { reach(found, height) }
+  }
 
-  parallel.map(crossed.flat_map(found => found), start => top_from(model, dampers, start))
+  found
+}
+
+// The peaks along every line through the tolerance.
+fn all_crossings(model: Model, dampers: [Damper]) -> List<Sample> {
+  claim are_true(result, model, dampers) and cover_tolerance(result, model, dampers)
+
+  all = lines.all(model)
+  var found = List<Sample>()
+  for index, line in all {
+    invariant are_true(found, model, dampers)
+    invariant every done in all[..index] {
+      every case in done.cases(model) {
+        reach(found, response.peak(model, dampers, case.state, case.rate).acceleration)
+      }
+    }
+
+    found.append(peaks_among(model, dampers, line.cases(model)))
+  }
+
+  found
+}
+
+fn peaks_among(model: Model, dampers: [Damper], cases: [Case]) -> List<Sample> {
+  proved require every case in cases { case.counts(model) }
+  claim are_true(result, model, dampers)
+  claim every case in cases {
+    reach(result, response.peak(model, dampers, case.state, case.rate).acceleration)
+  }
+
+  line = parallel.map(cases, case => sample(model, dampers, case.state, case.rate))
+  peaks(line)
 }
 
 // The peaks along every line at the entered stiffness. A ridge can cross a narrow range of rates

@@ -6,36 +6,69 @@ import ./damper { Damper }
 import ./hills
 import ./lines { Case, Line }
 import ./model { Model, Place }
-import ./response
+import ./response { Distance }
 
 // At a top, the deck on either side of the walker's station is divided into this many parts.
 const parts = 16
 
 // The largest over every rate, load and stiffness that counts, for each damper in turn.
-pub fn furthest(model: Model, dampers: [Damper]) -> List<F64> {
+pub fn furthest(model: Model, dampers: [Damper]) -> List<Distance> {
   claim result.size == dampers.size
+  claim every line in lines.all(model) {
+    every case in line.cases(model) {
+      every index, furthest in result { Hung(model, dampers).stays_within(index, case, furthest) }
+    }
+  }
 
   if dampers.is_empty() { return [] }
-  hung = Hung { model, dampers, mounts: dampers.map(each => model.place(metres(each.at_m))) }
+  hung = Hung(model, dampers)
   by_line = parallel.map(lines.all(model), line => hung.furthest_from(line))
   List.filled_by(dampers.size, index => highest(by_line.map(travels => travels[index])))
 }
 
-type Hung { model: read Model, dampers: [Damper], mounts: [Place] }
+type Hung { model: read Model, dampers: [Damper], mounts: List<Place> }
+
+fn Hung.new(model: Model, dampers: [Damper]) -> Hung {
+  Hung { model, dampers, mounts: dampers.map(each => model.place(metres(each.at_m))) }
+}
+
+// Whether a damper travels no further than this, with the walker at any station.
+spec fn Hung.stays_within(self, index: Int, case: Case, limit: F64) -> Bool {
+  travels = response.travels(@model, @dampers, @mounts, case.state, case.rate, @model.stations)
+  every row, by_walker in travels {
+    if row == index {
+      every distance in by_walker { distance <= limit }
+    }
+  }
+}
 
 // One damper's travel, with the walker at the station that's worst for it.
-data Stroke { case: Case, walker: Size, distance: F64 }
+data Stroke { case: Case, walker: Size, distance: Distance }
 
 // For each damper, the highest top that a peak on this line leads to.
-fn Hung.furthest_from(self, line: Line) -> List<F64> {
+fn Hung.furthest_from(self, line: Line) -> List<Distance> {
+  claim result.size == @dampers.size
+  claim every case in line.cases(@model) {
+    every index, furthest in result { @stays_within(index, case, furthest) }
+  }
+
   swept = parallel.map(line.cases(@model), case => @strokes(case))
-  parallel.filled_by(@dampers.size, index => {
-    peaks = lines.peaks(swept.map(strokes => strokes[index].distance))
-    highest(peaks.map(peak => @top_from(index, swept[peak][index])))
-  })
+  parallel.filled_by(
+    @dampers.size,
+    index => @highest_top(index, swept.map(strokes => strokes[index])),
+  )
+}
+
+fn Hung.highest_top(self, index: Size, line: [Stroke]) -> Distance {
+  claim every stroke in line { stroke.distance <= result }
+
+  peaks = lines.peaks(line.map(stroke => F64(stroke.distance)))
+  highest(peaks.map(peak => @top_from(index, line[peak])))
 }
 
 fn Hung.strokes(self, case: Case) -> List<Stroke> {
+  claim every index, stroke in result { @stays_within(index, case, stroke.distance) }
+
   travels = response.travels(@model, @dampers, @mounts, case.state, case.rate, @model.stations)
   travels.map(by_walker => {
     walker = by_walker.find_max_by(distance => distance) else panic("a deck has ends")
@@ -44,7 +77,9 @@ fn Hung.strokes(self, case: Case) -> List<Stroke> {
 }
 
 // Climbs with the walker at one station, and again if another is the worst up there.
-fn Hung.top_from(self, index: Size, start: Stroke) -> F64 {
+fn Hung.top_from(self, index: Size, start: Stroke) -> Distance {
+  claim result >= start.distance
+
   var top = start
   loop {
     walker = top.walker
@@ -60,7 +95,7 @@ fn Hung.top_from(self, index: Size, start: Stroke) -> F64 {
 }
 
 // A travel is printed to the millimetre however long it is, so the nearest station isn't enough.
-fn Hung.between_stations(self, index: Size, stroke: Stroke) -> F64 {
+fn Hung.between_stations(self, index: Size, stroke: Stroke) -> Distance {
   stations = @model.stations
   (left, right) =
     (stations[max(stroke.walker - 1, 0)].at, stations[min(stroke.walker + 1, stations.size - 1)].at)
@@ -70,8 +105,13 @@ fn Hung.between_stations(self, index: Size, stroke: Stroke) -> F64 {
 }
 
 // With the walker at the worst of these places.
-fn Hung.travel(self, index: Size, case: Case, walkers: [Place]) -> F64 {
+fn Hung.travel(self, index: Size, case: Case, walkers: [Place]) -> Distance {
   highest(response.travels(@model, @dampers, @mounts, case.state, case.rate, walkers)[index])
 }
 
-fn highest(distances: [F64]) -> F64 { distances.max() else 0.0 }
+// With no snow, a line of depths has nothing on it.
+fn highest(distances: [Distance]) -> Distance {
+  claim every distance in distances { distance <= result }
+
+  distances.max() else 0.0
+}
