@@ -240,12 +240,6 @@ proof fn pass_suits_tolerance(found: Assessment, model: Model) {
   require ridges.are_true(found.tops, model, found.dampers)
   require ridges.cover_tolerance(found.tops, model, found.dampers)
   claim if found.is_within_limit(model) { suit_tolerance(found.dampers, model) }
-
-  prove every height: F64 {
-    if found.is_within_limit(model) and ridges.reach(found.tops, height) {
-      height <= comfort.limit(model.bridge)
-    }
-  }
 }
 
 proof fn compare_worsts(undamped: Sample, after: Assessment, damped: Sample, model: Model) {

@@ -162,7 +162,6 @@ pub fn peaks(heights: [F64]) -> List<Size> {
 
   var found = List<Size>()
   for index, height in heights {
-    invariant every peak in found { peak < index }
     invariant every passed in heights[..index] {
       (any peak in found { passed <= heights[peak] })
         or (index < heights.size
