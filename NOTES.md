@@ -46,9 +46,10 @@ None.
 - Between no snow and all of it, the sweep's rates are checked under loads that each add 4% to the
   deck's mass. The slowest and fastest rates are checked under loads that each add twice the sweep's
   step. Every peak that those show is then followed to its top, in both rate and load.
-- With a tolerance, all of that is done from the softest deck to the stiffest, in steps of 4%. Bare
-  and snow-laden, the slowest and fastest rates are also checked at stiffnesses that are twice the
-  sweep's step apart. Every peak is then followed to its top, in rate, load and stiffness.
+- With a tolerance, those checks are repeated from the softest deck to the stiffest, in steps of 4%,
+  or of 25% for the sweep's rates under part of the snow. Bare and snow-laden, the slowest and
+  fastest rates are also checked at stiffnesses that are twice the sweep's step apart. Every peak is
+  then followed to its top, in rate, load and stiffness.
 - The table of accelerations has the listed rates, and the worst rate of each column.
 - The table's columns are for no snow and the full load. With snow above 0, a line under it gives
   the worst under any part of the snow, which covers those two. If a load between them is worse than

@@ -1,12 +1,14 @@
 // Lines through every rate, depth of snow and stiffness that counts.
 //
 // A resonance is a thin sheet among those three, which slopes in each of them. Every such sheet has
-// to cross one of these lines, and no part of it is far from a crossing.
+// to cross one of these lines.
 import ./bridge { Deck }
 import ./damper
 import ./depths
 import ./model { Depth, Model, State, full_snow, no_snow }
 import ./rates
+
+const sparse_spacing = 0.25
 
 pub data Case { state: State, rate: F64 }
 
@@ -61,6 +63,12 @@ spec fn has_line(lines: [Line], line: Line) -> Bool {
   any each in lines { identical(each, line) }
 }
 
+spec fn have_rates(lines: [Line], under: [Depth], stiffnesses: [F64]) -> Bool {
+  every stiffness in stiffnesses {
+    every depth in under { has_line(lines, :of_rates(State { depth, stiffness })) }
+  }
+}
+
 spec fn have_lines_at(lines: [Line], model: Model, rate: F64) -> Bool {
   (every stiffness in coarse(model) { has_line(lines, :of_depths(stiffness, rate)) })
     and every depth in ends(model) { has_line(lines, :of_stiffnesses(depth, rate)) }
@@ -70,26 +78,23 @@ spec fn have_lines_at(lines: [Line], model: Model, rate: F64) -> Bool {
 // slowest rate and the fastest, where the other lines are.
 pub fn all(model: Model) -> List<Line> {
   claim every line in result { line.counts(model) }
-  claim every stiffness in coarse(model) {
-    every depth in loads(model) { has_line(result, :of_rates(State { depth, stiffness })) }
-  }
-
+  claim have_rates(result, ends(model), coarse(model))
+  claim have_rates(result, depths.coarse(model), sparse(model))
   claim have_lines_at(result, model, model.bridge.walking.slowest())
   claim have_lines_at(result, model, model.bridge.walking.fastest())
 
-  of_rates(model)
+  of_rates(model, ends(model), coarse(model))
+    + of_rates(model, depths.coarse(model), sparse(model))
     + at_rate(model, model.bridge.walking.slowest())
     + at_rate(model, model.bridge.walking.fastest())
 }
 
-fn of_rates(model: Model) -> List<Line> {
+fn of_rates(model: Model, under: [Depth], stiffnesses: [F64]) -> List<Line> {
+  proved require every each in stiffnesses { model.bridge.deck.tolerates(each) }
   claim every line in result { line.counts(model) }
-  claim every stiffness in coarse(model) {
-    every depth in loads(model) { has_line(result, :of_rates(State { depth, stiffness })) }
-  }
+  claim have_rates(result, under, stiffnesses)
 
-  under = loads(model)
-  coarse(model).flat_map(stiffness => under.map(depth => Line.of_rates(State { depth, stiffness })))
+  stiffnesses.flat_map(stiffness => under.map(depth => Line.of_rates(State { depth, stiffness })))
 }
 
 fn at_rate(model: Model, rate: F64) -> List<Line> {
@@ -100,13 +105,6 @@ fn at_rate(model: Model, rate: F64) -> List<Line> {
 
   coarse(model).map(stiffness => Line.of_depths(stiffness, rate))
     + ends(model).map(depth => Line.of_stiffnesses(depth, rate))
-}
-
-fn loads(model: Model) -> List<Depth> {
-  claim result.has(no_snow) and (model.bridge.deck.snow_kg_per_m == 0.0 or result.has(full_snow))
-  claim every depth in depths.coarse(model) { result.has(depth) }
-
-  ends(model) + depths.coarse(model)
 }
 
 fn ends(model: Model) -> List<Depth> {
@@ -126,6 +124,15 @@ spec fn span_tolerance(stiffnesses: [F64], deck: Deck, step: F64) -> Bool {
     and leave_no_gap
     and stiffnesses.has(deck.softest())
     and stiffnesses.has(deck.stiffest())
+}
+
+// The depths between no snow and all of it are checked at just these. Any deck between two of them
+// has the frequencies of one that's checked, and is only heavier or lighter. That changes a
+// resonance's height slowly, so a climb finds the top.
+fn sparse(model: Model) -> List<F64> {
+  claim span_tolerance(result, model.bridge.deck, 0.25)
+
+  rates.between(model.bridge.deck.softest(), model.bridge.deck.stiffest(), sparse_spacing)
 }
 
 // A stiffness moves a resonance as far as a mass does, so these have the same steps as the depths.

@@ -8,10 +8,14 @@ test "with no snow and no tolerance, there's only the deck that was entered" {
   expect all_cases(Model(entered)).all(case => case.state == model.bare_deck)
 }
 
-test "from the softest deck to the stiffest, the stiffness rises by 4%, or by half the damping" {
+test "from the softest deck to the stiffest, the stiffness rises by 25%, 4% or half the damping" {
   (percent, softest, stiffest) = each((1, 0.99, 1.01), (10, 0.9, 1.1), (30, 0.7, 1.3))
   tolerant = Model(gorge_within(percent))
-  for (stiffnesses, step) in [(coarse(tolerant), 0.04), (fine(tolerant), 0.005)] {
+  for (stiffnesses, step) in [
+    (sparse(tolerant), 0.25),
+    (coarse(tolerant), 0.04),
+    (fine(tolerant), 0.005),
+  ] {
     expect stiffnesses.first() == softest and stiffnesses.last() == stiffest
     for index in 1..stiffnesses.size {
       expect 1.0 < stiffnesses[index] / stiffnesses[index - 1] < 1.0 + step + 1e-12
