@@ -2,7 +2,8 @@
 
 Finds which of a light footbridge's vibration modes walkers can excite. It then places and tunes
 hanging masses, with as few weight plates as it can, so that the deck stays comfortable bare and
-under any depth of snow.
+under any depth of snow, even if it isn't quite as stiff as you calculated. It can check dampers of
+your own instead.
 
     stet build -o tmp/footbridge
     tmp/footbridge examples/gorge.json
@@ -12,13 +13,16 @@ before and after at each walking rate, the worst under any part of the snow, and
 100 kg takes the deck from 3.146 m/s² to 0.676:
 
     Dampers: 5 plates of the 24 allowed, 100 kg in all
-      at m  plates  kg  spring N/m  dashpot N·s/m  tuned to Hz  damping %
-      10.5       2  40        5740           54.6        1.907        5.7
-        14       2  40        7327          71.62        2.154        6.6
-      17.5       1  20        4395          19.26        2.359        3.2
+      at m  plates  kg  spring N/m  dashpot N·s/m  tuned to Hz  damping %  travel mm
+      10.5       2  40        5740           54.6        1.907        5.7         35
+        14       2  40        7327          71.62        2.154        6.6         24
+      17.5       1  20        4395          19.26        2.359        3.2         38
 
-It exits with 0 if the design passes, 1 if it found none that does, 2 for bad input and 3 if its
-output was lost. `-` in place of the file reads standard input.
+The travel is how far a damper's plates move relative to the deck, each way from rest, at the worst
+rate, load and stiffness for it. With a tolerance of 10% on its stiffness, this deck takes 6 plates.
+
+It exits with 0 if the design passes, 1 if it found none that does or your own fails, 2 for bad
+input and 3 if its output was lost. `-` in place of the file reads standard input.
 
 ## The input
 
@@ -28,6 +32,7 @@ Start from [examples/gorge.json](examples/gorge.json). Positions are measured fr
 |-|-|
 | `deck.length_m` | The whole length, with any overhangs |
 | `deck.stiffness_n_m2` | The vertical bending stiffness EI, in N·m² |
+| `deck.stiffness_tolerance_percent` | Optional. A whole number from 0, the default, to 30. Every stiffness from that much below to that much above counts |
 | `deck.mass_kg_per_m`, `deck.snow_kg_per_m` | The deck's own mass, and the most snow that it carries. Every even load from 0 up to that counts |
 | `deck.damping_percent` | Every mode's damping, from 0.1 to 50% of critical |
 | `deck.supports` | Each has `at_m`, and a `kind` of `pinned` or `clamped` |
@@ -36,17 +41,26 @@ Start from [examples/gorge.json](examples/gorge.json). Positions are measured fr
 | `limit_m_per_s2` | The largest comfortable acceleration |
 | `hardware.mounting_points_m` | Where a damper may hang |
 | `hardware.plate_kg`, `hardware.max_plates` | One plate's mass, and how many all the dampers may have together |
+| `hardware.dampers` | Optional. Your own dampers, which are checked in place of a search. Each has `at_m`, `plates`, `spring_n_per_m` and `dashpot_n_s_per_m`. An empty list checks the deck alone |
+
+Your own dampers have to be at mounting points, one per point, within `max_plates`. Each has to be
+tuned to 0.01 to 1000 Hz, with damping that prints as 2.0 to 40.0%.
 
 ## The model
 
 The deck is a uniform beam that bends vertically. An acceleration is the steady peak at the worst
 place on the deck, with the walker at the worst place, and with the harmonics' amplitudes added. The
 dampers are coupled to every mode that's kept, which is all of them up to at least ten times the
-fastest force. The faster modes count as a spring, which matters to a heavy damper near a support.
+fastest force, at the entered stiffness. The faster modes count as a spring, which matters to a heavy
+damper near a support.
 
-A design can sit right at the limit, and has no margin for a deck that's stiffer or softer than the
-one entered. The search is local, so a lighter design may exist, and FAIL doesn't prove that none
-can pass.
+With a tolerance, the verdict and the search go by the worst at any stiffness within it, which a line
+under the accelerations gives. The tables' frequencies and accelerations stay those of the entered
+stiffness.
+
+A design can sit right at the limit, and has no margin for a deck that's stiffer or softer than your
+tolerance allows. The search is local, so a lighter design may exist, and FAIL doesn't prove that
+none can pass.
 
 These times are on four cores. The first two rows are from 60 generated decks of up to three spans,
 with 40 to 330 kg/m of snow, of which the slowest have little damping and need several dampers.
@@ -58,6 +72,17 @@ with 40 to 330 kg/m of snow, of which the slowest have little damping and need s
 | Eight spans | 50 seconds | 10 seconds |
 | 22 spans, which is about the most that's accepted | 23 minutes | not measured |
 
+A tolerance takes longer. These are from 60 other decks of up to three spans, most of them with as
+much snow, and at 30% from just the first 30 of them. The slowest at 10% was the only one to take
+over 31 seconds. It has three spans, 0.5% of damping and snow that outweighs it, and nothing passes.
+
+| Deck | No tolerance | 10% | 30% |
+|-|-|-|-|
+| The example | 0.3 seconds | 2 seconds | 3 seconds |
+| Up to three spans, typically | under a second | 1 second | 4 seconds |
+| Up to three spans, the slowest | 19 seconds | 93 seconds | 39 seconds, without that deck |
+| Eight spans, with snow | 50 seconds | 2 minutes | not measured |
+
 A strict limit with dozens of mounting points, a very wide range of rates, or snow that far outweighs
 the deck can take minutes on any deck.
 
@@ -65,7 +90,8 @@ the deck can take minutes on any deck.
 
 Proved, for every design that the program returns:
 - It passes exactly when the computed acceleration is within the limit wherever it was checked: at
-  every checked walking rate, bare and snow-laden, and at each top that was found between those.
+  every checked walking rate, bare and snow-laden, and at each top that was found between those or at
+  another stiffness. That holds for your own dampers too.
 - Every rate that you list is checked. So is every rate between them that puts a harmonic on one of
   the deck's computed frequencies. No gap between checked rates is wider than a quarter of the
   deck's damping ratio, or than 0.5%. No rate outside your range is checked.
@@ -73,24 +99,36 @@ Proved, for every design that the program returns:
   deck's mass. At the slowest and fastest rates, no gap is wider than half the damping ratio, or than
   1%. None of those accelerations is above the design's worst. Finding the tops between them is only
   tested.
+- With a tolerance, those rates are also checked bare and snow-laden from the softest deck to the
+  stiffest, with no gap of over 4%, and under the loads between with none of over 25%. The slowest
+  and fastest rates are checked under their finer loads with no gap of over 4%, and bare and
+  snow-laden with none wider than half the damping ratio, or than 1%. None of those accelerations is
+  above the design's worst, and no stiffness outside your tolerance counts. Finding the tops between
+  them is only tested.
+- No damper's computed travel is above the one that's found for it, at any rate, load and stiffness
+  in the last point, and with the walker at any of the model's stations. With no tolerance, the only
+  stiffness is the entered one. Finding the tops between those, and printing them, are only tested.
 - The model has each force that you list, once, at its own multiple of the walking rate.
 - Dampers are only at your mounting points, one per point. Each is a whole number of plates, and
   together they have no more than you allow.
+- If you enter dampers and they aren't refused, there's no search, and the design has exactly those
+  positions, plates, springs and dashpots.
 - The accelerations before and after are those computed without the dampers and with them, and the
   design's worst is the largest of them.
-- A deck that's within the limit at every checked rate and load gets no dampers. Any dampers lower
-  its worst computed acceleration over all of those.
+- The search gives no dampers to a deck that's within the limit at every checked rate, load and
+  stiffness. Any that it gives lower the worst computed acceleration over all of those.
 - The search chooses the best design that it has checked in full within your allowance. If any of
   them passes, that's the one with the fewest plates, and then the fewest dampers. Otherwise it's
   within 1% of the quietest.
-- The design has the very plates and tunings that the search chose, at the same points. They're left
-  off only if they don't lower the worst acceleration.
+- After a search, the design has the very plates and tunings that it chose, at the same points.
+  They're left off only if they don't lower the worst acceleration.
 - The report ends with a verdict that says PASS if the design passes, and FAIL if it doesn't. The
   exit code is then 0 or 1 to match, or 3 if the report couldn't be written. A bridge that's refused
   gives 2.
 
-The proofs stop at the physics: they don't say that a computed frequency or acceleration is right.
-They begin with the bridge as it was read, and of the printed text they cover only PASS and FAIL.
+The proofs stop at the physics: they don't say that a computed frequency, acceleration or travel is
+right. They begin with the bridge as it was read, and of the printed text they cover only PASS and
+FAIL.
 
 Only tested:
 - The frequencies, modal masses and accelerations, and finding the worst place on the deck. They're
@@ -105,12 +143,22 @@ Only tested:
   both rate and load. On generated decks, with drawn dampers and with the search's own, a blind hunt
   over rates and loads finds nothing over 0.1% higher. Without dampers, the top and its load match
   the textbook's.
+- That no stiffness between the checked ones is worse. The climbs go in rate, load and stiffness at
+  once, and a blind hunt over all three finds nothing over 0.1% higher. Without dampers, the top and
+  its stiffness match the textbook's. Up to 30% off, the accelerations agree with an exact beam of
+  that stiffness to within 1%.
+- That no damper travels further than is printed. The travel agrees with the exact beam's to within
+  1%, and a blind hunt over rates, loads and stiffnesses finds nothing over 0.1% further.
+- That the printed dampers are accepted as your own, and get the same accelerations, travel and exit
+  code. Every generated report is entered again.
 - That the search finds a passing design, and a light one, with damping of 2 to 40%.
-- Reading the input and its limit, that a valid bridge isn't refused, and the numbers in the report,
-  with the load that its verdict names and which modes are excitable.
+- Reading the input and its limit, that a valid bridge isn't refused, that a damper's tuning or
+  damping is refused if it's out of range, and the numbers in the report. Those include the load and
+  stiffness that its verdict names, which modes are excitable, and that the tables and the line on
+  part of the snow are those of the entered stiffness.
   Tests read generated reports back, compare their dampers and accelerations with those that were
   checked, and build the dampers on the exact beam. Dampers of up to 100 million plates are read
   back too.
 
-Checked on every run: the input's ranges, that every acceleration is a finite number, and that the
-search's design has your mounting points and your plates' mass.
+Checked on every run: the input's ranges, that every acceleration is a finite number, that no
+travel is a NaN, and that the search's design has your mounting points and your plates' mass.
