@@ -70,7 +70,7 @@ with 40 to 330 kg/m of snow, of which the slowest have little damping and need s
 | Up to three spans, typically | under a second | under a second |
 | Up to three spans, the slowest | 15 seconds | 3 seconds |
 | Eight spans | 50 seconds | 10 seconds |
-| 22 spans, which is about the most that's accepted | 23 minutes | not measured |
+| 22 spans, which is about the most that's accepted | 26 minutes | not measured |
 
 A tolerance takes longer. These are from 60 other decks of up to three spans, most of them with as
 much snow, and at 30% from just the first 30 of them. The slowest at 10% was the only one to take
@@ -82,6 +82,8 @@ over 31 seconds. It has three spans, 0.5% of damping and snow that outweighs it,
 | Up to three spans, typically | under a second | 1 second | 4 seconds |
 | Up to three spans, the slowest | 19 seconds | 93 seconds | 39 seconds, without that deck |
 | Eight spans, with snow | 50 seconds | 2 minutes | not measured |
+
+Checking your own dampers at 30% takes 45 seconds on eight spans, and over ten minutes on 22.
 
 A strict limit with dozens of mounting points, a very wide range of rates, or snow that far outweighs
 the deck can take minutes on any deck.
