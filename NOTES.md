@@ -22,6 +22,8 @@ None.
 9. If I enter my own dampers, exactly those are checked and printed, even if they're needless or
    make things worse.
 10. No damper travels further than is printed.
+11. With a spring step, every spring that the search gives me is a whole multiple of it, and at least
+    one step. Without a step, nothing in the search or the report depends on steps.
 
 ## Other rules
 - The stiffness is off by the same amount all along the deck. With no tolerance, there's no margin
@@ -68,8 +70,12 @@ None.
 - A damper's travel is the largest at any rate, load and stiffness that counts, rounded up to a
   millimetre. It leaves out the spring's stretch at rest, and doesn't affect the verdict or the
   search. The deck's strength under a damper's weight isn't checked.
-- The search's springs and dashpots are rounded to four digits before the design is checked. My own
-  aren't rounded.
+- The search's springs and dashpots are rounded before the design is checked: to four digits, or
+  with a step, each spring up or down to a multiple of it, which is printed in full. My own aren't
+  rounded, and needn't be on a step.
+- A step never takes a damper's tuning or damping out of range. So the search hangs no damper that's
+  so light that one step would tune it to about 1000 Hz or more.
+- A null step is the same as none. A bad one is refused even where there would be no search.
 - An empty list of my own dampers checks the deck alone. A null is the same as no list.
 - With hundreds of plates, the search stops trimming at half a percent of them.
 - If nothing passes, the lightest design that's within 1% of the quietest one found is printed.
