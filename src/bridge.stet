@@ -23,6 +23,7 @@ pub type Limit = Acceleration where 0 < it <= 1_000_000
 pub type PlateMass = Kilograms where 0 < it <= 1_000_000
 pub type PlateCount = Int where 0 <= it <= most_plates
 pub type EntryPlates = Int where 1 <= it <= most_plates
+pub type SpringStep = Int where 1 <= it <= 1_000_000
 
 pub type Rates = List<Rate> where it.size > 0, "must list at least one rate"
 pub type Forces = List<Force> where it.any(force => force > 0.0), "must have a force above 0"
@@ -55,7 +56,8 @@ pub data Hardware {
   mounting_points_m: List<Position>,
   plate_kg: PlateMass,
   max_plates: PlateCount,
-  dampers: List<Entry>? = none,  // With these, there's no search.
+  spring_step_n_per_m: SpringStep? = none,  // The search's springs are multiples of this.
+  dampers: List<Entry>? = none,             // With these, there's no search.
 }
 
 pub data Bridge { deck: Deck, walking: Walking, limit_m_per_s2: Limit, hardware: Hardware }

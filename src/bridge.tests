@@ -71,3 +71,14 @@ test "the tolerance is a whole number from 0 to 30, and 0 by default" {
   expect refused_field("4.2e8", field + each("-1", "31", "2.5"))
     == "deck.stiffness_tolerance_percent"
 }
+
+test "the spring step is a whole number from 1 to a million, and a null is none" {
+  field = `24, "spring_step_n_per_m": `
+  step = each(1, 1_000_000)
+  expect parse_changed("24", field + "{step}").hardware.spring_step_n_per_m == step
+  expect parse(gorge).hardware.spring_step_n_per_m is none
+  expect parse_changed("24", field + "null") == parse(gorge)
+  for value in ["0", "-100", "1000001", "12.5", "1e30", `"100"`, "true", "[100]"] {
+    expect refused_field("24", field + value) == "hardware.spring_step_n_per_m"
+  }
+}

@@ -10,6 +10,10 @@ pub const min_damping_ratio = 0.02
 pub const min_hz = 0.01
 pub const max_hz = 1000.0
 
+// Even once its spring is rounded, a damper that's tuned to this is one that the designer could
+// enter.
+pub const max_designed_hz = 0.999 * max_hz
+
 pub data Oscillator { kg: F64, spring_n_per_m: F64, dashpot_n_s_per_m: F64 }
 
 pub data Damper {

@@ -3,6 +3,7 @@
 import math { tau }
 import ./bridge { Hardware, Kilograms, Position }
 import ./damper { Damper, Oscillator }
+import ./springs
 
 // A damper's own frequency, and its damping as a fraction of critical.
 pub data Tuning { hz: F64, ratio: F64 }
@@ -70,10 +71,41 @@ pub fn Tuning.oscillator(self, kg: F64) -> Oscillator {
   }
 }
 
+fn stiffest_spring(kg: F64) -> F64 { kg * (tau * damper.max_designed_hz).powi(2) }
+
+// With fewer plates than this, even a spring of one step would tune a damper out of range.
+pub fn fewest_plates(hardware: Hardware) -> Size {
+  step = hardware.spring_step_n_per_m else return 1
+  plates = F64(step) / stiffest_spring(F64.from_decimal(hardware.plate_kg.units, -3))
+  plates.ceil().to_int(1, bridge.most_plates) else panic("a step and a plate are in range")
+}
+
+pub fn Layout.can_be_sprung(self) -> Bool {
+  @plates.all(count => count == 0 or count >= fewest_plates(@hardware))
+}
+
+// A point's damper, with the nearest spring that can be ordered. If that's on a step, the dashpot
+// follows it, so that the damping ratio is still the tuning's.
+fn Layout.built_at(self, point: Size) -> Oscillator {
+  exact = @tunings[point].oscillator(@kg_at(point))
+  step = @hardware.spring_step_n_per_m else return Oscillator {
+    ..exact,
+    spring_n_per_m: to_four_digits(exact.spring_n_per_m),
+    dashpot_n_s_per_m: to_four_digits(exact.dashpot_n_s_per_m),
+  }
+
+  // Rounding up mustn't tune it out of range.
+  highest = stiffest_spring(exact.kg) - F64(step) / 2.0
+  spring_n_per_m = springs.nearest(min(exact.spring_n_per_m, highest), step)
+  dashpot = 2.0 * @tunings[point].ratio * (spring_n_per_m * exact.kg).sqrt()
+  Oscillator { ..exact, spring_n_per_m, dashpot_n_s_per_m: to_four_digits(dashpot) }
+}
+
 // Whether the two have the same plates and tunings at the same points, whatever their allowances.
 pub spec fn Layout.is_hung_like(self, other: Layout) -> Bool {
   @hardware.mounting_points_m == other.hardware.mounting_points_m
     and @hardware.plate_kg == other.hardware.plate_kg
+    and @hardware.spring_step_n_per_m == other.hardware.spring_step_n_per_m
     and @plates == other.plates
     and identical(@tunings, other.tunings)
 }
@@ -106,8 +138,15 @@ spec fn Layout.has_at(self, point: Size, damper: Damper) -> Bool {
   exact = @tunings[point].oscillator(@kg_at(point))
   damper.at_m == @hardware.mounting_points_m[point]
     and damper.plates == @plates[point]
-    and identical(damper.spring_n_per_m, to_four_digits(exact.spring_n_per_m))
-    and identical(damper.dashpot_n_s_per_m, to_four_digits(exact.dashpot_n_s_per_m))
+    and if @hardware.spring_step_n_per_m is some(step) {
+      highest = stiffest_spring(exact.kg) - F64(step) / 2.0
+      dashpot = 2.0 * @tunings[point].ratio * (damper.spring_n_per_m * exact.kg).sqrt()
+      identical(damper.spring_n_per_m, springs.nearest(min(exact.spring_n_per_m, highest), step))
+        and identical(damper.dashpot_n_s_per_m, to_four_digits(dashpot))
+    } else {
+      identical(damper.spring_n_per_m, to_four_digits(exact.spring_n_per_m))
+        and identical(damper.dashpot_n_s_per_m, to_four_digits(exact.dashpot_n_s_per_m))
+    }
 }
 
 // The dampers as they'll be printed. Their springs and dashpots are rounded here, before they're
@@ -126,13 +165,13 @@ pub fn Layout.dampers(self) -> List<Damper> {
     invariant dampers.sum(damper => damper.plates) == @plates[..point].sum()
 
     if plates == 0 { continue }
-    exact = @tunings[point].oscillator(@kg_at(point))
+    built = @built_at(point)
     dampers.push(Damper {
       at_m: @hardware.mounting_points_m[point],
       plates,
       kg: Kilograms.units(plates * @hardware.plate_kg.units),
-      spring_n_per_m: to_four_digits(exact.spring_n_per_m),
-      dashpot_n_s_per_m: to_four_digits(exact.dashpot_n_s_per_m),
+      spring_n_per_m: built.spring_n_per_m,
+      dashpot_n_s_per_m: built.dashpot_n_s_per_m,
     })
   }
 

@@ -1,3 +1,4 @@
+import ./own
 import ./samples { gorge }
 
 expect to_four_digits(12345.6) == 12350.0
@@ -21,4 +22,32 @@ test "plates stop at the allowance, and at none" {
   expect layout.plates == [20, 4, 0, 0, 0] and layout.spare() == 0
   expect layout.remove_up_to(1, 9) == 4
   expect layout.dampers().map(damper => damper.plates) == [20]
+}
+
+test "with a step, the spring is rounded to it, and the dashpot keeps the damping" {
+  (step, spring, dashpot) = each((125, 15_750.0, 251.0), (1_000_000, 1e6, 2000.0))
+  var layout = Layout(Hardware { ..gorge().hardware, spring_step_n_per_m: step })
+  layout.add_up_to(2, 5)
+  layout.tune(2, Tuning { hz: 2.0, ratio: 0.1 })
+  expect layout.dampers()
+    == [Damper { at_m: 14, plates: 5, kg: 100, spring_n_per_m: spring, dashpot_n_s_per_m: dashpot }]
+}
+
+test "a few grams on the coarsest step can be sprung just if they could be entered again" {
+  hardware = Hardware {
+    ..gorge().hardware,
+    plate_kg: 0.001,
+    max_plates: 99,
+    spring_step_n_per_m: 1_000_000,
+  }
+
+  var layout = Layout(hardware)
+  layout.add_up_to(2, each(1, 25, 26, 40, 50, 51, 99))
+  layout.tune(2, Tuning { hz: each(0.05, 999.0), ratio: each(0.02, 0.4) })
+  entries = layout.dampers().map(samples.entry_of)
+  if layout.can_be_sprung() {
+    expect own.dampers(entries, hardware) == layout.dampers()
+  } else {
+    expect own.dampers(entries, hardware) fails own.Mistake.bad_tuning(14)
+  }
 }

@@ -545,3 +545,116 @@ test "another stiffness isn't named if its worst prints no higher" with scenario
     expect run.stdout.contains("The worst is 3.146 m/s², bare, at 2.296 Hz")
   })
 }
+
+fn in_steps(step: Str, input: Str) -> Text {
+  input.replace(`"plate_kg"`, `"spring_step_n_per_m":` + step + `,"plate_kg"`)
+}
+
+// The example's deck with no snow, and two of its mounting points.
+fn two_points(rate: Str, plates: Int) -> Text {
+  deck = `"stiffness_n_m2":4.2e8,"mass_kg_per_m":320,"snow_kg_per_m":0`
+  one_rate(deck, [0, 28], rate, "0.7", points: "10.5,14", plates)
+}
+
+test "a step changes nothing for a deck that needs no dampers" with scenarios {
+  deck = `"stiffness_n_m2":1.6e8,"mass_kg_per_m":180,"snow_kg_per_m":50`
+  input = in_steps("1", one_rate(deck, [0, 22], "2.0", "0.7", points: "11", plates: 10))
+  with_tool(() => {
+    stdout = """
+      Natural modes, without dampers
+        deck        mode      Hz  modal kg  crest at m  m/s² alone  can walkers excite it?
+        bare           1   3.060      1980        11.0       0.191  no
+        bare           2  12.240      1980         5.5       0.009  no
+        snow-laden     1   2.707      2530        11.0       0.185  no
+        snow-laden     2  10.828      2530         5.5       0.009  no
+
+      No dampers: the deck doesn't need any.
+
+      Peak acceleration in m/s², with * where it's over the limit
+        rate Hz  bare before  bare after  snow before  snow after
+          2.000        0.191       0.191        0.184       0.184
+          worst        0.191       0.191        0.184       0.184
+      With any part of the snow, the worst is 0.191 m/s² before and 0.191 after.
+
+      PASS: this design meets the limit of 0.700 m/s², bare and snow-laden.
+      The worst is 0.191 m/s², bare, at 2.000 Hz and 11.0 m along the deck (1 walking rate checked).
+
+      """
+    expect run_command("-", input) == CommandResult { stdout }
+  })
+}
+
+test "a step changes nothing if no plates are allowed" with scenarios {
+  input = in_steps("1000000", two_points("2.25", plates: 0))
+  with_tool(() => {
+    stdout = """
+      Natural modes, without dampers
+        deck        mode     Hz  modal kg  crest at m  m/s² alone  can walkers excite it?
+        bare           1  2.295      4480        14.0       1.393  no
+        bare           2  9.182      4480         7.0       0.009  no
+        snow-laden     1  2.295      4480        14.0       1.393  no
+        snow-laden     2  9.182      4480         7.0       0.009  no
+
+      No dampers: no plates are allowed.
+
+      Peak acceleration in m/s², with * where it's over the limit
+        rate Hz  bare before  bare after  snow before  snow after
+          2.250      * 1.393     * 1.393      * 1.393     * 1.393
+          worst      * 1.393     * 1.393      * 1.393     * 1.393
+
+      FAIL: no design was found that meets the limit of 0.700 m/s², bare and snow-laden.
+      The worst is 1.393 m/s², bare, at 2.250 Hz and 14.0 m along the deck (1 walking rate checked).
+
+      """
+    expect run_command("-", input) == CommandResult { exit_code: 1, stdout }
+  })
+}
+
+test "my own dampers are checked as entered, on a step or not" with scenarios {
+  dampers = [(14.0, 3.0, 12_500.0, 150.0), (10.5, 2.0, 7327.5, 90.0)]
+  input = in_steps("500", within(5, with_dampers(two_points("2.3", plates: 24), dampers)))
+  with_tool(() => {
+    stdout = """
+      Natural modes, without dampers
+        deck        mode     Hz  modal kg  crest at m  m/s² alone  can walkers excite it?
+        bare           1  2.295      4480        14.0       3.091  only at another stiffness
+        bare           2  9.182      4480         7.0       0.010  no
+        snow-laden     1  2.295      4480        14.0       3.091  only at another stiffness
+        snow-laden     2  9.182      4480         7.0       0.010  no
+
+      Dampers: 5 plates of the 24 allowed, 100 kg in all
+        at m  plates  kg  spring N/m  dashpot N·s/m  tuned to Hz  damping %  travel mm
+        10.5       2  40      7327.5             90        2.154        8.3         11
+          14       3  60       12500            150        2.297        8.7         14
+
+      Peak acceleration in m/s², with * where it's over the limit
+        rate Hz  bare before  bare after  snow before  snow after
+          2.300      * 3.090       0.511      * 3.090       0.511
+          worst      * 3.090       0.511      * 3.090       0.511
+      With the stiffness up to 5% off, the worst is 3.146 m/s² before and 0.511 after.
+
+      PASS: this design meets the limit of 0.700 m/s², bare and snow-laden.
+      The worst is 0.511 m/s², bare, at 2.300 Hz and 14.0 m along the deck (1 walking rate checked).
+
+      """
+    expect run_command("-", input) == CommandResult { stdout }
+  })
+}
+
+test "a null step is no step" with scenarios {
+  with_tool(() => {
+    expect run_command("-", in_steps("null", gorge)) == CommandResult { stdout: gorge_report }
+  })
+}
+
+test "says what's wrong with a step, even with my own dampers" with scenarios {
+  input = two_points("2.3", plates: 24)
+  own = with_dampers(input, [(14.0, 3.0, 12_500.0, 150.0)])
+  out_of_range = refusal(`"hardware.spring_step_n_per_m": must be 1 to 1000000`)
+  with_tool(() => {
+    expect run_command("-", in_steps("0", input)) == out_of_range
+    expect run_command("-", in_steps("1000001", own)) == out_of_range
+    expect run_command("-", in_steps("12.5", input))
+      == refusal(`"hardware.spring_step_n_per_m": must be a whole number`)
+  })
+}

@@ -101,6 +101,11 @@ fn check_report(entered: Bridge) {
   report = whole(model, found)
   expect printed_dampers(report) == found.after.dampers.sorted_by(damper => damper.at_m)
   expect table_in(report, 1).all(row => 2.0 <= number(row[6]) <= 40.0)
+  if entered.hardware.spring_step_n_per_m is some(step) {
+    expect table_in(report, 1)
+      .all(row => row[3].to_int() is some(n) and n >= step and n % step == 0)
+  }
+
   check_readings(entered, found, report)
   check_when_built(model, found.after, report)
   check_between_rates(model, found.after)
@@ -273,6 +278,30 @@ test "the report is true with a tolerance" (seed: u32) {
   entered.deck.stiffness_tolerance_percent = 1 + Int(seed % 4)
   entered.deck.snow_kg_per_m = 0.1 * entered.deck.snow_kg_per_m * F64(seed % 3)
   entered.deck.damping_percent = max(entered.deck.damping_percent, 1.0)
+  check_report(entered)
+}
+
+test "the example's report is true in steps" {
+  var entered = gorge()
+  entered.hardware.spring_step_n_per_m = each(125, 5000)
+  check_report(entered)
+}
+
+// The deck weighs 28 g, so dampers that are too light for the step would quiet it.
+test "the report is true when one step is too stiff for a light damper" {
+  var entered = gorge()
+  entered.deck.stiffness_n_m2 = 1312.5
+  entered.deck.mass_kg_per_m = 0.001
+  entered.deck.snow_kg_per_m = 0.0
+  entered.walking.rates_hz = [2.3]
+  entered.limit_m_per_s2 = 300_000
+  entered.hardware = Hardware {
+    mounting_points_m: [10.5, 14],
+    plate_kg: 0.001,
+    max_plates: each(10, 25, 60),
+    spring_step_n_per_m: 1_000_000,
+  }
+
   check_report(entered)
 }
 

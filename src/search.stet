@@ -66,6 +66,7 @@ fn rebuilt(found: Layout, hardware: Hardware) -> Layout {
   require found.total() <= hardware.max_plates
   require found.hardware.mounting_points_m == hardware.mounting_points_m
   require found.hardware.plate_kg == hardware.plate_kg
+  require found.hardware.spring_step_n_per_m == hardware.spring_step_n_per_m
   claim identical(result.hardware, hardware)
   claim result.is_hung_like(found)
 
@@ -100,10 +101,12 @@ fn Search.grow(edit self, empty: Layout, limit: F64) -> (Layout, F64) {
   (best, least)
 }
 
-// Enough plates to be felt, which is a quarter of a percent of the first mode's mass.
+// Enough plates to be felt, which is a quarter of a percent of the first mode's mass, and to
+// hang from a spring of one step.
 fn Search.first_batch(self) -> Size {
   plate_kg = F64.from_decimal(@model.bridge.hardware.plate_kg.units, -3)
-  (0.0025 * @model.modal_kg(no_snow, 0) / plate_kg).to_int_clamped(1, bridge.most_plates)
+  felt = (0.0025 * @model.modal_kg(no_snow, 0) / plate_kg).to_int_clamped(1, bridge.most_plates)
+  max(felt, layout.fewest_plates(@model.bridge.hardware))
 }
 
 // Takes plates away while the target is met, down to the last plate or half a percent of them.
@@ -122,11 +125,12 @@ fn Search.trim(edit self, start: Layout, target: F64) -> Layout {
 }
 
 // Takes plates away until only those allowed are left, whatever that costs, and checks the result.
+// It gives up if that would leave a damper too light for a spring of one step.
 fn Search.shed(edit self, start: Layout, allowed: Int, limit: F64) {
   var layout = copy start
   while layout.total() > allowed {
     count = min(layout.total() - allowed, layout.total().ceil_div(8))
-    lighter = @best_after(layout, moves.removals(layout, count), broad) else panic("it has plates")
+    lighter = @best_after(layout, moves.removals(layout, count), broad) else return
     layout = lighter.layout
   }
 
@@ -176,9 +180,9 @@ fn Search.rearrange(edit self, edit layout: Layout, target: F64) -> F64? {
   }
 }
 
-// The move that leads to the best score once it's tuned, or none if there are no moves.
+// The move that leads to the best score once it's tuned, or none if no move can be built.
 fn Search.best_after(self, layout: Layout, options: [Move], power: Int) -> Trial? {
-  var layouts = options.map(move => move.applied_to(layout))
+  var layouts = options.map(move => move.applied_to(layout)).filter(each => each.can_be_sprung())
   var trials = List<Trial>()
   for round in Round.all {
     if layouts.size <= round.kept and round is not :careful { continue }

@@ -30,10 +30,9 @@ pub fn tuned(probes: Probes, layout: Layout, power: Int, max_steps: Size) -> Tri
   Trial { layout: changed, score: score_of(rig, masses, best, power) }
 }
 
-// A damper's frequency stays between half the slowest force's and twice the fastest's. Even once
-// its spring is rounded, it's one that the designer could enter.
+// A damper's frequency stays between half the slowest force's and twice the fastest's.
 fn damper_bounds(probes: Probes) -> List<Bounds> {
-  highest_hz = min(probes.fastest_hz * 2.0, 0.999 * damper.max_hz)
+  highest_hz = min(probes.fastest_hz * 2.0, damper.max_designed_hz)
   low = variables_of(Tuning { hz: probes.slowest_hz / 2.0, ratio: damper.min_damping_ratio })
   high = variables_of(Tuning { hz: highest_hz, ratio: max_damping_ratio })
   List.filled_by(2, index => Bounds { low: low[index], high: high[index] })
