@@ -1,7 +1,7 @@
 // How the plates are shared among the mounting points. The search can only change that through this
 // module, so it can't break the rules about the hardware.
 import math { tau }
-import ./bridge { Hardware, Kilograms, Position }
+import ./bridge { Hardware, Kilograms, Position, SpringStep }
 import ./damper { Damper, Oscillator }
 import ./springs
 
@@ -73,6 +73,22 @@ pub fn Tuning.oscillator(self, kg: F64) -> Oscillator {
 
 fn stiffest_spring(kg: F64) -> F64 { kg * (tau * damper.max_designed_hz).powi(2) }
 
+// The nearest spring on a step, unless rounding up would tune this mass out of range.
+fn spring_on_step(kg: F64, wanted: F64, step: SpringStep) -> F64 {
+  springs.nearest(min(wanted, stiffest_spring(kg) - F64(step) / 2.0), step)
+}
+
+// This tuning with its spring rounded to the nearest step, and with it rounded the other way.
+pub fn Tuning.on_steps(self, kg: F64, step: SpringStep) -> [Tuning; 2] {
+  wanted = @oscillator(kg).spring_n_per_m
+  nearer = spring_on_step(kg, wanted, step)
+  further = spring_on_step(kg, nearer + F64(if nearer < wanted { step } else { -step }), step)
+  [
+    Tuning { ..self, hz: (nearer / kg).sqrt() / tau },
+    Tuning { ..self, hz: (further / kg).sqrt() / tau },
+  ]
+}
+
 // With fewer plates than this, even a spring of one step would tune a damper out of range.
 pub fn fewest_plates(hardware: Hardware) -> Size {
   step = hardware.spring_step_n_per_m else return 1
@@ -94,9 +110,7 @@ fn Layout.built_at(self, point: Size) -> Oscillator {
     dashpot_n_s_per_m: to_four_digits(exact.dashpot_n_s_per_m),
   }
 
-  // Rounding up mustn't tune it out of range.
-  highest = stiffest_spring(exact.kg) - F64(step) / 2.0
-  spring_n_per_m = springs.nearest(min(exact.spring_n_per_m, highest), step)
+  spring_n_per_m = spring_on_step(exact.kg, exact.spring_n_per_m, step)
   dashpot = 2.0 * @tunings[point].ratio * (spring_n_per_m * exact.kg).sqrt()
   Oscillator { ..exact, spring_n_per_m, dashpot_n_s_per_m: to_four_digits(dashpot) }
 }
@@ -139,9 +153,8 @@ spec fn Layout.has_at(self, point: Size, damper: Damper) -> Bool {
   damper.at_m == @hardware.mounting_points_m[point]
     and damper.plates == @plates[point]
     and if @hardware.spring_step_n_per_m is some(step) {
-      highest = stiffest_spring(exact.kg) - F64(step) / 2.0
       dashpot = 2.0 * @tunings[point].ratio * (damper.spring_n_per_m * exact.kg).sqrt()
-      identical(damper.spring_n_per_m, springs.nearest(min(exact.spring_n_per_m, highest), step))
+      identical(damper.spring_n_per_m, spring_on_step(exact.kg, exact.spring_n_per_m, step))
         and identical(damper.dashpot_n_s_per_m, to_four_digits(dashpot))
     } else {
       identical(damper.spring_n_per_m, to_four_digits(exact.spring_n_per_m))

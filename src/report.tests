@@ -281,6 +281,16 @@ test "the report is true with a tolerance" (seed: u32) {
   check_report(entered)
 }
 
+test "the report is true with any spring step" (seed: u32) {
+  set_time_limit(120s)
+  var rng = random.new(~seed), entered = any_job(seed)
+  entered.hardware.spring_step_n_per_m =
+    samples.scattered(edit rng, 1.0, 1e6).to_int_clamped(1, 1_000_000)
+  entered.deck.snow_kg_per_m = 0.1 * entered.deck.snow_kg_per_m * F64(seed % 2)
+  entered.deck.damping_percent = max(entered.deck.damping_percent, 1.0)
+  check_report(entered)
+}
+
 test "the example's report is true in steps" {
   var entered = gorge()
   entered.hardware.spring_step_n_per_m = each(125, 5000)

@@ -1,3 +1,4 @@
+import math
 import ./bridge { Deck, Limit, PlateCount, Position }
 import ./layout { Tuning }
 import ./samples { gorge, pinned }
@@ -73,4 +74,33 @@ test "a design that passed on the way isn't given up for one that fails" {
 test "if nothing passes, the quietest design on the way isn't given up for a louder one" {
   model = short_span(0.3)
   expect worst_of(model, best_layout(model)) <= 1.01 * 0.3614
+}
+
+fn in_steps(step: bridge.SpringStep, model: Model) -> Model {
+  var entered = copy model.bridge
+  entered.hardware.spring_step_n_per_m = step
+  Model(entered)
+}
+
+test "the example still passes with 5 plates in steps of 100" {
+  model = in_steps(100, Model(gorge()))
+  found = best_layout(model)
+  expect found.total() == 5 and worst_of(model, found) <= 0.7
+}
+
+test "in coarse steps, no spring and no dashpot on a grid passes with fewer plates" {
+  step = each(10_000, 50_000)
+  model = in_steps(step, gorge_with([14], 24))
+  found = best_layout(model)
+  expect worst_of(model, found) <= 0.7
+
+  // With fewer than 8, not even a free tuning passes.
+  for plates in 8..found.total() {
+    for steps in 1..=4 {
+      for ratio in [0.1, 0.15, 0.2, 0.3, 0.4] {
+        hz = (F64(steps * step) / (20.0 * F64(plates))).sqrt() / math.tau
+        expect not comfort.assess(model, [samples.hung(14, plates, hz, ratio)]).passes
+      }
+    }
+  }
 }

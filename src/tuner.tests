@@ -1,3 +1,4 @@
+import random
 import ./bridge
 import ./comfort
 import ./model { Model, no_snow }
@@ -60,4 +61,23 @@ test "a damper at any end of its tuning can be entered again, even with hundreds
   layout.add_up_to(2, each(1..=24))
   layout.tune(2, tuning_of([each(hz.low, hz.high), each(ratio.low, ratio.high)], 0))
   expect own.dampers(layout.dampers().map(samples.entry_of), design.hardware) == layout.dampers()
+}
+
+test "in steps, the score is that of the printed dampers, and tuning again loses nothing" (
+  seed: u32,
+) {
+  var rng = random.new(seed), design = gorge()
+  design.hardware.spring_step_n_per_m =
+    samples.scattered(edit rng, 10.0, 1e5).to_int_clamped(1, 100_000)
+  probes = Probes(Model(design))
+  var layout = Layout(design.hardware)
+  for point in 1..=3 {
+    layout.add_up_to(point, rng.between(1, 4))
+    layout.tune(point, Tuning { hz: 1.6 + rng.float(), ratio: 0.1 })
+  }
+
+  trial = tuned(probes, layout, 96, 6 * rng.below(3))
+  printed = trial.layout.dampers().map(damper => damper.oscillator())
+  expect trial.score.value.is_near(Rig(probes, [1, 2, 3]).score(printed, 96).value, 1e-3)
+  expect tuned(probes, trial.layout, 96, 40).score.value <= trial.score.value + 1e-9
 }

@@ -29,6 +29,11 @@ expect_exit 0 "$PROGRAM" tolerant.json
 expect_text out 'With the stiffness up to 10% off'
 [ "$(sed -n 's/^Dampers: \([0-9]*\) plates.*/\1/p' out)" -le 8 ]
 
+# In steps of 100, it still passes with 5 plates.
+sed 's/"plate_kg"/"spring_step_n_per_m": 100, &/' "$examples/gorge.json" > stepped.json
+expect_exit 0 "$PROGRAM" stepped.json
+expect_text out 'Dampers: 5 plates'
+
 expect_exit 2 "$PROGRAM" missing
 expect_text err 'no such file or folder'
 
