@@ -96,6 +96,13 @@ pub fn fewest_plates(hardware: Hardware) -> Size {
   plates.ceil().to_int(1, bridge.most_plates) else panic("a step and a plate are in range")
 }
 
+// How many of a point's plates each step of its spring carries, if the springs come in steps.
+pub fn Layout.plates_per_step(self, point: Size) -> Size? {
+  step = try @hardware.spring_step_n_per_m
+  share = F64(step) / @built_at(point).spring_n_per_m
+  (share * F64(@plates[point])).round().to_int(0, bridge.most_plates) else panic("it's at most all")
+}
+
 pub fn Layout.can_be_sprung(self) -> Bool {
   @plates.all(count => count == 0 or count >= fewest_plates(@hardware))
 }

@@ -44,6 +44,14 @@ pub fn rearrangements(layout: Layout, peak_hz: F64) -> List<Move> {
   for from in layout.used_points() {
     found.push(:retune(from, peak_hz))
     share = layout.plates[from].ceil_div(8)
+
+    // On coarse steps, a spring can only change if a whole step's plates go with it.
+    if layout.plates_per_step(from) is some(count) and share < count < layout.plates[from] {
+      for to in 0..layout.plates.size {
+        if to != from { found.push(:transfer(from, to, count, peak_hz)) }
+      }
+    }
+
     for to in layout.used_points() {
       if to != from { found.push(:transfer(from, to, share, peak_hz)) }
       if to > from { found.push(:exchange(from, to)) }

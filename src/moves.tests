@@ -1,3 +1,4 @@
+import ./bridge
 import ./samples { gorge }
 
 fn layout_of(plates: [Int]) -> Layout {
@@ -42,4 +43,11 @@ test "a damper can start again at the peak's frequency" {
   layout = layout_of([5])
   expect rearrangements(layout, 4.1).has(:retune(0, 4.1))
   expect Move.retune(0, 4.1).applied_to(layout).tunings[0].hz == 4.1
+}
+
+test "a whole step's plates can move at once, if that's more than the usual share" {
+  (step, can_move) = each((100, false), (10_000, true))
+  var layout = Layout(bridge.Hardware { ..gorge().hardware, spring_step_n_per_m: step })
+  hang(edit layout, 0, 10, 2.0)  // That's about 30,000 N/m.
+  expect outcomes(rearrangements(layout, 2.0), layout).has([7, 3, 0, 0, 0]) == can_move
 }

@@ -88,6 +88,13 @@ test "the example still passes with 5 plates in steps of 100" {
   expect found.total() == 5 and worst_of(model, found) <= 0.7
 }
 
+// Trying every way to hang one damper or two finds nothing lighter.
+test "in steps of 10,000, the example passes with 8 plates" {
+  model = in_steps(10_000, Model(gorge()))
+  found = best_layout(model)
+  expect found.total() == 8 and worst_of(model, found) <= 0.7
+}
+
 test "in coarse steps, no spring and no dashpot on a grid passes with fewer plates" {
   step = each(10_000, 50_000)
   model = in_steps(step, gorge_with([14], 24))
