@@ -107,6 +107,11 @@ pub fn design(model: Model) -> Design {
     }
   }
 
+  // With a step, the search only gives springs that are on it.
+  claim if succeeds and model.bridge.hardware.dampers is none {
+    layout.can_be_ordered(result.after.dampers, model.bridge.hardware)
+  }
+
   // The designer's own dampers are never changed or left off.
   claim if model.bridge.hardware.dampers is some(entries) {
     searched never called and if succeeds { own.are_entered(result.after.dampers, entries) }
@@ -129,6 +134,7 @@ fn searched(model: Model) -> Design {
   proved require bridge.are_distinct(model.bridge.hardware.mounting_points_m)
 
   claim result.is_checked(model)
+  claim layout.can_be_ordered(result.after.dampers, model.bridge.hardware)
   claim result.after.passes == (result.after.worst() <= comfort.limit(model.bridge))
 
   // The dampers are the ones that the search chose. They're only left off if they don't help.

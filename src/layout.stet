@@ -154,6 +154,15 @@ spec fn are_whole_plates(dampers: [Damper], hardware: Hardware) -> Bool {
   }
 }
 
+// Whether every spring is one that the supplier makes.
+pub spec fn can_be_ordered(dampers: [Damper], hardware: Hardware) -> Bool {
+  if hardware.spring_step_n_per_m is some(step) {
+    every damper in dampers { springs.is_on_step(damper.spring_n_per_m, step) }
+  } else {
+    true
+  }
+}
+
 // Whether this is the damper that a point's plates and tuning make.
 spec fn Layout.has_at(self, point: Size, damper: Damper) -> Bool {
   exact = @tunings[point].oscillator(@kg_at(point))
@@ -173,6 +182,7 @@ spec fn Layout.has_at(self, point: Size, damper: Damper) -> Bool {
 // checked, so that the verdict is about the numbers that the designer sees.
 pub fn Layout.dampers(self) -> List<Damper> {
   claim if bridge.are_distinct(@hardware.mounting_points_m) { obeys(result, @hardware) }
+  claim can_be_ordered(result, @hardware)
   claim result.sum(damper => damper.plates) == @total()
   claim every damper in result {
     any point in 0..@plates.size { @has_at(point, damper) }
