@@ -1,6 +1,8 @@
 import math
 import ./bridge { Deck, Limit, PlateCount, Position }
+import ./damper
 import ./layout { Tuning }
+import ./plain
 import ./samples { gorge, pinned }
 
 fn gorge_with(points: List<Position>, max_plates: PlateCount) -> Model {
@@ -95,6 +97,15 @@ test "in steps of 10,000, the example passes with 8 plates" {
   expect found.total() == 8 and worst_of(model, found) <= 0.7
 }
 
+// One rate and load that's over the limit is enough, and is far quicker to find than a full check.
+fn is_too_lively(model: Model, hung: damper.Damper) -> Bool {
+  any percent in 0..=100 {
+    any depth in [0.0, 0.5, 1.0] {
+      plain.acceleration(model.bridge, [hung], depth, 1.6 + 0.008 * F64(percent)) > 0.7
+    }
+  }
+}
+
 test "in coarse steps, no spring and no dashpot on a grid passes with fewer plates" {
   step = each(10_000, 50_000)
   model = in_steps(step, gorge_with([14], 24))
@@ -106,7 +117,7 @@ test "in coarse steps, no spring and no dashpot on a grid passes with fewer plat
     for steps in 1..=4 {
       for ratio in [0.1, 0.15, 0.2, 0.3, 0.4] {
         hz = (F64(steps * step) / (20.0 * F64(plates))).sqrt() / math.tau
-        expect not comfort.assess(model, [samples.hung(14, plates, hz, ratio)]).passes
+        expect is_too_lively(model, samples.hung(14, plates, hz, ratio))
       }
     }
   }
