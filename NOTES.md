@@ -23,7 +23,7 @@ None.
    make things worse.
 10. No damper travels further than is printed.
 11. With a spring step, every spring that the search gives me is a whole multiple of it, and at least
-    one step. Without a step, nothing in the search or the report depends on steps.
+    one step. Without a step, every report is exactly as it was before there were steps.
 
 ## Other rules
 - The stiffness is off by the same amount all along the deck. With no tolerance, there's no margin
@@ -75,7 +75,8 @@ None.
   rounded, and needn't be on a step.
 - A step never takes a damper's tuning or damping out of range. So the search hangs no damper that's
   so light that one step would tune it to about 1000 Hz or more.
-- A null step is the same as none. A bad one is refused even where there would be no search.
+- A null step is the same as none. A bad one is refused even where there would be no search. Like
+  the other whole numbers, it's refused if it's written as `100.0`.
 - An empty list of my own dampers checks the deck alone. A null is the same as no list.
 - With hundreds of plates, the search stops trimming at half a percent of them.
 - If nothing passes, the lightest design that's within 1% of the quietest one found is printed.

@@ -41,10 +41,15 @@ Start from [examples/gorge.json](examples/gorge.json). Positions are measured fr
 | `limit_m_per_s2` | The largest comfortable acceleration |
 | `hardware.mounting_points_m` | Where a damper may hang |
 | `hardware.plate_kg`, `hardware.max_plates` | One plate's mass, and how many all the dampers may have together |
+| `hardware.spring_step_n_per_m` | Optional. A whole number from 1 to 1,000,000. Each spring that the search gives is then a whole multiple of it, and at least one step |
 | `hardware.dampers` | Optional. Your own dampers, which are checked in place of a search. Each has `at_m`, `plates`, `spring_n_per_m` and `dashpot_n_s_per_m`. An empty list checks the deck alone |
 
 Your own dampers have to be at mounting points, one per point, within `max_plates`. Each has to be
-tuned to 0.01 to 1000 Hz, with damping that prints as 2.0 to 40.0%.
+tuned to 0.01 to 1000 Hz, with damping that prints as 2.0 to 40.0%. Their springs needn't be on a step.
+
+With a step, each spring is rounded up or down, and printed in full. The dashpots are tuned to suit
+those springs, and keep their four digits. Coarse steps can cost plates: the example takes 5 in steps
+of 100, 6 in steps of 500, and 8 in steps of 10,000.
 
 ## The model
 
@@ -85,6 +90,9 @@ over 31 seconds. It has three spans, 0.5% of damping and snow that outweighs it,
 
 Checking your own dampers at 30% takes 45 seconds on eight spans, and over ten minutes on 22.
 
+A spring step takes little longer. Over 60 generated decks, steps of 1 to 50,000 added at most a third
+to the total time. On eight spans, steps of 100 added 40%.
+
 A strict limit with dozens of mounting points, a very wide range of rates, or snow that far outweighs
 the deck can take minutes on any deck.
 
@@ -113,6 +121,8 @@ Proved, for every design that the program returns:
 - The model has each force that you list, once, at its own multiple of the walking rate.
 - Dampers are only at your mounting points, one per point. Each is a whole number of plates, and
   together they have no more than you allow.
+- With a step, every spring that the search gives is a whole multiple of it, and at least one step.
+  Printing it in full is only tested.
 - If you enter dampers and they aren't refused, there's no search, and the design has exactly those
   positions, plates, springs and dashpots.
 - The accelerations before and after are those computed without the dampers and with them, and the
@@ -122,8 +132,9 @@ Proved, for every design that the program returns:
 - The search chooses the best design that it has checked in full within your allowance. If any of
   them passes, that's the one with the fewest plates, and then the fewest dampers. Otherwise it's
   within 1% of the quietest.
-- After a search, the design has the very plates and tunings that it chose, at the same points.
-  They're left off only if they don't lower the worst acceleration.
+- After a search, the design has the very plates and tunings that it chose, at the same points,
+  with its springs and dashpots rounded. They're left off only if they don't lower the worst
+  acceleration.
 - The report ends with a verdict that says PASS if the design passes, and FAIL if it doesn't. The
   exit code is then 0 or 1 to match, or 3 if the report couldn't be written. A bridge that's refused
   gives 2.
@@ -153,7 +164,8 @@ Only tested:
   1%, and a blind hunt over rates, loads and stiffnesses finds nothing over 0.1% further.
 - That the printed dampers are accepted as your own, and get the same accelerations, travel and exit
   code. Every generated report is entered again.
-- That the search finds a passing design, and a light one, with damping of 2 to 40%.
+- That the search finds a passing design, and a light one, with damping of 2 to 40%, in steps or
+  not. In very coarse steps, it's likelier to miss a lighter design.
 - Reading the input and its limit, that a valid bridge isn't refused, that a damper's tuning or
   damping is refused if it's out of range, and the numbers in the report. Those include the load and
   stiffness that its verdict names, which modes are excitable, and that the tables and the line on
@@ -163,4 +175,5 @@ Only tested:
   back too.
 
 Checked on every run: the input's ranges, that every acceleration is a finite number, that no
-travel is a NaN, and that the search's design has your mounting points and your plates' mass.
+travel is a NaN, and that the search's design has your mounting points, your plates' mass and your
+spring step.
