@@ -90,8 +90,9 @@ over 31 seconds. It has three spans, 0.5% of damping and snow that outweighs it,
 
 Checking your own dampers at 30% takes 45 seconds on eight spans, and over ten minutes on 22.
 
-A spring step takes little longer. Over 60 generated decks, steps of 1 to 50,000 added at most a third
-to the total time. On eight spans, steps of 100 added 40%.
+A spring step usually takes little longer. Over 60 generated decks, steps of 1 to 50,000 added at most
+a third to the total time. Steps of 100 added 40% on eight spans and 70% on 22, where the search went
+on to lighter designs than it finds without them.
 
 A strict limit with dozens of mounting points, a very wide range of rates, or snow that far outweighs
 the deck can take minutes on any deck.
