@@ -99,50 +99,53 @@ the deck can take minutes on any deck.
 
 ## What's proved, and what's tested
 
-Proved, for every design that the program returns:
-- It passes exactly when the computed acceleration is within the limit wherever it was checked: at
-  every checked walking rate, bare and snow-laden, and at each top that was found between those or at
-  another stiffness. That holds for your own dampers too.
-- Every rate that you list is checked. So is every rate between them that puts a harmonic on one of
-  the deck's computed frequencies. No gap between checked rates is wider than a quarter of the
-  deck's damping ratio, or than 0.5%. No rate outside your range is checked.
-- Those rates are also checked under loads from no snow to all of it, with no gap of over 4% of the
-  deck's mass. At the slowest and fastest rates, no gap is wider than half the damping ratio, or than
-  1%. None of those accelerations is above the design's worst. Finding the tops between them is only
-  tested.
-- With a tolerance, those rates are also checked bare and snow-laden from the softest deck to the
-  stiffest, with no gap of over 4%, and under the loads between with none of over 25%. The slowest
-  and fastest rates are checked under their finer loads with no gap of over 4%, and bare and
-  snow-laden with none wider than half the damping ratio, or than 1%. None of those accelerations is
-  above the design's worst, and no stiffness outside your tolerance counts. Finding the tops between
-  them is only tested.
-- No damper's computed travel is above the one that's found for it, at any rate, load and stiffness
-  in the last point, and with the walker at any of the model's stations. With no tolerance, the only
-  stiffness is the entered one. Finding the tops between those, and printing them, are only tested.
-- The model has each force that you list, once, at its own multiple of the walking rate.
-- Dampers are only at your mounting points, one per point. Each is a whole number of plates, and
-  together they have no more than you allow.
-- With a step, every spring that the search gives is a whole multiple of it, and at least one step.
-  Printing it in full is only tested.
-- If you enter dampers and they aren't refused, there's no search, and the design has exactly those
-  positions, plates, springs and dashpots.
-- The accelerations before and after are those computed without the dampers and with them, and the
-  design's worst is the largest of them.
-- The search gives no dampers to a deck that's within the limit at every checked rate, load and
-  stiffness. Any that it gives lower the worst computed acceleration over all of those.
-- The search chooses the best design that it has checked in full within your allowance. If any of
-  them passes, that's the one with the fewest plates, and then the fewest dampers. Otherwise it's
-  within 1% of the quietest.
-- After a search, the design has the very plates and tunings that it chose, at the same points,
-  with its springs and dashpots rounded. They're left off only if they don't lower the worst
-  acceleration.
-- The report ends with a verdict that says PASS if the design passes, and FAIL if it doesn't. The
-  exit code is then 0 or 1 to match, or 3 if the report couldn't be written. A bridge that's refused
-  gives 2.
-
 The proofs stop at the physics: they don't say that a computed frequency, acceleration or travel is
-right. They begin with the bridge as it was read, and of the printed text they cover only PASS and
-FAIL.
+right. They cover the rates, loads and stiffnesses that are checked, and finding the peaks between
+those is only tested. They begin with the bridge as it was read, and of the printed text they cover
+only PASS and FAIL.
+
+Proved about the verdict, for the search's dampers and for your own:
+- A design passes exactly when its computed acceleration is within the limit in every case that was
+  checked. A case is one walking rate, snow load and stiffness.
+- The accelerations before and after are those computed without the dampers and with them. The
+  design's worst is the largest in any checked case.
+- The model has each force that you list, once, at its own multiple of the walking rate.
+- The report ends with PASS if the design passes, and FAIL if it doesn't. The exit code is 0 or 1 to
+  match, or 3 if the report couldn't be written. A bridge that's refused gives 2.
+
+Proved about which cases are checked:
+- Every rate that you list is checked, bare and snow-laden. So is every rate between them that puts a
+  harmonic on one of the deck's computed frequencies, and a sweep from the slowest to the fastest.
+  Its step is at most a quarter of the deck's damping ratio, and at most 0.5%.
+- All of those rates are checked under part of the snow too. Each load adds at most 4% to the mass
+  of the deck and its snow.
+- With a tolerance, they're checked from the softest deck to the stiffest. The steps are at most 4%
+  bare and snow-laden, and at most 25% under part of the snow.
+- The slowest and fastest rates get finer steps, of at most twice the sweep's. They're checked at
+  loads that close, for stiffnesses at most 4% apart. Bare and snow-laden, they're also checked at
+  stiffnesses that close.
+- No rate outside your range counts, and no stiffness outside your tolerance.
+
+Proved about the dampers:
+- They're only at your mounting points, one per point. Each is a whole number of plates, and together
+  they have no more than you allow.
+- If you enter your own and they aren't refused, there's no search, and the design has exactly those
+  positions, plates, springs and dashpots.
+- No damper's computed travel is above the figure that's found for it, at any of the rates and loads
+  above, wherever the model puts the walker. With a tolerance, that's at the stiffnesses in its steps,
+  which may skip the one that you entered.
+
+Proved about the search:
+- It gives no dampers to a deck that's within the limit in every checked case. Any that it gives
+  lower the worst acceleration.
+- With a step, every spring that it gives is a whole multiple of the step, and at least one step.
+- It chooses the best on its shortlist of designs that it has checked in full. If any of them passes,
+  that's the one with the fewest plates, and then the fewest dampers. Otherwise it's within 1% of the
+  quietest. It's only tested that the shortlist goes by your limit and allowance, and keeps its
+  designs to the end.
+- You get the dampers that it chose, unless they don't lower the worst acceleration. They're checked
+  again for the report, at a few more rates. It's only tested that they still pass there, and that
+  their springs and dashpots are rounded to nearby values.
 
 Only tested:
 - The frequencies, modal masses and accelerations, and finding the worst place on the deck. They're
@@ -166,7 +169,8 @@ Only tested:
 - That the printed dampers are accepted as your own, and get the same accelerations, travel and exit
   code. Every generated report is entered again.
 - That the search finds a passing design, and a light one, with damping of 2 to 40%, in steps or
-  not. In very coarse steps, it's likelier to miss a lighter design.
+  not. In steps, even of 500 N/m, it can miss a lighter design, or say FAIL where a smaller allowance
+  passes. REVIEWS.md has examples.
 - Reading the input and its limit, that a valid bridge isn't refused, that a damper's tuning or
   damping is refused if it's out of range, and the numbers in the report. Those include the load and
   stiffness that its verdict names, which modes are excitable, and that the tables and the line on
