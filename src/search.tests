@@ -1,5 +1,5 @@
 import math
-import ./bridge { Deck, Limit, PlateCount, Position }
+import ./bridge { Bridge, Deck, Limit, PlateCount, Position }
 import ./damper
 import ./layout { Tuning }
 import ./plain
@@ -121,4 +121,62 @@ test "in coarse steps, no spring and no dashpot on a grid passes with fewer plat
       }
     }
   }
+}
+
+// A deck on pins, with no snow, that's walked at 1.6 to 2.4 Hz.
+fn on_pins(
+  length: bridge.Length,
+  piers: [Position],
+  stiffness: F64,
+  mass: F64,
+  damping: F64,
+) -> Bridge {
+  var entered = gorge()
+  entered.walking.rates_hz = [1.6, 2.0, 2.4]
+  entered.deck = Deck {
+    length_m: length,
+    stiffness_n_m2: stiffness,
+    mass_kg_per_m: mass,
+    snow_kg_per_m: 0.0,
+    damping_percent: damping,
+    supports: piers.map(pinned),
+  }
+
+  entered
+}
+
+// Returns the plates and the dampers of the search's design, if it passes.
+fn passing(entered: Bridge) -> (Int, Int)? {
+  model = Model(entered)
+  found = best_layout(model)
+  if not comfort.assess(model, found.dampers()).passes { return none }
+  (found.total(), found.used_points().size)
+}
+
+fn on_coarse_springs(points: List<Position>, max_plates: PlateCount) -> Bridge {
+  Bridge {
+    ..on_pins(12, [0, 12], stiffness: 1.6e7, mass: 320.0, damping: 1.0),
+    limit_m_per_s2: 1.5,
+    hardware: Hardware {
+      mounting_points_m: points,
+      plate_kg: 5,
+      max_plates,
+      spring_step_n_per_m: 5000,
+    },
+  }
+}
+
+test "points over the supports don't hide the damper that passes" {
+  expect passing(on_coarse_springs([0, 3, 6, 9, 12], 5)) == (5, 1)
+}
+
+test "a point over a support doesn't turn a PASS into a FAIL" {
+  set_time_limit(120s)
+  entered = Bridge {
+    ..on_pins(18, [3, 18], stiffness: 1.2e7, mass: 250.0, damping: 0.5),
+    limit_m_per_s2: 0.25,
+    hardware: Hardware { mounting_points_m: [0, 8, 18], plate_kg: 20, max_plates: 40 },
+  }
+
+  expect passing(entered) is some(found) and found <= (36, 2)
 }
