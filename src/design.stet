@@ -84,6 +84,12 @@ spec fn is_all_quieter(after: Assessment, model: Model) -> Bool {
   ends and between
 }
 
+spec fn are_off_supports(dampers: [Damper], model: Model) -> Bool {
+  every damper in dampers {
+    every support in model.bridge.deck.supports { damper.at_m != support.at_m }
+  }
+}
+
 // What's true of any design, whoever chose its dampers.
 spec fn Design.is_checked(self, model: Model) -> Bool {
   @before.dampers.is_empty()
@@ -112,6 +118,11 @@ pub fn design(model: Model) -> Design {
     layout.can_be_ordered(result.after.dampers, model.bridge.hardware)
   }
 
+  // The search hangs nothing over a support, where it could do no good.
+  claim if succeeds and model.bridge.hardware.dampers is none {
+    are_off_supports(result.after.dampers, model)
+  }
+
   // The designer's own dampers are never changed or left off.
   claim if model.bridge.hardware.dampers is some(entries) {
     searched never called and if succeeds { own.are_entered(result.after.dampers, entries) }
@@ -135,6 +146,7 @@ fn searched(model: Model) -> Design {
 
   claim result.is_checked(model)
   claim layout.can_be_ordered(result.after.dampers, model.bridge.hardware)
+  claim are_off_supports(result.after.dampers, model)
   claim result.after.passes == (result.after.worst() <= comfort.limit(model.bridge))
 
   // The dampers are the ones that the search chose. They're only left off if they don't help.

@@ -1,4 +1,5 @@
 import math
+import random
 import ./bridge { Bridge, Deck, Limit, PlateCount, Position }
 import ./damper
 import ./layout { Tuning }
@@ -179,4 +180,38 @@ test "a point over a support doesn't turn a PASS into a FAIL" {
   }
 
   expect passing(entered) is some(found) and found <= (36, 2)
+}
+
+// A span with a mode near its walking rates, perhaps with an overhang, and one mounting point. The
+// limit is well under what it does without dampers.
+fn any_lively_span(edit rng: random.Rng) -> Bridge {
+  span = rng.between(8, 26)
+  hz = samples.scattered(edit rng, 1.5, 2.6)
+  var entered = on_pins(
+    Position.units(1000 * (span + 3 * rng.below(2))),
+    [0, Position.units(1000 * span)],
+    stiffness: 200.0 * (hz * 2.0 / math.pi * F64(span * span)).powi(2),
+    mass: 200.0,
+    damping: 2.0,
+  )
+  limit = comfort.assess(Model(entered), []).worst() * samples.scattered(edit rng, 0.05, 0.8)
+  entered.limit_m_per_s2 = Limit.units((1000.0 * limit).to_int_clamped(1, 1_000_000))
+  entered.hardware = Hardware {
+    mounting_points_m: [Position.units(span * rng.between(200, 800))],
+    plate_kg: bridge.Kilograms.units(rng.between(2000, 25_000)),
+    max_plates: rng.between(1, 150),
+    spring_step_n_per_m: if rng.chance(0.5) { rng.between(100, 20_000) } else { none },
+  }
+
+  entered
+}
+
+test "listing points over the supports never changes the design" (seed: u32) {
+  set_time_limit(120s)
+  var rng = random.new(seed)
+  entered = any_lively_span(edit rng)
+  var listed = copy entered
+  edit points = listed.hardware.mounting_points_m
+  for support in entered.deck.supports { points.insert(rng.below(points.size + 1), support.at_m) }
+  expect best_layout(Model(listed)).dampers() == best_layout(Model(entered)).dampers()
 }
