@@ -23,7 +23,9 @@ None.
    make things worse.
 10. No damper travels further than is printed.
 11. With a spring step, every spring that the search gives me is a whole multiple of it, and at least
-    one step. Without a step, every report is exactly as it was before there were steps.
+    one step.
+12. Listing a mounting point that's right over a support never changes the search's design. My own
+    dampers may hang there.
 
 ## Other rules
 - The stiffness is off by the same amount all along the deck. With no tolerance, there's no margin

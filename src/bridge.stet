@@ -116,6 +116,20 @@ pub fn Walking.includes(self, rate: F64) -> Bool {
   @slowest() <= rate <= @fastest()
 }
 
+// The hardware without the mounting points that are right over a support, where the deck is still.
+pub fn Bridge.useful_hardware(self) -> Hardware {
+  claim identical(result, Hardware { ..@hardware, mounting_points_m: result.mounting_points_m })
+  claim if are_distinct(@hardware.mounting_points_m) { are_distinct(result.mounting_points_m) }
+  claim every at: Position {
+    result.mounting_points_m.has(at)
+      == (@hardware.mounting_points_m.has(at)
+        and every support in @deck.supports { support.at_m != at })
+  }
+
+  points = @hardware.mounting_points_m.filter(at => @deck.supports.all(each => each.at_m != at))
+  Hardware { ..@hardware, mounting_points_m: points }
+}
+
 // A misspelled field is refused, since it could otherwise leave a default in force.
 pub fn parse(source: [u8]) -> Bridge {
   claim if succeeds { are_distinct(result.hardware.mounting_points_m) }

@@ -54,3 +54,8 @@ test "a spring or a dashpot that's no use is refused" {
     _,
   )
 }
+
+test "a damper may hang over a support" {
+  hardware = Hardware { ..gorge().hardware, mounting_points_m: [0, 14] }
+  expect dampers([entry(0, 2)], hardware) == [hung(0, 2, 2.0, 0.1)]
+}

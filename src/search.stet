@@ -5,7 +5,7 @@
 // found from heavier ones, so on the way it may borrow more plates than are allowed. Each
 // layout that it checks goes on a shortlist, and the answer is the best of those.
 import parallel
-import ./bridge { Hardware }
+import ./bridge { Bridge, Hardware }
 import ./comfort
 import ./layout { Layout }
 import ./model { Model, no_snow }
@@ -33,14 +33,17 @@ type Search { model: Model, probes: Probes, shortlist: Shortlist }
 
 // If it finds no layout that meets the limit, it returns the quietest one that it found.
 pub fn best_layout(model: Model) -> Layout {
-  claim identical(result.hardware, model.bridge.hardware)
+  claim identical(result.hardware, model.bridge.useful_hardware())
 
   // It's the very design that the search chose.
   claim Search.run.calls.size == 1
   claim any Search.run(_) returned chosen { result.is_hung_like(chosen) }
 
-  var search = Search { model, probes: Probes(model), shortlist: Shortlist(model) }
-  rebuilt(search.run(), model.bridge.hardware)
+  // The search never sees a point that's over a support, so listing one can't change its course.
+  hardware = model.bridge.useful_hardware()
+  job = Model { ..model, bridge: Bridge { ..model.bridge, hardware } }
+  var search = Search { model: job, probes: Probes(job), shortlist: Shortlist(job) }
+  rebuilt(search.run(), hardware)
 }
 
 fn Search.run(edit self) -> Layout {

@@ -1,6 +1,6 @@
 import math
 import random
-import ./bridge { Bridge, Deck, Limit, PlateCount, Position }
+import ./bridge { Deck, Limit, PlateCount, Position }
 import ./damper
 import ./layout { Tuning }
 import ./plain
@@ -17,13 +17,14 @@ fn worst_of(model: Model, found: Layout) -> F64 { comfort.assess(model, found.da
 test "one damper goes where the mode moves, and no tuning on a grid passes with a plate fewer" {
   model = gorge_with([0, 14], 24)
   found = best_layout(model)
-  expect found.plates == [0, 8] and worst_of(model, found) <= 0.7
+  expect found.dampers().map(each => (each.at_m, each.plates)) == [(14, 8)]
+  expect worst_of(model, found) <= 0.7
 
   var lighter = copy found
-  _ = lighter.remove_up_to(1, 1)
+  _ = lighter.remove_up_to(0, 1)
   for hz_step in -3..=3 {
     for ratio in [0.11, 0.14, 0.17, 0.2] {
-      lighter.tune(1, Tuning { hz: 2.08 + 0.02 * F64(hz_step), ratio })
+      lighter.tune(0, Tuning { hz: 2.08 + 0.02 * F64(hz_step), ratio })
       expect worst_of(model, lighter) > 0.7
     }
   }
