@@ -3,6 +3,7 @@ import random
 import ./bridge { Deck, Limit, PlateCount, Position }
 import ./damper
 import ./layout { Tuning }
+import ./own
 import ./plain
 import ./samples { gorge, pinned }
 
@@ -215,4 +216,32 @@ test "listing points over the supports never changes the design" (seed: u32) {
   edit points = listed.hardware.mounting_points_m
   for support in entered.deck.supports { points.insert(rng.below(points.size + 1), support.at_m) }
   expect best_layout(Model(listed)).dampers() == best_layout(Model(entered)).dampers()
+}
+
+// A 17 m span with a 4 m overhang, whose second mode is just above the second harmonic.
+fn with_overhang(max_plates: PlateCount) -> Bridge {
+  Bridge {
+    ..on_pins(21, [0, 17], stiffness: 1.6e7, mass: 150.0, damping: 1.0),
+    limit_m_per_s2: 0.7,
+    hardware: Hardware { mounting_points_m: [8.5], plate_kg: 25, max_plates },
+  }
+}
+
+// If the search passes, the designer can't enter its dampers with a plate fewer and still pass.
+fn check_no_plate_is_spare(entered: Bridge) {
+  model = Model(entered)
+  hung = best_layout(model).dampers()
+  if not comfort.assess(model, hung).passes { return }
+  for index in 0..hung.size {
+    var lighter = copy hung
+    lighter[index].plates -= max(hung.sum(each => each.plates) / 200, 1)
+    entries = lighter.filter(each => each.plates > 0).map(samples.entry_of)
+    checked = own.dampers(entries, entered.hardware) catch _ { continue }
+    expect not comfort.assess(model, checked).passes
+  }
+}
+
+test "a generous allowance isn't all hung, when plates can just be taken off" {
+  set_time_limit(120s)
+  check_no_plate_is_spare(with_overhang(200))
 }
