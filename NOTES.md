@@ -26,6 +26,8 @@ None.
     one step.
 12. Listing a mounting point that's right over a support never changes the search's design. My own
     dampers may hang there.
+13. If the search passes, I can't take a plate off one damper, keep the springs and dashpots, and
+    still pass. With 400 plates or more, that's half a percent of them, rounded down.
 
 ## Other rules
 - The stiffness is off by the same amount all along the deck. With no tolerance, there's no margin
@@ -80,7 +82,6 @@ None.
 - A null step is the same as none. A bad one is refused even where there would be no search. Like
   the other whole numbers, it's refused if it's written as `100.0`.
 - An empty list of my own dampers checks the deck alone. A null is the same as no list.
-- With hundreds of plates, the search stops trimming at half a percent of them.
 - If nothing passes, the lightest design that's within 1% of the quietest one found is printed.
 - Lengths, the plate's mass and the limit have at most three decimal places. Other ranges are in
   src/bridge.stet, and are far wider than a real bridge needs.

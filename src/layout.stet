@@ -51,6 +51,16 @@ pub fn Layout.remove_up_to(edit self, point: Size, count: Size) -> Size {
   removed
 }
 
+// The same, but the damper keeps its spring and dashpot, so it's tuned higher and damped more.
+pub fn Layout.strip_up_to(edit self, point: Size, count: Size) {
+  built = @built_at(point)
+  _ = @remove_up_to(point, count)
+  if @plates[point] == 0 { return }
+  kg = @kg_at(point)
+  omega = (built.spring_n_per_m / kg).sqrt()
+  @tune(point, Tuning { hz: omega / tau, ratio: built.dashpot_n_s_per_m / (2.0 * kg * omega) })
+}
+
 pub fn Layout.exchange(edit self, a: Size, b: Size) {
   @plates.swap(a, b)
   @tunings.swap(a, b)

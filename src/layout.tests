@@ -58,3 +58,14 @@ test "a spring can be rounded either way, but not below one step" {
   expect tuning.on_steps(100.0, step).map(each => each.oscillator(100.0).spring_n_per_m.round())
     == [nearer, further]
 }
+
+test "a damper that's stripped of plates keeps its spring and dashpot" {
+  var layout = Layout(Hardware { ..gorge().hardware, spring_step_n_per_m: each(none, 125, 5000) })
+  layout.add_up_to(2, 24)
+  layout.tune(2, Tuning { hz: 2.0, ratio: 0.1 })
+  before = layout.dampers()[0]
+  count = each(1..24)
+  layout.strip_up_to(2, count)
+  expect layout.dampers()
+    == [Damper { ..before, plates: 24 - count, kg: Kilograms.units(20_000 * (24 - count)) }]
+}

@@ -11,6 +11,7 @@ const split_spread = 0.05
 pub type Move =
   | add(to: Size, count: Size, hz: F64)
   | remove(from: Size, count: Size)
+  | strip(from: Size, count: Size)
   | transfer(from: Size, to: Size, count: Size, hz: F64)
   | split(from: Size, to: Size, spread: F64)
   | exchange(a: Size, b: Size)
@@ -22,6 +23,22 @@ pub fn additions(layout: Layout, count: Size, peak_hz: F64) -> List<Move> {
 
 pub fn removals(layout: Layout, count: Size) -> List<Move> {
   layout.used_points().map(from => :remove(from, count))
+}
+
+// These take off one plate or half a percent of them, twice that, and so on up to a whole damper.
+pub fn strippings(layout: Layout) -> List<Move> {
+  var found = List<Move>()
+  for from in layout.used_points() {
+    var count = max(layout.total() / 200, 1)
+    while count < layout.plates[from] {
+      found.push(:strip(from, count))
+      count *= 2
+    }
+
+    found.push(:strip(from, layout.plates[from]))
+  }
+
+  found
 }
 
 // Each of these leaves one damper fewer, with the same plates in all.
@@ -74,6 +91,7 @@ pub fn Move.applied_to(self, layout: Layout) -> Layout {
   match self {
     :add(to, count, hz) => hang(edit changed, to, count, hz)
     :remove(from, count) => _ = changed.remove_up_to(from, count)
+    :strip(from, count) => changed.strip_up_to(from, count)
     :transfer(from, to, count, hz) => {
       taken = changed.remove_up_to(from, count)
       hang(edit changed, to, taken, hz)

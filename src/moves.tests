@@ -51,3 +51,9 @@ test "a whole step's plates can move at once, if that's more than the usual shar
   hang(edit layout, 0, 10, 2.0)  // That's about 30,000 N/m.
   expect outcomes(rearrangements(layout, 2.0), layout).has([7, 3, 0, 0, 0]) == can_move
 }
+
+test "strippings go from one plate to a whole damper" {
+  layout = layout_of([5, 1])
+  expect outcomes(strippings(layout), layout).map(plates => (plates[0], plates[1]))
+    == [(4, 1), (3, 1), (1, 1), (0, 1), (5, 0)]
+}

@@ -63,7 +63,7 @@ pub fn dampers(entries: [bridge.Entry], hardware: Hardware) -> List<Damper> {
   hung
 }
 
-fn check_tuning(hung: Damper) {
+pub fn check_tuning(hung: Damper) {
   if not damper.min_hz <= hung.hz() <= damper.max_hz { fail Mistake.bad_tuning(hung.at_m) }
 
   // The search's springs and dashpots are rounded, which can put its damping a hair out of range.

@@ -10,7 +10,9 @@ import ./comfort
 import ./layout { Layout }
 import ./model { Model, no_snow }
 import ./moves { Move }
+import ./own
 import ./probes { Probes }
+import ./rig { Rig }
 import ./shortlist { Shortlist }
 import ./tuner { Trial }
 
@@ -28,6 +30,9 @@ table Round | steps: Size | kept: Size {
 
 // A rearrangement has to lower the score by this much, which is about 0.2% of the acceleration.
 const least_gain = 0.002
+
+// The probes and a full check agree on a peak that both have found to within this factor.
+const agreement = 1.001
 
 type Search { model: Model, probes: Probes, shortlist: Shortlist }
 
@@ -57,6 +62,9 @@ fn Search.run(edit self) -> Layout {
 
   if not @shortlist.has_pass() { _ = @trim(@shortlist.best(), @shortlist.target()) }
   @merge(@shortlist.best(), @shortlist.target())
+
+  // This comes last, so that whatever found the design, it has no plate to spare.
+  while @shortlist.has_pass() and @strip(@shortlist.best(), limit) {}
   @shortlist.best()
 }
 
@@ -147,6 +155,29 @@ fn Search.last_try(edit self, start: Layout, limit: F64) -> (Layout, F64) {
   if @rearrange(edit layout, limit) is some(worst) { (layout, worst) } else { @confirm(layout) }
 }
 
+// Takes off as many plates as it can in one move, without tuning anything. Returns whether that
+// found a lighter pass.
+fn Search.strip(edit self, start: Layout, limit: F64) -> Bool {
+  options = moves.strippings(start).map(move => move.applied_to(start)).filter(can_be_entered)
+  for lighter in options.sorted_by(each => each.total()) {
+    hung = lighter.dampers().map(damper => damper.oscillator())
+    if Rig(@probes, lighter.used_points()).score(hung, sharp).peak > limit * agreement { continue }
+    check = @shortlist.check(@model, lighter)
+    if check.passes { return true }
+    _ = @probes.learn(@model, check, limit)
+  }
+
+  false
+}
+
+fn can_be_entered(layout: Layout) -> Bool {
+  for damper in layout.dampers() {
+    own.check_tuning(damper) catch _ { return false }
+  }
+
+  true
+}
+
 // Joins dampers while the target is met.
 fn Search.merge(edit self, start: Layout, target: F64) {
   var layout = copy start
@@ -210,7 +241,7 @@ fn Search.confirm(edit self, start: Layout) -> (Layout, F64) {
   loop {
     trial = @sharpened(layout)
     layout = trial.layout
-    seen = trial.score.peak * 1.001
+    seen = trial.score.peak * agreement
     if @probes.follow(@model, layout.dampers(), seen) { continue }
     check = @shortlist.check(@model, layout)
     if check.worst() < least { (best, least) = (layout, check.worst()) }

@@ -3,7 +3,6 @@ import random
 import ./bridge { Deck, Limit, PlateCount, Position }
 import ./damper
 import ./layout { Tuning }
-import ./own
 import ./plain
 import ./samples { gorge, pinned }
 
