@@ -244,3 +244,16 @@ test "a generous allowance isn't all hung, when plates can just be taken off" {
   set_time_limit(120s)
   check_no_plate_is_spare(with_overhang(200))
 }
+
+test "six plates aren't hung in four dampers, where three will do" {
+  set_time_limit(120s)
+  var entered = on_pins(43, [3, 23, 43], stiffness: 3e7, mass: 150.0, damping: 1.5)
+  entered.deck.snow_kg_per_m = 40.0
+  entered.hardware = Hardware {
+    mounting_points_m: [9.7, 16.3, 29.7, 36.3],
+    plate_kg: 25,
+    max_plates: 40,
+  }
+
+  expect passing(entered) is some(found) and found <= (6, 3)
+}
