@@ -658,3 +658,35 @@ test "says what's wrong with a step, even with my own dampers" with scenarios {
       == refusal(`"hardware.spring_step_n_per_m": must be a whole number`)
   })
 }
+
+test "five plates pass on one step, where the eight that are allowed wouldn't" with scenarios {
+  deck = `"stiffness_n_m2":1.6e7,"mass_kg_per_m":320,"snow_kg_per_m":0`
+  input = in_steps("5000", one_rate(deck, [0, 12], "1.6,2,2.4", "1.5", points: "6", plates: 8))
+    .replace(`"plate_kg":20`, `"plate_kg":5`)
+  with_tool(() => {
+    stdout = """
+      Natural modes, without dampers
+        deck        mode     Hz  modal kg  crest at m  m/s² alone  can walkers excite it?
+        bare           1  2.439      1920         6.0       3.820  no
+        bare           2  9.757      1920         3.0       0.022  no
+        snow-laden     1  2.439      1920         6.0       3.820  no
+        snow-laden     2  9.757      1920         3.0       0.022  no
+
+      Dampers: 5 plates of the 8 allowed, 25 kg in all
+        at m  plates  kg  spring N/m  dashpot N·s/m  tuned to Hz  damping %  travel mm
+           6       5  25        5000          14.14        2.251        2.0         73
+
+      Peak acceleration in m/s², with * where it's over the limit
+        rate Hz  bare before  bare after  snow before  snow after
+          1.600        0.198       0.202        0.198       0.202
+          2.000        0.357       0.400        0.357       0.400
+          2.400      * 3.819       1.179      * 3.819       1.179
+          worst      * 3.819       1.179      * 3.819       1.179
+
+      PASS: this design meets the limit of 1.500 m/s², bare and snow-laden.
+      The worst is 1.179 m/s², bare, at 2.400 Hz and 6.0 m along the deck (166 walking rates checked).
+
+      """
+    expect run_command("-", input) == CommandResult { stdout }
+  })
+}

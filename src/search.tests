@@ -257,3 +257,12 @@ test "six plates aren't hung in four dampers, where three will do" {
 
   expect passing(entered) is some(found) and found <= (6, 3)
 }
+
+test "18 plates pass with an overhang, however many more are allowed" {
+  set_time_limit(120s)
+  expect passing(with_overhang(each(18, 100, 200, 1000))) is some(found) and found <= (18, 1)
+}
+
+test "in coarse steps, allowing more than 5 plates still gives 5" {
+  expect passing(on_coarse_springs([6], each(5, 8, 24))) == (5, 1)
+}
