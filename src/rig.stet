@@ -22,8 +22,8 @@ data Links {
 // The links are in order of probe, and then of harmonic.
 pub type Rig { links: List<Links>, harmonic_count: Size, spot_count: Size }
 
-// The score's derivatives by the logarithms of a damper's frequency and damping ratio.
-pub data Sensitivity { to_hz: F64 = 0.0, to_ratio: F64 = 0.0 }
+// The score's derivatives by the logarithms of a damper's frequency, damping ratio and mass.
+pub data Sensitivity { to_hz: F64 = 0.0, to_ratio: F64 = 0.0, to_kg: F64 = 0.0 }
 
 pub data Score {
   // The logarithm of a norm of all the readings. Unlike their peak, it's smooth, and it rewards
@@ -141,11 +141,15 @@ fn Links.add_sensitivities(
   joints.solve(edit listener_pulls)
   for index, damper in dampers {
     stretch = damper.stretch(@omega)
-    by_spring = -by_motion * walker_pulls[index] * listener_pulls[index] * stretch * stretch
+    by_less_flexibility = -by_motion * walker_pulls[index] * listener_pulls[index]
+    by_spring = by_less_flexibility * stretch * stretch
     to_ratio = -by_spring.im * @omega * damper.dashpot_n_s_per_m
 
     // The dashpot is proportional to both, and the spring to the frequency's square.
     sensitivities[index].to_ratio += to_ratio
     sensitivities[index].to_hz += to_ratio + 2.0 * by_spring.re * damper.spring_n_per_m
+
+    // At the same tuning, the flexibility is inversely proportional to the mass.
+    sensitivities[index].to_kg += (by_less_flexibility * damper.flexibility(@omega)).re
   }
 }

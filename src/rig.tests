@@ -1,6 +1,7 @@
 import random
 import ./comfort
 import ./damper { Damper }
+import ./layout { Tuning }
 import ./model { Model, no_snow }
 import ./response { Spot }
 import ./samples { gorge, hung }
@@ -37,4 +38,13 @@ test "the sensitivities match small changes" (seed: u32) {
   found = scores[0].sensitivities[1]
   expect found.to_hz.is_near((scores[1].value - scores[2].value) / 2e-6, 1e-3)
   expect found.to_ratio.is_near((scores[3].value - scores[4].value) / 2e-6, 1e-3)
+}
+
+test "the sensitivity to mass matches a small change at the same tuning" (seed: u32) {
+  var rng = random.new(seed)
+  rig = Rig(Probes(Model(gorge())), [0, 3])
+  first = hung(7, 3, 1.6 + rng.float(), 0.05).oscillator()
+  tuning = Tuning { hz: 1.6 + rng.float(), ratio: 0.02 + 0.2 * rng.float() }
+  scores = [80.0, 80.00008, 79.99992].map(kg => rig.score([first, tuning.oscillator(kg)], 16))
+  expect scores[0].sensitivities[1].to_kg.is_near((scores[1].value - scores[2].value) / 2e-6, 1e-3)
 }

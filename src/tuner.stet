@@ -10,7 +10,7 @@ import ./rig { Rig, Score }
 const max_damping_ratio = 0.4
 
 // A tenth more frequency matters about as much as e times the damping does.
-const hz_step = 0.1
+pub const hz_step = 0.1
 
 pub data Trial { layout: Layout, score: Score }
 
@@ -89,7 +89,7 @@ fn with_ratios(tunings: [Tuning], logs: [F64]) -> List<Tuning> {
 }
 
 // A damper's frequency stays between half the slowest force's and twice the fastest's.
-fn damper_bounds(probes: Probes) -> List<Bounds> {
+pub fn damper_bounds(probes: Probes) -> List<Bounds> {
   highest_hz = min(probes.fastest_hz * 2.0, damper.max_designed_hz)
   low = variables_of(Tuning { hz: probes.slowest_hz / 2.0, ratio: damper.min_damping_ratio })
   high = variables_of(Tuning { hz: highest_hz, ratio: max_damping_ratio })
@@ -101,9 +101,9 @@ fn Goal.score(self, tunings: [Tuning]) -> Score {
   @rig.score(dampers, @power)
 }
 
-fn variables_of(tuning: Tuning) -> List<F64> { [tuning.hz.ln() / hz_step, tuning.ratio.ln()] }
+pub fn variables_of(tuning: Tuning) -> List<F64> { [tuning.hz.ln() / hz_step, tuning.ratio.ln()] }
 
-fn tuning_of(variables: [F64], index: Size) -> Tuning {
+pub fn tuning_of(variables: [F64], index: Size) -> Tuning {
   Tuning { hz: (variables[2 * index] * hz_step).exp(), ratio: variables[2 * index + 1].exp() }
 }
 
