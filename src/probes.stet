@@ -102,6 +102,19 @@ fn is_beside(model: Model, top: Sample, state: State, rate: F64) -> Bool {
     and (state.stiffness / top.state.stiffness).is_near(1.0, near)
 }
 
+// With no snow, the laden deck's probes only repeat the bare one's.
+pub fn Probes.without_repeats(self) -> Probes {
+  var watched = List<Probe>()
+  for probe in @watched {
+    if not watched.any(each => each.tones == probe.tones) { watched.push(probe) }
+  }
+
+  Probes { ..self, watched }
+}
+
+// How many motions a score has to work out.
+pub fn Probes.reading_count(self) -> Int { @watched.sum(probe => probe.tones.size) * @spots.size }
+
 fn Probes.watch(edit self, model: Model, state: State, rate: F64) {
   if @watched.any(probe => probe.state == state and probe.rate == rate) { return }
   @watched.push(Probe { state, rate, tones: response.tones(model, state, rate) })

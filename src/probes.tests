@@ -43,3 +43,11 @@ test "the forces' frequencies reach the highest harmonic" {
   probes = Probes(Model(design))
   expect probes.slowest_hz == 1.6 and probes.fastest_hz == 9.6
 }
+
+test "only a deck with no snow has repeats to leave out" {
+  var design = gorge()
+  design.deck.snow_kg_per_m = each(0.0, 140.0)
+  probes = Probes(Model(design))
+  copies = if design.deck.snow_kg_per_m == 0.0 { 2 } else { 1 }
+  expect probes.without_repeats().reading_count() * copies == probes.reading_count()
+}

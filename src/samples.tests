@@ -47,6 +47,51 @@ pub fn outweighed() -> Bridge {
   }
 }
 
+// A deck on pins, with no snow, that's walked at 1.6 to 2.4 Hz.
+pub fn on_pins(
+  length: Length,
+  piers: [Position],
+  stiffness: F64,
+  mass: F64,
+  damping: F64,
+) -> Bridge {
+  var entered = gorge()
+  entered.walking.rates_hz = [1.6, 2.0, 2.4]
+  entered.deck = Deck {
+    length_m: length,
+    stiffness_n_m2: stiffness,
+    mass_kg_per_m: mass,
+    snow_kg_per_m: 0.0,
+    damping_percent: damping,
+    supports: piers.map(pinned),
+  }
+
+  entered
+}
+
+// A 12 m span whose first mode is just above the fastest rate. Five plates on one step quiet it.
+pub fn on_coarse_springs(points: List<Position>, max_plates: bridge.PlateCount) -> Bridge {
+  Bridge {
+    ..on_pins(12, [0, 12], stiffness: 1.6e7, mass: 320.0, damping: 1.0),
+    limit_m_per_s2: 1.5,
+    hardware: Hardware {
+      mounting_points_m: points,
+      plate_kg: 5,
+      max_plates,
+      spring_step_n_per_m: 5000,
+    },
+  }
+}
+
+// A 17 m span with a 4 m overhang, whose second mode is just above the second harmonic.
+pub fn with_overhang(max_plates: bridge.PlateCount) -> Bridge {
+  Bridge {
+    ..on_pins(21, [0, 17], stiffness: 1.6e7, mass: 150.0, damping: 1.0),
+    limit_m_per_s2: 0.7,
+    hardware: Hardware { mounting_points_m: [8.5], plate_kg: 25, max_plates },
+  }
+}
+
 pub fn pinned(at: Position) -> Support { Support { at_m: at, kind: :pinned } }
 pub fn clamped(at: Position) -> Support { Support { at_m: at, kind: :clamped } }
 

@@ -4,7 +4,7 @@ import ./bridge { Deck, Limit, PlateCount, Position }
 import ./damper
 import ./layout { Tuning }
 import ./plain
-import ./samples { gorge, pinned }
+import ./samples { gorge, on_coarse_springs, on_pins, pinned, with_overhang }
 
 fn gorge_with(points: List<Position>, max_plates: PlateCount) -> Model {
   var design = gorge()
@@ -125,47 +125,12 @@ test "in coarse steps, no spring and no dashpot on a grid passes with fewer plat
   }
 }
 
-// A deck on pins, with no snow, that's walked at 1.6 to 2.4 Hz.
-fn on_pins(
-  length: bridge.Length,
-  piers: [Position],
-  stiffness: F64,
-  mass: F64,
-  damping: F64,
-) -> Bridge {
-  var entered = gorge()
-  entered.walking.rates_hz = [1.6, 2.0, 2.4]
-  entered.deck = Deck {
-    length_m: length,
-    stiffness_n_m2: stiffness,
-    mass_kg_per_m: mass,
-    snow_kg_per_m: 0.0,
-    damping_percent: damping,
-    supports: piers.map(pinned),
-  }
-
-  entered
-}
-
 // Returns the plates and the dampers of the search's design, if it passes.
 fn passing(entered: Bridge) -> (Int, Int)? {
   model = Model(entered)
   found = best_layout(model)
   if not comfort.assess(model, found.dampers()).passes { return none }
   (found.total(), found.used_points().size)
-}
-
-fn on_coarse_springs(points: List<Position>, max_plates: PlateCount) -> Bridge {
-  Bridge {
-    ..on_pins(12, [0, 12], stiffness: 1.6e7, mass: 320.0, damping: 1.0),
-    limit_m_per_s2: 1.5,
-    hardware: Hardware {
-      mounting_points_m: points,
-      plate_kg: 5,
-      max_plates,
-      spring_step_n_per_m: 5000,
-    },
-  }
 }
 
 test "points over the supports don't hide the damper that passes" {
@@ -215,15 +180,6 @@ test "listing points over the supports never changes the design" (seed: u32) {
   edit points = listed.hardware.mounting_points_m
   for support in entered.deck.supports { points.insert(rng.below(points.size + 1), support.at_m) }
   expect best_layout(Model(listed)).dampers() == best_layout(Model(entered)).dampers()
-}
-
-// A 17 m span with a 4 m overhang, whose second mode is just above the second harmonic.
-fn with_overhang(max_plates: PlateCount) -> Bridge {
-  Bridge {
-    ..on_pins(21, [0, 17], stiffness: 1.6e7, mass: 150.0, damping: 1.0),
-    limit_m_per_s2: 0.7,
-    hardware: Hardware { mounting_points_m: [8.5], plate_kg: 25, max_plates },
-  }
 }
 
 // If the search passes, the designer can't enter its dampers with a plate fewer and still pass.

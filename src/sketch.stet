@@ -122,3 +122,19 @@ fn Brief.oscillators(self, parts: [Part]) -> List<Oscillator> {
 }
 
 pub fn Brief.plate_kg(self) -> F64 { F64.from_decimal(@hardware.plate_kg.units, -3) }
+
+// How many steps its spring would be, if the springs come in steps.
+pub fn Brief.steps_of(self, part: Part) -> F64? {
+  step = try @hardware.spring_step_n_per_m
+  part.tuning.oscillator(part.plates * @plate_kg()).spring_n_per_m / F64(step)
+}
+
+// The damper on a spring of this many steps, with the plates that keep its frequency.
+pub fn Brief.on_steps(self, part: Part, steps: F64) -> Part {
+  spring = steps * F64(@hardware.spring_step_n_per_m else panic("there's a step"))
+  Part {
+    ..part,
+    plates: spring / part.tuning.oscillator(@plate_kg()).spring_n_per_m,
+    spring_n_per_m: spring,
+  }
+}
