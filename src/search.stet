@@ -1,9 +1,12 @@
 // Looks for the fewest plates, and then the fewest dampers, that meet the limit.
 //
-// It's a local search: add plates until the limit is met, take plates away for as long as some
-// rearrangement still meets it, and then merge dampers in the same way. The good light layouts are
-// found from heavier ones, so on the way it may borrow more plates than are allowed. Each
-// layout that it checks goes on a shortlist, and the answer is the best of those.
+// It begins with a local search: add plates until the limit is met, take plates away for as long as
+// some rearrangement still meets it, and then merge dampers in the same way. The good light layouts
+// are found from heavier ones, so on the way it may borrow more plates than are allowed. It then
+// explores from other starts, and pares down the best that it has. Each layout that it checks goes
+// on a shortlist, and the answer is the best of those.
+part exploring
+
 import parallel
 import ./bridge { Bridge, Hardware }
 import ./comfort
@@ -54,18 +57,27 @@ pub fn best_layout(model: Model) -> Layout {
 fn Search.run(edit self) -> Layout {
   claim @shortlist.is_best(result)
 
-  hardware = @model.bridge.hardware
   limit = comfort.limit(@model.bridge)
+  @grow_and_trim(limit)
+  grown = @shortlist.best()
+  @explore()
+  if not @shortlist.has_pass() and @shortlist.best().plates != grown.plates {
+    _ = @trim(@shortlist.best(), @shortlist.target())
+  }
+
+  // This comes last, so that whatever found the design, it has no plate to spare.
+  while @shortlist.has_pass() and @strip(@shortlist.best(), limit) {}
+  @shortlist.best()
+}
+
+fn Search.grow_and_trim(edit self, limit: F64) {
+  hardware = @model.bridge.hardware
   (grown, worst) = @grow(Layout(with_loan(hardware)), limit)
   layout = if worst <= limit { @trim(grown, limit) } else { grown }
   if layout.total() > hardware.max_plates { @shed(layout, hardware.max_plates, limit) }
 
   if not @shortlist.has_pass() { _ = @trim(@shortlist.best(), @shortlist.target()) }
   @merge(@shortlist.best(), @shortlist.target())
-
-  // This comes last, so that whatever found the design, it has no plate to spare.
-  while @shortlist.has_pass() and @strip(@shortlist.best(), limit) {}
-  @shortlist.best()
 }
 
 fn with_loan(hardware: Hardware) -> Hardware {

@@ -53,6 +53,15 @@ pub fn Shortlist.check(edit self, model: Model, layout: Layout) -> Assessment {
 
 pub fn Shortlist.has_pass(self) -> Bool { @candidates.any(each => each.worst <= @limit) }
 
+// Whether such a design would be better than every one so far.
+pub fn Shortlist.would_gain(self, plates: Int, dampers: Int, worst: F64) -> Bool {
+  @candidates.all(each => if each.worst <= @limit {
+    worst <= @limit and (plates, dampers) < (each.plates, each.dampers)
+  } else {
+    worst <= @limit or worst * worthwhile < each.worst
+  })
+}
+
 // The acceleration that's good enough: the limit, or if nothing meets it, nearly the quietest.
 pub fn Shortlist.target(self) -> F64 {
   claim every each in @candidates {

@@ -28,3 +28,19 @@ test "a pass with borrowed plates doesn't count" { expect best_of([0, 50, 301], 
 test "if nothing passes, plates that gain under 1% are left off" {
   expect best_of([0, 300, 299, 280], 0.1) == 299
 }
+
+test "a gain is a lighter pass, fewer dampers, or while nothing passes, 1% less shaking" {
+  model = Model(gorge())
+  var shortlist = Shortlist(model), layout = Layout(gorge().hardware)
+  bare = shortlist.check(model, layout).worst()
+  expect shortlist.would_gain(24, 5, 0.99 * bare) and not shortlist.would_gain(1, 1, 0.995 * bare)
+
+  for (point, hz) in [(1, 1.9), (3, 2.25)] {
+    layout.add_up_to(point, 6)
+    layout.tune(point, Tuning { hz, ratio: 0.12 })
+  }
+
+  expect shortlist.check(model, layout).passes
+  expect shortlist.would_gain(11, 5, 0.7) and shortlist.would_gain(12, 1, 0.7)
+  expect not shortlist.would_gain(12, 2, 0.1) and not shortlist.would_gain(1, 1, 0.701)
+}

@@ -1,0 +1,80 @@
+// The search's second look, among designs that are nothing like the one that it grew. Where growing
+// ends depends on the allowance, so without this a larger one could give a worse answer.
+part of search
+
+import ./rounding
+import ./scout
+import ./sketch { Brief, Sketch }
+
+// How many times a sketch is rounded to whole plates, at most.
+const most_roundings = 8
+
+// Checks the most promising sketches, for as long as they might beat the best design so far.
+fn Search.explore(edit self) {
+  var brief = @brief()
+  if @probes.mounts.is_empty() or brief.most_plates < layout.fewest_plates(brief.hardware) {
+    return
+  }
+
+  // Starts that are far heavier than the deck would mostly be wasted. A descent can still get
+  // there.
+  heaviest = min(2.0 * @model.modal_kg(no_snow, 0) / brief.plate_kg(), F64(brief.most_plates))
+  var sketches = scout.sketches(brief, @shortlist.best(), heaviest)
+  for _ in 0..most_roundings {
+    // The probes may have learned something, which can change the sketches' order.
+    brief.probes = @probes.without_repeats()
+    refined = parallel.map(sketches, each => sketch.refined(brief, each.parts, :fine))
+    sketches = scout.best_of(refined).filter(each => @is_hopeful(each))
+    if sketches.is_empty() { return }
+
+    layouts = rounding.layouts(brief, sketches[0], each => @is_hopeful(each))
+    var trials = parallel.map(layouts, each => tuner.tuned(brief.probes, each, sharp, 100))
+    trials.retain(each => @would_gain(each))
+    trials.sort_by(each => (max(each.score.peak, brief.limit), each.layout.total()))
+    if trials.is_empty() or not @pursue(trials[0]) { _ = sketches.remove(0) }
+  }
+}
+
+fn Search.brief(self) -> Brief {
+  hardware = @model.bridge.hardware
+  Brief {
+    probes: @probes.without_repeats(),
+    hardware,
+    limit: comfort.limit(@model.bridge),
+    most_plates: if @shortlist.has_pass() {
+      @shortlist.best().total()
+    } else {
+      hardware.max_plates
+    },
+  }
+}
+
+// A sketch is a little heavier and louder than it need be, so it gets the benefit of the doubt.
+fn Search.is_hopeful(self, rough: Sketch) -> Bool {
+  plates = (0.98 * sketch.plates_of(rough.parts)).ceil().to_int() else panic("it's bounded")
+  @shortlist.would_gain(plates, rough.parts.size, 0.995 * rough.peak)
+}
+
+// Whether it would be the best design so far, if the probes miss nothing.
+fn Search.would_gain(self, trial: Trial) -> Bool {
+  @shortlist.would_gain(trial.layout.total(), trial.layout.used_points().size, trial.score.peak)
+}
+
+// Like `confirm`, but it spends no more full checks once there's nothing to gain. Returns false if
+// it's stuck: a full check has refused the layout, but the probes can't learn why.
+fn Search.pursue(edit self, start: Trial) -> Bool {
+  var trial = copy start
+  while @would_gain(trial) {
+    seen = trial.score.peak * agreement
+    if not @probes.follow(@model, trial.layout.dampers(), seen) {
+      // A peak that costs the layout its pass is worth learning, however slight it is.
+      slight = max(trial.score.peak, comfort.limit(@model.bridge))
+      check = @shortlist.check(@model, trial.layout)
+      if not @probes.learn(@model, check, min(seen, slight)) { return not @would_gain(trial) }
+    }
+
+    trial = tuner.tuned(@probes, trial.layout, sharp, 100)
+  }
+
+  true
+}
