@@ -9,6 +9,11 @@ import ./sketch { Brief, Sketch }
 // How many times a sketch is rounded to whole plates, at most.
 const most_roundings = 8
 
+const most_shaves = 3
+
+// In steps, two plates fewer may pass where one doesn't, so shaving tries each count up to this.
+const few_plates = 4
+
 // Checks the most promising sketches, for as long as they might beat the best design so far.
 fn Search.explore(edit self) {
   var brief = @brief()
@@ -77,4 +82,30 @@ fn Search.pursue(edit self, start: Trial) -> Bool {
   }
 
   true
+}
+
+// Trimming stops at half a percent of the plates, and a sketch's weight is no more exact. This
+// tries for the last few. If a full check refuses what the probes passed, it tries again with what
+// they learned.
+fn Search.shave(edit self) {
+  for _ in 0..most_shaves {
+    lighter = @shaved(@shortlist.best()) else return
+    if not @pursue(lighter) { return }
+  }
+}
+
+// The same dampers with fewer plates, if the probes show that they can be tuned to pass.
+fn Search.shaved(self, start: Layout) -> Trial? {
+  var layout = copy start, lightest: Trial? = none, count = max(start.total() / 64, few_plates)
+  while count > start.total() / 2000 {
+    lighter = @best_after(layout, moves.removals(layout, count), sharp)
+      .map(each => tuner.tuned(@probes, each.layout, sharp, 100))
+    if lighter is some(trial) and @would_gain(trial) {
+      (layout, lightest) = (trial.layout, trial)
+    } else {
+      count = if count > few_plates { count / 2 } else { count - 1 }
+    }
+  }
+
+  lightest
 }

@@ -61,7 +61,9 @@ fn Search.run(edit self) -> Layout {
   @grow_and_trim(limit)
   grown = @shortlist.best()
   @explore()
-  if not @shortlist.has_pass() and @shortlist.best().plates != grown.plates {
+  if @shortlist.has_pass() {
+    @shave()
+  } else if @shortlist.best().plates != grown.plates {
     _ = @trim(@shortlist.best(), @shortlist.target())
   }
 

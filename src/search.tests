@@ -222,3 +222,16 @@ test "18 plates pass with an overhang, however many more are allowed" {
 test "in coarse steps, allowing more than 5 plates still gives 5" {
   expect passing(on_coarse_springs([6], each(5, 8, 24))) == (5, 1)
 }
+
+test "a larger allowance doesn't cost a plate, where each one gains very little" {
+  var entered = on_pins(17, [3, 13], stiffness: 2e7, mass: 250.0, damping: 0.5)
+  entered.walking.rates_hz = [2.0]
+  entered.limit_m_per_s2 = 0.265
+  entered.hardware = Hardware {
+    mounting_points_m: [10.6],
+    plate_kg: 5,
+    max_plates: each(80, 81, 300),
+  }
+
+  expect passing(entered) == (80, 1)
+}
