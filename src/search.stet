@@ -37,6 +37,8 @@ const least_gain = 0.002
 // The probes and a full check agree on a peak that both have found to within this factor.
 const agreement = 1.001
 
+const any_number = Int.max_value()
+
 type Search { model: Model, probes: Probes, shortlist: Shortlist }
 
 // If it finds no layout that meets the limit, it returns the quietest one that it found.
@@ -67,6 +69,8 @@ fn Search.run(edit self) -> Layout {
     _ = @trim(@shortlist.best(), @shortlist.target())
   }
 
+  @merge(may_split: false)
+
   // This comes last, so that whatever found the design, it has no plate to spare.
   while @shortlist.has_pass() and @strip(@shortlist.best(), limit) {}
   @shortlist.best()
@@ -79,7 +83,7 @@ fn Search.grow_and_trim(edit self, limit: F64) {
   if layout.total() > hardware.max_plates { @shed(layout, hardware.max_plates, limit) }
 
   if not @shortlist.has_pass() { _ = @trim(@shortlist.best(), @shortlist.target()) }
-  @merge(@shortlist.best(), @shortlist.target())
+  @merge(may_split: true)
 }
 
 fn with_loan(hardware: Hardware) -> Hardware {
@@ -192,25 +196,40 @@ fn can_be_entered(layout: Layout) -> Bool {
   true
 }
 
-// Joins dampers while the target is met.
-fn Search.merge(edit self, start: Layout, target: F64) {
-  var layout = copy start
-  while @reaching(layout, moves.merges(layout), target) is some(merged)
-      and merged.used_points().size < layout.used_points().size {
-    layout = merged
+// Joins dampers while the target is met. If they may be split again, that's usually the easiest way
+// to meet it, which saves no damper but can find a quieter design.
+fn Search.merge(edit self, may_split: Bool) {
+  var layout = @shortlist.best()
+  target = @shortlist.target()
+  loop {
+    fewer = layout.used_points().size - 1
+    most_dampers = if may_split { any_number } else { fewer }
+    layout = @reaching(layout, moves.merges(layout), target, most_dampers) else return
+    if layout.used_points().size > fewer { return }
   }
 }
 
 // Makes the best of these moves, and returns the result if it can be rearranged to meet the target.
-fn Search.reaching(edit self, start: Layout, options: [Move], target: F64) -> Layout? {
+fn Search.reaching(
+  edit self,
+  start: Layout,
+  options: [Move],
+  target: F64,
+  most_dampers: Int = any_number,
+) -> Layout? {
   var layout = (try @best_after(start, options, medium)).layout
-  if @rearrange(edit layout, target) is not none { layout } else { none }
+  if @rearrange(edit layout, target, most_dampers) is not none { layout } else { none }
 }
 
 // Shifts plates and dampers about until the target is met or nothing helps. If it's met, returns
 // the worst acceleration, and the layout mustn't be tuned again, since rounding could undo a close
 // pass. It ends because each turn lowers the score, except when the probes learn something.
-fn Search.rearrange(edit self, edit layout: Layout, target: F64) -> F64? {
+fn Search.rearrange(
+  edit self,
+  edit layout: Layout,
+  target: F64,
+  most_dampers: Int = any_number,
+) -> F64? {
   loop {
     if @sharpened(layout).score.peak <= target {
       (confirmed, worst) = @confirm(layout)
@@ -222,6 +241,7 @@ fn Search.rearrange(edit self, edit layout: Layout, target: F64) -> F64? {
 
     here = tuner.tuned(@probes, layout, medium, Round.careful.steps)
     options = moves.rearrangements(layout, here.score.peak_hz)
+      .filter(move => move.applied_to(layout).used_points().size <= most_dampers)
     next = try @best_after(here.layout, options, medium)
     if not next.score.value < here.score.value - least_gain { return none }
     layout = next.layout

@@ -235,3 +235,16 @@ test "a larger allowance doesn't cost a plate, where each one gains very little"
 
   expect passing(entered) == (80, 1)
 }
+
+test "dampers that have been merged aren't split again, if they can pass as they are" {
+  set_time_limit(120s)
+  var entered = on_pins(43, [3, 23, 43], stiffness: 3.2e7, mass: 150.0, damping: 1.5)
+  entered.limit_m_per_s2 = 0.55
+  entered.hardware = Hardware {
+    mounting_points_m: [8, 11, 13, 15, 18, 28, 31, 33, 38],
+    plate_kg: 25,
+    max_plates: 40,
+  }
+
+  expect passing(entered) is some(found) and found <= (6, 4)
+}
