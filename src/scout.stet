@@ -13,7 +13,7 @@ const most_kept = 12
 
 // A round has as many starts as this pays for. Each costs the probes' readings times the dampers.
 const effort = 350_000
-const fewest_starts = 16
+const fewest_starts = 8
 const most_starts = 96
 
 // A spring of fewer steps than this may have to be far from any that a free descent would choose.
@@ -23,7 +23,8 @@ const few_steps = 4.0
 // to about `heaviest` plates.
 pub fn sketches(brief: Brief, known: Layout, heaviest: F64) -> List<Sketch> {
   var rng = random.new(1)  // The same bridge always gets the same design.
-  dampers = min(brief.probes.mounts.size, most_dampers)
+  room = min(brief.most_plates, most_dampers)
+  dampers = min(brief.probes.mounts.size, room)
   count = (effort / (brief.probes.reading_count() * dampers)).clamp(fewest_starts, most_starts)
   var found = List<Sketch>()
   for round in 0..rounds {
@@ -31,11 +32,11 @@ pub fn sketches(brief: Brief, known: Layout, heaviest: F64) -> List<Sketch> {
     if round == 0 and 0 < known.used_points().size <= most_dampers { starts.push(parts_of(known)) }
     for turn in 0..count {
       var parts = if round == 0 { List<Part>() } else { found[turn % found.size].parts }
-      if parts.size == most_dampers or (parts.size > 0 and rng.chance(0.25)) {
+      if parts.size == room or (parts.size > 0 and rng.chance(0.25)) {
         _ = parts.remove(rng.below(parts.size))
       }
 
-      for _ in 0..(if round == 0 { 1 + turn % 3 } else { 1 }) {
+      for _ in 0..(if round == 0 { 1 + turn % min(room, 3) } else { 1 }) {
         added = any_part(edit rng, brief, heaviest)
         parts.retain(part => part.point != added.point)
         parts.push(added)
@@ -45,7 +46,7 @@ pub fn sketches(brief: Brief, known: Layout, heaviest: F64) -> List<Sketch> {
     }
 
     found += parallel.map(starts, parts => sketch.refined(brief, parts, :rough))
-    found = best_of(found, most_kept / dampers)
+    found = best_of(found, min(most_kept, count / 2) / dampers)
   }
 
   found

@@ -46,3 +46,9 @@ test "neither a sketch's likes nor those with more dampers crowd out the others"
   ]
   expect best_of(all, 2).map(each => each.cost) == [1.0, 2.0, 3.0, 5.0]
 }
+
+test "no sketch has more dampers than there are plates" {
+  most_plates = each(1, 2)
+  found = sketches_for(on_coarse_springs([3, 6, 9], most_plates), 2.0)
+  expect found.map(each => each.parts.size).max() == most_plates
+}
