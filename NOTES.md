@@ -37,8 +37,6 @@ None.
 - The rates between the listed ones count, so a design that meets the limit at those alone fails.
 - The aim is the fewest plates, and then the fewest dampers. The rest of the allowance isn't spent
   on a margin: for that, lower the limit.
-- With one mounting point, a larger allowance should give an answer that's as good. The search is
-  still local, and README.md says what it can miss.
 - Only the allowance limits the dampers' weight.
 - The entered damping ratio holds under any snow, and at any stiffness.
 - A mode is excitable if a harmonic of some rate from the slowest to the fastest is at its frequency.

@@ -63,11 +63,32 @@ With a tolerance, the verdict and the search go by the worst at any stiffness wi
 under the accelerations gives. The tables' frequencies and accelerations stay those of the entered
 stiffness.
 
-A design can sit right at the limit, and has no margin for a deck that's stiffer or softer than your
-tolerance allows. The search is local, so a lighter design may exist, and FAIL doesn't prove that
-none can pass.
+A PASS is for one walker, unless you give other forces, and for even snow. A design can sit right at
+the limit. It has no margin on the springs, the deck's mass or the walking rates, or for a deck that's
+stiffer or softer than your tolerance allows. The verdict doesn't check the dampers' travel, their
+weight or a spring's stretch at rest.
 
-These times are on four cores. The first two rows are from 60 generated decks of up to three spans,
+## The search
+
+The search grows a design plate by plate, and trims it. It then explores from a few hundred scattered
+weights, tunings and points, and pares down the best design that it has checked. So you can enter a
+generous allowance. If it passes, you can't take a plate off one damper, keep the springs and dashpots,
+and still pass. With 400 plates or more, it may stop at half a percent of them. It ignores a mounting
+point that's right over a support, though your own dampers may hang there.
+
+It's still a local search, so a lighter design may exist, and FAIL doesn't prove that none can pass.
+- With one mounting point, a larger allowance should give an answer that's as good. That's tested and
+  not proved. With thousands of plates it can take a few more, and a FAIL can be up to 2% louder.
+- With several points, another allowance, or a shorter list of points, can give a design that's a few
+  percent lighter or has a damper fewer. An allowance that only just has room for a passing design can
+  give FAIL. In about 1% of 1,100 searches on generated decks, another allowance found a better design
+  that would have fitted, mostly with three or four points.
+- It explores designs of up to four dampers. One that needs more comes only from growing and trimming,
+  which can miss a much lighter tuning.
+- It explores from fewer starts if each takes long to score, as with a very wide range of rates.
+
+These times are on four cores, and leave out the exploring. On a small deck that usually adds under a
+second, and seldom over two. On a large one it adds about a fifth. The first two rows are from 60 generated decks of up to three spans,
 with 40 to 330 kg/m of snow, of which the slowest have little damping and need several dampers.
 
 | Deck | With snow | With none |
@@ -136,6 +157,7 @@ Proved about the dampers:
   which may skip the one that you entered.
 
 Proved about the search:
+- It hangs no damper right over a support.
 - It gives no dampers to a deck that's within the limit in every checked case. Any that it gives
   lower the worst acceleration.
 - With a step, every spring that it gives is a whole multiple of the step, and at least one step.
@@ -169,8 +191,11 @@ Only tested:
 - That the printed dampers are accepted as your own, and get the same accelerations, travel and exit
   code. Every generated report is entered again.
 - That the search finds a passing design, and a light one, with damping of 2 to 40%, in steps or
-  not. In steps, even of 500 N/m, it can miss a lighter design, or say FAIL where a smaller allowance
-  passes. REVIEWS.md has examples.
+  not. Nine decks that mislead a local search get a known design's plates or fewer, with allowances up
+  to a billion. On generated decks, a larger allowance is as good with one mounting point, and leaving
+  out some of four points saves no damper.
+- That a PASS has no plate that can just be taken off, and that listing a point over a support doesn't
+  change the design.
 - Reading the input and its limit, that a valid bridge isn't refused, that a damper's tuning or
   damping is refused if it's out of range, and the numbers in the report. Those include the load and
   stiffness that its verdict names, which modes are excitable, and that the tables and the line on
@@ -180,5 +205,5 @@ Only tested:
   back too.
 
 Checked on every run: the input's ranges, that every acceleration is a finite number, that no
-travel is a NaN, and that the search's design has your mounting points, your plates' mass and your
+travel is a NaN, and that the search's design has your mounting points that aren't over a support, your plates' mass and your
 spring step.
