@@ -78,7 +78,8 @@ point that's right over a support, though your own dampers may hang there.
 
 It's still a local search, so a lighter design may exist, and FAIL doesn't prove that none can pass.
 - With one mounting point, a larger allowance should give an answer that's as good. That's tested and
-  not proved. With thousands of plates it can take a few more, and a FAIL can be up to 2% louder.
+  not proved. Right at the limit it can take about half a percent more plates, as on 1 of 600 generated
+  decks, and a FAIL can be up to 2% louder.
 - With several points, another allowance, or a shorter list of points, can give a design that's a few
   percent lighter or has a damper fewer. An allowance that only just has room for a passing design can
   give FAIL. In about 1% of 1,100 searches on generated decks, another allowance found a better design

@@ -14,6 +14,9 @@ const most_shaves = 3
 // In steps, two plates fewer may pass where one doesn't, so shaving tries each count up to this.
 const few_plates = 4
 
+// Even the sharp norm's best tuning is a little louder than it need be, which can cost a plate.
+const sharpest = 16_384
+
 // Checks the most promising sketches, for as long as they might beat the best design so far.
 fn Search.explore(edit self) {
   var brief = @brief()
@@ -33,7 +36,7 @@ fn Search.explore(edit self) {
     if sketches.is_empty() { return }
 
     layouts = rounding.layouts(brief, sketches[0], each => @is_hopeful(each))
-    var trials = parallel.map(layouts, each => tuner.tuned(brief.probes, each, sharp, 100))
+    var trials = parallel.map(layouts, each => honed(brief.probes, each))
     trials.retain(each => @would_gain(each))
     trials.sort_by(each => (max(each.score.peak, brief.limit), each.layout.total()))
     if trials.is_empty() or not @pursue(trials[0]) { _ = sketches.remove(0) }
@@ -52,6 +55,10 @@ fn Search.brief(self) -> Brief {
       hardware.max_plates
     },
   }
+}
+
+fn honed(probes: Probes, layout: Layout) -> Trial {
+  tuner.tuned(probes, tuner.tuned(probes, layout, sharp, 100).layout, sharpest, 40)
 }
 
 // A sketch is a little heavier and louder than it need be, so it gets the benefit of the doubt.
@@ -78,7 +85,7 @@ fn Search.pursue(edit self, start: Trial) -> Bool {
       if not @probes.learn(@model, check, min(seen, slight)) { return not @would_gain(trial) }
     }
 
-    trial = tuner.tuned(@probes, trial.layout, sharp, 100)
+    trial = honed(@probes, trial.layout)
   }
 
   true
@@ -99,7 +106,7 @@ fn Search.shaved(self, start: Layout) -> Trial? {
   var layout = copy start, lightest: Trial? = none, count = max(start.total() / 64, few_plates)
   while count > start.total() / 2000 {
     lighter = @best_after(layout, moves.removals(layout, count), sharp)
-      .map(each => tuner.tuned(@probes, each.layout, sharp, 100))
+      .map(each => honed(@probes, each.layout))
     if lighter is some(trial) and @would_gain(trial) {
       (layout, lightest) = (trial.layout, trial)
     } else {

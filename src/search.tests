@@ -248,3 +248,10 @@ test "dampers that have been merged aren't split again, if they can pass as they
 
   expect passing(entered) is some(found) and found <= (6, 4)
 }
+
+test "a larger allowance doesn't cost a plate, where the lightest design only just passes" {
+  var entered = on_pins(16, [0, 16], stiffness: 6.4e7, mass: 150.0, damping: 1.0)
+  entered.limit_m_per_s2 = 1.081
+  entered.hardware = Hardware { mounting_points_m: [8.6], plate_kg: 1, max_plates: each(4, 5) }
+  expect passing(entered) == (4, 1)
+}
