@@ -6,7 +6,7 @@ import ./rounding
 import ./scout
 import ./sketch { Brief, Sketch }
 
-// How many times a sketch is rounded to whole plates, at most.
+// How many times a sketch is rounded to whole plates, at most. With few starts, it's fewer too.
 const most_roundings = 8
 
 const most_shaves = 3
@@ -28,7 +28,7 @@ fn Search.explore(edit self) {
   // there.
   heaviest = min(2.0 * @model.modal_kg(no_snow, 0) / brief.plate_kg(), F64(brief.most_plates))
   var sketches = scout.sketches(brief, @shortlist.best(), heaviest)
-  for _ in 0..most_roundings {
+  for _ in 0..min(most_roundings, scout.start_count(brief) / 3) {
     // The probes may have learned something, which can change the sketches' order.
     brief.probes = @probes.without_repeats()
     refined = parallel.map(sketches, each => sketch.refined(brief, each.parts, :fine))

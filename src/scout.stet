@@ -23,9 +23,7 @@ const few_steps = 4.0
 // to about `heaviest` plates.
 pub fn sketches(brief: Brief, known: Layout, heaviest: F64) -> List<Sketch> {
   var rng = random.new(1)  // The same bridge always gets the same design.
-  room = min(brief.most_plates, most_dampers)
-  dampers = min(brief.probes.mounts.size, room)
-  count = (effort / (brief.probes.reading_count() * dampers)).clamp(fewest_starts, most_starts)
+  (room, count) = (room_for(brief), start_count(brief))
   var found = List<Sketch>()
   for round in 0..rounds {
     var starts = List<List<Part>>()
@@ -46,10 +44,18 @@ pub fn sketches(brief: Brief, known: Layout, heaviest: F64) -> List<Sketch> {
     }
 
     found += parallel.map(starts, parts => sketch.refined(brief, parts, :rough))
-    found = best_of(found, min(most_kept, count / 2) / dampers)
+    found = best_of(found, min(most_kept, count / 2) / min(brief.probes.mounts.size, room))
   }
 
   found
+}
+
+fn room_for(brief: Brief) -> Int { min(brief.most_plates, most_dampers) }
+
+// How many starts each round has.
+pub fn start_count(brief: Brief) -> Int {
+  dampers = min(brief.probes.mounts.size, room_for(brief))
+  (effort / (brief.probes.reading_count() * dampers)).clamp(fewest_starts, most_starts)
 }
 
 fn parts_of(known: Layout) -> List<Part> {
