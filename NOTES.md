@@ -4,48 +4,43 @@
 None.
 
 ## Rules that must always hold
-1. If it says PASS, the deck with the printed dampers meets the limit at every checked walking rate,
-   under any even snow from none to what I entered, and at every stiffness within my tolerance.
-2. Every walking rate that I list is checked, and no peak hides between two rates, two loads or
-   two stiffnesses.
-3. Dampers go only at my mounting points, one per point.
-4. Dampers are made of whole plates, and never of more in all than I allow.
-5. The dampers that are printed are the ones that were checked, so if I build them, I get the
-   accelerations that are printed. If I enter them as my own, I get the same accelerations, travel
-   and exit code.
-6. The tables' frequencies and accelerations, and the line on part of the snow, are those of the deck
+1. If it says PASS, the deck with the printed dampers meets the limit at every walking rate that I
+   list or that's between two of them, under any even snow from none to what I entered, and at every
+   stiffness within my tolerance. No peak hides between two rates, two loads or two stiffnesses.
+2. Dampers go only at my mounting points, one per point. They're made of whole plates, and never of
+   more in all than I allow.
+3. The dampers that are printed are the ones that were checked. If I build them, I get the
+   accelerations that are printed, and none travels further than is printed.
+4. If I enter my own dampers, exactly those are checked and printed, even if they're needless or make
+   things worse. If I enter a printed design, I get the same accelerations, travel and exit code.
+5. The tables' frequencies and accelerations, and the line on part of the snow, are those of the deck
    that I entered, whatever my tolerance.
-7. The search gives no dampers to a deck that's comfortable at all of those loads and stiffnesses,
-   and its dampers never make the worst over all of them worse.
-8. The dampers that the search gives me are those of the best design that it checked. So if it has
-   checked one that passes within my allowance, I'm given one that passes.
-9. If I enter my own dampers, exactly those are checked and printed, even if they're needless or
-   make things worse.
-10. No damper travels further than is printed.
-11. With a spring step, every spring that the search gives me is a whole multiple of it, and at least
-    one step.
-12. Listing a mounting point that's right over a support never changes the search's design. My own
-    dampers may hang there.
-13. If the search passes, I can't take a plate off one damper, keep the springs and dashpots, and
+6. The search gives no dampers to a deck that's comfortable at every rate, load and stiffness that
+   counts, and its dampers never make the worst over all of those worse.
+7. The search gives me the best design that it checked. So if it has checked one that passes within
+   my allowance, I'm given one that passes.
+8. With a spring step, every spring that the search gives me is a whole multiple of it, and at least
+   one step.
+9. Listing a mounting point that's right over a support never changes the search's design. My own
+   dampers may hang there.
+10. If the search passes, I can't take a plate off one damper, keep the springs and dashpots, and
     still pass. With 400 plates or more, that's half a percent of them, rounded down.
 
 ## Other rules
-- The stiffness is off by the same amount all along the deck. With no tolerance, there's no margin
-  on it.
-- The load is one walker of 700 N, unless I give other forces. It stays on the worst spot until the
-  motion is steady. There's no crowd, and no sideways sway.
-- The rates between the listed ones count, so a design that meets the limit at those alone fails.
-- The aim is the fewest plates, and then the fewest dampers. The rest of the allowance isn't spent
-  on a margin: for that, lower the limit.
-- Only the allowance limits the dampers' weight.
-- The entered damping ratio holds under any snow, and at any stiffness.
-- A mode is excitable if a harmonic of some rate from the slowest to the fastest is at its frequency.
-  One that's just outside is marked "no", but still counts in every acceleration. A snow-laden
-  one that's only excitable under a lighter load, or none, is marked "only under less snow". One
-  that would be marked "no", but not at some other stiffness within the tolerance, is marked "only
-  at another stiffness".
-- The modes are listed as far as the first that's too high for any harmonic, on the softest deck.
-  "m/s² alone" is a mode's own steady response, at the rate nearest to its resonance.
+
+### The input
+- Lengths, the plate's mass and the limit have at most three decimal places, and a whole number is
+  refused if it's written as `100.0`. Other ranges are in src/bridge.stet, and are far wider than a
+  real bridge needs.
+- An unknown field, a repeated support or mounting point, and a deck that isn't held are refused. So
+  is a bad spring step, even where there would be no search.
+- A null step, or a null list of my own dampers, is the same as none.
+- A deck that needs over 400 beam elements is refused, since its time grows with their cube. That's
+  over about 22 spans, however short and stiff they are, or a stiffness that's in the wrong units.
+
+### What's checked
+- Snow adds mass but no stiffness. A stiffness is off by the same amount all along the deck. The
+  entered damping ratio holds under any snow, and at any stiffness.
 - The checked rates are the listed ones, each resonance among them, a sweep whose step is a quarter
   of the deck's damping ratio, or 0.5% if that's less, and the top of each peak that those show,
   with the dampers and without.
@@ -56,35 +51,31 @@ None.
   or of 25% for the sweep's rates under part of the snow. Bare and snow-laden, the slowest and
   fastest rates are also checked at stiffnesses that are twice the sweep's step apart. Every peak is
   then followed to its top, in rate, load and stiffness.
-- The table of accelerations has the listed rates, and the worst rate of each column.
-- The table's columns are for no snow and the full load. With snow above 0, a line under it gives
-  the worst under any part of the snow, which covers those two. If a load between them is worse than
-  both, the verdict names it, to the nearest kg/m.
+- An acceleration equal to the limit passes.
+
+### The dampers
+- A damper's mass is just its plates.
+- The search's dampers have the same ranges of tuning and damping as my own, with a step too. So it
+  hangs none that's so light that one step would tune it to about 1000 Hz or more.
+- With no step, the search's springs and dashpots are rounded to four digits before they're checked.
+- If nothing passes, the lightest design that's within 1% of the quietest one found is printed.
+
+### The report
+- Accelerations are rounded up, and a travel is rounded up to a millimetre.
+- The modes are listed as far as the first that's too high for any harmonic, on the softest deck.
+  "m/s² alone" is a mode's own steady response, at the rate nearest to its resonance.
+- A mode is excitable if a harmonic of some rate from the slowest to the fastest is at its frequency.
+  One that's just outside is marked "no", but still counts in every acceleration. A snow-laden
+  one that's only excitable under a lighter load, or none, is marked "only under less snow". One
+  that would be marked "no", but not at some other stiffness within the tolerance, is marked "only
+  at another stiffness".
+- The table of accelerations has columns for no snow and the full load, and rows for the listed rates
+  and the worst rate of each column.
+- With snow above 0, a line under it gives the worst under any part of the snow, which covers those
+  two. If a load between them is worse than both, the verdict names it, to the nearest kg/m.
 - With a tolerance above 0, a last line gives the worst at any stiffness and load. If its "after"
   prints higher than the worst at the entered stiffness, the verdict names that stiffness, to the
   nearest percent. That can be "0% softer" or "0% stiffer".
 - A rate counts once among the rates checked, under however many loads and stiffnesses. Of the tops
   under part of the snow, only the worst adds its rate to that count. Those at other stiffnesses
   add none.
-- An acceleration equal to the limit passes. Printed accelerations are rounded up.
-- Snow lies evenly on the whole deck, and adds mass but no stiffness. Its field is required, and may
-  be 0.
-- A damper's mass is just its plates. It's tuned to 0.01 to 1000 Hz, and its damping prints as 2.0
-  to 40.0% of critical. My own are refused otherwise, or if they break rule 3 or 4.
-- A damper's travel is the largest at any rate, load and stiffness that counts, rounded up to a
-  millimetre. It leaves out the spring's stretch at rest, and doesn't affect the verdict or the
-  search. The deck's strength under a damper's weight isn't checked.
-- The search's springs and dashpots are rounded before the design is checked: to four digits, or
-  with a step, each spring up or down to a multiple of it, which is printed in full. My own aren't
-  rounded, and needn't be on a step.
-- A step never takes a damper's tuning or damping out of range. So the search hangs no damper that's
-  so light that one step would tune it to about 1000 Hz or more.
-- A null step is the same as none. A bad one is refused even where there would be no search. Like
-  the other whole numbers, it's refused if it's written as `100.0`.
-- An empty list of my own dampers checks the deck alone. A null is the same as no list.
-- If nothing passes, the lightest design that's within 1% of the quietest one found is printed.
-- Lengths, the plate's mass and the limit have at most three decimal places. Other ranges are in
-  src/bridge.stet, and are far wider than a real bridge needs.
-- An unknown field, a repeated support or mounting point, and a deck that isn't held are refused.
-- A deck that needs over 400 beam elements is refused, since its time grows with their cube. That's
-  over about 22 spans, however short and stiff they are, or a stiffness that's in the wrong units.

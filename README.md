@@ -63,10 +63,11 @@ With a tolerance, the verdict and the search go by the worst at any stiffness wi
 under the accelerations gives. The tables' frequencies and accelerations stay those of the entered
 stiffness.
 
-A PASS is for one walker, unless you give other forces, and for even snow. A design can sit right at
-the limit. It has no margin on the springs, the deck's mass or the walking rates, or for a deck that's
-stiffer or softer than your tolerance allows. The verdict doesn't check the dampers' travel, their
-weight or a spring's stretch at rest.
+A PASS is for one walker of 700 N, unless you give other forces, and for even snow. There's no crowd,
+and no sideways sway. A design can sit right at the limit. It has no margin on the springs, the deck's
+mass or the walking rates, or for a deck that's stiffer or softer than your tolerance allows. For a
+margin, lower the limit. Neither the verdict nor the search looks at the dampers' travel, a spring's
+stretch at rest, or whether the deck can bear the dampers' weight, which only your allowance limits.
 
 ## The search
 
