@@ -19,6 +19,18 @@ pub fn gorge_within(percent: bridge.TolerancePercent) -> Bridge {
   entered
 }
 
+pub fn gorge_at(rates_hz: bridge.Rates, snow: F64) -> Bridge {
+  var entered = gorge()
+  entered.walking.rates_hz = rates_hz
+  entered.deck.snow_kg_per_m = snow
+  entered
+}
+
+// An allowance of the gorge's 20 kg plates.
+pub fn plates_at(points: List<Position>, max_plates: bridge.PlateCount) -> Hardware {
+  Hardware { mounting_points_m: points, plate_kg: 20, max_plates }
+}
+
 // A light, soft span whose quietest designs hang tonnes beside a support.
 pub const overhung_json = `{"deck":{"length_m":25,"stiffness_n_m2":1.94e7,"mass_kg_per_m":129,`
   + `"snow_kg_per_m":0,"damping_percent":3,`
