@@ -1,7 +1,7 @@
 // Bridges and helpers that several modules' tests share.
 import math { pi, tau }
 import random
-import ./bridge { Bridge, Deck, Hardware, Length, Position, Support, Walking }
+import ./bridge { Bridge, Deck, Entry, Hardware, Length, Position, Support, Walking }
 import ./damper { Damper }
 import ./model { Model, State }
 import ./response
@@ -12,6 +12,13 @@ const gorge_json: [u8] = embed "../examples/gorge.json"
 pub fn gorge() -> Bridge {
   bridge.parse(gorge_json) catch _ { panic("the example is valid") }
 }
+
+// The dampers in the example's report, in another order.
+pub const gorge_dampers: List<Entry> = [
+  Entry { at_m: 17.5, plates: 1, spring_n_per_m: 4395.0, dashpot_n_s_per_m: 19.26 },
+  Entry { at_m: 10.5, plates: 2, spring_n_per_m: 5740.0, dashpot_n_s_per_m: 54.6 },
+  Entry { at_m: 14, plates: 2, spring_n_per_m: 7327.0, dashpot_n_s_per_m: 71.62 },
+]
 
 pub fn gorge_within(percent: bridge.TolerancePercent) -> Bridge {
   var entered = gorge()
@@ -132,8 +139,8 @@ pub fn hung(at: Position, plates: Int, hz: F64, ratio: F64) -> Damper {
 }
 
 // What the designer would enter to have this damper checked.
-pub fn entry_of(damper: Damper) -> bridge.Entry {
-  bridge.Entry {
+pub fn entry_of(damper: Damper) -> Entry {
+  Entry {
     at_m: damper.at_m,
     plates: damper.plates,
     spring_n_per_m: damper.spring_n_per_m,
