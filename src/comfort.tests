@@ -4,10 +4,10 @@ import ./exact { Exact }
 import ./samples { gorge, gorge_within, hung, outweighed }
 
 fn assess_gorge(rates: Rates, limit: Limit, dampers: List<Damper>) -> Assessment {
-  var design = gorge()
-  design.walking.rates_hz = rates
-  design.limit_m_per_s2 = limit
-  assess(Model(design), dampers)
+  var entered = gorge()
+  entered.walking.rates_hz = rates
+  entered.limit_m_per_s2 = limit
+  assess(Model(entered), dampers)
 }
 
 expect limit(gorge()) == 0.7

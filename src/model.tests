@@ -27,9 +27,9 @@ test "a softer deck keeps more modes" {
 }
 
 test "a harmonic with no force is left out, and the others keep their multiples" {
-  var design = gorge()
-  design.walking.harmonics_n = [0.0, 70.0, 0.0]
-  expect Model(design).harmonics == [Harmonic { multiple: 2, newtons: 70.0 }]
+  var entered = gorge()
+  entered.walking.harmonics_n = [0.0, 70.0, 0.0]
+  expect Model(entered).harmonics == [Harmonic { multiple: 2, newtons: 70.0 }]
 }
 
 test "the highest harmonic decides how many modes are kept" {

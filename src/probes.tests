@@ -24,9 +24,9 @@ test "learns a peak that's above what was seen, once" {
 }
 
 test "follows a top under part of the snow as the damper is retuned, and learns it once" {
-  var design = gorge()
-  design.walking.rates_hz = [2.1]
-  model = Model(design)
+  var entered = gorge()
+  entered.walking.rates_hz = [2.1]
+  model = Model(entered)
   var probes = Probes(model)
   expect not probes.follow(model, [], 0.0)
   expect probes.learn(model, comfort.assess(model, [hung(14, 1, 2.0, 0.05)]), 0.0)
@@ -38,16 +38,16 @@ test "follows a top under part of the snow as the damper is retuned, and learns 
 }
 
 test "the forces' frequencies reach the highest harmonic" {
-  var design = gorge()
-  design.walking.harmonics_n = [280.0, 70.0, 0.0, 35.0]
-  probes = Probes(Model(design))
+  var entered = gorge()
+  entered.walking.harmonics_n = [280.0, 70.0, 0.0, 35.0]
+  probes = Probes(Model(entered))
   expect probes.slowest_hz == 1.6 and probes.fastest_hz == 9.6
 }
 
 test "only a deck with no snow has repeats to leave out" {
-  var design = gorge()
-  design.deck.snow_kg_per_m = each(0.0, 140.0)
-  probes = Probes(Model(design))
-  copies = if design.deck.snow_kg_per_m == 0.0 { 2 } else { 1 }
+  var entered = gorge()
+  entered.deck.snow_kg_per_m = each(0.0, 140.0)
+  probes = Probes(Model(entered))
+  copies = if entered.deck.snow_kg_per_m == 0.0 { 2 } else { 1 }
   expect probes.without_repeats().reading_count() * copies == probes.reading_count()
 }

@@ -3,9 +3,9 @@ import ./model { full_snow, no_snow }
 import ./samples { gorge }
 
 fn model_at(rates: Rates) -> Model {
-  var design = gorge()
-  design.walking.rates_hz = rates
-  Model(design)
+  var entered = gorge()
+  entered.walking.rates_hz = rates
+  Model(entered)
 }
 
 test "one listed rate is the only one checked" {
@@ -29,9 +29,9 @@ test "a second harmonic's resonance is checked, and one that's out of range isn'
 test "the sweep's step is a quarter of the damping, up to half a percent" {
   (damping_percent, step) =
     each((0.1, 0.00025), (0.4, 0.001), (1.9, 0.00475), (2.0, 0.005), (3.0, 0.005), (50.0, 0.005))
-  var design = gorge()
-  design.deck.damping_percent = damping_percent
-  rates = checked(Model(design))
+  var entered = gorge()
+  entered.deck.damping_percent = damping_percent
+  rates = checked(Model(entered))
   steps = List.filled_by(rates.size - 1, index => rates[index + 1] / rates[index] - 1.0)
   expect rates.first() == 1.6 and rates.last() == 2.4 and steps.all(gap => gap > 0.0)
   expect steps.max() is some(widest) and widest.is_near(step, 1e-12)

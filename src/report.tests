@@ -6,7 +6,7 @@ import ./layout
 import ./model { no_snow }
 import ./response
 import ./ridges
-import ./samples { gorge, outweighed, overhung }
+import ./samples { gorge, mounted_by_a_support, outweighed }
 
 const any_part = "With any part of the snow, the worst is "
 
@@ -259,7 +259,7 @@ test "the example's report is true" { check_report(gorge()) }
 
 test "the report is true when tonnes hang beside a support" {
   set_time_limit(120s)
-  check_report(overhung())
+  check_report(mounted_by_a_support())
 }
 
 test "the report is true when the dampers outweigh the deck" {

@@ -3,12 +3,12 @@ import ./bridge { Position }
 import ./exact { Exact }
 import ./model { Depth, bare_deck, full_snow, no_snow }
 import ./plain
-import ./samples { clamped, deck_on, gorge, hung, overhung, pinned }
+import ./samples { clamped, deck_on, gorge, hung, mounted_by_a_support, pinned }
 
 test "an undamped span at resonance shakes most in the middle, by the textbook's amount" {
-  var design = gorge()
-  design.walking.harmonics_n = [280.0]
-  model = Model(design)
+  var entered = gorge()
+  entered.walking.harmonics_n = [280.0]
+  model = Model(entered)
   found = peak(model, [], bare_deck, model.natural_hz(no_snow, 0))
   expect found.acceleration.is_near(280.0 / (2.0 * 0.01 * 4480.0), 1e-3)
   expect model.stations[found.spot.walker].at.is_near(14.0, 0.01)
@@ -42,9 +42,9 @@ test "the worst spot alone has the peak's acceleration" (seed: u32, depth: Depth
 }
 
 fn check_against_plain(seed: u32, depth: Depth) {
-  var rng = random.new(seed), design = gorge()
-  design.deck.stiffness_n_m2 = 3e7 * (4.0 * rng.float()).exp()
-  design.deck.damping_percent = 0.5 + 3.0 * rng.float()
+  var rng = random.new(seed), entered = gorge()
+  entered.deck.stiffness_n_m2 = 3e7 * (4.0 * rng.float()).exp()
+  entered.deck.damping_percent = 0.5 + 3.0 * rng.float()
   dampers = List.filled_by(rng.below(4), _ => {
     at = Position.units(rng.below(28_001))
     hung(at, rng.between(1, 30), 1.5 + 3.0 * rng.float(), 0.02 + 0.2 * rng.float())
@@ -52,8 +52,8 @@ fn check_against_plain(seed: u32, depth: Depth) {
 
   rate = 1.6 + 0.8 * rng.float()
 
-  found = peak(Model(design), dampers, State { depth }, rate).acceleration
-  expected = plain.acceleration(design, dampers, depth, rate)
+  found = peak(Model(entered), dampers, State { depth }, rate).acceleration
+  expected = plain.acceleration(entered, dampers, depth, rate)
   expect found.is_near(expected, 0.01 * expected)
 }
 
@@ -132,9 +132,10 @@ test "the modes that are left out detune a heavy damper" {
     dashpot_n_s_per_m,
   })
 
-  model = Model(overhung())
+  model = Model(mounted_by_a_support())
   expect peak(model, dampers, bare_deck, 3.2).acceleration.is_near(0.324, 0.0005)
-  expect ratio_to_exact(model, Exact(overhung()), dampers, no_snow, 3.2).is_near(1.0, 0.002)
+  expect ratio_to_exact(model, Exact(mounted_by_a_support()), dampers, no_snow, 3.2)
+    .is_near(1.0, 0.002)
 }
 
 test "matches the exact model with up to six harmonics" (seed: u32, depth: Depth) {

@@ -18,9 +18,9 @@ test "once the probes have learned from a full check, the peak is that check's" 
 }
 
 test "the peak's frequency is the force's, even if that's a second harmonic" {
-  var design = gorge()
-  design.walking.rates_hz = [1.0, 1.3]
-  model = Model(design)
+  var entered = gorge()
+  entered.walking.rates_hz = [1.0, 1.3]
+  model = Model(entered)
   expect Rig(Probes(model), []).score([], 16).peak_hz.is_near(model.natural_hz(no_snow, 0), 1e-9)
 }
 

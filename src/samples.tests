@@ -39,14 +39,13 @@ pub fn plates_at(points: List<Position>, max_plates: bridge.PlateCount) -> Hardw
 }
 
 // A light, soft span whose quietest designs hang tonnes beside a support.
-pub const overhung_json = `{"deck":{"length_m":25,"stiffness_n_m2":1.94e7,"mass_kg_per_m":129,`
-  + `"snow_kg_per_m":0,"damping_percent":3,`
-  + `"supports":[{"at_m":0,"kind":"pinned"},{"at_m":23.4,"kind":"pinned"}]},`
-  + `"walking":{"rates_hz":[1.8,2.87,3.2]},"limit_m_per_s2":0.31,`
-  + `"hardware":{"mounting_points_m":[0.8,0.6,13.5],"plate_kg":50,"max_plates":60}}`
-
-pub fn overhung() -> Bridge {
-  bridge.parse(overhung_json) catch _ { panic("the sample is valid") }
+pub fn mounted_by_a_support() -> Bridge {
+  Bridge {
+    deck: on_pins(25, [0, 23.4], stiffness: 1.94e7, mass: 129.0, damping: 3.0).deck,
+    walking: Walking { rates_hz: [1.8, 2.87, 3.2] },
+    limit_m_per_s2: 0.31,
+    hardware: Hardware { mounting_points_m: [0.8, 0.6, 13.5], plate_kg: 50, max_plates: 60 },
+  }
 }
 
 // Two spans and an overhang, with plates that each outweigh the whole deck.

@@ -7,9 +7,9 @@ import ./plain
 import ./samples { gorge, on_coarse_springs, on_pins, pinned, with_overhang }
 
 fn gorge_with(points: List<Position>, max_plates: PlateCount) -> Model {
-  var design = gorge()
-  design.hardware = Hardware { ..design.hardware, mounting_points_m: points, max_plates }
-  Model(design)
+  var entered = gorge()
+  entered.hardware = Hardware { ..entered.hardware, mounting_points_m: points, max_plates }
+  Model(entered)
 }
 
 fn worst_of(model: Model, found: Layout) -> F64 { comfort.assess(model, found.dampers()).worst() }

@@ -4,9 +4,9 @@ import ./exact { Exact }
 import ./samples { gorge, gorge_within }
 
 fn survey_at(rates: Rates, condition: Condition) -> List<Finding> {
-  var design = gorge()
-  design.walking.rates_hz = rates
-  findings(Model(design), condition)
+  var entered = gorge()
+  entered.walking.rates_hz = rates
+  findings(Model(entered), condition)
 }
 
 // For each mode that's listed, the harmonics that excite it.
@@ -73,9 +73,9 @@ test "lists the exact model's modes, on any supports" (seed: u32) {
 }
 
 test "a third or fourth harmonic excites a higher mode" {
-  var design = gorge()
-  design.walking = bridge.Walking { rates_hz: [1.6, 2.6], harmonics_n: [0.0, 0.0, 70.0, 35.0] }
-  model = Model(design)
+  var entered = gorge()
+  entered.walking = bridge.Walking { rates_hz: [1.6, 2.6], harmonics_n: [0.0, 0.0, 70.0, 35.0] }
+  model = Model(entered)
   (bare, snow) = (findings(model, :bare), findings(model, :snow))
   expect bare.map(found => found.resonances.map(each => each.multiple)) == [[], [4], []]
   expect snow.map(found => found.resonances.map(each => each.multiple)) == [[], [3, 4], []]
