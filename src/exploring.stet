@@ -44,17 +44,9 @@ fn Search.explore(edit self) {
 }
 
 fn Search.brief(self) -> Brief {
-  hardware = @model.bridge.hardware
-  Brief {
-    probes: @probes.without_repeats(),
-    hardware,
-    limit: comfort.limit(@model.bridge),
-    most_plates: if @shortlist.has_pass() {
-      @shortlist.best().total()
-    } else {
-      hardware.max_plates
-    },
-  }
+  allowed = @model.bridge.hardware.max_plates
+  most_plates = if @shortlist.has_pass() { @shortlist.best().total() } else { allowed }
+  Brief(@model.bridge, @probes, most_plates)
 }
 
 fn honed(probes: Probes, layout: Layout) -> Trial {

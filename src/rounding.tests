@@ -1,24 +1,16 @@
 import ./bridge { Hardware, SpringStep }
 import ./layout { Tuning }
-import ./model { Model }
-import ./probes { Probes }
-import ./samples { gorge }
+import ./samples { brief_for, gorge }
 
 // The plates of each layout near these dampers, on 20 kg plates at 2 Hz, which is 3158 N/m each.
 fn plates_near(plates: [F64], step: SpringStep?, most: F64 = 99.0) -> List<List<Int>> {
   var entered = gorge()
   entered.walking.rates_hz = [1.9]
+  entered.limit_m_per_s2 = 0.01
   entered.hardware = Hardware {
     ..entered.hardware,
     mounting_points_m: [12, 16],
     spring_step_n_per_m: step,
-  }
-
-  brief = Brief {
-    probes: Probes(Model(entered)),
-    hardware: entered.hardware,
-    limit: 0.01,
-    most_plates: 24,
   }
 
   parts = List.filled_by(plates.size, point => Part {
@@ -28,7 +20,7 @@ fn plates_near(plates: [F64], step: SpringStep?, most: F64 = 99.0) -> List<List<
   })
 
   layouts(
-    brief,
+    brief_for(entered),
     Sketch { parts, peak: 1.0, cost: 1.0 },
     each => sketch.plates_of(each.parts) <= most,
   ).map(each => each.plates)

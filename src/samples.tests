@@ -4,7 +4,9 @@ import random
 import ./bridge { Bridge, Deck, Entry, Hardware, Length, Position, Support, Walking }
 import ./damper { Damper }
 import ./model { Model, State }
+import ./probes { Probes }
 import ./response
+import ./sketch { Brief }
 
 const gorge_json: [u8] = embed "../examples/gorge.json"
 
@@ -145,6 +147,11 @@ pub fn entry_of(damper: Damper) -> Entry {
     spring_n_per_m: damper.spring_n_per_m,
     dashpot_n_s_per_m: damper.dashpot_n_s_per_m,
   }
+}
+
+// What the search would ask of its sketches, before it has checked any design.
+pub fn brief_for(entered: Bridge) -> Brief {
+  Brief(entered, Probes(Model(entered)), entered.hardware.max_plates)
 }
 
 // A number in this range, which is as likely to be in one tenfold part of it as in another.

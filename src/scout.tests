@@ -1,18 +1,8 @@
 import ./bridge
-import ./comfort
-import ./model { Model }
-import ./probes { Probes }
-import ./samples { on_coarse_springs, with_overhang }
+import ./samples { brief_for, on_coarse_springs, with_overhang }
 
 fn sketches_for(entered: bridge.Bridge, heaviest: F64) -> List<Sketch> {
-  brief = Brief {
-    probes: Probes(Model(entered)).without_repeats(),
-    hardware: entered.hardware,
-    limit: comfort.limit(entered),
-    most_plates: entered.hardware.max_plates,
-  }
-
-  sketches(brief, Layout(entered.hardware), heaviest)
+  sketches(brief_for(entered), Layout(entered.hardware), heaviest)
 }
 
 test "it finds a damper that's tuned to the loudest mode, and one that's tuned far above it" {

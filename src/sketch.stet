@@ -2,7 +2,8 @@
 // can then change the dampers' weights along with their tunings, and so slide to the lightest
 // design nearby that meets the limit, or else to the quietest.
 import math { tau }
-import ./bridge { Hardware }
+import ./bridge { Bridge, Hardware }
+import ./comfort
 import ./damper { Oscillator }
 import ./layout { Tuning }
 import ./minimize { Bounds, Slope }
@@ -24,6 +25,15 @@ pub table Care | power: Int | steps: Size | thrift: F64 | edge: F64 {
 
 // What the sketches are for. One with more than `most_plates` would be of no use.
 pub data Brief { probes: Probes, hardware: Hardware, limit: F64, most_plates: Int }
+
+pub fn Brief.new(entered: Bridge, probes: Probes, most_plates: Int) -> Brief {
+  Brief {
+    probes: probes.without_repeats(),
+    hardware: entered.hardware,
+    limit: comfort.limit(entered),
+    most_plates,
+  }
+}
 
 // One damper. A descent leaves its plates alone once they're whole, and its spring once it has one.
 pub data Part {
