@@ -4,11 +4,12 @@
 The decks have one span or two equal ones, whose modes are known exactly. This model keeps more of
 them than the program does, and sweeps the rates, the snow and the stiffness on grids of its own.
 """
-import json
 import math
-import os
 import re
-import subprocess
+
+from decks import on_pins, report_on
+
+MASS, SNOW, PLATE_KG = 250, 120, 12.5
 
 
 def exact_modes(span, span_count):
@@ -103,75 +104,106 @@ def built(bridge, percent):
     return {**bridge, "deck": {**deck, "stiffness_n_m2": deck["stiffness_n_m2"] * (1 + percent / 100)}}
 
 
-def run_on(bridge):
-    return subprocess.run([os.environ["PROGRAM"], "-"], input=json.dumps(bridge), capture_output=True, encoding="utf-8")
+def states(bridge):
+    """A grid of the decks that count, each with its mass."""
+    tolerance = bridge["deck"]["stiffness_tolerance_percent"]
+    percents = sorted({tolerance * step / 2 for step in range(-2, 3)})
+    return [(built(bridge, percent), MASS + snow) for percent in percents for snow in range(0, SNOW + 1, 10)]
+
+
+def hung(report):
+    """The printed dampers, as this model takes them."""
+    return [(row.at_m, row.plates, row.kg, row.spring, row.dashpot) for row in report.rows]
+
+
+def worst_row(report):
+    """Bare before and after, and then snow-laden before and after."""
+    [line] = re.findall(r"^ +worst (.*)", report.accelerations, re.MULTILINE)
+    return [float(cell) for cell in line.replace("*", "").split()]
+
+
+def before_and_after(report, start):
+    """The accelerations in the line under the table that starts with these words."""
+    [line] = [line for line in report.accelerations.splitlines() if line.startswith(start)]
+    return [float(number) for number in re.findall(r"\d+\.\d+", line)]
+
+
+def is_near(printed, expected):
+    return abs(printed - expected) <= 0.01 * expected + 0.001
+
+
+def check_hardware(report, points, max_plates):
+    used = [row.at_m for row in report.rows]
+    assert used and set(used) <= set(points) and len(set(used)) == len(used)
+    assert all(row.kg == PLATE_KG * row.plates > 0 for row in report.rows)
+    assert sum(row.plates for row in report.rows) <= max_plates
+
+
+def check_table(report, bridge, modes):
+    expected = [worst(bridge, MASS + snow, modes, dampers) for snow in (0, SNOW) for dampers in ([], hung(report))]
+    print("expected", expected)
+    assert all(is_near(*pair) for pair in zip(worst_row(report), expected, strict=True))
+
+
+def check_part_of_the_snow(report, bridge, modes):
+    """No load is worse than the report says. Returns its worst with the dampers."""
+    before, after = before_and_after(report, "With any part of the snow")
+    bare_before, bare_after, snow_before, snow_after = worst_row(report)
+    assert before >= max(bare_before, snow_before) and after >= max(bare_after, snow_after)
+    assert all(worst(bridge, MASS + snow, modes, hung(report), steps=50) <= 1.01 * after for snow in range(15, SNOW, 18))
+    return after
+
+
+def check_tolerance(report, bridge, modes):
+    """No stiffness is worse than the report says. Returns its worst with the dampers."""
+    _, after = before_and_after(report, "With the stiffness")
+    assert all(worst(*state, modes, hung(report), steps=50) <= 1.01 * after for state in states(bridge)[::4])
+    return after
+
+
+def check_named_case(report, bridge, modes, after):
+    """The load and the stiffness that the verdict names are as bad as the worst."""
+    load = report.verdict.splitlines()[1].split(", ")[1]
+    snow = {"bare": 0, "snow-laden": SNOW}[load] if " " not in load else int(load.split()[1])
+    off = re.search(r"(\d+)% (softer|stiffer)", report.verdict)
+    percent = int(off[1]) * (-1 if off[2] == "softer" else 1) if off else 0
+    assert is_near(worst(built(bridge, percent), MASS + snow, modes, hung(report)), after)
+
+
+def check_travel(report, bridge, modes):
+    """No damper travels further than is printed. This grid may fall a little short."""
+    found = [max(each) for each in zip(*(travels(*state, modes, hung(report), steps=80) for state in states(bridge)))]
+    print("travel", found)
+    for mm, row in zip(found, report.rows, strict=True):
+        assert mm <= 1.001 * row.travel_mm and row.travel_mm <= 1.02 * mm + 1
+
+
+def check_entered_again(report, bridge, max_plates):
+    """As the designer's own, the dampers get the same tables and exit code."""
+    again = report_on(bridge, max_plates, dampers=[row.entry for row in reversed(report.rows)])
+    assert (again.exit_code, again.dampers, again.accelerations) == (report.exit_code, report.dampers, report.accelerations)
 
 
 def check(span, span_count, stiffness, points, limit, max_plates, passes, tolerance=0):
-    bridge = {
-        "deck": {
-            "length_m": span * span_count,
-            "stiffness_n_m2": stiffness,
-            "stiffness_tolerance_percent": tolerance,
-            "mass_kg_per_m": 250,
-            "snow_kg_per_m": 120,
-            "damping_percent": 1.2,
-            "supports": [{"at_m": span * i, "kind": "pinned"} for i in range(span_count + 1)],
-        },
-        "walking": {"rates_hz": [1.6, 2.4]},
-        "limit_m_per_s2": limit,
-        "hardware": {"mounting_points_m": points, "plate_kg": 12.5, "max_plates": max_plates},
-    }
-    run = run_on(bridge)
-    print(run.stdout, run.stderr)
-    _, damper_table, readings, verdict = run.stdout.split("\n\n")
-    assert run.returncode == (0 if passes else 1)
-    assert verdict.startswith("PASS" if passes else "FAIL")
+    piers = [span * i for i in range(span_count + 1)]
+    bridge = on_pins(
+        piers[-1], piers, stiffness, MASS, 1.2, limit, points, PLATE_KG, snow=SNOW, rates=[1.6, 2.4], tolerance=tolerance
+    )
+    report, modes = report_on(bridge, max_plates), exact_modes(span, span_count)
+    print(*report, sep="\n")
+    assert report.exit_code == (0 if passes else 1)
+    assert report.verdict.startswith("PASS" if passes else "FAIL")
 
-    dampers = [[float(cell) for cell in line.split()[:5]] for line in damper_table.splitlines()[2:]]
-    used = [damper[0] for damper in dampers]
-    assert used and set(used) <= set(points) and len(set(used)) == len(used)
-    assert all(plates.is_integer() and kg == 12.5 * plates > 0 for _, plates, kg, _, _ in dampers)
-    assert sum(damper[1] for damper in dampers) <= max_plates
-
-    lines = readings.splitlines()
-    any_stiffness = lines.pop() if tolerance else None
-    printed = [float(cell) for cell in lines[-2].replace("*", "").split()[1:]]
-    modes = exact_modes(span, span_count)
-    expected = [worst(bridge, kg_per_m, modes, hung) for kg_per_m in (250, 370) for hung in ([], dampers)]
-    print("expected", expected)
-    assert all(abs(a - b) <= 0.01 * b + 0.001 for a, b in zip(printed, expected, strict=True))
-
-    # No load or stiffness is worse than the report says, and those that the verdict names are that bad.
-    before, after = map(float, re.findall(r"\d+\.\d+", lines[-1]))
-    assert before >= max(printed[0], printed[2]) and after >= max(printed[1], printed[3])
-    assert all(worst(bridge, 250 + snow, modes, dampers, steps=50) <= 1.01 * after for snow in range(15, 120, 18))
-    percents = sorted({tolerance * step / 2 for step in range(-2, 3)})
-    states = [(built(bridge, percent), 250 + snow) for percent in percents for snow in range(0, 121, 10)]
+    check_hardware(report, points, max_plates)
+    check_table(report, bridge, modes)
+    after = check_part_of_the_snow(report, bridge, modes)
     if tolerance:
-        after = float(re.findall(r"\d+\.\d+", any_stiffness)[1])
-        assert all(worst(*state, modes, dampers, steps=50) <= 1.01 * after for state in states[::4])
+        after = check_tolerance(report, bridge, modes)
 
-    load = verdict.splitlines()[1].split(", ")[1]
-    off = re.search(r"(\d+)% (softer|stiffer)", verdict)
-    percent = int(off[1]) * (-1 if off[2] == "softer" else 1) if off else 0
-    snow = {"bare": 0, "snow-laden": 120}[load] if " " not in load else int(load.split()[1])
-    assert abs(worst(built(bridge, percent), 250 + snow, modes, dampers) - after) <= 0.01 * after + 0.001
     assert (after <= limit) == passes
-
-    # No damper travels further than is printed. This grid may fall a little short.
-    found = [max(each) for each in zip(*(travels(*state, modes, dampers, steps=80) for state in states))]
-    travel = [int(line.split()[7]) for line in damper_table.splitlines()[2:]]
-    print("travel", found)
-    assert all(mm <= 1.001 * shown and shown <= 1.02 * mm + 1 for mm, shown in zip(found, travel, strict=True))
-
-    # Entered as the designer's own, they get the same tables and exit code.
-    bridge["hardware"]["dampers"] = [
-        {"at_m": at, "plates": int(plates), "spring_n_per_m": spring, "dashpot_n_s_per_m": dashpot}
-        for at, plates, _, spring, dashpot in reversed(dampers)
-    ]
-    again = run_on(bridge)
-    assert again.returncode == run.returncode and again.stdout.split("\n\n")[1:3] == [damper_table, readings]
+    check_named_case(report, bridge, modes, after)
+    check_travel(report, bridge, modes)
+    check_entered_again(report, bridge, max_plates)
 
 
 check(26, 1, 2.3e8, [6.5, 13, 17.25], limit=0.5, max_plates=40, passes=True)
