@@ -82,6 +82,10 @@ pub fn Mistake.message(self) -> Text {
 }
 
 pub fn metres(length: Metres) -> F64 { F64.from_decimal(length.units, -3) }
+pub fn kilograms(mass: Kilograms) -> F64 { F64.from_decimal(mass.units, -3) }
+
+// The mass of this many plates, which needn't be whole.
+pub fn Hardware.kg_of(self, plates: F64) -> F64 { plates * kilograms(@plate_kg) }
 
 // The ends of the tolerance, as multiples of the entered stiffness.
 pub fn Deck.softest(self) -> F64 { F64(100 - @stiffness_tolerance_percent) / 100.0 }

@@ -26,7 +26,8 @@ fn Search.explore(edit self) {
 
   // Starts that are far heavier than the deck would mostly be wasted. A descent can still get
   // there.
-  heaviest = min(2.0 * @model.modal_kg(no_snow, 0) / brief.plate_kg(), F64(brief.most_plates))
+  heaviest =
+    min(2.0 * @model.modal_kg(no_snow, 0) / brief.hardware.kg_of(1.0), F64(brief.most_plates))
   var sketches = scout.sketches(brief, @shortlist.best(), heaviest)
   for _ in 0..min(most_roundings, scout.start_count(brief) / 3) {
     // The probes may have learned something, which can change the sketches' order.

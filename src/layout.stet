@@ -2,11 +2,8 @@
 // module, so it can't break the rules about the hardware.
 import math { tau }
 import ./bridge { Hardware, Kilograms, Position, SpringStep }
-import ./damper { Damper, Oscillator }
+import ./damper { Damper, Oscillator, Tuning }
 import ./springs
-
-// A damper's own frequency, and its damping as a fraction of critical.
-pub data Tuning { hz: F64, ratio: F64 }
 
 // A point with no plates has no damper, and its tuning is ignored.
 pub type Layout {
@@ -56,9 +53,7 @@ pub fn Layout.strip_up_to(edit self, point: Size, count: Size) {
   built = @built_at(point)
   _ = @remove_up_to(point, count)
   if @plates[point] == 0 { return }
-  kg = @kg_at(point)
-  omega = (built.spring_n_per_m / kg).sqrt()
-  @tune(point, Tuning { hz: omega / tau, ratio: built.dashpot_n_s_per_m / (2.0 * kg * omega) })
+  @tune(point, Oscillator { ..built, kg: @kg_at(point) }.tuning())
 }
 
 pub fn Layout.exchange(edit self, a: Size, b: Size) {
@@ -68,18 +63,7 @@ pub fn Layout.exchange(edit self, a: Size, b: Size) {
 
 pub fn Layout.tune(edit self, point: Size, tuning: Tuning) { @tunings[point] = tuning }
 
-pub fn Layout.kg_at(self, point: Size) -> F64 {
-  F64(@plates[point]) * F64.from_decimal(@hardware.plate_kg.units, -3)
-}
-
-pub fn Tuning.oscillator(self, kg: F64) -> Oscillator {
-  omega = tau * @hz
-  Oscillator {
-    kg,
-    spring_n_per_m: kg * omega * omega,
-    dashpot_n_s_per_m: 2.0 * @ratio * kg * omega,
-  }
-}
+pub fn Layout.kg_at(self, point: Size) -> F64 { @hardware.kg_of(F64(@plates[point])) }
 
 fn stiffest_spring(kg: F64) -> F64 { kg * (tau * damper.max_designed_hz).powi(2) }
 
@@ -89,20 +73,20 @@ fn spring_on_step(kg: F64, wanted: F64, step: SpringStep) -> F64 {
 }
 
 // This tuning with its spring rounded to the nearest step, and with it rounded the other way.
-pub fn Tuning.on_steps(self, kg: F64, step: SpringStep) -> [Tuning; 2] {
-  wanted = @oscillator(kg).spring_n_per_m
+pub fn either_way(tuning: Tuning, kg: F64, step: SpringStep) -> [Tuning; 2] {
+  wanted = tuning.oscillator(kg).spring_n_per_m
   nearer = spring_on_step(kg, wanted, step)
   further = spring_on_step(kg, nearer + F64(if nearer < wanted { step } else { -step }), step)
   [
-    Tuning { ..self, hz: (nearer / kg).sqrt() / tau },
-    Tuning { ..self, hz: (further / kg).sqrt() / tau },
+    Tuning { ..tuning, hz: damper.hz_of(nearer, kg) },
+    Tuning { ..tuning, hz: damper.hz_of(further, kg) },
   ]
 }
 
 // With fewer plates than this, even a spring of one step would tune a damper out of range.
 pub fn fewest_plates(hardware: Hardware) -> Size {
   step = hardware.spring_step_n_per_m else return 1
-  plates = F64(step) / stiffest_spring(F64.from_decimal(hardware.plate_kg.units, -3))
+  plates = F64(step) / stiffest_spring(hardware.kg_of(1.0))
   plates.ceil().to_int(1, bridge.most_plates) else panic("a step and a plate are in range")
 }
 

@@ -55,7 +55,7 @@ test "a few grams on the coarsest step can be sprung just if they could be enter
 test "a spring can be rounded either way, but not below one step" {
   tuning = Tuning { hz: 2.0, ratio: 0.1 }  // For 100 kg, that's 15,791 N/m.
   (step, nearer, further) = each((500, 16e3, 15.5e3), (5000, 15e3, 20e3), (20_000, 20e3, 20e3))
-  expect tuning.on_steps(100.0, step).map(each => each.oscillator(100.0).spring_n_per_m.round())
+  expect either_way(tuning, 100.0, step).map(each => each.oscillator(100.0).spring_n_per_m.round())
     == [nearer, further]
 }
 

@@ -1,5 +1,6 @@
 // The small changes that the search tries on a layout.
-import ./layout { Layout, Tuning }
+import ./damper { Tuning }
+import ./layout { Layout }
 
 // A new damper starts out broad, so that it feels the peaks on either side.
 const first_ratio = 0.08

@@ -3,6 +3,9 @@ import ./bridge { Hardware, Kilograms, Position }
 import ./damper { Damper }
 import ./layout
 
+const min_percent = 100.0 * damper.min_damping_ratio
+const max_percent = 100.0 * damper.max_damping_ratio
+
 // A damper is named by its position.
 pub type Mistake =
   | not_at_a_point(Position)
@@ -17,7 +20,7 @@ pub fn Mistake.message(self) -> Text {
     :shared_point(at) => "there are two dampers at the mounting point at {at} m"
     :bad_tuning(at) =>
       "the damper at {at} m isn't tuned to {damper.min_hz} to {damper.max_hz} Hz: check its spring"
-    :bad_damping(at, percent) => "the damper at {at} m has {percent.to_fixed(1)}% damping, and must have 2.0 to 40.0%: check its dashpot"
+    :bad_damping(at, percent) => "the damper at {at} m has {percent.to_fixed(1)}% damping, and must have {min_percent.to_fixed(1)} to {max_percent.to_fixed(1)}%: check its dashpot"
     :too_many_plates(entered, allowed) =>
       "the dampers have {entered.with_noun("plate", "plates")} in all, but max_plates is {allowed}"
   }
@@ -68,6 +71,7 @@ pub fn check_tuning(hung: Damper) {
 
   // The search's springs and dashpots are rounded, which can put its damping a hair out of range.
   percent = hung.damping_percent()
-  prints_in_range = percent.to_fixed(1).to_float() is some(printed) and 2.0 <= printed <= 40.0
+  prints_in_range =
+    percent.to_fixed(1).to_float() is some(printed) and min_percent <= printed <= max_percent
   if not prints_in_range { fail Mistake.bad_damping(hung.at_m, percent) }
 }

@@ -1,6 +1,7 @@
 // These tests read a report as its designer would, and check what it tells them.
 import random
 import ./bridge { Bridge, Kilograms, Limit, Position }
+import ./damper { Tuning }
 import ./exact { Exact }
 import ./layout
 import ./model { no_snow }
@@ -324,7 +325,7 @@ test "any design's dampers are printed as they are, however many plates they hav
   for _ in 0..rng.between(1, 8) {
     point = rng.below(5)
     hung.add_up_to(point, samples.scattered(edit rng, 1.0, 1e8).to_int_clamped(1, 100_000_000))
-    hung.tune(point, layout.Tuning {
+    hung.tune(point, Tuning {
       hz: samples.scattered(edit rng, 0.05, 40.0),
       ratio: samples.scattered(edit rng, 0.02, 0.4),
     })

@@ -1,7 +1,6 @@
 import random
 import ./comfort
-import ./damper { Damper }
-import ./layout { Tuning }
+import ./damper { Damper, Tuning }
 import ./model { Model, no_snow }
 import ./response { Spot }
 import ./samples { gorge, hung }

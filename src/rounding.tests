@@ -1,5 +1,5 @@
 import ./bridge { Hardware, SpringStep }
-import ./layout { Tuning }
+import ./damper { Tuning }
 import ./samples { brief_for, gorge }
 
 // The plates of each layout near these dampers, on 20 kg plates at 2 Hz, which is 3158 N/m each.

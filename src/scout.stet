@@ -2,7 +2,8 @@
 // loudest peak, but the lightest one may be tuned far from that, such as to another harmonic.
 import parallel
 import random
-import ./layout { Layout, Tuning }
+import ./damper { Tuning }
+import ./layout { Layout }
 import ./sketch { Brief, Part, Sketch }
 
 const most_dampers = 4

@@ -133,7 +133,7 @@ fn Search.grow(edit self, empty: Layout, limit: F64) -> (Layout, F64) {
 // Enough plates to be felt, which is a quarter of a percent of the first mode's mass, and to
 // hang from a spring of one step.
 fn Search.first_batch(self) -> Size {
-  plate_kg = F64.from_decimal(@model.bridge.hardware.plate_kg.units, -3)
+  plate_kg = @model.bridge.hardware.kg_of(1.0)
   felt = (0.0025 * @model.modal_kg(no_snow, 0) / plate_kg).to_int_clamped(1, bridge.most_plates)
   max(felt, layout.fewest_plates(@model.bridge.hardware))
 }

@@ -1,8 +1,7 @@
 import math
 import random
 import ./bridge { Deck, Limit, PlateCount, Position }
-import ./damper
-import ./layout { Tuning }
+import ./damper { Tuning }
 import ./plain
 import ./samples { gorge, on_coarse_springs, on_pins, pinned, with_overhang }
 

@@ -1,5 +1,5 @@
 import ./bridge { Hardware, Limit }
-import ./layout { Tuning }
+import ./damper { Tuning }
 import ./samples { gorge }
 
 // Checks these numbers of plates at the gorge's midspan in turn, and returns the best of them.

@@ -1,11 +1,10 @@
 // Rough designs, whose plates needn't be whole and whose springs needn't be on a step. One descent
 // can then change the dampers' weights along with their tunings, and so slide to the lightest
 // design nearby that meets the limit, or else to the quietest.
-import math { tau }
 import ./bridge { Bridge, Hardware }
 import ./comfort
-import ./damper { Oscillator }
-import ./layout { Tuning }
+import ./damper { Oscillator, Tuning }
+import ./layout
 import ./minimize { Bounds, Slope }
 import ./probes { Probes }
 import ./rig { Rig }
@@ -120,7 +119,7 @@ fn Brief.parts_at(self, start: [Part], variables: [F64]) -> List<Part> {
     part.tuning = tuner.tuning_of(variables.chunk(index, 3), 0)
     if not part.is_whole { part.plates = variables[3 * index + 2].exp() }
     if part.spring_n_per_m is some(spring) {
-      part.tuning.hz = (spring / (part.plates * @plate_kg())).sqrt() / tau
+      part.tuning.hz = damper.hz_of(spring, @hardware.kg_of(part.plates))
     }
 
     part
@@ -128,15 +127,13 @@ fn Brief.parts_at(self, start: [Part], variables: [F64]) -> List<Part> {
 }
 
 fn Brief.oscillators(self, parts: [Part]) -> List<Oscillator> {
-  parts.map(part => part.tuning.oscillator(part.plates * @plate_kg()))
+  parts.map(part => part.tuning.oscillator(@hardware.kg_of(part.plates)))
 }
-
-pub fn Brief.plate_kg(self) -> F64 { F64.from_decimal(@hardware.plate_kg.units, -3) }
 
 // How many steps its spring would be, if the springs come in steps.
 pub fn Brief.steps_of(self, part: Part) -> F64? {
   step = try @hardware.spring_step_n_per_m
-  part.tuning.oscillator(part.plates * @plate_kg()).spring_n_per_m / F64(step)
+  part.tuning.oscillator(@hardware.kg_of(part.plates)).spring_n_per_m / F64(step)
 }
 
 // The damper on a spring of this many steps, with the plates that keep its frequency.
@@ -144,7 +141,7 @@ pub fn Brief.on_steps(self, part: Part, steps: F64) -> Part {
   spring = steps * F64(@hardware.spring_step_n_per_m else panic("there's a step"))
   Part {
     ..part,
-    plates: spring / part.tuning.oscillator(@plate_kg()).spring_n_per_m,
+    plates: spring / part.tuning.oscillator(@hardware.kg_of(1.0)).spring_n_per_m,
     spring_n_per_m: spring,
   }
 }

@@ -1,13 +1,10 @@
 // Tunes a layout's springs and dashpots, and leaves its plates where they are.
 import ./bridge { SpringStep }
-import ./damper
-import ./layout { Layout, Tuning }
+import ./damper { Tuning }
+import ./layout { Layout }
 import ./minimize { Bounds, Slope }
 import ./probes { Probes }
 import ./rig { Rig, Score }
-
-// The most damping that a designed damper has, as a fraction of critical.
-const max_damping_ratio = 0.4
 
 // A tenth more frequency matters about as much as e times the damping does.
 pub const hz_step = 0.1
@@ -53,7 +50,7 @@ fn Goal.tuned_freely(
 }
 
 fn Goal.on_nearest_steps(self, tunings: [Tuning], step: SpringStep) -> List<Tuning> {
-  List.filled_by(tunings.size, index => tunings[index].on_steps(@masses[index], step)[0])
+  List.filled_by(tunings.size, index => layout.either_way(tunings[index], @masses[index], step)[0])
 }
 
 // Rounds each spring up or down, whichever scores better. That can lose more than tuning gained,
@@ -63,7 +60,7 @@ fn Goal.on_best_steps(self, free: [Tuning], start: [Tuning], step: SpringStep) -
   var least = @score(best).value
   for index, tuning in free {
     var tried = copy best
-    tried[index] = tuning.on_steps(@masses[index], step)[1]
+    tried[index] = layout.either_way(tuning, @masses[index], step)[1]
     value = @score(tried).value
     if value < least { (best, least) = (tried, value) }
   }
@@ -74,8 +71,11 @@ fn Goal.on_best_steps(self, free: [Tuning], start: [Tuning], step: SpringStep) -
 
 // The dashpots have no step, so they can make up for some of the springs' rounding.
 fn Goal.with_dashpots_tuned(self, start: [Tuning], max_steps: Size) -> List<Tuning> {
-  bounds =
-    start.map(_ => Bounds { low: damper.min_damping_ratio.ln(), high: max_damping_ratio.ln() })
+  bounds = start.map(_ => Bounds {
+    low: damper.min_damping_ratio.ln(),
+    high: damper.max_damping_ratio.ln(),
+  })
+
   best = minimize.descend(start.map(tuning => tuning.ratio.ln()), bounds, max_steps, logs => {
     score = @score(with_ratios(start, logs))
     Slope { value: score.value, gradient: score.sensitivities.map(each => each.to_ratio) }
@@ -92,7 +92,7 @@ fn with_ratios(tunings: [Tuning], logs: [F64]) -> List<Tuning> {
 pub fn damper_bounds(probes: Probes) -> List<Bounds> {
   highest_hz = min(probes.fastest_hz * 2.0, damper.max_designed_hz)
   low = variables_of(Tuning { hz: probes.slowest_hz / 2.0, ratio: damper.min_damping_ratio })
-  high = variables_of(Tuning { hz: highest_hz, ratio: max_damping_ratio })
+  high = variables_of(Tuning { hz: highest_hz, ratio: damper.max_damping_ratio })
   List.filled_by(2, index => Bounds { low: low[index], high: high[index] })
 }
 
