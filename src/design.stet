@@ -12,6 +12,7 @@ import ./rates
 import ./response
 import ./ridges { Sample }
 import ./search
+import ./springs
 
 pub data Design { before: Assessment, after: Assessment }
 
@@ -115,7 +116,7 @@ pub fn design(model: Model) -> Design {
 
   // With a step, the search only gives springs that are on it.
   claim if succeeds and model.bridge.hardware.dampers is none {
-    layout.can_be_ordered(result.after.dampers, model.bridge.hardware)
+    springs.can_be_ordered(result.after.dampers, model.bridge.hardware)
   }
 
   // The search hangs nothing over a support, where it could do no good.
@@ -145,7 +146,7 @@ fn searched(model: Model) -> Design {
   proved require bridge.are_distinct(model.bridge.hardware.mounting_points_m)
 
   claim result.is_checked(model)
-  claim layout.can_be_ordered(result.after.dampers, model.bridge.hardware)
+  claim springs.can_be_ordered(result.after.dampers, model.bridge.hardware)
   claim are_off_supports(result.after.dampers, model)
   claim result.after.passes == (result.after.worst() <= comfort.limit(model.bridge))
 

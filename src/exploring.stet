@@ -20,7 +20,7 @@ const sharpest = 16_384
 // Checks the most promising sketches, for as long as they might beat the best design so far.
 fn Search.explore(edit self) {
   var brief = @brief()
-  if @probes.mounts.is_empty() or brief.most_plates < layout.fewest_plates(brief.hardware) {
+  if @probes.mounts.is_empty() or brief.most_plates < springs.fewest_plates(brief.hardware) {
     return
   }
 

@@ -1,7 +1,6 @@
 // How the plates are shared among the mounting points. The search can only change that through this
 // module, so it can't break the rules about the hardware.
-import math { tau }
-import ./bridge { Hardware, Kilograms, Position, SpringStep }
+import ./bridge { Hardware, Kilograms, Position }
 import ./damper { Damper, Oscillator, Tuning }
 import ./springs
 
@@ -65,31 +64,6 @@ pub fn Layout.tune(edit self, point: Size, tuning: Tuning) { @tunings[point] = t
 
 pub fn Layout.kg_at(self, point: Size) -> F64 { @hardware.kg_of(F64(@plates[point])) }
 
-fn stiffest_spring(kg: F64) -> F64 { kg * (tau * damper.max_designed_hz).powi(2) }
-
-// The nearest spring on a step, unless rounding up would tune this mass out of range.
-fn spring_on_step(kg: F64, wanted: F64, step: SpringStep) -> F64 {
-  springs.nearest(min(wanted, stiffest_spring(kg) - F64(step) / 2.0), step)
-}
-
-// This tuning with its spring rounded to the nearest step, and with it rounded the other way.
-pub fn either_way(tuning: Tuning, kg: F64, step: SpringStep) -> [Tuning; 2] {
-  wanted = tuning.oscillator(kg).spring_n_per_m
-  nearer = spring_on_step(kg, wanted, step)
-  further = spring_on_step(kg, nearer + F64(if nearer < wanted { step } else { -step }), step)
-  [
-    Tuning { ..tuning, hz: damper.hz_of(nearer, kg) },
-    Tuning { ..tuning, hz: damper.hz_of(further, kg) },
-  ]
-}
-
-// With fewer plates than this, even a spring of one step would tune a damper out of range.
-pub fn fewest_plates(hardware: Hardware) -> Size {
-  step = hardware.spring_step_n_per_m else return 1
-  plates = F64(step) / stiffest_spring(hardware.kg_of(1.0))
-  plates.ceil().to_int(1, bridge.most_plates) else panic("a step and a plate are in range")
-}
-
 // How many of a point's plates each step of its spring carries, if the springs come in steps.
 pub fn Layout.plates_per_step(self, point: Size) -> Size? {
   step = try @hardware.spring_step_n_per_m
@@ -98,22 +72,11 @@ pub fn Layout.plates_per_step(self, point: Size) -> Size? {
 }
 
 pub fn Layout.can_be_sprung(self) -> Bool {
-  @plates.all(count => count == 0 or count >= fewest_plates(@hardware))
+  @plates.all(count => count == 0 or count >= springs.fewest_plates(@hardware))
 }
 
-// A point's damper, with the nearest spring that can be ordered. If that's on a step, the dashpot
-// follows it, so that the damping ratio is still the tuning's.
 fn Layout.built_at(self, point: Size) -> Oscillator {
-  exact = @tunings[point].oscillator(@kg_at(point))
-  step = @hardware.spring_step_n_per_m else return Oscillator {
-    ..exact,
-    spring_n_per_m: to_four_digits(exact.spring_n_per_m),
-    dashpot_n_s_per_m: to_four_digits(exact.dashpot_n_s_per_m),
-  }
-
-  spring_n_per_m = spring_on_step(exact.kg, exact.spring_n_per_m, step)
-  dashpot = 2.0 * @tunings[point].ratio * (spring_n_per_m * exact.kg).sqrt()
-  Oscillator { ..exact, spring_n_per_m, dashpot_n_s_per_m: to_four_digits(dashpot) }
+  springs.rounded(@tunings[point], @kg_at(point), @hardware.spring_step_n_per_m)
 }
 
 // Whether the two have the same plates and tunings at the same points, whatever their allowances.
@@ -148,35 +111,23 @@ spec fn are_whole_plates(dampers: [Damper], hardware: Hardware) -> Bool {
   }
 }
 
-// Whether every spring is one that the supplier makes.
-pub spec fn can_be_ordered(dampers: [Damper], hardware: Hardware) -> Bool {
-  if hardware.spring_step_n_per_m is some(step) {
-    every damper in dampers { springs.is_on_step(damper.spring_n_per_m, step) }
-  } else {
-    true
-  }
-}
-
 // Whether this is the damper that a point's plates and tuning make.
 spec fn Layout.has_at(self, point: Size, damper: Damper) -> Bool {
-  exact = @tunings[point].oscillator(@kg_at(point))
   damper.at_m == @hardware.mounting_points_m[point]
     and damper.plates == @plates[point]
-    and if @hardware.spring_step_n_per_m is some(step) {
-      dashpot = 2.0 * @tunings[point].ratio * (damper.spring_n_per_m * exact.kg).sqrt()
-      identical(damper.spring_n_per_m, spring_on_step(exact.kg, exact.spring_n_per_m, step))
-        and identical(damper.dashpot_n_s_per_m, to_four_digits(dashpot))
-    } else {
-      identical(damper.spring_n_per_m, to_four_digits(exact.spring_n_per_m))
-        and identical(damper.dashpot_n_s_per_m, to_four_digits(exact.dashpot_n_s_per_m))
-    }
+    and springs.is_rounded_from(
+      damper,
+      @tunings[point],
+      @kg_at(point),
+      @hardware.spring_step_n_per_m,
+    )
 }
 
 // The dampers as they'll be printed. Their springs and dashpots are rounded here, before they're
 // checked, so that the verdict is about the numbers that the designer sees.
 pub fn Layout.dampers(self) -> List<Damper> {
   claim if bridge.are_distinct(@hardware.mounting_points_m) { obeys(result, @hardware) }
-  claim can_be_ordered(result, @hardware)
+  claim springs.can_be_ordered(result, @hardware)
   claim result.sum(damper => damper.plates) == @total()
   claim every damper in result {
     any point in 0..@plates.size { @has_at(point, damper) }
@@ -200,10 +151,4 @@ pub fn Layout.dampers(self) -> List<Damper> {
   }
 
   dampers
-}
-
-fn to_four_digits(value: F64) -> F64 {
-  exponent = (value.log10().floor().to_int(-300, 300) else panic("it's positive and finite")) - 3
-  digits = (value / F64.from_decimal(1, exponent)).round().to_int() else panic("it's four digits")
-  F64.from_decimal(digits, exponent)
 }

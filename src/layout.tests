@@ -1,10 +1,6 @@
 import ./own
 import ./samples { gorge }
 
-expect to_four_digits(12345.6) == 12350.0
-expect to_four_digits(0.0123449) == 0.01234
-expect to_four_digits(999.96) == 1000.0 and to_four_digits(1000.0) == 1000.0
-
 test "a point's plates become one damper, with its spring and dashpot" {
   var layout = Layout(gorge().hardware)
   layout.add_up_to(2, 3)
@@ -50,13 +46,6 @@ test "a few grams on the coarsest step can be sprung just if they could be enter
   } else {
     expect own.dampers(entries, hardware) fails own.Mistake.bad_tuning(14)
   }
-}
-
-test "a spring can be rounded either way, but not below one step" {
-  tuning = Tuning { hz: 2.0, ratio: 0.1 }  // For 100 kg, that's 15,791 N/m.
-  (step, nearer, further) = each((500, 16e3, 15.5e3), (5000, 15e3, 20e3), (20_000, 20e3, 20e3))
-  expect either_way(tuning, 100.0, step).map(each => each.oscillator(100.0).spring_n_per_m.round())
-    == [nearer, further]
 }
 
 test "a damper that's stripped of plates keeps its spring and dashpot" {

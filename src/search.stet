@@ -17,6 +17,7 @@ import ./own
 import ./probes { Probes }
 import ./rig { Rig }
 import ./shortlist { Shortlist }
+import ./springs
 import ./tuner { Trial }
 
 // The powers of the score's norm. A low one is easy to descend, and a high one is near the peak.
@@ -135,7 +136,7 @@ fn Search.grow(edit self, empty: Layout, limit: F64) -> (Layout, F64) {
 fn Search.first_batch(self) -> Size {
   plate_kg = @model.bridge.hardware.kg_of(1.0)
   felt = (0.0025 * @model.modal_kg(no_snow, 0) / plate_kg).to_int_clamped(1, bridge.most_plates)
-  max(felt, layout.fewest_plates(@model.bridge.hardware))
+  max(felt, springs.fewest_plates(@model.bridge.hardware))
 }
 
 // Takes plates away while the target is met, down to the last plate or half a percent of them.

@@ -4,10 +4,10 @@
 import ./bridge { Bridge, Hardware }
 import ./comfort
 import ./damper { Oscillator, Tuning }
-import ./layout
 import ./minimize { Bounds, Slope }
 import ./probes { Probes }
 import ./rig { Rig }
+import ./springs
 import ./tuner
 
 // A sketch's cost has three terms, all in logarithms: how far it is over the limit, the square of
@@ -106,7 +106,7 @@ fn Brief.bounds(self, part: Part) -> List<Bounds> {
   (low, high) = if part.is_whole {
     (part.plates, part.plates)
   } else {
-    (F64(layout.fewest_plates(@hardware)), F64(@most_plates))
+    (F64(springs.fewest_plates(@hardware)), F64(@most_plates))
   }
 
   tuner.damper_bounds(@probes) + [Bounds { low: low.ln(), high: high.ln() }]

@@ -5,6 +5,7 @@ import ./layout { Layout }
 import ./minimize { Bounds, Slope }
 import ./probes { Probes }
 import ./rig { Rig, Score }
+import ./springs
 
 // A tenth more frequency matters about as much as e times the damping does.
 pub const hz_step = 0.1
@@ -50,7 +51,7 @@ fn Goal.tuned_freely(
 }
 
 fn Goal.on_nearest_steps(self, tunings: [Tuning], step: SpringStep) -> List<Tuning> {
-  List.filled_by(tunings.size, index => layout.either_way(tunings[index], @masses[index], step)[0])
+  List.filled_by(tunings.size, index => springs.either_way(tunings[index], @masses[index], step)[0])
 }
 
 // Rounds each spring up or down, whichever scores better. That can lose more than tuning gained,
@@ -60,7 +61,7 @@ fn Goal.on_best_steps(self, free: [Tuning], start: [Tuning], step: SpringStep) -
   var least = @score(best).value
   for index, tuning in free {
     var tried = copy best
-    tried[index] = layout.either_way(tuning, @masses[index], step)[1]
+    tried[index] = springs.either_way(tuning, @masses[index], step)[1]
     value = @score(tried).value
     if value < least { (best, least) = (tried, value) }
   }
