@@ -14,9 +14,6 @@ const most_shaves = 3
 // In steps, two plates fewer may pass where one doesn't, so shaving tries each count up to this.
 const few_plates = 4
 
-// Even the sharp norm's best tuning is a little louder than it need be, which can cost a plate.
-const sharpest = 16_384
-
 // Checks the most promising sketches, for as long as they might beat the best design so far.
 fn Search.explore(edit self) {
   var brief = @brief()
@@ -37,7 +34,7 @@ fn Search.explore(edit self) {
     if sketches.is_empty() { return }
 
     layouts = rounding.layouts(brief, sketches[0], each => @is_hopeful(each))
-    var trials = parallel.map(layouts, each => honed(brief.probes, each))
+    var trials = parallel.map(layouts, each => finished(brief.probes, each, :hone))
     trials.retain(each => @would_gain(each))
     trials.sort_by(each => (max(each.score.peak, brief.limit), each.layout.total()))
     if trials.is_empty() or not @pursue(trials[0]) { _ = sketches.remove(0) }
@@ -48,10 +45,6 @@ fn Search.brief(self) -> Brief {
   allowed = @model.bridge.hardware.max_plates
   most_plates = if @shortlist.has_pass() { @shortlist.best().total() } else { allowed }
   Brief(@model.bridge, @probes, most_plates)
-}
-
-fn honed(probes: Probes, layout: Layout) -> Trial {
-  tuner.tuned(probes, tuner.tuned(probes, layout, sharp, 100).layout, sharpest, 40)
 }
 
 // A sketch is a little heavier and louder than it need be, so it gets the benefit of the doubt.
@@ -65,20 +58,17 @@ fn Search.would_gain(self, trial: Trial) -> Bool {
   @shortlist.would_gain(trial.layout.total(), trial.layout.used_points().size, trial.score.peak)
 }
 
-// Like `confirm`, but it spends no more full checks once there's nothing to gain. Returns false if
-// it's stuck: a full check has refused the layout, but the probes can't learn why.
+// Tunes and checks a trial for as long as it might be the best design so far. It's only after that
+// gain, so unlike `confirm` it spends no more full checks once there's none. Returns false if it's
+// stuck: a full check has refused the layout, but the probes can't learn why.
 fn Search.pursue(edit self, start: Trial) -> Bool {
   var trial = copy start
   while @would_gain(trial) {
-    seen = trial.score.peak * agreement
-    if not @probes.follow(@model, trial.layout.dampers(), seen) {
-      // A peak that costs the layout its pass is worth learning, however slight it is.
-      slight = max(trial.score.peak, comfort.limit(@model.bridge))
-      check = @shortlist.check(@model, trial.layout)
-      if not @probes.learn(@model, check, min(seen, slight)) { return not @would_gain(trial) }
-    }
-
-    trial = honed(@probes, trial.layout)
+    // A peak that costs the layout its pass is worth learning, however slight it is.
+    slight = max(trial.score.peak, comfort.limit(@model.bridge))
+    audit = @audit(trial, learn_above: min(foreseen(trial), slight))
+    if not audit.has_learned { return not @would_gain(trial) }
+    trial = finished(@probes, trial.layout, :hone)
   }
 
   true
@@ -99,7 +89,7 @@ fn Search.shaved(self, start: Layout) -> Trial? {
   var layout = copy start, lightest: Trial? = none, count = max(start.total() / 64, few_plates)
   while count > start.total() / 2000 {
     lighter = @best_after(layout, moves.removals(layout, count), sharp)
-      .map(each => honed(@probes, each.layout))
+      .map(each => finished(@probes, each.layout, :hone))
     if lighter is some(trial) and @would_gain(trial) {
       (layout, lightest) = (trial.layout, trial)
     } else {

@@ -24,6 +24,15 @@ import ./tuner { Trial }
 const broad = 16
 const medium = 96
 const sharp = 1024
+const sharpest = 16_384
+
+// A layout's last tuning descends one norm, and then a sharper one. A move leaves a layout far from
+// its best tuning, so sharpening starts low. Honing is for a layout that's already near it, and
+// ends higher, since even the sharp norm's best is a little loud, which can cost a plate.
+table Finish | first_power: Int | first_steps: Size | last_power: Int | last_steps: Size {
+  sharpen    | medium           | 60                | sharp           | 100
+  hone       | sharp            | 100               | sharpest        | 40
+}
 
 // Moves are sifted in rounds. Each tunes them for longer, and keeps fewer.
 table Round | steps: Size | kept: Size {
@@ -232,7 +241,7 @@ fn Search.rearrange(
   most_dampers: Int = any_number,
 ) -> F64? {
   loop {
-    if @sharpened(layout).score.peak <= target {
+    if finished(@probes, layout, :sharpen).score.peak <= target {
       (confirmed, worst) = @confirm(layout)
       if worst <= target {
         layout = confirmed
@@ -264,22 +273,40 @@ fn Search.best_after(self, layout: Layout, options: [Move], power: Int) -> Trial
   trials.first()
 }
 
-fn Search.sharpened(self, layout: Layout) -> Trial {
-  tuner.tuned(@probes, tuner.tuned(@probes, layout, medium, 60).layout, sharp, 100)
+fn finished(probes: Probes, layout: Layout, finish: Finish) -> Trial {
+  first = tuner.tuned(probes, layout, finish.first_power, finish.first_steps)
+  tuner.tuned(probes, first.layout, finish.last_power, finish.last_steps)
+}
+
+// A peak that's no higher than this is one that the probes already show.
+fn foreseen(trial: Trial) -> F64 { trial.score.peak * agreement }
+
+// `worst` is from a full check, if it came to one.
+data Audit { has_learned: Bool, worst: F64? }
+
+// Teaches the probes any peak that they miss with this trial's dampers. It first follows the tops
+// that they know, and only pays for a full check if that finds nothing. From that check, they learn
+// each peak that's higher than `learn_above`.
+fn Search.audit(edit self, trial: Trial, learn_above: F64) -> Audit {
+  if @probes.follow(@model, trial.layout.dampers(), foreseen(trial)) {
+    return Audit { has_learned: true, worst: none }
+  }
+
+  check = @shortlist.check(@model, trial.layout)
+  Audit { has_learned: @probes.learn(@model, check, learn_above), worst: check.worst() }
 }
 
 // Tunes a layout until the probes miss nothing that a full check finds. Returns the best tuning,
-// and its worst acceleration in that check.
+// and its worst acceleration in that check. Unlike `pursue`, it goes on even if the layout is no
+// gain, since its callers carry on from there.
 fn Search.confirm(edit self, start: Layout) -> (Layout, F64) {
   var best = copy start, least = F64.infinity()
   var layout = copy start
   loop {
-    trial = @sharpened(layout)
+    trial = finished(@probes, layout, :sharpen)
     layout = trial.layout
-    seen = trial.score.peak * agreement
-    if @probes.follow(@model, layout.dampers(), seen) { continue }
-    check = @shortlist.check(@model, layout)
-    if check.worst() < least { (best, least) = (layout, check.worst()) }
-    if not @probes.learn(@model, check, seen) { return (best, least) }
+    audit = @audit(trial, learn_above: foreseen(trial))
+    if audit.worst is some(worst) and worst < least { (best, least) = (layout, worst) }
+    if not audit.has_learned { return (best, least) }
   }
 }
