@@ -47,7 +47,8 @@ const least_gain = 0.002
 // The probes and a full check agree on a peak that both have found to within this factor.
 const agreement = 1.001
 
-const any_number = Int.max_value()
+// The worst acceleration that a rearrangement has to reach, and how many dampers it may use.
+data Aim { worst: F64, most_dampers: Int }
 
 type Search { model: Model, probes: Probes, shortlist: Shortlist }
 
@@ -79,7 +80,7 @@ fn Search.run(edit self) -> Layout {
     _ = @trim(@shortlist.best(), @shortlist.target())
   }
 
-  @merge(may_split: false)
+  @merge()
 
   // This comes last, so that whatever found the design, it has no plate to spare.
   while @shortlist.has_pass() and @strip(@shortlist.best(), limit) {}
@@ -93,7 +94,7 @@ fn Search.grow_and_trim(edit self, limit: F64) {
   if layout.total() > hardware.max_plates { @shed(layout, hardware.max_plates, limit) }
 
   if not @shortlist.has_pass() { _ = @trim(@shortlist.best(), @shortlist.target()) }
-  @merge(may_split: true)
+  @regroup()
 }
 
 fn with_loan(hardware: Hardware) -> Hardware {
@@ -152,7 +153,7 @@ fn Search.first_batch(self) -> Size {
 fn Search.trim(edit self, start: Layout, target: F64) -> Layout {
   var layout = copy start, count = start.total().ceil_div(8)
   while count > layout.total() / 200 {
-    if @reaching(layout, moves.removals(layout, count), target) is some(lighter) {
+    if @reaching(layout, moves.removals(layout, count), @aim_at(target)) is some(lighter) {
       layout = lighter
       count = min(count, layout.total().ceil_div(8))
     } else {
@@ -180,7 +181,11 @@ fn Search.shed(edit self, start: Layout, allowed: Int, limit: F64) {
 // acceleration.
 fn Search.last_try(edit self, start: Layout, limit: F64) -> (Layout, F64) {
   var layout = copy start
-  if @rearrange(edit layout, limit) is some(worst) { (layout, worst) } else { @confirm(layout) }
+  if @rearrange(edit layout, @aim_at(limit)) is some(worst) {
+    (layout, worst)
+  } else {
+    @confirm(layout)
+  }
 }
 
 // Takes off as many plates as it can in one move, without tuning anything. Returns whether that
@@ -206,44 +211,46 @@ fn can_be_entered(layout: Layout) -> Bool {
   true
 }
 
-// Joins dampers while the target is met. If they may be split again, that's usually the easiest way
-// to meet it, which saves no damper but can find a quieter design.
-fn Search.merge(edit self, may_split: Bool) {
+// Joins two dampers and rearranges the result, for as long as that saves a damper. The easiest way
+// to meet the target is usually to split one again, which saves none but can find a quieter design.
+fn Search.regroup(edit self) {
   var layout = @shortlist.best()
-  target = @shortlist.target()
-  loop {
-    fewer = layout.used_points().size - 1
-    most_dampers = if may_split { any_number } else { fewer }
-    layout = @reaching(layout, moves.merges(layout), target, most_dampers) else return
-    if layout.used_points().size > fewer { return }
+  aim = @aim_at(@shortlist.target())
+  while @reaching(layout, moves.merges(layout), aim) is some(next) {
+    if next.used_points().size >= layout.used_points().size { return }
+    layout = next
   }
 }
 
-// Makes the best of these moves, and returns the result if it can be rearranged to meet the target.
-fn Search.reaching(
-  edit self,
-  start: Layout,
-  options: [Move],
-  target: F64,
-  most_dampers: Int = any_number,
-) -> Layout? {
-  var layout = (try @best_after(start, options, medium)).layout
-  if @rearrange(edit layout, target, most_dampers) is not none { layout } else { none }
+// Joins dampers while the target is met, and never splits them again.
+fn Search.merge(edit self) {
+  var layout = @shortlist.best()
+  target = @shortlist.target()
+  loop {
+    aim = Aim { worst: target, most_dampers: layout.used_points().size - 1 }
+    layout = @reaching(layout, moves.merges(layout), aim) else return
+  }
 }
 
-// Shifts plates and dampers about until the target is met or nothing helps. If it's met, returns
+// This acceleration, with a damper at every point if need be.
+fn Search.aim_at(self, worst: F64) -> Aim {
+  Aim { worst, most_dampers: @model.bridge.hardware.mounting_points_m.size }
+}
+
+// Makes the best of these moves, and returns the result if it can be rearranged to meet the aim.
+fn Search.reaching(edit self, start: Layout, options: [Move], aim: Aim) -> Layout? {
+  var layout = (try @best_after(start, options, medium)).layout
+  if @rearrange(edit layout, aim) is not none { layout } else { none }
+}
+
+// Shifts plates and dampers about until the aim is met or nothing helps. If it's met, returns
 // the worst acceleration, and the layout mustn't be tuned again, since rounding could undo a close
 // pass. It ends because each turn lowers the score, except when the probes learn something.
-fn Search.rearrange(
-  edit self,
-  edit layout: Layout,
-  target: F64,
-  most_dampers: Int = any_number,
-) -> F64? {
+fn Search.rearrange(edit self, edit layout: Layout, aim: Aim) -> F64? {
   loop {
-    if finished(@probes, layout, :sharpen).score.peak <= target {
+    if finished(@probes, layout, :sharpen).score.peak <= aim.worst {
       (confirmed, worst) = @confirm(layout)
-      if worst <= target {
+      if worst <= aim.worst {
         layout = confirmed
         return worst
       }
@@ -251,7 +258,7 @@ fn Search.rearrange(
 
     here = tuner.tuned(@probes, layout, medium, Round.careful.steps)
     options = moves.rearrangements(layout, here.score.peak_hz)
-      .filter(move => move.applied_to(layout).used_points().size <= most_dampers)
+      .filter(move => move.applied_to(layout).used_points().size <= aim.most_dampers)
     next = try @best_after(here.layout, options, medium)
     if not next.score.value < here.score.value - least_gain { return none }
     layout = next.layout
