@@ -9,9 +9,9 @@ import ./sketch { Brief, Sketch }
 // How many times a sketch is rounded to whole plates, at most. With few starts, it's fewer too.
 const most_roundings = 8
 
-const most_shaves = 3
+const most_retunings = 3
 
-// In steps, two plates fewer may pass where one doesn't, so shaving tries each count up to this.
+// In steps, two plates fewer may pass where one doesn't, so retuning tries each count up to this.
 const few_plates = 4
 
 // Checks the most promising sketches, for as long as they might beat the best design so far.
@@ -74,18 +74,18 @@ fn Search.pursue(edit self, start: Trial) -> Bool {
   true
 }
 
-// Trimming stops at half a percent of the plates, and a sketch's weight is no more exact. This
+// Rearranging stops at half a percent of the plates, and a sketch's weight is no more exact. This
 // tries for the last few. If a full check refuses what the probes passed, it tries again with what
 // they learned.
-fn Search.shave(edit self) {
-  for _ in 0..most_shaves {
-    lighter = @shaved(@shortlist.best()) else return
+fn Search.lighten_by_retuning(edit self) {
+  for _ in 0..most_retunings {
+    lighter = @lightest_retuning(@shortlist.best()) else return
     if not @pursue(lighter) { return }
   }
 }
 
 // The same dampers with fewer plates, if the probes show that they can be tuned to pass.
-fn Search.shaved(self, start: Layout) -> Trial? {
+fn Search.lightest_retuning(self, start: Layout) -> Trial? {
   var layout = copy start, lightest: Trial? = none, count = max(start.total() / 64, few_plates)
   while count > start.total() / 2000 {
     lighter = @best_after(layout, moves.removals(layout, count), sharp)

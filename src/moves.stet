@@ -26,11 +26,14 @@ pub fn removals(layout: Layout, count: Size) -> List<Move> {
   layout.used_points().map(from => :remove(from, count))
 }
 
-// These take off one plate or half a percent of them, twice that, and so on up to a whole damper.
+// Half a percent of the plates, rounded down. A pass may have fewer than this to spare.
+pub fn negligible_plates(layout: Layout) -> Int { layout.total() / 200 }
+
+// These take off one plate or a negligible number, twice that, and so on up to a whole damper.
 pub fn strippings(layout: Layout) -> List<Move> {
   var found = List<Move>()
   for from in layout.used_points() {
-    var count = max(layout.total() / 200, 1)
+    var count = max(negligible_plates(layout), 1)
     while count < layout.plates[from] {
       found.push(:strip(from, count))
       count *= 2

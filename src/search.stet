@@ -75,25 +75,28 @@ fn Search.run(edit self) -> Layout {
   grown = @shortlist.best()
   @explore()
   if @shortlist.has_pass() {
-    @shave()
+    @lighten_by_retuning()
   } else if @shortlist.best().plates != grown.plates {
-    _ = @trim(@shortlist.best(), @shortlist.target())
+    _ = @lighten_by_rearranging(@shortlist.best(), @shortlist.target())
   }
 
   @merge()
 
   // This comes last, so that whatever found the design, it has no plate to spare.
-  while @shortlist.has_pass() and @strip(@shortlist.best(), limit) {}
+  @lighten_on_same_springs(limit)
   @shortlist.best()
 }
 
 fn Search.grow_and_trim(edit self, limit: F64) {
   hardware = @model.bridge.hardware
   (grown, worst) = @grow(Layout(with_loan(hardware)), limit)
-  layout = if worst <= limit { @trim(grown, limit) } else { grown }
-  if layout.total() > hardware.max_plates { @shed(layout, hardware.max_plates, limit) }
+  layout = if worst <= limit { @lighten_by_rearranging(grown, limit) } else { grown }
+  if layout.total() > hardware.max_plates { @repay_loan(layout, hardware.max_plates, limit) }
 
-  if not @shortlist.has_pass() { _ = @trim(@shortlist.best(), @shortlist.target()) }
+  if not @shortlist.has_pass() {
+    _ = @lighten_by_rearranging(@shortlist.best(), @shortlist.target())
+  }
+
   @regroup()
 }
 
@@ -149,10 +152,10 @@ fn Search.first_batch(self) -> Size {
   max(felt, springs.fewest_plates(@model.bridge.hardware))
 }
 
-// Takes plates away while the target is met, down to the last plate or half a percent of them.
-fn Search.trim(edit self, start: Layout, target: F64) -> Layout {
+// Takes plates off for as long as what's left can be rearranged to meet the target.
+fn Search.lighten_by_rearranging(edit self, start: Layout, target: F64) -> Layout {
   var layout = copy start, count = start.total().ceil_div(8)
-  while count > layout.total() / 200 {
+  while count > moves.negligible_plates(layout) {
     if @reaching(layout, moves.removals(layout, count), @aim_at(target)) is some(lighter) {
       layout = lighter
       count = min(count, layout.total().ceil_div(8))
@@ -166,7 +169,7 @@ fn Search.trim(edit self, start: Layout, target: F64) -> Layout {
 
 // Takes plates away until only those allowed are left, whatever that costs, and checks the result.
 // It gives up if that would leave a damper too light for a spring of one step.
-fn Search.shed(edit self, start: Layout, allowed: Int, limit: F64) {
+fn Search.repay_loan(edit self, start: Layout, allowed: Int, limit: F64) {
   var layout = copy start
   while layout.total() > allowed {
     count = min(layout.total() - allowed, layout.total().ceil_div(8))
@@ -188,9 +191,14 @@ fn Search.last_try(edit self, start: Layout, limit: F64) -> (Layout, F64) {
   }
 }
 
-// Takes off as many plates as it can in one move, without tuning anything. Returns whether that
-// found a lighter pass.
-fn Search.strip(edit self, start: Layout, limit: F64) -> Bool {
+// Takes plates off a pass for as long as it still passes on the same springs and dashpots.
+fn Search.lighten_on_same_springs(edit self, limit: F64) {
+  while @shortlist.has_pass() and @find_lighter_pass(@shortlist.best(), limit) {}
+}
+
+// Takes off as many plates as it can in one move, without tuning anything. Returns whether any such
+// move passes.
+fn Search.find_lighter_pass(edit self, start: Layout, limit: F64) -> Bool {
   options = moves.strippings(start).map(move => move.applied_to(start)).filter(can_be_entered)
   for lighter in options.sorted_by(each => each.total()) {
     hung = lighter.dampers().map(damper => damper.oscillator())
