@@ -6,6 +6,7 @@ import ./model { Condition, Model, as_entered, bare_deck, laden_deck }
 import ./rates
 import ./response { Peak }
 import ./ridges { Sample }
+import ./sweeps
 
 // Looking for a peak's top halves the sweep's step this many times. That comes within 0.1% of the
 // top, even of a peak that's five times as sharp as the sweep allows for.
@@ -224,7 +225,9 @@ fn top_near(model: Model, dampers: [Damper], condition: Condition, start: Readin
 
 pub fn Assessment.rates(self) -> List<F64> { @readings.map(reading => reading.rate) }
 
-// The readings that are at least as high as those on either side.
+// The readings that are at least as high as those on either side. Two rates that are a hair apart
+// can tie, and unlike `sweeps.peaks`, this keeps both. Each may add a top to the checked rates, so
+// dropping one would change the count that the report prints.
 pub fn Assessment.peaks(self, condition: Condition) -> List<Reading> {
   claim every peak in result {
     any each in @readings { identical(each, peak) }
@@ -233,8 +236,7 @@ pub fn Assessment.peaks(self, condition: Condition) -> List<Reading> {
   heights = @readings.map(reading => reading.under(condition).acceleration)
   var found = List<Reading>()
   for index, reading in @readings {
-    nearby = heights[max(index - 1, 0)..min(index + 2, heights.size)]
-    if nearby.all(height => height <= heights[index]) { found.push(reading) }
+    if sweeps.is_peak(heights, index) { found.push(reading) }
   }
 
   found

@@ -33,6 +33,16 @@ test "a resonance between two comfortable loads fails, and one that no load reac
   expect not assess_gorge([2.1], 0.7, []).passes and assess_gorge([2.5], 0.7, []).passes
 }
 
+test "both of two readings that tie are peaks" {
+  readings = [(2.0, 1.0), (2.1, 3.0), (2.2, 3.0), (2.3, 2.0)].map(((rate, acceleration)) => {
+    peak = Peak { acceleration, spot: response.Spot { walker: 0, listener: 0 } }
+    Reading { rate, bare: peak, snow: peak }
+  })
+
+  level = Assessment { dampers: [], readings, tops: [], passes: false }
+  expect level.peaks(:bare).map(reading => reading.rate) == [2.1, 2.2]
+}
+
 test "a trace of snow isn't mistaken for a worse load than none" {
   var entered = gorge()
   entered.deck.damping_percent = each(0.1, 1.0, 5.0)

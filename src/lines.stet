@@ -7,6 +7,7 @@ import ./damper
 import ./depths
 import ./model { Depth, Model, State, full_snow, no_snow }
 import ./rates
+import ./sweeps
 
 const sparse_spacing = 0.25
 
@@ -117,7 +118,7 @@ fn ends(model: Model) -> List<Depth> {
 spec fn span_tolerance(stiffnesses: [F64], deck: Deck, step: F64) -> Bool {
   are_within = every each in stiffnesses { deck.tolerates(each) }
   leave_no_gap = every any_one: F64 {
-    if deck.tolerates(any_one) { rates.covers(stiffnesses, any_one, step) }
+    if deck.tolerates(any_one) { sweeps.covers(stiffnesses, any_one, step) }
   }
 
   are_within
@@ -132,7 +133,7 @@ spec fn span_tolerance(stiffnesses: [F64], deck: Deck, step: F64) -> Bool {
 fn sparse(model: Model) -> List<F64> {
   claim span_tolerance(result, model.bridge.deck, 0.25)
 
-  rates.between(model.bridge.deck.softest(), model.bridge.deck.stiffest(), sparse_spacing)
+  sweeps.between(model.bridge.deck.softest(), model.bridge.deck.stiffest(), sparse_spacing)
 }
 
 // A stiffness moves a resonance as far as a mass does, so these have the same steps as the depths.
@@ -140,7 +141,7 @@ fn coarse(model: Model) -> List<F64> {
   claim span_tolerance(result, model.bridge.deck, 0.04)
 
   deck = model.bridge.deck
-  rates.between(
+  sweeps.between(
     deck.softest(),
     deck.stiffest(),
     depths.mass_per_frequency * damper.min_damping_ratio,
@@ -155,31 +156,5 @@ fn fine(model: Model) -> List<F64> {
   )
 
   deck = model.bridge.deck
-  rates.between(deck.softest(), deck.stiffest(), depths.mass_per_frequency * rates.step_of(model))
-}
-
-// Where the heights along a line are at least as high as on either side. Of a level stretch, as a
-// damper over a support gives, it has only the start.
-pub fn peaks(heights: [F64]) -> List<Size> {
-  proved require every height in heights { height >= 0.0 }
-  claim every peak in result { peak < heights.size }
-  claim every height in heights {
-    any peak in result { height <= heights[peak] }
-  }
-
-  var found = List<Size>()
-  for index, height in heights {
-    invariant every passed in heights[..index] {
-      (any peak in found { passed <= heights[peak] })
-        or (index < heights.size
-          and passed < heights[index]
-          and heights[index - 1] < heights[index])
-    }
-
-    if index > 0 and heights[index - 1] >= height { continue }
-    if index + 1 < heights.size and heights[index + 1] > height { continue }
-    found.push(index)
-  }
-
-  found
+  sweeps.between(deck.softest(), deck.stiffest(), depths.mass_per_frequency * rates.step_of(model))
 }

@@ -29,6 +29,3 @@ test "the lines reach every corner of what counts, and go no further" {
   expect cases.has(Case { state, rate: each(1.6, 2.4) })
   expect cases.all(case => 0.9 <= case.state.stiffness <= 1.1 and 1.6 <= case.rate <= 2.4)
 }
-
-expect peaks([3.0, 1.0, 2.0, 2.0, 0.0, 1.0]) == [0, 2, 5]
-expect peaks([0.0, 0.0, 0.0]) == [0] and peaks([]) == []

@@ -13,6 +13,7 @@ import ./lines { Case }
 import ./model { Depth, Model, State, as_entered, full_snow, no_snow }
 import ./rates
 import ./response { Peak }
+import ./sweeps
 
 // The deck's response at one rate, in one state.
 pub data Sample { state: State, rate: F64, peak: Peak }
@@ -176,7 +177,7 @@ fn peaks(line: [Sample]) -> List<Sample> {
 
   claim every each in line { reach(result, each.peak.acceleration) }
 
-  lines.peaks(line.map(each => each.peak.acceleration)).map(index => line[index])
+  sweeps.peaks(line.map(each => each.peak.acceleration)).map(index => line[index])
 }
 
 // Climbs by the motion at the worst spot alone, and again if another spot is the worst up there.

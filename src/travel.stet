@@ -7,6 +7,7 @@ import ./hills
 import ./lines { Case, Line }
 import ./model { Model, Place }
 import ./response { Distance }
+import ./sweeps
 
 // At a top, the deck on either side of the walker's station is divided into this many parts.
 const parts = 16
@@ -62,7 +63,7 @@ fn Hung.furthest_from(self, line: Line) -> List<Distance> {
 fn Hung.highest_top(self, index: Size, line: [Stroke]) -> Distance {
   claim every stroke in line { stroke.distance <= result }
 
-  peaks = lines.peaks(line.map(stroke => F64(stroke.distance)))
+  peaks = sweeps.peaks(line.map(stroke => F64(stroke.distance)))
   highest(peaks.map(peak => @top_from(index, line[peak])))
 }
 
