@@ -5,7 +5,7 @@
 import ./bridge { Deck }
 import ./damper
 import ./depths
-import ./model { Depth, Model, State, full_snow, no_snow }
+import ./model { Depth, Model, State, as_entered, full_snow, no_snow }
 import ./rates
 import ./sweeps
 
@@ -75,8 +75,21 @@ spec fn have_lines_at(lines: [Line], model: Model, rate: F64) -> Bool {
     and every depth in ends(model) { has_line(lines, :of_stiffnesses(depth, rate)) }
 }
 
-// A sheet can cross a narrow range of rates between two lines of rates, but it then crosses the
-// slowest rate and the fastest, where the other lines are.
+// The lines under part of the snow, at just the entered stiffness. A sheet can cross a narrow range
+// of rates between two lines of rates, but it then crosses the slowest rate and the fastest, where
+// the other lines are.
+pub fn between_loads(model: Model) -> List<Line> {
+  claim every line in result { line.counts(model) }
+  claim every depth in depths.coarse(model) { has_line(result, :of_rates(State { depth })) }
+  claim has_line(result, :of_depths(as_entered, model.bridge.walking.slowest()))
+  claim has_line(result, :of_depths(as_entered, model.bridge.walking.fastest()))
+
+  walking = model.bridge.walking
+  of_rates(model, depths.coarse(model), [as_entered])
+    + [:of_depths(as_entered, walking.slowest()), :of_depths(as_entered, walking.fastest())]
+}
+
+// The same from the softest deck to the stiffest, and with no snow and all of it too.
 pub fn all(model: Model) -> List<Line> {
   claim every line in result { line.counts(model) }
   claim have_rates(result, ends(model), coarse(model))

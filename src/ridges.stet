@@ -3,14 +3,14 @@
 // Snow lowers a resonance's rate, so on a map of rates and depths each one is a ridge. It may be
 // very narrow, but its height changes slowly along it. Sweeping the whole map finely would take
 // minutes, so this sweeps lines that every ridge has to cross, and climbs from each crossing to its
-// top. With a tolerance, the map has a third direction, and `lines` has the lines to sweep.
+// top. With a tolerance, the map has a third direction. Either way, `lines` has the lines to sweep.
 import parallel
 import ./bridge { metres }
 import ./damper { Damper }
 import ./depths
 import ./hills
-import ./lines { Case }
-import ./model { Depth, Model, State, as_entered, full_snow, no_snow }
+import ./lines { Case, Line }
+import ./model { Model, State, as_entered, full_snow, no_snow }
 import ./rates
 import ./response { Peak }
 import ./sweeps
@@ -65,16 +65,9 @@ pub fn tops(model: Model, dampers: [Damper], ends: [Sample]) -> List<Sample> {
   proved require are_true(ends, model, dampers)
   claim are_tops_of(result, model, dampers)
 
-  starts = crossings(model, dampers)
-  climbed = parallel.map(starts, start => top_from(model, dampers, start))
   from_ends = parallel.map(ends, start => top_from(model, dampers, start))
-  found = climbed + from_ends.filter(top => no_snow < top.state.depth < full_snow)
-  prove every index, start in starts { start.peak.acceleration <= found[index].peak.acceleration }
-  prove every height: F64 {
-    if reach(starts, height) { reach(found, height) }
-  }
-
-  found
+  tops_along(model, dampers, lines.between_loads(model))
+    + from_ends.filter(top => no_snow < top.state.depth < full_snow)
 }
 
 // Whether nothing on the lines through the other stiffnesses is higher than they are.
@@ -92,22 +85,31 @@ pub fn tops_within_tolerance(model: Model, dampers: [Damper]) -> List<Sample> {
   claim are_true(result, model, dampers) and cover_tolerance(result, model, dampers)
 
   if model.bridge.deck.stiffness_tolerance_percent == 0 { return [] }
-  starts = all_crossings(model, dampers)
+  tops_along(model, dampers, lines.all(model))
+}
+
+spec fn cover(tops: [Sample], model: Model, dampers: [Damper], swept: [Line]) -> Bool {
+  every line in swept {
+    every case in line.cases(model) {
+      reach(tops, response.peak(model, dampers, case.state, case.rate).acceleration)
+    }
+  }
+}
+
+// Sweeps each line, and climbs from every peak on it.
+fn tops_along(model: Model, dampers: [Damper], swept: [Line]) -> List<Sample> {
+  proved require every line in swept { line.counts(model) }
+  claim are_true(result, model, dampers) and cover(result, model, dampers, swept)
+
+  var starts = List<Sample>()
+  for line in swept {
+    starts.append(peaks_among(model, dampers, line.cases(model)))
+  }
+
   found = parallel.map(starts, start => top_from(model, dampers, start))
   prove every height: F64 {
     if reach(starts, height) { reach(found, height) }
   }
-
-  found
-}
-
-// The peaks along every line through the tolerance.
-fn all_crossings(model: Model, dampers: [Damper]) -> List<Sample> {
-  claim are_true(result, model, dampers) and cover_tolerance(result, model, dampers)
-
-  all = lines.all(model)
-  var found = List<Sample>()
-  for line in all { found.append(peaks_among(model, dampers, line.cases(model))) }
 
   found
 }
@@ -120,51 +122,6 @@ fn peaks_among(model: Model, dampers: [Damper], cases: [Case]) -> List<Sample> {
   }
 
   line = parallel.map(cases, case => sample(model, dampers, case.state, case.rate))
-  peaks(line)
-}
-
-// The peaks along every line at the entered stiffness. A ridge can cross a narrow range of rates
-// between two coarse depths, but it then crosses the slowest rate and the fastest.
-fn crossings(model: Model, dampers: [Damper]) -> List<Sample> {
-  claim are_tops_of(result, model, dampers)
-
-  (coarse, fine, paces) = (depths.coarse(model), depths.fine(model), rates.checked(model))
-  var found = List<Sample>()
-  for index, depth in coarse {
-    invariant are_true(found, model, dampers)
-    invariant every done in coarse[..index] {
-      every rate in paces {
-        reach(found, response.peak(model, dampers, State { depth: done }, rate).acceleration)
-      }
-    }
-
-    found.append(peaks_under(model, dampers, depth, paces))
-  }
-
-  slowest = peaks_at(model, dampers, fine, model.bridge.walking.slowest())
-  fastest = peaks_at(model, dampers, fine, model.bridge.walking.fastest())
-  found + slowest + fastest
-}
-
-fn peaks_under(model: Model, dampers: [Damper], depth: Depth, paces: [F64]) -> List<Sample> {
-  proved require every rate in paces { model.bridge.walking.spans(rate) }
-  claim are_true(result, model, dampers)
-  claim every rate in paces {
-    reach(result, response.peak(model, dampers, State { depth }, rate).acceleration)
-  }
-
-  line = parallel.map(paces, rate => sample(model, dampers, State { depth }, rate))
-  peaks(line)
-}
-
-fn peaks_at(model: Model, dampers: [Damper], under: [Depth], rate: F64) -> List<Sample> {
-  proved require model.bridge.walking.spans(rate)
-  claim are_true(result, model, dampers)
-  claim every depth in under {
-    reach(result, response.peak(model, dampers, State { depth }, rate).acceleration)
-  }
-
-  line = parallel.map(under, depth => sample(model, dampers, State { depth }, rate))
   peaks(line)
 }
 
