@@ -1,4 +1,5 @@
 import ./bridge
+import ./model { State }
 import ./samples { gorge_within }
 
 // A ridge that's 0.2% wide, where the rate is at the gorge's first frequency. Its height is 1 at

@@ -138,7 +138,9 @@ fn peaks(line: [Sample]) -> List<Sample> {
 }
 
 // Climbs by the motion at the worst spot alone, and again if another spot is the worst up there.
-// A climb that starts at the entered stiffness stays at it.
+//
+// A climb that starts at the entered stiffness stays at it, since the report gives that deck's
+// worst whatever the tolerance. It stops short of no snow and all of it, which have their readings.
 pub fn top_from(model: Model, dampers: [Damper], start: Sample) -> Sample {
   claim if start.is_true(model, dampers) {
     result.is_true(model, dampers) and result.peak.acceleration >= start.peak.acceleration
