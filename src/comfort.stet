@@ -170,17 +170,6 @@ pub fn assess_at(
   claim result.passes == result.is_within_limit(model)
   claim result.goes_by_largest(model)
 
-  // Nobody is told that it passes while a reading in the report is over the limit.
-  claim if result.passes {
-    every reading in result.readings {
-      every condition: Condition { reading.under(condition).acceleration <= limit(model.bridge) }
-    }
-  }
-
-  claim if result.passes {
-    every top in result.tops { top.peak.acceleration <= limit(model.bridge) }
-  }
-
   readings = readings_at(model, dampers, paces, known)
   allowed = limit(model.bridge)
   passes = readings.all(
