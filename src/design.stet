@@ -1,5 +1,7 @@
 // The whole job: check the deck as it is, and again with the designer's own dampers. If none were
 // entered and it fails, search for some.
+part proofs/design
+
 import ./bridge
 import ./comfort { Assessment }
 import ./damper { Damper }
@@ -16,96 +18,13 @@ import ./springs
 
 pub data Design { before: Assessment, after: Assessment }
 
-spec fn exceeds_without_dampers(model: Model, acceleration: F64) -> Bool {
-  any rate: F64 {
-    any state: State {
-      model.bridge.walking.spans(rate)
-        and model.bridge.deck.tolerates(state.stiffness)
-        and response.peak(model, [], state, rate).acceleration > acceleration
-    }
-  }
-}
-
-spec fn reaches(model: Model, dampers: [Damper], acceleration: F64) -> Bool {
-  opaque
-  any rate: F64 {
-    any state: State {
-      model.bridge.walking.spans(rate)
-        and model.bridge.deck.tolerates(state.stiffness)
-        and response.peak(model, dampers, state, rate).acceleration >= acceleration
-    }
-  }
-}
-
-// Whether the deck is comfortable at each rate that the designer asked about: bare, snow-laden, and
-// while the snow builds up.
-spec fn suit_listed_rates(dampers: [Damper], model: Model) -> Bool {
-  opaque
-  every rate in model.bridge.walking.rates_hz {
-    comfort.is_comfortable(model, dampers, rate) and every depth in depths.coarse(model) {
-      response.peak(model, dampers, State { depth }, rate).acceleration
-        <= comfort.limit(model.bridge)
-    }
-  }
-}
-
-// Whether it's comfortable on every line through the tolerance, if there is one.
-spec fn suit_tolerance(dampers: [Damper], model: Model) -> Bool {
-  opaque
-  model.bridge.deck.stiffness_tolerance_percent == 0 or every line in lines.all(model) {
-    every case in line.cases(model) {
-      response.peak(model, dampers, case.state, case.rate).acceleration
-        <= comfort.limit(model.bridge)
-    }
-  }
-}
-
-// Whether, however hard the deck shakes with its dampers, it shook harder without them, at some
-// rate and in some state that counts.
-spec fn is_all_quieter(after: Assessment, model: Model) -> Bool {
-  opaque
-  ends = every each in after.readings {
-    exceeds_without_dampers(
-      model,
-      response.peak(model, after.dampers, bare_deck, each.rate).acceleration,
-    )
-      and exceeds_without_dampers(
-        model,
-        response.peak(model, after.dampers, laden_deck, each.rate).acceleration,
-      )
-  }
-
-  between = every top in after.tops {
-    exceeds_without_dampers(
-      model,
-      response.peak(model, after.dampers, top.state, top.rate).acceleration,
-    )
-  }
-
-  ends and between
-}
-
-spec fn are_off_supports(dampers: [Damper], model: Model) -> Bool {
-  every damper in dampers {
-    every support in model.bridge.deck.supports { damper.at_m != support.at_m }
-  }
-}
-
-// What's true of any design, whoever chose its dampers.
-spec fn Design.is_checked(self, model: Model) -> Bool {
-  @before.dampers.is_empty()
-    and is_sound(@before, model)
-    and is_sound(@after, model)
-    and @before.rates() == @after.rates()
-    and layout.obeys(@after.dampers, model.bridge.hardware)
-}
-
 pub fn design(model: Model) -> Design {
   proved require bridge.are_distinct(model.bridge.hardware.mounting_points_m)
 
   claim if succeeds { result.is_checked(model) }
-  claim if succeeds and result.after.passes { suit_listed_rates(result.after.dampers, model) }
-  claim if succeeds and result.after.passes { suit_tolerance(result.after.dampers, model) }
+  claim if succeeds and result.after.passes { keep_comfortable(result.after.dampers, model) } by {
+    pass_is_comfortable(result.after, model)
+  }
 
   // The verdict never contradicts the worst acceleration.
   claim if succeeds {
@@ -137,8 +56,6 @@ pub fn design(model: Model) -> Design {
   entries = hardware.dampers else return searched(model)
   damped = comfort.assess(model, own.dampers(entries, hardware))
   (before, after) = at_same_rates(model, comfort.assess(model, []), damped)
-  proof pass_suits_listed_rates(after, model)
-  proof pass_suits_tolerance(after, model)
   Design { before, after }
 }
 
@@ -159,28 +76,16 @@ fn searched(model: Model) -> Design {
           and reaches(model, chosen.dampers(), result.before.worst())))
   }
 
-  claim if result.after.passes { suit_listed_rates(result.after.dampers, model) }
-  claim if result.after.passes { suit_tolerance(result.after.dampers, model) }
-
   // Nobody is told to build dampers that the deck doesn't need, or that don't help it.
   claim if result.before.passes { result.after.passes and result.after.dampers.is_empty() }
   claim result.after.dampers.is_empty() or result.after.worst() < result.before.worst()
-
   claim result.after.dampers.is_empty() or is_all_quieter(result.after, model)
 
   undamped = comfort.assess(model, [])
-  proof pass_suits_listed_rates(undamped, model)
-  proof pass_suits_tolerance(undamped, model)
   if undamped.passes { return Design { before: undamped, after: undamped } }
   damped = comfort.assess(model, search.best_layout(model).dampers())
   (before, after) = at_same_rates(model, undamped, damped)
-  proof comfort.sample_is_true(before, before.worst_sample(), model)
-  proof comfort.sample_is_true(after, after.worst_sample(), model)
-  proof pass_suits_listed_rates(before, model)
-  proof pass_suits_tolerance(before, model)
-  proof pass_suits_listed_rates(after, model)
-  proof pass_suits_tolerance(after, model)
-  proof compare_worsts(before.worst_sample(), after, after.worst_sample(), model)
+  proof compare_worsts(before, before.worst_sample(), after, after.worst_sample(), model)
   Design { before, after: if after.worst() < before.worst() { after } else { before } }
 }
 
@@ -210,6 +115,15 @@ fn at_same_rates(model: Model, first: Assessment, second: Assessment) -> (Assess
   )
 }
 
+// What's true of any design, whoever chose its dampers.
+spec fn Design.is_checked(self, model: Model) -> Bool {
+  @before.dampers.is_empty()
+    and is_sound(@before, model)
+    and is_sound(@after, model)
+    and @before.rates() == @after.rates()
+    and layout.obeys(@after.dampers, model.bridge.hardware)
+}
+
 // Whether it has been checked wherever every design is, and its verdict follows from that.
 spec fn is_sound(found: Assessment, model: Model) -> Bool {
   comfort.are_readings_of(found.readings, model, found.dampers)
@@ -219,60 +133,77 @@ spec fn is_sound(found: Assessment, model: Model) -> Bool {
     and found.goes_by_largest(model)
 }
 
-proof fn pass_suits_listed_rates(found: Assessment, model: Model) {
-  require comfort.are_readings_of(found.readings, model, found.dampers)
-  require ridges.are_tops_of(found.tops, model, found.dampers)
-  require rates.checked(model) returns _
-  claim if found.is_within_limit(model) { suit_listed_rates(found.dampers, model) }
-
-  prove every rate in model.bridge.walking.rates_hz {
-    any each in rates.checked(model) { identical(each, F64(rate)) }
+// Whether the deck is comfortable at each rate that the designer asked about: bare, snow-laden, and
+// while the snow builds up. With a tolerance, it has to be on every line through that too.
+spec fn keep_comfortable(dampers: [Damper], model: Model) -> Bool {
+  opaque
+  at_listed_rates = every rate in model.bridge.walking.rates_hz {
+    comfort.is_comfortable(model, dampers, rate) and every depth in depths.coarse(model) {
+      response.peak(model, dampers, State { depth }, rate).acceleration
+        <= comfort.limit(model.bridge)
+    }
   }
 
-  prove every rate in model.bridge.walking.rates_hz {
-    any each in found.readings { identical(each.rate, F64(rate)) }
-  }
+  within_tolerance = model.bridge.deck.stiffness_tolerance_percent == 0
+    or every line in lines.all(model) {
+      every case in line.cases(model) {
+        response.peak(model, dampers, case.state, case.rate).acceleration
+          <= comfort.limit(model.bridge)
+      }
+    }
 
-  prove every depth in depths.coarse(model) {
-    every rate in model.bridge.walking.rates_hz {
-      ridges.reach(
-        found.tops,
-        response.peak(model, found.dampers, State { depth }, rate).acceleration,
+  at_listed_rates and within_tolerance
+}
+
+spec fn are_off_supports(dampers: [Damper], model: Model) -> Bool {
+  every damper in dampers {
+    every support in model.bridge.deck.supports { damper.at_m != support.at_m }
+  }
+}
+
+// Whether, however hard the deck shakes with its dampers, it shook harder without them, at some
+// rate and in some state that counts.
+spec fn is_all_quieter(after: Assessment, model: Model) -> Bool {
+  opaque
+  ends = every each in after.readings {
+    exceeds_without_dampers(
+      model,
+      response.peak(model, after.dampers, bare_deck, each.rate).acceleration,
+    )
+      and exceeds_without_dampers(
+        model,
+        response.peak(model, after.dampers, laden_deck, each.rate).acceleration,
       )
-    }
   }
 
-  prove if found.is_within_limit(model) {
-    every rate in model.bridge.walking.rates_hz {
-      comfort.is_comfortable(model, found.dampers, rate)
-    }
+  between = every top in after.tops {
+    exceeds_without_dampers(
+      model,
+      response.peak(model, after.dampers, top.state, top.rate).acceleration,
+    )
   }
 
-  prove every height: F64 {
-    if found.is_within_limit(model) and ridges.reach(found.tops, height) {
-      height <= comfort.limit(model.bridge)
+  ends and between
+}
+
+spec fn exceeds_without_dampers(model: Model, acceleration: F64) -> Bool {
+  any rate: F64 {
+    any state: State {
+      model.bridge.walking.spans(rate)
+        and model.bridge.deck.tolerates(state.stiffness)
+        and response.peak(model, [], state, rate).acceleration > acceleration
     }
   }
 }
 
-proof fn pass_suits_tolerance(found: Assessment, model: Model) {
-  require ridges.are_true(found.tops, model, found.dampers)
-  require ridges.cover_tolerance(found.tops, model, found.dampers)
-  claim if found.is_within_limit(model) { suit_tolerance(found.dampers, model) }
-}
-
-proof fn compare_worsts(undamped: Sample, after: Assessment, damped: Sample, model: Model) {
-  require undamped.is_true(model, []) and damped.is_true(model, after.dampers)
-  require comfort.are_true(after.readings, model, after.dampers)
-  require ridges.are_true(after.tops, model, after.dampers)
-  require after.has_largest(damped.peak.acceleration)
-  claim if damped.peak.acceleration < undamped.peak.acceleration {
-    is_all_quieter(after, model)
-  } else {
-    reaches(model, after.dampers, undamped.peak.acceleration)
-  }
-
-  prove every height: F64 {
-    if height < undamped.peak.acceleration { exceeds_without_dampers(model, height) }
+// Whether the deck shakes at least this hard with these dampers, in some case that counts.
+spec fn reaches(model: Model, dampers: [Damper], acceleration: F64) -> Bool {
+  opaque
+  any rate: F64 {
+    any state: State {
+      model.bridge.walking.spans(rate)
+        and model.bridge.deck.tolerates(state.stiffness)
+        and response.peak(model, dampers, state, rate).acceleration >= acceleration
+    }
   }
 }
