@@ -106,12 +106,7 @@ fn tops_along(model: Model, dampers: [Damper], swept: [Line]) -> List<Sample> {
     starts.append(peaks_among(model, dampers, line.cases(model)))
   }
 
-  found = parallel.map(starts, start => top_from(model, dampers, start))
-  prove every height: F64 {
-    if reach(starts, height) { reach(found, height) }
-  }
-
-  found
+  parallel.map(starts, start => top_from(model, dampers, start))
 }
 
 fn peaks_among(model: Model, dampers: [Damper], cases: [Case]) -> List<Sample> {

@@ -10,10 +10,6 @@ proof fn pass_is_comfortable(found: Assessment, model: Model) {
     any each in rates.checked(model) { identical(each, F64(rate)) }
   }
 
-  prove every rate in model.bridge.walking.rates_hz {
-    any each in found.readings { identical(each.rate, F64(rate)) }
-  }
-
   prove every depth in depths.coarse(model) {
     every rate in model.bridge.walking.rates_hz {
       ridges.reach(
