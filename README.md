@@ -1,32 +1,61 @@
 # footbridge
 
-Finds which of a light footbridge's vibration modes walkers can excite. It then places and tunes
-hanging masses, with as few weight plates as it can, so that the deck stays comfortable bare and
-under any depth of snow, even if it isn't quite as stiff as you calculated. It can check dampers of
-your own instead.
+A light footbridge can bounce in time with people's steps. This command is for its designer. You
+describe the deck, and it finds which of the deck's vibration modes a walker can excite. It then
+designs tuned dampers, which are stacks of weight plates that hang from the deck on a spring and a
+dashpot. It uses as few plates as it can to keep the deck comfortable, both bare and under snow. It
+can also check dampers of your own.
 
-    stet build -o tmp/footbridge
-    tmp/footbridge examples/gorge.json
+## Running it
 
-That prints [examples/gorge.txt](examples/gorge.txt): the modes, the dampers, the acceleration
-before and after at each walking rate, the worst under any part of the snow, and a verdict. Here
-100 kg takes the deck from 3.146 m/s² to 0.676:
+Build the program, and give it a bridge as JSON. This one is a single span of 28 m.
 
-    Dampers: 5 plates of the 24 allowed, 100 kg in all
-      at m  plates  kg  spring N/m  dashpot N·s/m  tuned to Hz  damping %  travel mm
-      10.5       2  40        5740           54.6        1.907        5.7         35
-        14       2  40        7327          71.62        2.154        6.6         24
-      17.5       1  20        4395          19.26        2.359        3.2         38
+```sh
+stet build -o tmp/footbridge
+tmp/footbridge - <<'END'
+{
+  "deck": {
+    "length_m": 28,
+    "stiffness_n_m2": 4.2e8,
+    "mass_kg_per_m": 320,
+    "snow_kg_per_m": 140,
+    "damping_percent": 1.0,
+    "supports": [{ "at_m": 0, "kind": "pinned" }, { "at_m": 28, "kind": "pinned" }]
+  },
+  "walking": { "rates_hz": [1.6, 1.7, 1.8, 1.9, 2.0, 2.1, 2.2, 2.3, 2.4] },
+  "limit_m_per_s2": 0.7,
+  "hardware": { "mounting_points_m": [7, 10.5, 14, 17.5, 21], "plate_kg": 20, "max_plates": 24 }
+}
+END
+```
 
-The travel is how far a damper's plates move relative to the deck, each way from rest, at the worst
-rate, load and stiffness for it. With a tolerance of 10% on its stiffness, this deck takes 6 plates.
+The report gives the modes, the dampers, the acceleration before and after at each walking rate, and
+a verdict. Here 100 kg takes the deck from 3.146 m/s² to 0.676. These are its dampers and its verdict,
+and [examples/gorge.txt](examples/gorge.txt) has all of it.
 
-It exits with 0 if the design passes, 1 if it found none that does or your own fails, 2 for bad
-input and 3 if its output was lost. `-` in place of the file reads standard input.
+```text
+Dampers: 5 plates of the 24 allowed, 100 kg in all
+  at m  plates  kg  spring N/m  dashpot N·s/m  tuned to Hz  damping %  travel mm
+  10.5       2  40        5740           54.6        1.907        5.7         35
+    14       2  40        7327          71.62        2.154        6.6         24
+  17.5       1  20        4395          19.26        2.359        3.2         38
+
+PASS: this design meets the limit of 0.700 m/s², bare and snow-laden.
+```
+
+The travel is how far a damper's plates move relative to the deck, each way from rest, at the rate,
+load and stiffness that are worst for it.
+
+To read a file, name it in place of `-`. [examples/gorge.json](examples/gorge.json) is the bridge
+above, and [examples/lookout.json](examples/lookout.json) is a cantilever with a damper of its own,
+which fails.
+
+The exit code is 0 for PASS and 1 for FAIL. It's 2 for bad input, and 3 if the report couldn't be
+written.
 
 ## The input
 
-Start from [examples/gorge.json](examples/gorge.json). Positions are measured from the deck's left end.
+Positions are measured from the deck's left end.
 
 | Field | What it is |
 |-|-|
@@ -47,21 +76,20 @@ Start from [examples/gorge.json](examples/gorge.json). Positions are measured fr
 Your own dampers have to be at mounting points, one per point, within `max_plates`. Each has to be
 tuned to 0.01 to 1000 Hz, with damping that prints as 2.0 to 40.0%. Their springs needn't be on a step.
 
-With a step, each spring is rounded up or down, and printed in full. The dashpots are tuned to suit
-those springs, and keep their four digits. Coarse steps can cost plates: the example takes 5 in steps
-of 100, 6 in steps of 500, and 8 in steps of 10,000.
+With a step, the search rounds each spring up or down, and it's printed in full. The dashpots are
+tuned to suit those springs, and have four digits. Coarse steps can cost plates: the example takes 5
+in steps of 100, 6 in steps of 500, and 8 in steps of 10,000.
 
-## The model
+With a tolerance, the verdict and the search go by the worst at any stiffness within it, which the
+report gives on a line of its own. The tables' frequencies and accelerations stay those of the
+stiffness that you entered. With a tolerance of 10%, the example takes 6 plates.
 
-The deck is a uniform beam that bends vertically. An acceleration is the steady peak at the worst
-place on the deck, with the walker at the worst place, and with the harmonics' amplitudes added. The
-dampers are coupled to every mode that's kept, which is all of them up to at least ten times the
-fastest force, at the entered stiffness. The faster modes count as a spring, which matters to a heavy
-damper near a support.
+## What a PASS means
 
-With a tolerance, the verdict and the search go by the worst at any stiffness within it, which a line
-under the accelerations gives. The tables' frequencies and accelerations stay those of the entered
-stiffness.
+The deck is treated as a uniform beam that bends vertically. An acceleration is the steady peak at the
+worst place on the deck, with the walker at the worst place, and with the harmonics' amplitudes added.
+The dampers are coupled to every mode up to at least ten times the fastest force, at the entered
+stiffness, and the faster modes count as a spring.
 
 A PASS is for one walker of 700 N, unless you give other forces, and for even snow. There's no crowd,
 and no sideways sway. A design can sit right at the limit. It has no margin on the springs, the deck's
@@ -69,15 +97,15 @@ mass or the walking rates, or for a deck that's stiffer or softer than your tole
 margin, lower the limit. Neither the verdict nor the search looks at the dampers' travel, a spring's
 stretch at rest, or whether the deck can bear the dampers' weight, which only your allowance limits.
 
-## The search
+## What the search can miss
 
-The search grows a design plate by plate, and trims it. It then explores from a few hundred scattered
-weights, tunings and points, and pares down the best design that it has checked. So you can enter a
-generous allowance. If it passes, you can't take a plate off one damper, keep the springs and dashpots,
-and still pass. With 400 plates or more, it may stop at half a percent of them. It ignores a mounting
-point that's right over a support, though your own dampers may hang there.
+The search grows a design plate by plate, explores a few hundred scattered designs as well, and then
+pares down the best that it has checked. So you can enter a generous allowance of plates. If it
+passes, you can't take a plate off one damper, keep the springs and dashpots, and still pass. With 400
+plates or more, it may stop at half a percent of them. It ignores a mounting point that's right over a
+support, though your own dampers may hang there.
 
-It's still a local search, so a lighter design may exist, and FAIL doesn't prove that none can pass.
+It's a local search, so a lighter design may exist, and FAIL doesn't prove that none can pass.
 - With one mounting point, a larger allowance should give an answer that's as good. That's tested and
   not proved. Right at the limit it can take about half a percent more plates, as on 1 of 600 generated
   decks, and a FAIL can be up to 2% louder.
@@ -85,127 +113,58 @@ It's still a local search, so a lighter design may exist, and FAIL doesn't prove
   percent lighter or has a damper fewer. An allowance that only just has room for a passing design can
   give FAIL. In about 1% of 1,100 searches on generated decks, another allowance found a better design
   that would have fitted, mostly with three or four points.
-- It explores designs of up to four dampers. One that needs more comes only from growing and trimming,
+- It explores designs of up to four dampers. One that needs more comes only from growing and paring,
   which can miss a much lighter tuning.
 - It explores from fewer starts if each takes long to score, as with a very wide range of rates.
 
-These times are on four cores, and leave out the exploring. On a small deck that usually adds under a
-second, and seldom over two. On a large one it adds about a fifth. The first two rows are from 60 generated decks of up to three spans,
-with 40 to 330 kg/m of snow, of which the slowest have little damping and need several dampers.
+## How long it takes
 
-| Deck | With snow | With none |
+These times are for the whole search, on four cores. The viaducts have equal spans of 25 m, with snow
+and one mounting point on each span, as in [test/viaduct.sh](test/viaduct.sh). They have a limit of
+0.25 m/s² and an allowance of 300 plates.
+
+| Bridge | No tolerance | A tolerance of 10% |
 |-|-|-|
-| Up to three spans, typically | under a second | under a second |
-| Up to three spans, the slowest | 15 seconds | 3 seconds |
-| Eight spans | 50 seconds | 10 seconds |
-| 22 spans, which is about the most that's accepted | 26 minutes | not measured |
-
-A tolerance takes longer. These are from 60 other decks of up to three spans, most of them with as
-much snow, and at 30% from just the first 30 of them. The slowest at 10% was the only one to take
-over 31 seconds. It has three spans, 0.5% of damping and snow that outweighs it, and nothing passes.
-
-| Deck | No tolerance | 10% | 30% |
-|-|-|-|-|
-| The example | 0.3 seconds | 2 seconds | 3 seconds |
-| Up to three spans, typically | under a second | 1 second | 4 seconds |
-| Up to three spans, the slowest | 19 seconds | 93 seconds | 39 seconds, without that deck |
-| Eight spans, with snow | 50 seconds | 2 minutes | not measured |
-
-Checking your own dampers at 30% takes 45 seconds on eight spans, and over ten minutes on 22.
-
-A spring step usually takes little longer. Over 60 generated decks, steps of 1 to 50,000 added at most
-a third to the total time. Steps of 100 added 40% on eight spans and 70% on 22, where the search went
-on to lighter designs than it finds without them.
+| The example | 0.4 seconds | 1 second |
+| A viaduct of eight spans | 45 seconds | 90 seconds |
+| A viaduct of 22 spans, which is about the most that's accepted | 9 minutes | not measured |
 
 A strict limit with dozens of mounting points, a very wide range of rates, or snow that far outweighs
 the deck can take minutes on any deck.
 
-## What's proved, and what's tested
+## What's proved, and what's only tested
 
-The proofs stop at the physics: they don't say that a computed frequency, acceleration or travel is
-right. They cover the rates, loads and stiffnesses that are checked, and finding the peaks between
-those is only tested. They begin with the bridge as it was read, and of the printed text they cover
-only PASS and FAIL.
+A case is one walking rate, snow load and stiffness. The proofs are about the cases that the program
+checks, and the accelerations that it computes for them. They don't say that the physics is right.
+They begin with the bridge as it was read, and of the printed text they cover only PASS and FAIL.
 
-Proved about the verdict, for the search's dampers and for your own:
-- A design passes exactly when its computed acceleration is within the limit in every case that was
-  checked. A case is one walking rate, snow load and stiffness.
-- The accelerations before and after are those computed without the dampers and with them. The
-  design's worst is the largest in any checked case.
-- The model has each force that you list, once, at its own multiple of the walking rate.
-- The report ends with PASS if the design passes, and FAIL if it doesn't. The exit code is 0 or 1 to
-  match, or 3 if the report couldn't be written. A bridge that's refused gives 2.
+These things are proved:
+- A design passes exactly when its computed acceleration is within the limit in every checked case.
+  The report's PASS or FAIL matches that, and so does the exit code unless the report is lost.
+- Every rate that you list is checked, with a fine sweep from the slowest to the fastest. Those rates
+  are checked in steps from no snow to all of it, and in steps across your tolerance. No rate or
+  stiffness outside your ranges counts.
+- The dampers hang only at your mounting points, one per point, and have no more whole plates than
+  you allow. If you enter your own and they aren't refused, the design has exactly those.
+- The search hangs nothing right over a support, and its springs are whole multiples of your step. It
+  gives no dampers to a deck that passes without them, and any that it gives lower the worst
+  acceleration.
+- The search chooses the best on its shortlist of designs that it has checked in full. If any of them
+  passes, that's the one with the fewest plates, and then the fewest dampers. You get those dampers,
+  unless they don't lower the worst acceleration.
 
-Proved about which cases are checked:
-- Every rate that you list is checked, bare and snow-laden. So is every rate between them that puts a
-  harmonic on one of the deck's computed frequencies, and a sweep from the slowest to the fastest.
-  Its step is at most a quarter of the deck's damping ratio, and at most 0.5%.
-- All of those rates are checked under part of the snow too. Each load adds at most 4% to the mass
-  of the deck and its snow.
-- With a tolerance, they're checked from the softest deck to the stiffest. The steps are at most 4%
-  bare and snow-laden, and at most 25% under part of the snow.
-- The slowest and fastest rates get finer steps, of at most twice the sweep's. They're checked at
-  loads that close, for stiffnesses at most 4% apart. Bare and snow-laden, they're also checked at
-  stiffnesses that close.
-- No rate outside your range counts, and no stiffness outside your tolerance.
+These things are only tested:
+- The frequencies match textbook values, and the accelerations and travel are within 1% of an exact
+  beam's. That's on generated decks of up to three spans, and for the accelerations, one of eight.
+- No case between the checked ones is worse. The program climbs to the top of each peak, and on
+  generated decks a blind hunt finds no acceleration or travel that's over 0.1% higher.
+- The search finds a passing design, and a light one, with no plate to spare.
+- The shortlist goes by your limit and allowance, and keeps its designs to the end. The chosen one
+  has its springs and dashpots rounded to nearby values, and a pass still holds when it's checked
+  again for the report.
+- The input is read correctly, a bad bridge is refused, and a good one isn't.
+- The report's numbers are those that were checked, and the printed dampers get the same answer when
+  they're entered as your own.
 
-Proved about the dampers:
-- They're only at your mounting points, one per point. Each is a whole number of plates, and together
-  they have no more than you allow.
-- If you enter your own and they aren't refused, there's no search, and the design has exactly those
-  positions, plates, springs and dashpots.
-- No damper's computed travel is above the figure that's found for it, at any of the rates and loads
-  above, wherever the model puts the walker. With a tolerance, that's at the stiffnesses in its steps,
-  which may skip the one that you entered.
-
-Proved about the search:
-- It hangs no damper right over a support.
-- It gives no dampers to a deck that's within the limit in every checked case. Any that it gives
-  lower the worst acceleration.
-- With a step, every spring that it gives is a whole multiple of the step, and at least one step.
-- It chooses the best on its shortlist of designs that it has checked in full. If any of them passes,
-  that's the one with the fewest plates, and then the fewest dampers. Otherwise it's within 1% of the
-  quietest. It's only tested that the shortlist goes by your limit and allowance, and keeps its
-  designs to the end.
-- You get the dampers that it chose, unless they don't lower the worst acceleration. They're checked
-  again for the report, at a few more rates. It's only tested that they still pass there, and that
-  their springs and dashpots are rounded to nearby values.
-
-Only tested:
-- The frequencies, modal masses and accelerations, and finding the worst place on the deck. They're
-  compared with textbook values, and with an exact beam on generated decks: cantilevers, and up to
-  three unequal spans with pins, clamps and overhangs. With up to six harmonics, or with dampers of
-  up to ten tonnes beside a support, the accelerations agree to within 1%. One deck of eight spans is
-  compared too, and none with more.
-- That no rate between the checked ones is worse. The program looks for the top of each peak, since
-  heavy dampers can make a very sharp one. With dampers of up to 50 tonnes on generated decks, a far
-  finer sweep finds nothing over 0.1% higher.
-- That no load between the checked ones is worse. The program climbs from each peak to its top, in
-  both rate and load. On generated decks, with drawn dampers and with the search's own, a blind hunt
-  over rates and loads finds nothing over 0.1% higher. Without dampers, the top and its load match
-  the textbook's.
-- That no stiffness between the checked ones is worse. The climbs go in rate, load and stiffness at
-  once, and a blind hunt over all three finds nothing over 0.1% higher. Without dampers, the top and
-  its stiffness match the textbook's. Up to 30% off, the accelerations agree with an exact beam of
-  that stiffness to within 1%.
-- That no damper travels further than is printed. The travel agrees with the exact beam's to within
-  1%, and a blind hunt over rates, loads and stiffnesses finds nothing over 0.1% further.
-- That the printed dampers are accepted as your own, and get the same accelerations, travel and exit
-  code. Every generated report is entered again.
-- That the search finds a passing design, and a light one, with damping of 2 to 40%, in steps or
-  not. Nine decks that mislead a local search get a known design's plates or fewer, with allowances up
-  to a billion. On generated decks, a larger allowance is as good with one mounting point, and leaving
-  out some of four points saves no damper.
-- That a PASS has no plate that can just be taken off, and that listing a point over a support doesn't
-  change the design.
-- Reading the input and its limit, that a valid bridge isn't refused, that a damper's tuning or
-  damping is refused if it's out of range, and the numbers in the report. Those include the load and
-  stiffness that its verdict names, which modes are excitable, and that the tables and the line on
-  part of the snow are those of the entered stiffness.
-  Tests read generated reports back, compare their dampers and accelerations with those that were
-  checked, and build the dampers on the exact beam. Dampers of up to 100 million plates are read
-  back too.
-
-Checked on every run: the input's ranges, that every acceleration is a finite number, that no
-travel is a NaN, and that the search's design has your mounting points that aren't over a support, your plates' mass and your
-spring step.
+Every run also checks the input's ranges, and that each acceleration is a finite number.
+[NOTES.md](NOTES.md) has the detailed rules, including the steps between the checked cases.

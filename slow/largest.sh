@@ -1,5 +1,5 @@
 #!/bin/sh
-# Designs dampers for the longest deck that $PROGRAM takes. It needs 26 minutes on four cores.
+# Designs dampers for the longest deck that $PROGRAM takes. It needs 9 minutes on four cores.
 set -eu
 . "$(dirname "$0")/../test/viaduct.sh"
 

@@ -23,6 +23,14 @@ examples=$(dirname "$0")/../examples
 expect_exit 0 "$PROGRAM" "$examples/gorge.json"
 diff "$examples/gorge.txt" out
 
+# README.md's input gives that report too, and the lines that it shows are in it.
+readme=$(dirname "$0")/../README.md
+sed -n '/^{$/,/^}$/p' "$readme" | expect_exit 0 "$PROGRAM" -
+diff "$examples/gorge.txt" out
+sed -n '/^```text$/,/^```$/p' "$readme" | grep -v '^```' > shown
+expect_text shown Dampers
+expect_exit 1 grep -vxFf "$examples/gorge.txt" shown
+
 # With the stiffness up to 10% off, the example passes with at most 8 plates.
 sed 's/"mass_kg_per_m"/"stiffness_tolerance_percent": 10, &/' "$examples/gorge.json" > tolerant.json
 expect_exit 0 "$PROGRAM" tolerant.json
